@@ -1,0 +1,84 @@
+// Which stems are joined to which, by chains of contacts. This file knows nothing of geometry.
+
+pub const stem_count = 170
+
+pub type StemId = Int where 0 <= it < stem_count
+
+// Two stems whose surfaces meet.
+pub data Touch { a: StemId, b: StemId }
+
+// How a stem is joined to the heart: it touches `via`, and is `hops` contacts away in all.
+pub data Link { via: StemId, hops: Int }
+
+pub spec fn are_touching(touches: [Touch], one: Int, other: Int) -> Bool {
+  any touch in touches {
+    (touch.a == one and touch.b == other) or (touch.a == other and touch.b == one)
+  }
+}
+
+// Every link but the heart's is a real contact, with a stem that's nearer to the heart.
+spec fn lead_to(links: [Link?], heart: Int, touches: [Touch]) -> Bool {
+  every stem in 0..links.size {
+    if links[stem] is some(link) {
+      link.hops >= 0
+        and (stem == heart
+          or (are_touching(touches, stem, link.via)
+            and link.via < links.size
+            and links[link.via] is some(next)
+            and next.hops < link.hops))
+    }
+  }
+}
+
+// The stems that a chain of contacts joins to one stem, which is called the heart.
+pub type Group { pub readonly heart: StemId, pub readonly touches: List<Touch>, links: List<Link?> }
+  claim @links.size == stem_count and @links[@heart] is not none
+  claim lead_to(@links, @heart, @touches)
+  // No stem is left out: whatever touches a member is a member.
+  claim every touch in @touches { (@links[touch.a] is none) == (@links[touch.b] is none) }
+
+pub fn Group.new(heart: StemId, take touches: List<Touch>) -> Group {
+  claim result.heart == heart and result.touches == touches
+
+  var links = List<Link?>.filled(stem_count, none)
+  links[heart] = Link { via: heart, hops: 0 }
+  var hops = 1
+  while touches.any(touch => (links[touch.a] is none) != (links[touch.b] is none)) {
+    for touch in touches {
+      // Each round reaches one contact further, so every chain is as short as it can be.
+      match (links[touch.a], links[touch.b]) {
+        (some(near), none) if near.hops < hops => links[touch.b] = Link { via: touch.a, hops }
+        (none, some(near)) if near.hops < hops => links[touch.a] = Link { via: touch.b, hops }
+        else => continue
+      }
+    }
+
+    hops += 1
+  }
+
+  Group { heart, touches, links }
+}
+
+pub fn Group.has(self, stem: StemId) -> Bool { @links[stem] is not none }
+
+// The stems from this one to the heart, each touching the next. It's empty for an outsider.
+pub fn Group.chain_from(self, stem: StemId) -> List<StemId> {
+  claim terminates
+  claim result.is_empty() == not @has(stem)
+  claim if @has(stem) { result[0] == stem and result[result.size - 1] == @heart }
+  claim every i in 1..result.size { are_touching(@touches, result[i - 1], result[i]) }
+
+  if not @has(stem) { return [] }
+  var chain: List<StemId> = [stem], last = stem
+  while last != @heart {
+    invariant @has(last) and chain.size > 0 and chain[0] == stem and chain[chain.size - 1] == last
+    invariant every i in 1..chain.size { are_touching(@touches, chain[i - 1], chain[i]) }
+    decreases @links[last]?.hops else 0
+
+    link = @links[last] else panic("a member's link leads to another member")
+    last = link.via
+    chain.push(last)
+  }
+
+  chain
+}
