@@ -1,0 +1,121 @@
+// Where every stem is: in the nest, adrift, sunk or being carried.
+import ./chain { Group, StemId, Touch, are_touching, stem_count }
+
+pub table Place | label: Str {
+  nest          | "In the nest"
+  adrift        | "Adrift"
+  sunk          | "Sunk"
+  carried       | "Carried"
+}
+
+// What can be told of a stem without looking at its neighbors. One that's `moored` is afloat inside
+// the ring of standing reeds, and one that's `afloat` is outside it.
+pub type Situation = moored | afloat | foundered | held
+
+// Being joined to the nest comes first, so a stem that's being tugged counts until it comes free.
+table place_of(is_joined: Bool, situation: Situation) -> Place {
+  true  | _                  => :nest
+  false | :moored or :afloat => :adrift
+  false | :foundered         => :sunk
+  false | :held              => :carried
+}
+
+pub data Tally { nest: Size, adrift: Size, sunk: Size, carried: Size }
+
+pub type Census { nest: Group?, pub readonly places: List<Place> }
+  claim @places.size == stem_count
+  claim every stem: StemId {
+    (@places[stem] == :nest) == (@nest is some(group) and group.has(stem))
+  }
+
+pub fn Census.new(situations: [Situation], touches: [Touch]) -> Census {
+  require situations.size == stem_count
+
+  // A stem is in the nest only by a chain of these contacts, which ends at a moored stem.
+  claim if result.nest is some(group) {
+    group.touches == touches and situations[group.heart] == :moored
+  }
+
+  // Whatever touches the nest is part of it.
+  claim every touch in touches {
+    (result.places[touch.a] == :nest) == (result.places[touch.b] == :nest)
+  }
+
+  // There's a nest for as long as any stem is moored.
+  claim (result.nest is none) == not situations.has(:moored)
+  claim every stem: StemId {
+    place = result.places[stem]
+    place == :nest
+      or ((place == :carried) == (situations[stem] == :held)
+        and (place == :sunk) == (situations[stem] == :foundered))
+  }
+
+  nest = largest_moored_group(situations, touches)
+  places = List.filled_by(
+    stem_count,
+    stem => place_of(nest is some(group) and group.has(stem), situations[stem]),
+  )
+
+  Census { nest, places }
+}
+
+// The group with the most moored stems. Its heart is the first of them.
+fn largest_moored_group(situations: [Situation], touches: [Touch]) -> Group? {
+  require situations.size == stem_count
+
+  var largest: Group? = none, most = 0
+  var is_counted = List.filled(stem_count, false)
+  for heart in 0..stem_count {
+    invariant if largest is none {
+      not situations[..heart].has(:moored) and not is_counted.has(true)
+    }
+
+    if situations[heart] != :moored or is_counted[heart] { continue }
+    group = Group(heart, touches)
+    var size = 0
+    for stem in 0..stem_count {
+      if situations[stem] == :moored and group.has(stem) {
+        is_counted[stem] = true
+        size += 1
+      }
+    }
+
+    if largest is none or size > most { (largest, most) = (group, size) }
+  }
+
+  largest
+}
+
+// The chain of contacts that makes this stem part of the nest, from it to the heart.
+pub fn Census.chain_from(self, stem: StemId) -> List<StemId> {
+  claim result.is_empty() == (@places[stem] != :nest)
+  claim if @nest is some(group) and @places[stem] == :nest {
+    result[0] == stem
+      and result[result.size - 1] == group.heart
+      and every i in 1..result.size { are_touching(group.touches, result[i - 1], result[i]) }
+  }
+
+  group = @nest else return []
+  group.chain_from(stem)
+}
+
+pub fn Census.tally(self) -> Tally {
+  claim result.nest + result.adrift + result.sunk + result.carried == stem_count
+  claim every place: Place { result.of(place) == @places.count(other => other == place) }
+
+  Tally {
+    nest: @places.count(place => place == :nest),
+    adrift: @places.count(place => place == :adrift),
+    sunk: @places.count(place => place == :sunk),
+    carried: @places.count(place => place == :carried),
+  }
+}
+
+pub fn Tally.of(self, place: Place) -> Size {
+  match place {
+    :nest => @nest
+    :adrift => @adrift
+    :sunk => @sunk
+    :carried => @carried
+  }
+}
