@@ -1,0 +1,59 @@
+// The lake's level, its waves and its slow current. Times are in seconds.
+import ./space { Point, point, radius_of, ramp }
+
+// The lake's depth at the nest, in centimeters.
+pub type Depth = Int where 30 <= it <= 80
+
+pub const usual_depth: Depth = 42
+
+// The current keeps whatever floats within about this far of the moorings' middle.
+pub const pool_radius = 72.0
+
+const rise_per_second = 3.5
+const wake_seconds = 9.0
+
+pub data Water {
+  level: F64 = F64(usual_depth),
+  wanted_depth: Depth = usual_depth,
+  time: F64 = 0.0,
+  // When a boat last went by.
+  wake_time: F64? = none,
+}
+
+pub fn Water.advance(edit self, seconds: F64) {
+  most = rise_per_second * seconds
+  @level += (F64(@wanted_depth) - @level).clamp(-most, most)
+  @time += seconds
+  if @wake_time is some(start) and @time - start > wake_seconds { @wake_time = none }
+}
+
+// A second boat has to wait for the first one's wake to pass.
+pub fn Water.send_wake(edit self) {
+  if @wake_time is none { @wake_time = @time }
+}
+
+pub fn Water.height_at(self, place: Point) -> F64 {
+  swell = 0.22 * (0.07 * place.x + 0.03 * place.y - 2.1 * @time).sin()
+    + 0.13 * (0.04 * place.x - 0.11 * place.y - 2.9 * @time).sin()
+
+  @level + swell + @wake_at(place).z
+}
+
+// The current circles the moorings, and gathers strays into a ring of open water.
+pub fn Water.flow_at(self, place: Point) -> Point {
+  radius = max(radius_of(place), 1.0)
+  outward = point(place.x, place.y, 0.0) / radius
+  onward = point(-outward.y, outward.x, 0.0)
+  spread = 2.5 - 6.0 * ramp(radius, 46.0, pool_radius) - 20.0 * ramp(radius, pool_radius, 110.0)
+  current = (onward * 2.2 + outward * spread) * ramp(radius, 24.0, 42.0)
+  current + point(@wake_at(place).x, 0.0, 0.0)
+}
+
+// A wake is a short train of waves that runs along x. This gives its surge as x, and its height as
+// z.
+fn Water.wake_at(self, place: Point) -> Point {
+  start = @wake_time else return space.origin
+  age = @time - start - 1.0 - place.x / 90.0
+  size = ramp(age, 0.0, 1.5) * (1.0 - ramp(age, 3.0, 6.5))
+  point(26.0, 0.0, 4.2) * (size * (age * 6.0).sin())
+}
