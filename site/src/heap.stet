@@ -1,0 +1,38 @@
+// All the rods in the lake, and the step that moves them together.
+import ./contact { Contact }
+import ./rod { Rod }
+import ./water { Water }
+
+pub const step_seconds = 1.0 / 60.0
+
+// Many short moves with one correction each give stiffer stems than one move with many would.
+const substep_count = 8
+
+pub data Heap { rods: List<Rod>, contacts: List<Contact> = [] }
+
+// Begins a step. Between this and `settle`, the bird and the hand add their loads to the nodes.
+pub fn Heap.feel(edit self, water: Water) {
+  for edit rod in @rods { rod.feel(water, step_seconds) }
+}
+
+// Ends a step. Afterward, `contacts` describes the rods as they now lie, apart from the `absent`
+// one.
+pub fn Heap.settle(edit self, absent: Int? = none) {
+  claim @rods.size == old @rods.size
+
+  seconds = step_seconds / F64(substep_count)
+  for _ in 0..substep_count {
+    for edit rod in @rods {
+      rod.coast(seconds)
+      rod.keep_shape()
+    }
+
+    for edit contact in @contacts { contact.resolve(edit @rods) }
+    for edit rod in @rods { rod.come_to_rest(seconds) }
+  }
+
+  for edit contact in @contacts { contact.note_strain(@rods) }
+  var found = contact.find(@rods, step_seconds, absent: absent)
+  contact.keep_grip(edit found, @contacts)
+  @contacts = found
+}
