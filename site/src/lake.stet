@@ -1,0 +1,67 @@
+// The whole scene: the water, the heap that floats in it, and the count of its stems.
+import ./census { Census, Situation }
+import ./chain { StemId, Touch, stem_count }
+import ./contact { touching_gap }
+import ./heap { Heap, step_seconds }
+import ./rod { Rod }
+import ./space { radius_of }
+import ./water { Water }
+import ./weave { egg_count, mooring_radius, reed_count }
+
+pub const first_egg = stem_count + reed_count
+const rod_count = first_egg + egg_count
+
+const settling_steps = 50
+
+pub type Lake { pub readonly water: Water, pub readonly heap: Heap, pub readonly census: Census }
+  // No stem is ever made or lost.
+  claim @heap.rods.size == rod_count
+
+pub fn Lake.new(seed: Int) -> Lake {
+  water = Water {}
+  var heap = Heap { rods: weave.nest(seed, water.level) }
+  for _ in 0..settling_steps {
+    heap.feel(water)
+    heap.settle()
+
+    // Stopping everything dead keeps the stems from springing out as they're eased apart.
+    for edit rod in heap.rods {
+      for edit node in rod.nodes { node.velocity = space.origin }
+    }
+  }
+
+  Lake { water, heap, census: take_census(heap) }
+}
+
+pub fn Lake.step(edit self) {
+  @water.advance(step_seconds)
+  @heap.feel(@water)
+  @heap.settle()
+  @census = take_census(@heap)
+}
+
+pub fn Lake.set_depth(edit self, depth: water.Depth) { @water.wanted_depth = depth }
+
+pub fn Lake.send_wake(edit self) { @water.send_wake() }
+
+fn take_census(heap: Heap) -> Census {
+  Census(List.filled_by(stem_count, stem => situation_of(heap.rods[stem])), touches_in(heap))
+}
+
+fn situation_of(stem: Rod) -> Situation {
+  if stem.is_under_water() and (stem.density() > 1.0 or stem.is_on_bed()) { return :foundered }
+  if radius_of(stem.middle()) < mooring_radius { :moored } else { :afloat }
+}
+
+// Only stems pass on a chain. Two that lean on the same reed or egg aren't joined by it.
+fn touches_in(heap: Heap) -> List<Touch> {
+  var touches = List<Touch>()
+  for found in heap.contacts {
+    if found.gap > touching_gap { continue }
+    a = StemId.of(found.a.rod) else continue
+    b = StemId.of(found.b.rod) else continue
+    if touches.last() != (Touch { a, b }) { touches.push(Touch { a, b }) }
+  }
+
+  touches
+}
