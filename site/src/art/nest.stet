@@ -1,0 +1,85 @@
+// The stems, the eggs and the standing reeds.
+import math { pi }
+
+import ../scene { Stem }
+import ../space { Point, around, ramp, up }
+import ./color { Color, rgb, scatter }
+import ./model { Hoop, Model }
+
+const straws: List<Color> = [
+  rgb(226, 190, 118),
+  rgb(205, 164, 92),
+  rgb(236, 212, 152),
+  rgb(176, 132, 74),
+  rgb(214, 178, 104),
+  rgb(152, 160, 78),
+]
+
+const sodden = rgb(84, 66, 36)
+const shell = rgb(255, 252, 238)
+const stain = rgb(222, 198, 150)
+const reed_green = rgb(126, 152, 70)
+const leaf_green = rgb(98, 138, 66)
+
+// A stem darkens as it soaks, and the heap shades what's low down in it.
+pub fn add_stem(edit model: Model, id: Int, stem: Stem) {
+  straw = straws[id % straws.size].mix(sodden, stem.soak * 0.75)
+  for i in 1..stem.points.size {
+    (from, to) = (stem.points[i - 1], stem.points[i])
+    openness =
+      max(ramp(from.z - model.water.level, -5.0, 11.0), ramp(space.radius_of(from), 16.0, 36.0))
+    light = 0.55 + 0.42 * openness + 0.08 * scatter(id, F64(i))
+    model.stick(from, to, stem.radius, straw * light)
+  }
+}
+
+pub fn add_egg(edit model: Model, ends: (Point, Point)) {
+  axis = (ends.1 - ends.0).normalize_or_zero()
+  side = axis.cross(up(1.0)).normalize_or_zero()
+  hoops = List.filled_by(11, i => {
+    angle = pi * F64(i) / 10.0
+    girth = 2.05 * angle.sin() * (1.0 + 0.1 * angle.cos())
+    Hoop {
+      middle: ends.0.mix(ends.1, 0.5) - axis * (3.0 * angle.cos()),
+      side: side * girth,
+      top: side.cross(axis) * girth,
+    }
+  })
+
+  model.skin(hoops, 14, (_, top) => stain.mix(shell, 0.7 + 0.5 * top))
+}
+
+pub fn add_reed(edit model: Model, id: Int, points: [Point]) {
+  for i in 1..points.size {
+    (from, to) = (points[i - 1], points[i])
+    height = F64(i) / F64(points.size)
+    green = straws[3].mix(reed_green, 0.2 + 1.3 * height) * (0.9 + 0.15 * scatter(id, F64(i)))
+
+    // Short pieces interleave properly with the stems that they pass.
+    for piece in 0..4 {
+      (low, high) = (from.mix(to, F64(piece) / 4.0), from.mix(to, F64(piece + 1) / 4.0))
+      model.stick(low, high, 0.62 - 0.3 * height, green)
+    }
+
+    if i >= 6 { add_leaf(edit model, to, id * 16 + i) }
+  }
+}
+
+// A leaf rises from its joint, arches over and nods in the breeze.
+fn add_leaf(edit model: Model, joint: Point, number: Int) {
+  nod = (model.water.time * 1.3 + F64(number)).sin()
+  bearing = space.bearing_to(joint) + 2.6 * (scatter(number, 1.0) - 0.5) + 0.06 * nod
+  length = 17.0 + 12.0 * scatter(number, 2.0)
+  droop = 0.5 + 0.5 * scatter(number, 3.0) + 0.04 * nod
+  edges = List.filled_by(8, i => {
+    along = F64(i) / 7.0
+    spine = joint + around(bearing, length * along, length * along * (0.9 - droop * along))
+    half = around(bearing + pi / 2.0, 0.7, 0.7) * (pi * along.pow(0.6)).sin()
+    (spine - half, spine + half)
+  })
+
+  for i in 1..edges.size {
+    green = leaf_green.mix(rgb(190, 196, 104), 0.08 * F64(i) + 0.3 * scatter(number, 4.0))
+    model.facet([edges[i - 1].0, edges[i].0, edges[i].1, edges[i - 1].1], green)
+  }
+}

@@ -1,0 +1,63 @@
+// Where the watcher stands, and how a point in the lake gets to a pixel and back.
+import math { pi }
+
+import ./space { Point, around, up }
+import ./water { usual_depth }
+
+const distance = 250.0
+
+// `bearing` is from the nest to the eye, and `tilt` is how far the eye looks down.
+pub data Camera { bearing: F64 = -pi / 2.0, tilt: F64 = 0.42, zoom: F64 = 1.0 }
+
+// A place on the canvas, in CSS pixels. `scale` is how many of them a centimeter takes up there.
+pub data Pixel { x: F64, y: F64, scale: F64 = 1.0 }
+
+// A camera that's been fitted to a canvas, for one frame.
+pub data Lens {
+  width: F64,
+  height: F64,
+  eye: Point,
+  right: Point,
+  upward: Point,
+  forward: Point,
+  // This is level, and points from the nest to the eye.
+  near: Point,
+  middle: Pixel,
+}
+
+// The camera only half follows the lake's level, so that the nest is seen to rise.
+pub fn Camera.lens(self, width: F64, height: F64, level: F64) -> Lens {
+  focus = up(space.mix(F64(usual_depth), level, 0.6) + 4.0)
+  forward = -around(@bearing, @tilt.cos(), @tilt.sin())
+  right = around(@bearing + pi / 2.0, 1.0)
+  Lens {
+    width,
+    height,
+    eye: focus - forward * distance,
+    right,
+    upward: right.cross(forward),
+    forward,
+    near: around(@bearing, 1.0),
+    middle: Pixel {
+      x: width / 2.0,
+      y: height * 0.52,
+      scale: @zoom * min(width / 100.0, height / 108.0),
+    },
+  }
+}
+
+pub fn Lens.project(self, place: Point) -> Pixel {
+  sight = place - @eye
+  scale = @middle.scale * distance / max(sight.dot(@forward), 20.0)
+  Pixel {
+    x: @middle.x + sight.dot(@right) * scale,
+    y: @middle.y - sight.dot(@upward) * scale,
+    scale,
+  }
+}
+
+// The point that's drawn at this pixel, and is as far from the eye as `beside` is.
+pub fn Lens.unproject(self, pixel: Pixel, beside: Point) -> Point {
+  seen = @project(beside)
+  beside + (@right * (pixel.x - seen.x) - @upward * (pixel.y - seen.y)) / seen.scale
+}

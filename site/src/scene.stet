@@ -1,0 +1,35 @@
+// What the page is told of the lake, once a frame.
+import ./census { Place, Tally }
+import ./chain { stem_count }
+import ./lake { Lake, first_egg }
+import ./rod { Rod }
+import ./space { Point }
+import ./water { Water }
+
+pub data Stem { points: List<Point>, radius: F64, soak: F64, place: Place }
+
+pub data Scene {
+  water: Water,
+  stems: List<Stem>,
+  reeds: List<List<Point>>,
+  eggs: List<(Point, Point)>,
+  tally: Tally,
+}
+
+fn points_of(rod: Rod) -> List<Point> { rod.nodes.map(node => node.at) }
+
+pub fn Scene.of(lake: Lake) -> Scene {
+  rods = lake.heap.rods
+  Scene {
+    water: lake.water,
+    stems: List.filled_by(stem_count, id => Stem {
+      points: points_of(rods[id]),
+      radius: rods[id].radius,
+      soak: rods[id].soak,
+      place: lake.census.places[id],
+    }),
+    reeds: rods[stem_count..first_egg].map(reed => points_of(reed)),
+    eggs: rods[first_egg..].map(egg => (egg.nodes[0].at, egg.nodes[1].at)),
+    tally: lake.census.tally(),
+  }
+}
