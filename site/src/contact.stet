@@ -4,7 +4,7 @@ import ./rod { Rod }
 import ./space { Point, origin }
 
 // Wet reeds are rough. A contact slips once the sideways force is this many times the pressure.
-const friction = 1.1
+const friction = 0.8
 
 // Surfaces that are no further apart than this, a millimeter, are touching.
 pub const touching_gap = 0.1

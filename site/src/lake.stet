@@ -2,6 +2,7 @@
 import ./census { Census, Situation }
 import ./chain { StemId, Touch, stem_count }
 import ./contact { touching_gap }
+import ./hand { Hand, Intent }
 import ./heap { Heap, step_seconds }
 import ./rod { Rod }
 import ./space { radius_of }
@@ -13,7 +14,12 @@ const rod_count = first_egg + egg_count
 
 const settling_steps = 50
 
-pub type Lake { pub readonly water: Water, pub readonly heap: Heap, pub readonly census: Census }
+pub type Lake {
+  pub readonly water: Water,
+  pub readonly heap: Heap,
+  pub readonly census: Census,
+  pub readonly hand: Hand = :away,
+}
   // No stem is ever made or lost.
   claim @heap.rods.size == rod_count
 
@@ -30,22 +36,29 @@ pub fn Lake.new(seed: Int) -> Lake {
     }
   }
 
-  Lake { water, heap, census: take_census(heap) }
+  Lake { water, heap, census: take_census(heap, []) }
 }
 
-pub fn Lake.step(edit self) {
+pub fn Lake.step(edit self, intent: Intent = :rest) {
   @water.advance(step_seconds)
   @heap.feel(@water)
+  @hand = @hand.after(intent, edit @heap.rods[..stem_count], @water, step_seconds)
   @heap.settle()
-  @census = take_census(@heap)
+  @census = take_census(@heap, [@hand.held_stem()])
 }
 
 pub fn Lake.set_depth(edit self, depth: water.Depth) { @water.wanted_depth = depth }
 
 pub fn Lake.send_wake(edit self) { @water.send_wake() }
 
-fn take_census(heap: Heap) -> Census {
-  Census(List.filled_by(stem_count, stem => situation_of(heap.rods[stem])), touches_in(heap))
+fn take_census(heap: Heap, held: [StemId?]) -> Census {
+  situations = List.filled_by(stem_count, stem => if held.has(StemId(stem)) {
+    Situation.held
+  } else {
+    situation_of(heap.rods[stem])
+  })
+
+  Census(situations, touches_in(heap))
 }
 
 fn situation_of(stem: Rod) -> Situation {

@@ -8,14 +8,14 @@ pub const gravity = 981.0
 // A stem that's just under the surface takes about this many seconds to get most of the way soaked.
 const soaking_seconds = 150.0
 const drying_seconds = 120.0
-const dry_density = 0.3
+const dry_density = 0.36
 
 const water_drag = 9.0
 const air_drag = 1.5
 const reed_spring = 420.0
 
-// Nothing moves further in a step than contacts are looked for.
-pub const top_speed = 130.0
+// This keeps a stem from jumping through its neighbors.
+pub const top_speed = 200.0
 
 pub data Node {
   at: Point,

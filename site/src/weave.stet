@@ -12,21 +12,21 @@ pub const egg_count = 3
 // Where each standing reed is rooted, as a bearing in degrees and a distance from the middle. Two
 // come up through the rim, and the rest fence it in.
 const moorings: List<(F64, F64)> = [
-  (5.0, 28.0),
-  (45.0, 21.0),
-  (82.0, 29.0),
-  (135.0, 21.0),
-  (172.0, 28.0),
-  (222.0, 28.0),
-  (312.0, 28.0),
+  (2.0, 31.0),
+  (45.0, 23.0),
+  (80.0, 31.0),
+  (135.0, 23.0),
+  (172.0, 31.0),
+  (218.0, 31.0),
+  (318.0, 31.0),
 ]
 
 pub const reed_count = 7
-pub const mooring_radius = 29.0
+pub const mooring_radius = 32.0
 
 pub const stem_nodes = 7
 const stems_in_layer = 11
-const floor_stem_count = 5 * stems_in_layer
+const floor_stem_count = 6 * stems_in_layer
 
 fn between(edit rng: Rng, low: F64, high: F64) -> F64 { space.mix(low, high, rng.float()) }
 
@@ -59,9 +59,9 @@ pub fn nest(seed: Int, level: F64) -> List<Rod> {
 fn floor_stem(edit rng: Rng, number: Int, level: F64) -> Rod {
   (layer, place) = (F64(number / stems_in_layer), number % stems_in_layer)
   bearing = layer * 1.2 + between(edit rng, -0.12, 0.12) + pi * F64(place % 2)
-  offset = F64((place + 1) / 2) * (1.9 + 0.35 * layer) + between(edit rng, -0.4, 0.4)
-  middle = around(bearing, offset, level + 1.0 - 1.1 * layer)
-  places = arc(middle, bearing, between(edit rng, 6.4, 8.0), between(edit rng, 0.0, 0.03))
+  offset = F64((place + 1) / 2) * (1.9 + 0.55 * layer) + between(edit rng, -0.4, 0.4)
+  middle = around(bearing, offset, level + 1.5 - 1.1 * layer)
+  places = arc(middle, bearing, between(edit rng, 7.0, 9.0), 0.02)
   stem(edit rng, places, 0.02, 0.15 + 0.06 * layer)
 }
 
@@ -69,11 +69,11 @@ fn floor_stem(edit rng: Rng, number: Int, level: F64) -> Rod {
 fn rim_stem(edit rng: Rng, number: Int, level: F64) -> Rod {
   bearing = F64(number) * 2.4
   height = F64(number) / F64(stem_count - floor_stem_count)
-  radius = between(edit rng, 14.0, 26.0 - 5.0 * height)
-  middle = around(bearing, radius, level - 6.0 + 12.0 * height)
-  span = between(edit rng, 5.0, 6.8)
-  curl = span / radius * between(edit rng, 0.45, 0.95)
-  places = arc(middle, bearing + between(edit rng, -0.2, 0.2), span, curl)
+  radius = between(edit rng, 16.0, 29.0 - 6.0 * height)
+  middle = around(bearing, radius, level - 6.0 + 11.0 * height)
+  span = between(edit rng, 5.4, 7.6)
+  curl = span / radius * between(edit rng, 0.2, 0.85)
+  places = arc(middle, bearing + between(edit rng, -0.35, 0.35), span, curl)
   stem(edit rng, places, curl, 0.4 * (1.0 - height))
 }
 
