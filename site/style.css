@@ -2,8 +2,155 @@
 
 @palette { color: #1f6f6b; gray: warm }
 
-#lake {
-  display: block;
-  width: 100%;
+:root {
+  --font-heading: "Iowan Old Style", "Palatino Linotype", Palatino, Charter, Georgia, serif;
+  --paper: light-dark(#f7f1e3, #1b2322);
+  --rule: light-dark(#ddd2b8, #34403e);
+}
+
+.is-nest { --tint: #d2a04c }
+.is-adrift { --tint: #4fb0c0 }
+.is-sunk { --tint: #7a6aa8 }
+.is-carried { --tint: #d95f3b }
+
+main {
+  display: grid;
+  grid-template-columns: minmax(0, 1fr) 21rem;
   height: 100dvh;
+  background: var(--paper);
+}
+
+/* The picture */
+
+.stage {
+  position: relative;
+  min-height: 0;
+  background: #103e42;
+}
+
+#lake {
+  position: absolute;
+  inset: 0;
+  width: 100%;
+  height: 100%;
+  touch-action: none;
+  user-select: none;
+}
+
+#lake.holding { cursor: grabbing }
+
+.tools {
+  position: absolute;
+  inset: auto 0.75rem 0.9rem;
+  display: grid;
+  justify-items: center;
+  gap: 0.5rem;
+  pointer-events: none;
+}
+
+.tools .segmented {
+  pointer-events: auto;
+  box-shadow: 0 4px 18px #04202466;
+}
+
+#caption {
+  margin: 0;
+  color: #f3f0e2;
+  text-align: center;
+  text-shadow: 0 1px 4px #042024;
+}
+
+/* The notebook */
+
+.notebook {
+  display: flex;
+  flex-direction: column;
+  gap: 0.9rem;
+  padding: 1.25rem 1.5rem;
+  overflow-y: auto;
+}
+
+.notebook h1 {
+  font-size: 1.75rem;
+  font-weight: 600;
+}
+
+.notebook p { margin: 0 }
+
+.notebook header p {
+  margin-top: 0.3rem;
+  color: var(--muted-foreground);
+}
+
+.notebook section {
+  display: grid;
+  gap: 0.55rem;
+  padding-top: 0.8rem;
+  border-top: 1px solid var(--rule);
+}
+
+.notebook h2 {
+  display: flex;
+  align-items: baseline;
+  justify-content: space-between;
+  font-size: 1.1rem;
+}
+
+.notebook h2 label { font: inherit }
+
+.notebook h2 :is(span, output) {
+  font: 0.875rem var(--font-sans);
+  color: var(--muted-foreground);
+}
+
+.actions {
+  display: grid;
+  grid-template-columns: auto auto;
+  gap: 0.5rem;
+}
+
+.bar {
+  display: flex;
+  height: 0.6rem;
+  border-radius: 1rem;
+  overflow: hidden;
+}
+
+.bar div { background: var(--tint) }
+
+.tally {
+  display: flex;
+  justify-content: space-between;
+  margin: 0;
+}
+
+.tally dt {
+  font-size: 0.8rem;
+  color: var(--muted-foreground);
+}
+
+.tally dt::before {
+  content: "";
+  display: inline-block;
+  width: 0.5rem;
+  height: 0.5rem;
+  margin-right: 0.3rem;
+  border-radius: 50%;
+  background: var(--tint);
+}
+
+.tally dd {
+  margin: 0;
+  font: 1.5rem var(--font-heading);
+  font-variant-numeric: lining-nums tabular-nums;
+}
+
+@media (max-width: 46rem) {
+  main {
+    grid-template: min(62dvh, 125vw) auto / minmax(0, 1fr);
+    height: auto;
+    min-height: 100dvh;
+  }
+
+  #caption { font-size: 0.8rem }
 }

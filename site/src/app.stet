@@ -1,5 +1,6 @@
 import site
 
+import ./notebook { Notebook }
 import ./stage { Stage }
 
 const config = site.Config { base: "./", wasm: ["site/src/engine"] }
@@ -7,5 +8,6 @@ const config = site.Config { base: "./", wasm: ["site/src/engine"] }
 view Page() {
   <main>
     <Stage/>
+    <Notebook/>
   </main>
 }

@@ -1,15 +1,100 @@
-import test_tabs { css, open_tab, wait }
+import test_tabs { BrowserTab, becomes_true, css, open_blank_tab, wait }
 
 with test_tabs
 
 const lake = css("#lake")
 
-test "a straw-colored nest is painted on green water" {
-  tab = open_tab("/")
-  tab.resize(1000, 800)
-  wait(200ms)
-  water = tab.color_at(lake, 60.0, 600.0)
-  expect water.g > water.r + 20
-  straws = List.filled_by(20, i => tab.color_at(lake, 400.0 + 10.0 * F64(i), 440.0))
-  expect straws.count(color => color.r > color.b + 20) >= 12
+// The canvas is 664 by 640 pixels. Ten frames a second is the least at which the lake keeps time.
+fn open_lake(has_touch: Bool = false) -> BrowserTab {
+  tab = open_blank_tab()
+  if has_touch { tab.add_touch_screen() }
+  tab.resize(1000, 640)
+  tab.set_frame_rate(10)
+  tab.visit("/")
+  wait(500ms)
+  tab
+}
+
+// The figures for in the nest, adrift, sunk and carried, which always have to come to 170.
+fn tally(tab: BrowserTab) -> List<Int> {
+  figures = tab.texts(css(".tally dd")).map(text => text.to_int() else panic("that isn't a number"))
+  expect figures.size == 4 and figures.sum() == 170
+  figures
+}
+
+fn carried(tab: BrowserTab) -> Int { tally(tab)[3] }
+
+// The middle one of the rows in which the nest's straw is painted.
+fn nest_row(tab: BrowserTab) -> F64 {
+  rows = List.filled_by(40, i => 150.0 + 8.0 * F64(i)).filter(y => {
+    [290.0, 332.0, 370.0].count(x => is_straw(tab.color_at(lake, x, y))) >= 2
+  })
+
+  expect rows.size >= 5
+  rows[rows.size / 2]
+}
+
+fn is_straw(color: test_tabs.TestColor) -> Bool {
+  color.r > color.g > color.b and color.r * 2 > color.b * 3
+}
+
+// Stems are long, so this goes past the canvas's edge to get one's tail clear of the nest.
+fn pull_out_a_stem(tab: BrowserTab) {
+  tab.point_at(lake, 332.0, 370.0)
+  tab.pointer_down()
+  tab.point_at(lake, 780.0, 120.0)
+  wait(3s)
+}
+
+test "a stem that's dragged out is carried, and then adrift" {
+  tab = open_lake()
+  expect tab.texts(css(".tally dt")) == ["In the nest", "Adrift", "Sunk", "Carried"]
+  expect carried(tab) == 0
+  pull_out_a_stem(tab)
+  expect carried(tab) == 1
+  adrift = tally(tab)[1]
+  tab.pointer_up()
+  wait(500ms)
+  expect carried(tab) == 0 and tally(tab)[1] == adrift + 1
+}
+
+test "the nest is painted higher once the lake has risen" {
+  tab = open_lake()
+  before = nest_row(tab)
+  tab.type("Lake depth", "70")
+  expect tab.texts(css("output")) == ["70 cm"]
+  wait(9s)
+  expect 35.0 < before - nest_row(tab) < 90.0
+}
+
+test "an interrupted touch drops the stem, and a second finger doesn't" {
+  tab = open_lake(has_touch: true)
+  tab.finger_down(lake, 332.0, 370.0)
+  tab.finger_move(lake, 780.0, 120.0)
+  wait(3s)
+  tab.finger_down(lake, 300.0, 350.0, finger: 2)
+  tab.finger_up(finger: 2)
+  wait(300ms)
+  expect carried(tab) == 1
+  tab.cancel_touch()
+  wait(300ms)
+  expect carried(tab) == 0
+}
+
+test "only one wake passes at a time" {
+  tab = open_lake()
+  tab.click("Send a wake")
+  wait(8s)
+  expect tab.is_disabled("Send a wake")
+  expect becomes_true(2s, () => tab.is_enabled("Send a wake"))
+}
+
+test "a new nest starts whole and in calm water, even in the middle of a pull" {
+  tab = open_lake()
+  tab.type("Lake depth", "55")
+  tab.click("Send a wake")
+  pull_out_a_stem(tab)
+  tab.press_in("New nest", "enter")
+  wait(500ms)
+  expect carried(tab) == 0 and tab.value("Lake depth") == "42" and tab.is_enabled("Send a wake")
 }

@@ -61,3 +61,17 @@ pub fn Lens.unproject(self, pixel: Pixel, beside: Point) -> Point {
   seen = @project(beside)
   beside + (@right * (pixel.x - seen.x) - @upward * (pixel.y - seen.y)) / seen.scale
 }
+
+// The point at this height that's drawn at this pixel. There's none above the horizon.
+pub fn Lens.at_height(self, pixel: Pixel, height: F64) -> Point? {
+  sight = @unproject(pixel, @eye + @forward * distance) - @eye
+  if sight.z > -1.0 { return none }
+  @eye + sight * ((height - @eye.z) / sight.z)
+}
+
+// Follows a drag of so many pixels, and a pinch.
+pub fn Camera.turn(edit self, across: F64, down: F64, scale: F64 = 1.0) {
+  @bearing -= across * 0.006
+  @tilt = (@tilt + down * 0.004).clamp(0.26, 1.0)
+  @zoom = (@zoom * scale).clamp(0.7, 2.2)
+}

@@ -1,6 +1,7 @@
 // What the page is told of the lake, once a frame.
 import ./census { Place, Tally }
 import ./chain { stem_count }
+import ./hand { Hand }
 import ./lake { Lake, first_egg }
 import ./rod { Rod }
 import ./space { Point }
@@ -14,6 +15,7 @@ pub data Scene {
   reeds: List<List<Point>>,
   eggs: List<(Point, Point)>,
   tally: Tally,
+  hand: Hand,
 }
 
 fn points_of(rod: Rod) -> List<Point> { rod.nodes.map(node => node.at) }
@@ -31,5 +33,6 @@ pub fn Scene.of(lake: Lake) -> Scene {
     reeds: rods[stem_count..first_egg].map(reed => points_of(reed)),
     eggs: rods[first_egg..].map(egg => (egg.nodes[0].at, egg.nodes[1].at)),
     tally: lake.census.tally(),
+    hand: lake.hand,
   }
 }

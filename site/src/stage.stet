@@ -1,8 +1,11 @@
 // The canvas, and the loop that keeps it painted.
 import browser
+import icons { Icon }
 
 import ./art/picture
 import ./engine
+import ./gesture { Tool }
+import ./pointer
 import ./state
 
 // Past this, more pixels cost more time than they're worth.
@@ -10,11 +13,12 @@ const most_pixel_ratio = 2.0
 
 fn animate(canvas: HTMLCanvasElement) {
   pen = canvas.get_context("2d") else return
-  var running = engine.start(Random.below(1_000_000))
+  pointer.let_go()
+  var running = engine.start(state.seed)
   var last_frame = await Window.next_frame()
   loop {
     now = await Window.next_frame()
-    state.advance(edit running, (now - last_frame) / 1000.0)
+    state.advance(edit running, pointer.intent(), (now - last_frame) / 1000.0)
     last_frame = now
     paint(canvas, pen)
   }
@@ -34,14 +38,36 @@ fn paint(canvas: HTMLCanvasElement, pen: CanvasRenderingContext2D) {
   }
 
   pen.set_transform(F64(across) / width, 0, 0, F64(down) / height, 0, 0)
-  picture.paint(pen, state.viewpoint.lens(width, height, scene.water.level), scene)
+  pointer.fit(width, height)
+  picture.paint(pen, pointer.lens, scene)
 }
 
 pub view Stage() {
-  <canvas
-    id="lake"
-    role="img"
-    aria-label="A grebe's nest"
-    on.mount={await animate(element)}
-  ></canvas>
+  <section class="stage" aria-label="The lake">
+    <canvas
+      id="lake"
+      key={state.seed}
+      class.holding={pointer.is_holding}
+      role="img"
+      aria-label="A grebe's nest, afloat among standing reeds"
+      on.mount={await animate(element)}
+      on.pointerdown={pointer.press(event)}
+      on.pointermove={pointer.move(event)}
+      on.pointerup={pointer.lift(event)}
+      on.pointercancel={pointer.lift(event)}
+      on.pointerleave={pointer.leave()}
+      on.wheel={pointer.wheel(event)}
+    ></canvas>
+    <div class="tools">
+      <div class="segmented" role="group" aria-label="Your hand">
+        for tool in Tool.all {
+          <button aria-pressed={tool == pointer.tool} on.click={pointer.choose(tool)}>
+            <Icon name={if tool == :pull { icons.hand_grab } else { icons.arrow_down_to_line }}/>
+            {tool.label}
+          </button>
+        }
+      </div>
+      <p id="caption">{pointer.tool.hint}</p>
+    </div>
+  </section>
 }

@@ -1,21 +1,38 @@
 // What the watcher has asked of the lake, and the latest scene from it.
-import ./camera { Camera, Lens }
-import ./engine { Engine }
+import ./engine { Engine, Orders }
+import ./hand { Intent }
 import ./heap { step_seconds }
 import ./scene { Scene }
+import ./water { Depth, usual_depth }
 
 // A hidden tab gets no frames, so a long gap counts as a short one.
 const longest_frame = 0.1
 
 var seconds_owed = 0.0
+var wants_wake = false
 
+pub var seed = Random.below(1_000_000)
+pub var depth: Depth = usual_depth
 pub var latest: Scene? = none
-pub var viewpoint = Camera {}
+
+pub live has_wake = @wants_wake or (@latest is some(scene) and scene.water.wake_time is not none)
+
+pub fn set_depth(wanted: Depth) { @depth = wanted }
+
+pub fn send_wake() { @wants_wake = true }
+
+pub fn start_again() {
+  @seed += 1
+  @depth = usual_depth
+  @wants_wake = false
+}
 
 // The lake moves in fixed steps, whatever the screen's rate is.
-pub fn advance(edit running: Engine, seconds: F64) {
+pub fn advance(edit running: Engine, intent: Intent, seconds: F64) {
   @seconds_owed += min(seconds, longest_frame)
   steps = (@seconds_owed / step_seconds).round().to_int_clamped(0, 100)
   @seconds_owed -= F64(steps) * step_seconds
-  @latest = engine.advance(edit running, steps)
+  @latest =
+    engine.advance(edit running, Orders { intent, depth: @depth, sends_wake: @wants_wake }, steps)
+  @wants_wake = false
 }
