@@ -4,8 +4,10 @@ import ./chain { StemId, Touch, stem_count }
 import ./contact { touching_gap }
 import ./hand { Hand, Intent }
 import ./heap { Heap, step_seconds }
+import ./rim { Rim }
 import ./rod { Rod }
-import ./space { radius_of }
+import ./space { Point, radius_of }
+import ./survey
 import ./water { Water }
 import ./weave { egg_count, mooring_radius, reed_count }
 
@@ -50,6 +52,18 @@ pub fn Lake.step(edit self, intent: Intent = :rest) {
 pub fn Lake.set_depth(edit self, depth: water.Depth) { @water.wanted_depth = depth }
 
 pub fn Lake.send_wake(edit self) { @water.send_wake() }
+
+// Where each standing reed comes through the surface.
+pub fn Lake.moorings(self) -> List<Point> {
+  @heap.rods[stem_count..first_egg].map(reed => {
+    nodes_up = (@water.level / reed.span).clamp(0.0, F64(reed.nodes.size) - 1.001)
+    reed.along(nodes_up.floor().to_int_clamped(0, reed.nodes.size), nodes_up.floor_mod(1.0))
+  })
+}
+
+pub fn Lake.rim(self) -> Rim {
+  survey.measure(@heap.rods[..stem_count], @census.places, @moorings(), @hand.place(), @water.level)
+}
 
 fn take_census(heap: Heap, held: [StemId?]) -> Census {
   situations = List.filled_by(stem_count, stem => if held.has(StemId(stem)) {

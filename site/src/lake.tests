@@ -66,3 +66,11 @@ test "the rim goes under where it's pressed, the far side lifts, and it bobs up 
   lake.wait(3)
   expect lake.height_near(near) > 2.0
 }
+
+test "a new nest's rim is dry all round, and reeds stand in two parts of it" {
+  var lake = Lake(each(1, 2, 3))
+  lake.wait(1)
+  parts = lake.rim().parts
+  expect parts.all(part => 30 < part.height < 200)
+  expect List.filled_by(16, id => id).filter(id => parts[id].access != :reachable) == [2, 6]
+}
