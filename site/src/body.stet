@@ -1,0 +1,115 @@
+// How the grebe gets about: she swims, dives, clambers over the heap and stretches her neck.
+import ./heap { step_seconds }
+import ./rod { Rod, gravity }
+import ./space { Point, around, at_height, limited, radius_of, ramp, turn_between }
+import ./weight
+
+pub const body_weight = 85.0 * gravity
+
+// Her underside is this far below the surface when she swims.
+const draft = 4.5
+
+// She dives and surfaces at least this far out, so as to clear the nest.
+const open_water = 46.0
+
+// Her bill can reach this far from the middle of her body.
+pub const neck_reach = 27.0
+
+const swimming_speed = 38.0
+const clambering_speed = 19.0
+const diving_speed = 26.0
+const turning_speed = 3.4
+const bill_speed = 70.0
+const reed_clearance = 6.5
+
+// `at` is the middle of her underside, and `bill` is the tip of her bill.
+pub data Body {
+  at: Point,
+  heading: F64,
+  bill: Point,
+  is_diving: Bool = false,
+  // How far she went in the last step.
+  stride: Point = space.origin,
+}
+
+pub fn Body.new(at: Point, heading: F64) -> Body {
+  Body { at, heading, bill: at + resting_bill(heading) }
+}
+
+fn resting_bill(heading: F64) -> Point { around(heading, 22.0, 27.0) }
+
+pub fn Body.distance_to(self, place: Point) -> F64 { radius_of(place - @at) }
+
+// Turns a little toward a place, and returns how far she still has to turn.
+pub fn Body.face(edit self, place: Point) -> F64 {
+  turn = turn_between(@heading, space.bearing_to(place - @at))
+  most = turning_speed * step_seconds
+  @heading += (turn * 0.15).clamp(-most, most)
+  turn.abs()
+}
+
+// Moves a little toward a place without turning, as she does when she shuffles on the nest.
+pub fn Body.sidle(edit self, place: Point, speed: F64 = clambering_speed * 0.6) {
+  @stride = limited(at_height(place - @at, 0.0) * 0.1, speed * step_seconds)
+  @at += @stride
+}
+
+// Goes a little way toward a place, head first, slipping round any reed that's in the way.
+pub fn Body.travel(edit self, place: Point, reeds: [Point]) {
+  is_under_way = 1.0 - ramp(@face(place), 0.3, 1.3)
+  afloat = if @is_diving { 1.0 } else { ramp(radius_of(@at), 26.0, 42.0) }
+  speed = space.mix(clambering_speed, swimming_speed, afloat) * is_under_way
+  @stride = around(@heading, speed * step_seconds)
+  for reed in reeds {
+    away = at_height(@at - reed, 0.0)
+    if away.length() > reed_clearance or away.dot(@stride) >= 0.0 { continue }
+    aside = space.up(1.0).cross(away).normalize_or_zero()
+    @stride = aside * (speed * step_seconds).copysign(aside.dot(@stride))
+  }
+
+  @at += @stride
+}
+
+// Heads for open water, and there dives or surfaces. Returns true once she's at that depth.
+pub fn Body.change_depth(edit self, depth: F64?, level: F64, reeds: [Point]) -> Bool {
+  if not @is_diving and depth is none { return true }
+  is_under_nest = @is_diving and depth is some(deep) and @at.z < max(deep + 3.0, level - 26.0)
+  if not is_under_nest and radius_of(@at) < open_water {
+    outward = if radius_of(@at) < 15.0 { @heading } else { space.bearing_to(@at) }
+    @travel(around(outward, open_water + 20.0), reeds)
+    return false
+  }
+
+  most = diving_speed * step_seconds
+  rise = ((depth else level - draft) - @at.z).clamp(-most, most)
+  @at.z += rise
+  @stride.z = rise
+  @is_diving = depth is not none or rise > most / 2.0
+  is_under_nest
+}
+
+// Moves her bill toward a place, as far as her neck allows, or else back to where she holds it.
+pub fn Body.stretch(edit self, place: Point?) {
+  at_rest = if @is_diving {
+    around(@heading, 31.0, 7.0 + @stride.z * 20.0)
+  } else {
+    resting_bill(@heading)
+  }
+
+  wanted = if place is some(aim) { aim - @at } else { at_rest }
+  @bill += @stride
+  @bill += limited((@at + wanted - @bill) * 0.2, bill_speed * step_seconds)
+
+  // Her head swings round with her body, and never goes behind it.
+  held = @bill - @at
+  swing = turn_between(@heading, space.bearing_to(held)).clamp(-0.9, 0.9)
+  reach = radius_of(held).clamp(15.0, neck_reach + 5.0)
+  @bill = @at + around(@heading + swing, reach, held.z.clamp(-20.0, 30.0))
+}
+
+// Rests her weight on the stems that are under her. The lake takes whatever they don't.
+pub fn Body.bear_down(edit self, edit stems: [Rod], surface: F64) {
+  if @is_diving { return }
+  support = weight.bear_down(edit stems, @at, body_weight, surface - draft)
+  @at.z = space.mix(@at.z, support, 0.25)
+}
