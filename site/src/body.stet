@@ -2,9 +2,10 @@
 import ./heap { step_seconds }
 import ./rod { Rod, gravity }
 import ./space { Point, around, at_height, limited, radius_of, ramp, turn_between }
+import ./weave
 import ./weight
 
-pub const body_weight = 85.0 * gravity
+pub const body_weight = 65.0 * gravity
 
 // Her underside is this far below the surface when she swims.
 const draft = 4.5
@@ -76,7 +77,7 @@ pub fn Body.change_depth(edit self, depth: F64?, level: F64, reeds: [Point]) -> 
   is_under_nest = @is_diving and depth is some(deep) and @at.z < max(deep + 3.0, level - 26.0)
   if not is_under_nest and radius_of(@at) < open_water {
     outward = if radius_of(@at) < 15.0 { @heading } else { space.bearing_to(@at) }
-    @travel(around(outward, open_water + 20.0), reeds)
+    @travel(@at + around(outward, 20.0), reeds)
     return false
   }
 
@@ -112,4 +113,19 @@ pub fn Body.bear_down(edit self, edit stems: [Rod], surface: F64) {
   if @is_diving { return }
   support = weight.bear_down(edit stems, @at, body_weight, surface - draft)
   @at.z = space.mix(@at.z, support, 0.25)
+}
+
+// Holds a stem crosswise in her bill. Its ends are held more loosely, so they sway.
+pub fn Body.carry(self, edit stem: Rod) {
+  // Water streams out of one that she's brought up from the bed, or it would only sink again.
+  if not @is_diving and stem.density() > 0.8 {
+    stem.soak = max(stem.soak - 0.3 * step_seconds, 0.0)
+  }
+
+  curl = if stem.kind is :stem(own, _) { own } else { 0.0 }
+  held = weave.arc(@bill, space.bearing_to(@bill - @at), stem.span, curl)
+  for i, edit node in stem.nodes {
+    firmness = if i == held.size / 2 { 1500.0 } else { 350.0 }
+    node.load = limited(held[i] - node.at, 6.0) * firmness - node.velocity * 25.0
+  }
 }

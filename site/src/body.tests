@@ -41,3 +41,11 @@ test "her bill gets to what's near, and stops short of what's far" {
   for _ in 0..90 { body.stretch(point(90.0, 0.0, level)) }
   expect body.bill.x <= 32.0
 }
+
+test "she leaves the nest to dive, and doesn't circle, even if she starts out side on" (
+  heading: u8,
+) {
+  var body = swimming_at(10.0, 0.0, heading: F64(heading))
+  for _ in 0..400 { _ = body.change_depth(3.0, level, []) }
+  expect body.is_diving
+}

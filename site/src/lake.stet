@@ -1,11 +1,12 @@
 // The whole scene: the water, the heap that floats in it, and the count of its stems.
+import ./bird { Bird, Outlook, Patch }
 import ./census { Census, Situation }
 import ./chain { StemId, Touch, stem_count }
 import ./contact { touching_gap }
 import ./hand { Hand, Intent }
 import ./heap { Heap, step_seconds }
 import ./rim { Rim }
-import ./rod { Rod }
+import ./rod { Rod, gravity }
 import ./space { Point, radius_of }
 import ./survey
 import ./water { Water }
@@ -20,7 +21,9 @@ pub type Lake {
   pub readonly water: Water,
   pub readonly heap: Heap,
   pub readonly census: Census,
+  pub readonly bird: Bird,
   pub readonly hand: Hand = :away,
+  pub readonly patch_count: Int = 0,
 }
   // No stem is ever made or lost.
   claim @heap.rods.size == rod_count
@@ -38,15 +41,58 @@ pub fn Lake.new(seed: Int) -> Lake {
     }
   }
 
-  Lake { water, heap, census: take_census(heap, []) }
+  Lake { water, heap, census: take_census(heap, []), bird: Bird(water.level) }
 }
 
-pub fn Lake.step(edit self, intent: Intent = :rest) {
+// Moves everything on by one step. Returns the patch if the bird lays a stem.
+pub fn Lake.step(edit self, intent: Intent = :rest) -> ignorable Patch? {
   @water.advance(step_seconds)
   @heap.feel(@water)
-  @hand = @hand.after(intent, edit @heap.rods[..stem_count], @water, step_seconds)
-  @heap.settle()
-  @census = take_census(@heap, [@hand.held_stem()])
+  patch = @bird.advance(Outlook {
+    stems: @heap.rods[..stem_count],
+    places: @census.places,
+    rim: @rim(),
+    reeds: @moorings(),
+    hand: @hand,
+    level: @water.level,
+  })
+
+  // What's in her bill is hers.
+  carried = @bird.carried_stem()
+  allowed = if intent is :pull(grip, _) and carried == grip.stem { Intent.rest } else { intent }
+  @hand = @hand.after(allowed, edit @heap.rods[..stem_count], @water, step_seconds)
+  feel_bird(edit @heap.rods, edit @bird, @water)
+
+  @heap.settle(absent: carried)
+  @census = take_census(@heap, [@hand.held_stem(), carried])
+  if patch is not none { @patch_count += 1 }
+  patch
+}
+
+// Loads the rods with the bird's weight, and with whatever her bill is doing.
+fn feel_bird(edit rods: [Rod], edit bird: Bird, water: Water) {
+  bird.body.bear_down(edit rods[..stem_count], water.height_at(bird.body.at))
+  match bird.errand {
+    :bringing(stem) | :patching(stem) => bird.body.carry(edit rods[stem])
+    :tucking(stem) => {
+      for edit node in rods[stem].nodes { node.load.z -= 1.5 * gravity }
+    }
+    else => {}
+  }
+
+  if bird.is_shuffling() {
+    for edit egg in rods[first_egg..] { roll_inward(edit egg, water.level) }
+  }
+}
+
+// An egg that's gone under, or over the rim, is past saving.
+fn roll_inward(edit egg: Rod, level: F64) {
+  radius = radius_of(egg.middle())
+  if radius < 4.5 or radius > mooring_radius or egg.middle().z < level - 4.0 { return }
+  for edit node in egg.nodes {
+    inward = space.at_height(node.at, 0.0) * (-14.0 / radius)
+    node.load += space.up(1.7 * gravity) + (inward - node.velocity) * 110.0
+  }
 }
 
 pub fn Lake.set_depth(edit self, depth: water.Depth) { @water.wanted_depth = depth }

@@ -74,3 +74,106 @@ test "a new nest's rim is dry all round, and reeds stand in two parts of it" {
   expect parts.all(part => 30 < part.height < 200)
   expect List.filled_by(16, id => id).filter(id => parts[id].access != :reachable) == [2, 6]
 }
+
+// Waits for the bird's next patch, and checks it against the rim as it was just before.
+fn Lake.next_patch(edit self, intent: Intent = :rest) -> Patch {
+  for _ in 0..30 * 60 {
+    parts = copy @rim().parts
+    patch = @step(intent: intent) else continue
+    expect parts[patch.part].access == :reachable
+    expect parts.all(part => part.access != :reachable or part.height >= parts[patch.part].height)
+
+    laid_at = @heap.rods[patch.stem].middle()
+    expect radius_of(laid_at - around(F64(patch.part) * 22.5.to_radians(), 21.0)) < 4.5
+    return patch
+  }
+
+  panic("she didn't patch within half a minute")
+}
+
+// Puts a stem on the bed, as if it had rotted and sunk there.
+fn Lake.sink(edit self, stem: StemId, place: Point) {
+  sunk = Rod.through(:stem(0.0, 1.3), weave.arc(space.at_height(place, 0.5), 0.0, 6.0, 0.0), 0.5)
+  @heap.rods[stem] = Rod { ..sunk, soak: 1.0 }
+  @heap.contacts.clear()
+}
+
+test "she brings in the first strays one by one, and each stays in the nest" {
+  set_time_limit(120s)
+  var lake = Lake(each(1, 2))
+  expect lake.census.tally().adrift == 4
+  for _ in 0..4 {
+    patch = lake.next_patch()
+    lake.wait(2)
+    expect lake.census.places[patch.stem] == :nest
+  }
+
+  expect lake.patch_count == 4 and lake.freeboard() > 2.0
+}
+
+test "she patches a breach, wherever it is" {
+  set_time_limit(120s)
+  var lake = Lake(1)
+  breach = each(0, 9, 12)
+  for stem in 66..166 {
+    is_in_breach =
+      lake.heap.rods[stem].nodes.any(node => radius_of(node.at - survey.spot_of(breach)) < 7.0)
+    if is_in_breach { lake.sink(stem, around(F64(stem), 70.0)) }
+  }
+
+  expect (lake.next_patch().part - breach + 1).floor_mod(16) <= 2
+}
+
+test "she moves away from a hand, and doesn't patch near it, though the rim is lowest there" {
+  set_time_limit(120s)
+  var lake = Lake(1)
+  pressed = survey.spot_of(4)
+  lake.wait(2, intent: :press(pressed))
+  expect lake.bird.body.distance_to(pressed) > 24.0
+  expect lake.next_patch(intent: :press(pressed)).part is not 2..=6
+  expect lake.rim().parts[4].height < lake.rim().parts[lake.bird.part].height
+}
+
+test "she dives for sunk stems, even right under the nest of a shallow or a deep lake" {
+  set_time_limit(120s)
+  var lake = Lake(1)
+  lake.set_depth(each(30, 80))
+  for stem in 166..170 { lake.sink(stem, around(F64(stem), F64(stem - 166) * 8.0)) }
+  lake.wait(1)
+  expect lake.census.tally().sunk == 4
+  for _ in 0..2 { expect lake.next_patch().stem >= 166 }
+}
+
+test "the stem in her bill is carried, and the hand can't take it from her" {
+  set_time_limit(120s)
+  var lake = Lake(1)
+  while lake.bird.carried_stem() is none { lake.step() }
+  stem = lake.bird.carried_stem() else panic("she has one")
+  lake.pull(stem, around(0.0, 80.0, 80.0), 1)
+  expect lake.hand == :away and lake.census.places[stem] == :carried
+  expect (lake.heap.rods[stem].middle() - lake.bird.body.bill).length() < 5.0
+}
+
+test "with every stem sunk, she begins a new nest" {
+  set_time_limit(120s)
+  var lake = Lake(1)
+  for stem in 0..stem_count { lake.sink(stem, around(F64(stem), 40.0 + F64(stem) * 0.4)) }
+  lake.wait(1)
+  expect lake.census.tally() == census.Tally { nest: 0, adrift: 0, sunk: stem_count, carried: 0 }
+  patch = lake.next_patch()
+  lake.step()
+  expect lake.census.places[patch.stem] == :nest
+}
+
+test "with nothing to fetch she works her way round the eggs" {
+  set_time_limit(120s)
+  var lake = Lake(1), quarters = Set<Int>()
+  for _ in 0..4 { _ = lake.next_patch() }
+  for _ in 0..6 {
+    lake.wait(6)
+    seat = space.bearing_to(lake.bird.body.at)
+    if lake.bird.errand == :brooding { quarters.add(rim.part_at(seat) / 4) }
+  }
+
+  expect quarters.size >= 2
+}

@@ -1,6 +1,8 @@
 // The nest's rim as the bird judges it, and the rule by which she chooses where to patch.
 import math { tau }
 
+import ./space
+
 pub const part_count = 16
 
 // Parts are numbered counterclockwise, seen from above, and part 0 lies along the x axis.
@@ -40,4 +42,14 @@ pub fn Rim.lowest_reachable(self, facing: PartId) -> PartId? {
   }
 
   lowest
+}
+
+// The bearing toward which the rim tilts up. A gap only counts as a low place, however deep it is.
+pub fn Rim.high_side(self) -> F64 {
+  var sum = space.origin
+  for id in 0..part_count {
+    sum += space.around(bearing_of(id), F64(max(@parts[id].height, -50)))
+  }
+
+  space.bearing_to(sum)
 }

@@ -28,3 +28,9 @@ test "a bearing falls in the nearest part, however many turns it has made" {
   expect part_at(0.19) == 0 and part_at(0.2) == 1 and part_at(-0.2) == 15
   for part in 0..part_count { expect part_at(bearing_of(part) - 3.0 * tau) == part }
 }
+
+test "the high side is across from a low part" {
+  var rim = level_rim()
+  rim.parts[12].height = 0
+  expect part_at(rim.high_side()) == 4
+}

@@ -6,9 +6,9 @@ import ./water { Water }
 pub const gravity = 981.0
 
 // A stem that's just under the surface takes about this many seconds to get most of the way soaked.
-const soaking_seconds = 150.0
+const soaking_seconds = 200.0
 const drying_seconds = 120.0
-const dry_density = 0.36
+const dry_density = 0.33
 
 const water_drag = 9.0
 const air_drag = 1.5

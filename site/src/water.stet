@@ -7,7 +7,7 @@ pub type Depth = Int where 30 <= it <= 80
 pub const usual_depth: Depth = 42
 
 // The current keeps whatever floats within about this far of the moorings' middle.
-pub const pool_radius = 72.0
+pub const pool_radius = 76.0
 
 const rise_per_second = 3.5
 const wake_seconds = 9.0
@@ -44,8 +44,8 @@ pub fn Water.flow_at(self, place: Point) -> Point {
   radius = max(radius_of(place), 1.0)
   outward = point(place.x, place.y, 0.0) / radius
   onward = point(-outward.y, outward.x, 0.0)
-  spread = 2.5 - 6.0 * ramp(radius, 46.0, pool_radius) - 20.0 * ramp(radius, pool_radius, 110.0)
-  current = (onward * 2.2 + outward * spread) * ramp(radius, 24.0, 42.0)
+  spread = 2.5 - 6.0 * ramp(radius, 52.0, pool_radius) - 20.0 * ramp(radius, pool_radius, 110.0)
+  current = (onward * 2.2 + outward * spread) * ramp(radius, 28.0, 42.0)
   current + point(@wake_at(place).x, 0.0, 0.0)
 }
 

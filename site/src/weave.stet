@@ -25,8 +25,10 @@ pub const reed_count = 7
 pub const mooring_radius = 32.0
 
 pub const stem_nodes = 7
+const stray_count = 4
 const stems_in_layer = 11
 const floor_stem_count = 6 * stems_in_layer
+const rim_stem_count = stem_count - floor_stem_count - stray_count
 
 fn between(edit rng: Rng, low: F64, high: F64) -> F64 { space.mix(low, high, rng.float()) }
 
@@ -36,16 +38,9 @@ pub fn nest(seed: Int, level: F64) -> List<Rod> {
 
   var rng = random.new(seed)
   var rods = List<Rod>()
-  for i in 0..stem_count {
-    rods.push(
-      if i < floor_stem_count {
-        floor_stem(edit rng, i, level)
-      } else {
-        rim_stem(edit rng, i - floor_stem_count, level)
-      }
-    )
-  }
-
+  for i in 0..floor_stem_count { rods.push(floor_stem(edit rng, i, level)) }
+  for i in 0..rim_stem_count { rods.push(rim_stem(edit rng, i, level)) }
+  for i in 0..stray_count { rods.push(stray_stem(edit rng, i, level)) }
   for i in 0..reed_count {
     rods.push(reed(edit rng, moorings[i].0.to_radians(), moorings[i].1))
   }
@@ -60,7 +55,7 @@ fn floor_stem(edit rng: Rng, number: Int, level: F64) -> Rod {
   (layer, place) = (F64(number / stems_in_layer), number % stems_in_layer)
   bearing = layer * 1.2 + between(edit rng, -0.12, 0.12) + pi * F64(place % 2)
   offset = F64((place + 1) / 2) * (1.9 + 0.55 * layer) + between(edit rng, -0.4, 0.4)
-  middle = around(bearing, offset, level + 1.5 - 1.1 * layer)
+  middle = around(bearing, offset, level + 2.0 - 1.1 * layer)
   places = arc(middle, bearing, between(edit rng, 7.0, 9.0), 0.02)
   stem(edit rng, places, 0.02, 0.15 + 0.06 * layer)
 }
@@ -68,7 +63,7 @@ fn floor_stem(edit rng: Rng, number: Int, level: F64) -> Rod {
 // The rim's stems curve round the cup. Turning by the golden angle each time spreads them evenly.
 fn rim_stem(edit rng: Rng, number: Int, level: F64) -> Rod {
   bearing = F64(number) * 2.4
-  height = F64(number) / F64(stem_count - floor_stem_count)
+  height = F64(number) / F64(rim_stem_count)
   radius = between(edit rng, 16.0, 29.0 - 6.0 * height)
   middle = around(bearing, radius, level - 6.0 + 11.0 * height)
   span = between(edit rng, 5.4, 7.6)
@@ -77,12 +72,19 @@ fn rim_stem(edit rng: Rng, number: Int, level: F64) -> Rod {
   stem(edit rng, places, curl, 0.4 * (1.0 - height))
 }
 
+// A few stems begin adrift, so that the bird has work to do.
+fn stray_stem(edit rng: Rng, number: Int, level: F64) -> Rod {
+  bearing = F64(number) * tau / F64(stray_count) + between(edit rng, 0.5, 1.0)
+  middle = around(bearing, between(edit rng, 56.0, 64.0), level)
+  stem(edit rng, arc(middle, bearing + between(edit rng, -0.4, 0.4), 6.0, 0.16), 0.16, 0.1)
+}
+
 fn stem(edit rng: Rng, places: [Point], curl: F64, soak: F64) -> Rod {
-  // One stem in four is rotten enough to sink.
-  sodden_density = if rng.chance(0.25) {
+  // One stem in five is rotten enough to sink.
+  sodden_density = if rng.chance(0.2) {
     between(edit rng, 1.15, 1.4)
   } else {
-    between(edit rng, 0.45, 0.7)
+    between(edit rng, 0.4, 0.56)
   }
 
   Rod { ..Rod.through(:stem(curl, sodden_density), places, between(edit rng, 0.42, 0.62)), soak }

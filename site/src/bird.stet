@@ -1,0 +1,219 @@
+// What the grebe decides to do. She sits by her eggs, fetches a loose stem, lays it on the lowest
+// part of the rim that she can reach, and sits down again.
+import math { pi }
+
+import ./body { Body, neck_reach }
+import ./census { Place }
+import ./chain { StemId, stem_count }
+import ./hand { Hand }
+import ./heap { step_seconds }
+import ./rim { PartId, Rim, is_lowest_reachable }
+import ./rod { Rod }
+import ./space { Point, around, at_height, origin, radius_of, turn_between }
+import ./survey
+import ./weave { mooring_radius }
+
+const rest_seconds = 2.5
+const shuffle_seconds = 6.0
+const tuck_seconds = 0.9
+
+// She sits this far from the middle, so that the eggs are against her side.
+const seat_radius = 10.5
+
+pub type Errand =
+  | brooding
+  | fetching(stem: StemId)
+  | bringing(stem: StemId)
+  | patching(stem: StemId)
+  | tucking(stem: StemId)
+
+// What she can see in one step.
+pub data Outlook { stems: [Rod], places: [Place], rim: Rim, reeds: [Point], hand: Hand, level: F64 }
+
+pub data Patch { stem: StemId, part: PartId }
+
+pub type Bird {
+  pub body: Body,
+  pub readonly errand: Errand = :brooding,
+  // The part of the rim that she's patching, or that she patched last.
+  pub readonly part: PartId = 0,
+  // The bearing of the place where she sits.
+  seat: F64,
+  // How long she's been at this errand, and how long since she shifted her weight.
+  seconds: F64 = 0.0,
+  seconds_still: F64 = 0.0,
+}
+
+pub fn Bird.new(level: F64) -> Bird {
+  seat = 1.6
+  Bird { body: Body(around(seat, seat_radius, level + 5.0), seat + 2.0), seat }
+}
+
+pub fn Bird.carried_stem(self) -> StemId? {
+  match @errand {
+    :bringing(stem) | :patching(stem) => stem
+    else => none
+  }
+}
+
+// As she settles in a new seat, she rolls the eggs back to the middle.
+pub fn Bird.is_shuffling(self) -> Bool {
+  @errand == :brooding and @seconds_still < 1.5 and radius_of(@body.at) < 2.0 * seat_radius
+}
+
+// Does one step of her errand. Returns the patch if she lays a stem.
+pub fn Bird.advance(edit self, outlook: Outlook) -> Patch? {
+  claim if result is some(patch) {
+    is_lowest_reachable(outlook.rim, patch.part) and old @carried_stem() == patch.stem
+  }
+
+  // She never drops a stem anywhere else, or swaps it for another.
+  claim if old @carried_stem() is some(stem) {
+    if result is none { @carried_stem() == stem } else { @carried_stem() is none }
+  }
+
+  // She never robs the heap of a stem that's holding in it, or takes the stem that the watcher is
+  // holding.
+  claim if old @carried_stem() is none and @carried_stem() is some(stem) {
+    outlook.hand.held_stem() != stem
+      and (outlook.places[stem] != :nest or is_trailing(outlook.stems[stem]))
+  }
+
+  @seconds += step_seconds
+  match @errand {
+    :brooding => @brood(outlook)
+    :fetching(stem) => @fetch(stem, outlook)
+    :bringing(stem) => @bring(stem, outlook)
+    :patching(stem) => return @patch(stem, outlook)
+    :tucking(_) => @tuck(outlook)
+  }
+
+  none
+}
+
+fn Bird.begin(edit self, errand: Errand) {
+  @errand = errand
+  @seconds = 0.0
+}
+
+fn Bird.brood(edit self, outlook: Outlook) {
+  @body.stretch(none)
+  if @seconds > rest_seconds and nearest_stray(outlook, @body.at) is some(stem) {
+    @begin(:fetching(stem))
+  } else if @head_home(outlook, 2.0 * seat_radius) {
+    @shift_weight(outlook)
+  }
+}
+
+// Returns true once she's on the surface and within `radius` of the middle.
+fn Bird.head_home(edit self, outlook: Outlook, radius: F64) -> Bool {
+  if not @body.change_depth(none, outlook.level, outlook.reeds) { return false }
+  if radius_of(@body.at) < radius { return true }
+  @body.travel(origin, outlook.reeds)
+  @seat = space.bearing_to(@body.at)
+  false
+}
+
+// She moves round the eggs toward the high side of the raft, which trims it. If a hand is on the
+// nest, she goes to the far side at once.
+fn Bird.shift_weight(edit self, outlook: Outlook) {
+  @seconds_still += step_seconds
+  if outlook.hand.place() is some(hand) and radius_of(hand) < mooring_radius + 10.0 {
+    @seat = space.bearing_to(hand) + pi
+  } else if @seconds_still > shuffle_seconds {
+    turn = turn_between(@seat, outlook.rim.high_side())
+    @seat += turn.abs().clamp(0.7, 1.6).copysign(turn)
+    @seconds_still = 0.0
+  }
+
+  bearing = space.bearing_to(@body.at)
+  @body.sidle(around(bearing + turn_between(bearing, @seat).clamp(-0.6, 0.6), seat_radius))
+  _ = @body.face(@body.at + around(bearing + 2.0, 10.0))
+}
+
+// A stem that trails this far outside the moorings is a stray, even if it still touches the nest.
+fn is_trailing(stem: Rod) -> Bool { radius_of(stem.middle()) > mooring_radius + 8.0 }
+
+fn is_stray(outlook: Outlook, stem: StemId) -> Bool {
+  if outlook.hand.held_stem() == stem or outlook.places[stem] == :carried { return false }
+  if outlook.places[stem] == :nest and not is_trailing(outlook.stems[stem]) { return false }
+  hand = outlook.hand.place() else return true
+  (hand - outlook.stems[stem].middle()).length() > survey.wary_distance
+}
+
+// She'd sooner swim than dive. A stray among the moorings comes last, as it may drift back by
+// itself.
+fn nearest_stray(outlook: Outlook, from: Point) -> StemId? {
+  strays = List.filled_by(stem_count, id => StemId(id)).filter(stem => is_stray(outlook, stem))
+  strays.min_by(stem => {
+    middle = outlook.stems[stem].middle()
+    effort = match outlook.places[stem] {
+      :sunk => 200.0
+      else => if radius_of(middle) < mooring_radius { 400.0 } else { 0.0 }
+    }
+
+    radius_of(middle - from) + effort
+  })
+}
+
+fn Bird.fetch(edit self, stem: StemId, outlook: Outlook) {
+  if not is_stray(outlook, stem) {
+    @errand = :brooding
+    return
+  }
+
+  middle = outlook.stems[stem].middle()
+  depth: F64? = if middle.z < outlook.level - 18.0 { middle.z + 2.0 } else { none }
+  is_near = @body.change_depth(depth, outlook.level, outlook.reeds) and @approach(middle, outlook)
+  @body.stretch(if is_near { middle } else { none })
+  if (@body.bill - middle).length() < 3.0 { @begin(:bringing(stem)) }
+}
+
+// Returns true once a place is in front of her, at about the length of her neck.
+fn Bird.approach(edit self, place: Point, outlook: Outlook) -> Bool {
+  distance = @body.distance_to(place)
+  if distance > neck_reach - 2.0 {
+    @body.travel(place, outlook.reeds)
+    return distance < neck_reach + 8.0
+  }
+
+  @body.sidle(place - at_height(place - @body.at, 0.0).normalize_or_zero() * (neck_reach - 6.0))
+  @body.face(place) < 0.6
+}
+
+fn Bird.bring(edit self, stem: StemId, outlook: Outlook) {
+  @body.stretch(none)
+  if @head_home(outlook, seat_radius) { @begin(:patching(stem)) }
+}
+
+// She stands over the eggs, from where she can turn to any part. She chooses afresh in every step,
+// so the part is still the lowest when she lets go.
+fn Bird.patch(edit self, stem: StemId, outlook: Outlook) -> Patch? {
+  @body.sidle(origin)
+  lowest = outlook.rim.lowest_reachable(@part)
+  @part = lowest else @part
+  spot = @spot(outlook)
+  is_facing = @body.face(spot) < 0.7
+  @body.stretch(if is_facing and lowest is not none { spot } else { none })
+
+  part = try lowest
+  is_in_place =
+    (@body.bill - spot).length() < 2.0 and (outlook.stems[stem].middle() - spot).length() < 4.0
+  if not is_in_place { return none }
+  @begin(:tucking(stem))
+  Patch { stem, part }
+}
+
+// Just above her part of the rim, or on the water if that's awash.
+fn Bird.spot(self, outlook: Outlook) -> Point {
+  height = outlook.level + max(F64(outlook.rim.parts[@part].height) / 10.0, 0.0) + 1.0
+  survey.spot_of(@part, height: height.clamp(@body.at.z - 18.0, @body.at.z + 28.0))
+}
+
+fn Bird.tuck(edit self, outlook: Outlook) {
+  @body.stretch(@spot(outlook) + space.up(2.0 * (@seconds * 16.0).sin()))
+  if @seconds < tuck_seconds { return }
+  @seat = @body.heading - 2.0
+  @seconds_still = 0.0
+  @begin(:brooding)
+}
