@@ -98,3 +98,18 @@ test "a new nest starts whole and in calm water, even in the middle of a pull" {
   wait(500ms)
   expect carried(tab) == 0 and tab.value("Lake depth") == "42" and tab.is_enabled("Send a wake")
 }
+
+// How much of the space just above the cup is the white of her neck.
+fn white_over_nest(tab: BrowserTab) -> Int {
+  List
+    .filled_by(30, i => tab.color_at(lake, 240.0 + 6.0 * F64(i), 235.0))
+    .count(color => { color.r > 205 and color.b > 185 and color.r - color.b < 30 })
+}
+
+test "the grebe sits on the nest, leaves it for a stray, and comes back carrying that" {
+  tab = open_lake()
+  expect tally(tab) == [166, 4, 0, 0] and white_over_nest(tab) >= 2
+  expect becomes_true(8s, () => carried(tab) == 1)
+  expect white_over_nest(tab) == 0
+  expect becomes_true(8s, () => carried(tab) == 0)
+}

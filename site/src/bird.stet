@@ -41,7 +41,7 @@ pub type Bird {
   seat: F64,
   // How long she's been at this errand, and how long since she shifted her weight.
   seconds: F64 = 0.0,
-  seconds_still: F64 = 0.0,
+  seconds_still: F64 = 2.0,
 }
 
 pub fn Bird.new(level: F64) -> Bird {
@@ -97,12 +97,24 @@ fn Bird.begin(edit self, errand: Errand) {
 }
 
 fn Bird.brood(edit self, outlook: Outlook) {
-  @body.stretch(none)
+  @body.stretch(@gaze(outlook))
   if @seconds > rest_seconds and nearest_stray(outlook, @body.at) is some(stem) {
     @begin(:fetching(stem))
   } else if @head_home(outlook, 2.0 * seat_radius) {
     @shift_weight(outlook)
   }
+}
+
+// She keeps an eye on the hand, bends to her eggs as she settles, and otherwise looks about her.
+fn Bird.gaze(self, outlook: Outlook) -> Point? {
+  if @body.is_diving { return none }
+  if outlook.hand.place() is some(hand) {
+    return @body.at + around(space.bearing_to(hand - @body.at), 21.0, 29.0)
+  }
+
+  if @is_shuffling() { return @body.at + around(@body.heading + 0.85, 15.0, 7.0) }
+  glance = (3.0 * (@seconds * 1.1).sin() * (@seconds * 0.43).cos()).tanh()
+  @body.at + around(@body.heading + 0.4 * glance, 21.0, 26.0)
 }
 
 // Returns true once she's on the surface and within `radius` of the middle.

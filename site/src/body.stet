@@ -29,6 +29,8 @@ pub data Body {
   heading: F64,
   bill: Point,
   is_diving: Bool = false,
+  // Her breast tips up by this angle as she climbs, and down as she dives.
+  pitch: F64 = 0.0,
   // How far she went in the last step.
   stride: Point = space.origin,
 }
@@ -110,9 +112,12 @@ pub fn Body.stretch(edit self, place: Point?) {
 
 // Rests her weight on the stems that are under her. The lake takes whatever they don't.
 pub fn Body.bear_down(edit self, edit stems: [Rod], surface: F64) {
-  if @is_diving { return }
-  support = weight.bear_down(edit stems, @at, body_weight, surface - draft)
-  @at.z = space.mix(@at.z, support, 0.25)
+  if not @is_diving {
+    @stride.z = (weight.bear_down(edit stems, @at, body_weight, surface - draft) - @at.z) * 0.25
+    @at.z += @stride.z
+  }
+
+  @pitch = space.mix(@pitch, (@stride.z * 2.0).clamp(-0.8, 0.8), 0.08)
 }
 
 // Holds a stem crosswise in her bill. Its ends are held more loosely, so they sway.

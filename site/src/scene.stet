@@ -1,4 +1,6 @@
 // What the page is told of the lake, once a frame.
+import ./bird { Errand }
+import ./body { Body }
 import ./census { Place, Tally }
 import ./chain { stem_count }
 import ./hand { Hand }
@@ -16,6 +18,8 @@ pub data Scene {
   eggs: List<(Point, Point)>,
   tally: Tally,
   hand: Hand,
+  body: Body,
+  errand: Errand,
 }
 
 fn points_of(rod: Rod) -> List<Point> { rod.nodes.map(node => node.at) }
@@ -34,5 +38,7 @@ pub fn Scene.of(lake: Lake) -> Scene {
     eggs: rods[first_egg..].map(egg => (egg.nodes[0].at, egg.nodes[1].at)),
     tally: lake.census.tally(),
     hand: lake.hand,
+    body: lake.bird.body,
+    errand: lake.bird.errand,
   }
 }

@@ -11,6 +11,11 @@ pub fn Color.mix(self, other: Color, share: F64) -> Color {
   self + (other - self) * share.clamp(0.0, 1.0)
 }
 
+// Shade is a little warm, from the light that comes up off the straw.
+pub fn Color.shaded(self, depth: F64) -> Color {
+  self.mix(rgb(@r * 0.8, @g * 0.75, @b * 0.7), depth)
+}
+
 fn channel(value: F64) -> Int { value.to_int_clamped(0, 255) }
 
 pub fn Color.css(self) -> Text { "rgb({channel(@r)},{channel(@g)},{channel(@b)})" }

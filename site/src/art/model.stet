@@ -9,7 +9,11 @@ import ./color { Color, deep_water }
 
 const sunlight = point(-0.45, -0.35, 0.82)
 
-pub type Shape = stick(from: Pixel, to: Pixel, width: F64) | facet(corners: List<Pixel>)
+pub type Shape =
+  | stick(from: Pixel, to: Pixel, width: F64)
+  | facet(corners: List<Pixel>)
+  | dot(middle: Pixel, radius: F64)
+  | oval(middle: Pixel, length: F64, width: F64, angle: F64)
 
 pub data Mark { order: F64, shape: Shape, color: Color }
 
@@ -17,8 +21,15 @@ pub data Model { lens: Lens, water: Water, above: List<Mark> = [], below: List<M
 
 // The eye looks down, so of two things on one line of sight, the higher is the nearer. Going by
 // height suits stems that lie flat far better than going by distance would.
-fn Model.add(edit self, middle: Point, is_above: Bool, take shape: Shape, color: Color) {
-  order = middle.z + 0.08 * middle.dot(@lens.near)
+fn Model.add(
+  edit self,
+  middle: Point,
+  is_above: Bool,
+  take shape: Shape,
+  color: Color,
+  lift: F64 = 0.0,
+) {
+  order = middle.z + lift + 0.08 * middle.dot(@lens.near)
   if is_above {
     @above.push(Mark { order, shape, color })
   } else {
@@ -53,14 +64,32 @@ fn Model.uncut_stick(edit self, from: Point, to: Point, is_above: Bool, radius: 
   )
 }
 
-pub fn Model.facet(edit self, corners: [Point], color: Color) {
+// `lift` is for a marking, which has to be painted after the skin that it's on.
+pub fn Model.dot(edit self, middle: Point, radius: F64, color: Color, lift: F64 = 0.0) {
+  pixel = @lens.project(middle)
+  @add(middle, middle.z > @water.level, :dot(pixel, radius * pixel.scale), color, lift: lift)
+}
+
+// A smooth solid whose long axis runs from `middle` to `tip`. It's painted whole.
+pub fn Model.oval(edit self, middle: Point, tip: Point, radius: F64, color: Color) {
+  (seen, end) = (@lens.project(middle), @lens.project(tip))
+  (across, down, width) = (end.x - seen.x, end.y - seen.y, radius * seen.scale)
+  length = max(across.hypot(down), width)
+  @add(middle, middle.z > @water.level - 0.5, :oval(seen, length, width, down.atan2(across)), color)
+}
+
+pub fn Model.faces_eye(self, place: Point, normal: Point) -> Bool {
+  normal.dot(@lens.eye - place) > 0.0
+}
+
+pub fn Model.facet(edit self, corners: [Point], color: Color, lift: F64 = 0.0) {
   surface = @water.height_at(corners[0])
   for is_above in [true, false] {
     part = beyond(corners, surface, is_above)
     if part.is_empty() { continue }
     var middle = space.origin
     for corner in part { middle += corner / F64(part.size) }
-    @add(middle, is_above, :facet(part.map(corner => @lens.project(corner))), color)
+    @add(middle, is_above, :facet(part.map(corner => @lens.project(corner))), color, lift: lift)
   }
 }
 
@@ -96,11 +125,11 @@ pub fn Model.skin(edit self, hoops: [Hoop], sides: Int, paint: fn(F64, F64) -> C
       across = (corners[2] - corners[0]).cross(corners[3] - corners[1]).normalize_or_zero()
       outward = corners[0].mix(corners[2], 0.5) - hoops[row - 1].middle.mix(hoops[row].middle, 0.5)
       normal = if across.dot(outward) < 0.0 { -across } else { across }
-      if normal.dot(corners[0] - @lens.eye) > 0.0 { continue }
+      if not @faces_eye(corners[0], normal) { continue }
 
       color =
         paint((F64(row) - 0.5) / F64(rings.size - 1), (tau * (F64(i) + 0.5) / F64(sides)).cos())
-      @facet(corners, color * (0.84 + 0.2 * normal.dot(sunlight)))
+      @facet(corners, color.shaded(0.55 - 0.6 * normal.dot(sunlight)))
     }
   }
 }

@@ -2,9 +2,9 @@
 import math { pi }
 
 import ../scene { Stem }
-import ../space { Point, around, ramp, up }
+import ../space { Point, around, ramp }
 import ./color { Color, rgb, scatter }
-import ./model { Hoop, Model }
+import ./model { Model }
 
 const straws: List<Color> = [
   rgb(226, 190, 118),
@@ -17,7 +17,6 @@ const straws: List<Color> = [
 
 const sodden = rgb(84, 66, 36)
 const shell = rgb(255, 252, 238)
-const stain = rgb(222, 198, 150)
 const reed_green = rgb(126, 152, 70)
 const leaf_green = rgb(98, 138, 66)
 
@@ -34,19 +33,8 @@ pub fn add_stem(edit model: Model, id: Int, stem: Stem) {
 }
 
 pub fn add_egg(edit model: Model, ends: (Point, Point)) {
-  axis = (ends.1 - ends.0).normalize_or_zero()
-  side = axis.cross(up(1.0)).normalize_or_zero()
-  hoops = List.filled_by(11, i => {
-    angle = pi * F64(i) / 10.0
-    girth = 2.05 * angle.sin() * (1.0 + 0.1 * angle.cos())
-    Hoop {
-      middle: ends.0.mix(ends.1, 0.5) - axis * (3.0 * angle.cos()),
-      side: side * girth,
-      top: side.cross(axis) * girth,
-    }
-  })
-
-  model.skin(hoops, 14, (_, top) => stain.mix(shell, 0.7 + 0.5 * top))
+  middle = ends.0.mix(ends.1, 0.5)
+  model.oval(middle, middle + (ends.1 - ends.0).normalize_or_zero() * 2.9, 2.05, shell)
 }
 
 pub fn add_reed(edit model: Model, id: Int, points: [Point]) {

@@ -1,9 +1,11 @@
 // Paints a frame: what's under the water, then its surface, and then what's above it.
 import browser
+import math { tau }
 
 import ../camera { Lens, Pixel }
 import ../scene { Scene }
 import ./color { Color, deep_water }
+import ./grebe
 import ./model { Mark, Model }
 import ./nest
 
@@ -12,6 +14,7 @@ pub fn paint(pen: CanvasRenderingContext2D, lens: Lens, scene: Scene) {
   for id, stem in scene.stems { nest.add_stem(edit model, id, stem) }
   for id, reed in scene.reeds { nest.add_reed(edit model, id, reed) }
   for egg in scene.eggs { nest.add_egg(edit model, egg) }
+  grebe.add(edit model, scene.body)
   model.sort()
 
   pen.fill_style = deep_water.css()
@@ -28,6 +31,8 @@ fn paint_marks(pen: CanvasRenderingContext2D, marks: [Mark], is_sunlit: Bool = t
       :stick(from, to, width) if is_sunlit => paint_lit_stick(pen, from, to, width, mark.color)
       :stick(from, to, width) => stroke(pen, from, to, 0.0, width, mark.color)
       :facet(corners) => paint_facet(pen, corners, mark.color)
+      :dot(middle, radius) => paint_dot(pen, middle, radius, mark.color)
+      :oval(middle, length, width, angle) => paint_oval(pen, middle, (length, width), angle, mark.color)
     }
   }
 }
@@ -73,4 +78,23 @@ fn paint_facet(pen: CanvasRenderingContext2D, corners: [Pixel], color: Color) {
   pen.close_path()
   pen.fill()
   pen.stroke()
+}
+
+fn paint_dot(pen: CanvasRenderingContext2D, middle: Pixel, radius: F64, color: Color) {
+  pen.fill_style = color.css()
+  pen.begin_path()
+  pen.arc(middle.x, middle.y, radius, 0, tau)
+  pen.fill()
+}
+
+fn paint_oval(pen: CanvasRenderingContext2D, middle: Pixel, radii: (F64, F64), angle: F64, color: Color) {
+  (x, y) = (middle.x - radii.1 * 0.3, middle.y - radii.1 * 0.5)
+  sheen = pen.create_radial_gradient(x, y, radii.1 * 0.2, x, y, radii.0 * 1.45)
+  sheen.add_color_stop(0, color.css())
+  sheen.add_color_stop(0.55, color.shaded(0.35).css())
+  sheen.add_color_stop(1, (color.shaded(1.0) * 0.72).css())
+  pen.fill_style = sheen
+  pen.begin_path()
+  pen.ellipse(middle.x, middle.y, radii.0, radii.1, angle, 0, tau)
+  pen.fill()
 }
