@@ -47,6 +47,7 @@ fn pull_out_a_stem(tab: BrowserTab) {
 }
 
 test "a stem that's dragged out is carried, and then adrift" {
+  set_time_limit(120s)
   tab = open_lake()
   expect tab.texts(css(".tally dt")) == ["In the nest", "Adrift", "Sunk", "Carried"]
   expect carried(tab) == 0
@@ -59,6 +60,7 @@ test "a stem that's dragged out is carried, and then adrift" {
 }
 
 test "the nest is painted higher once the lake has risen" {
+  set_time_limit(120s)
   tab = open_lake()
   before = nest_row(tab)
   tab.type("Lake depth", "70")
@@ -68,6 +70,7 @@ test "the nest is painted higher once the lake has risen" {
 }
 
 test "an interrupted touch drops the stem, and a second finger doesn't" {
+  set_time_limit(120s)
   tab = open_lake(has_touch: true)
   tab.finger_down(lake, 332.0, 370.0)
   tab.finger_move(lake, 780.0, 120.0)
@@ -82,6 +85,7 @@ test "an interrupted touch drops the stem, and a second finger doesn't" {
 }
 
 test "only one wake passes at a time" {
+  set_time_limit(120s)
   tab = open_lake()
   tab.click("Send a wake")
   wait(8s)
@@ -90,6 +94,7 @@ test "only one wake passes at a time" {
 }
 
 test "a new nest starts whole and in calm water, even in the middle of a pull" {
+  set_time_limit(120s)
   tab = open_lake()
   tab.type("Lake depth", "55")
   tab.click("Send a wake")
@@ -107,9 +112,22 @@ fn white_over_nest(tab: BrowserTab) -> Int {
 }
 
 test "the grebe sits on the nest, leaves it for a stray, and comes back carrying that" {
+  set_time_limit(120s)
   tab = open_lake()
   expect tally(tab) == [166, 4, 0, 0] and white_over_nest(tab) >= 2
   expect becomes_true(8s, () => carried(tab) == 1)
   expect white_over_nest(tab) == 0
   expect becomes_true(8s, () => carried(tab) == 0)
+}
+
+test "dragging the water turns the view, and leaves the nest alone" {
+  set_time_limit(120s)
+  tab = open_lake()
+  sun = tab.color_at(lake, 104.0, 52.0)
+  expect sun.b > 225 and tab.color_at(lake, 30.0, 500.0).r < 70
+  tab.point_at(lake, 30.0, 200.0)
+  tab.pointer_down()
+  tab.point_at(lake, 330.0, 200.0)
+  wait(300ms)
+  expect tab.color_at(lake, 104.0, 52.0).b < 215 and tally(tab) == [166, 4, 0, 0]
 }

@@ -7,7 +7,7 @@ import ./water { usual_depth }
 const distance = 250.0
 
 // `bearing` is from the nest to the eye, and `tilt` is how far the eye looks down.
-pub data Camera { bearing: F64 = -pi / 2.0, tilt: F64 = 0.42, zoom: F64 = 1.0 }
+pub data Camera { bearing: F64 = -pi / 2.0, tilt: F64 = 0.46, zoom: F64 = 1.0 }
 
 // A place on the canvas, in CSS pixels. `scale` is how many of them a centimeter takes up there.
 pub data Pixel { x: F64, y: F64, scale: F64 = 1.0 }

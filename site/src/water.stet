@@ -9,6 +9,9 @@ pub const usual_depth: Depth = 42
 // The current keeps whatever floats within about this far of the moorings' middle.
 pub const pool_radius = 76.0
 
+// Boats pass well behind the nest.
+pub const boat = point(-150.0, 250.0, 0.0)
+
 const rise_per_second = 3.5
 const wake_seconds = 9.0
 
@@ -36,7 +39,7 @@ pub fn Water.height_at(self, place: Point) -> F64 {
   swell = 0.22 * (0.07 * place.x + 0.03 * place.y - 2.1 * @time).sin()
     + 0.13 * (0.04 * place.x - 0.11 * place.y - 2.9 * @time).sin()
 
-  @level + swell + @wake_at(place).z
+  @level + swell + @wake_at(radius_of(place - boat))
 }
 
 // The current circles the moorings, and gathers strays into a ring of open water.
@@ -46,14 +49,13 @@ pub fn Water.flow_at(self, place: Point) -> Point {
   onward = point(-outward.y, outward.x, 0.0)
   spread = 2.5 - 6.0 * ramp(radius, 52.0, pool_radius) - 20.0 * ramp(radius, pool_radius, 110.0)
   current = (onward * 2.2 + outward * spread) * ramp(radius, 28.0, 42.0)
-  current + point(@wake_at(place).x, 0.0, 0.0)
+  from_boat = space.at_height(place - boat, 0.0)
+  current + from_boat * (6.0 * @wake_at(radius_of(from_boat)) / radius_of(from_boat))
 }
 
-// A wake is a short train of waves that runs along x. This gives its surge as x, and its height as
-// z.
-fn Water.wake_at(self, place: Point) -> Point {
-  start = @wake_time else return space.origin
-  age = @time - start - 1.0 - place.x / 90.0
-  size = ramp(age, 0.0, 1.5) * (1.0 - ramp(age, 3.0, 6.5))
-  point(26.0, 0.0, 4.2) * (size * (age * 6.0).sin())
+// A wake is a short train of waves that spreads from the boat. This is its height at a distance.
+pub fn Water.wake_at(self, distance: F64) -> F64 {
+  start = @wake_time else return 0.0
+  age = @time - start - (distance - 170.0) / 75.0
+  4.0 * ramp(age, 0.0, 1.2) * (1.0 - ramp(age, 2.6, 5.4)) * (age * 6.5).sin()
 }

@@ -139,7 +139,13 @@ fn add_head(edit model: Model, head: Frame) {
     head.hoop(0.6 - 4.0 * angle.cos(), 0.25 * angle.sin(), girth * 0.88, girth)
   })
 
-  model.skin(skull, 16, (_, top) => white.mix(black, ramp(top, 0.5, 0.7)))
+  model.skin(
+    skull,
+    16,
+    (along, top) => white
+      .mix(chestnut, ramp(along, 0.55, 0.45))
+      .mix(black, max(ramp(top, 0.5, 0.7), ramp(along, 0.35, 0.25))),
+  )
   bill = List.filled_by(5, i => {
     girth = 0.85 * (1.0 - F64(i) / 4.0).pow(0.7)
     head.hoop(space.mix(3.8, bill_length, F64(i) / 4.0), 0.0, girth * 0.8, girth)

@@ -4,26 +4,32 @@ import math { tau }
 
 import ../camera { Lens, Pixel }
 import ../scene { Scene }
-import ./color { Color, deep_water }
+import ./bed
+import ./color { Color }
 import ./grebe
 import ./model { Mark, Model }
 import ./nest
+import ./strokes { Pen }
+import ./shore
+import ./surface
 
-pub fn paint(pen: CanvasRenderingContext2D, lens: Lens, scene: Scene) {
+pub fn paint(pen: Pen, lens: Lens, scene: Scene) {
   var model = Model { lens, water: scene.water }
   for id, stem in scene.stems { nest.add_stem(edit model, id, stem) }
   for id, reed in scene.reeds { nest.add_reed(edit model, id, reed) }
   for egg in scene.eggs { nest.add_egg(edit model, egg) }
   grebe.add(edit model, scene.body)
+  bed.add_fish(edit model)
   model.sort()
 
-  pen.fill_style = deep_water.css()
-  pen.fill_rect(0, 0, lens.width, lens.height)
+  bed.paint(pen, lens, scene.water)
   paint_marks(pen, model.below, is_sunlit: false)
+  surface.paint(pen, lens, scene)
+  shore.paint(pen, lens, scene.water)
   paint_marks(pen, model.above, is_sunlit: true)
 }
 
-fn paint_marks(pen: CanvasRenderingContext2D, marks: [Mark], is_sunlit: Bool = true) {
+fn paint_marks(pen: Pen, marks: [Mark], is_sunlit: Bool = true) {
   pen.line_cap = :round
   pen.line_join = :round
   for mark in marks {
@@ -32,33 +38,21 @@ fn paint_marks(pen: CanvasRenderingContext2D, marks: [Mark], is_sunlit: Bool = t
       :stick(from, to, width) => stroke(pen, from, to, 0.0, width, mark.color)
       :facet(corners) => paint_facet(pen, corners, mark.color)
       :dot(middle, radius) => paint_dot(pen, middle, radius, mark.color)
-      :oval(middle, length, width, angle) => paint_oval(pen, middle, (length, width), angle, mark.color)
+      :oval(middle, length, width, angle) =>
+        paint_oval(pen, middle, (length, width), angle, mark.color)
     }
   }
 }
 
 // The shaded side has square ends, which can't blot the light on the stem's next piece.
-fn paint_lit_stick(
-  pen: CanvasRenderingContext2D,
-  from: Pixel,
-  to: Pixel,
-  width: F64,
-  color: Color,
-) {
+fn paint_lit_stick(pen: Pen, from: Pixel, to: Pixel, width: F64, color: Color) {
   pen.line_cap = :butt
   stroke(pen, from, to, 0.0, width, color * 0.56)
   pen.line_cap = :round
   stroke(pen, from, to, width * 0.14, width * 0.62, color)
 }
 
-fn stroke(
-  pen: CanvasRenderingContext2D,
-  from: Pixel,
-  to: Pixel,
-  shift: F64,
-  width: F64,
-  color: Color,
-) {
+fn stroke(pen: Pen, from: Pixel, to: Pixel, shift: F64, width: F64, color: Color) {
   pen.stroke_style = color.css()
   pen.line_width = width
   pen.begin_path()
@@ -68,7 +62,7 @@ fn stroke(
 }
 
 // The outline hides the hairline gap between one facet and the next.
-fn paint_facet(pen: CanvasRenderingContext2D, corners: [Pixel], color: Color) {
+fn paint_facet(pen: Pen, corners: [Pixel], color: Color) {
   style = color.css()
   pen.fill_style = style
   pen.stroke_style = style
@@ -80,14 +74,14 @@ fn paint_facet(pen: CanvasRenderingContext2D, corners: [Pixel], color: Color) {
   pen.stroke()
 }
 
-fn paint_dot(pen: CanvasRenderingContext2D, middle: Pixel, radius: F64, color: Color) {
+fn paint_dot(pen: Pen, middle: Pixel, radius: F64, color: Color) {
   pen.fill_style = color.css()
   pen.begin_path()
   pen.arc(middle.x, middle.y, radius, 0, tau)
   pen.fill()
 }
 
-fn paint_oval(pen: CanvasRenderingContext2D, middle: Pixel, radii: (F64, F64), angle: F64, color: Color) {
+fn paint_oval(pen: Pen, middle: Pixel, radii: (F64, F64), angle: F64, color: Color) {
   (x, y) = (middle.x - radii.1 * 0.3, middle.y - radii.1 * 0.5)
   sheen = pen.create_radial_gradient(x, y, radii.1 * 0.2, x, y, radii.0 * 1.45)
   sheen.add_color_stop(0, color.css())
