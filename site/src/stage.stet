@@ -18,9 +18,11 @@ fn animate(canvas: HTMLCanvasElement) {
   var last_frame = await Window.next_frame()
   loop {
     now = await Window.next_frame()
-    state.advance(edit running, pointer.intent(), (now - last_frame) / 1000.0)
+    if state.advance(edit running, pointer.intent(), (now - last_frame) / 1000.0) {
+      paint(canvas, pen)
+    }
+
     last_frame = now
-    paint(canvas, pen)
   }
 }
 
@@ -39,7 +41,7 @@ fn paint(canvas: HTMLCanvasElement, pen: CanvasRenderingContext2D) {
 
   pen.set_transform(F64(across) / width, 0, 0, F64(down) / height, 0, 0)
   pointer.fit(width, height)
-  picture.paint(pen, pointer.lens, scene)
+  picture.paint(pen, pointer.lens, scene, state.rings)
 }
 
 pub view Stage() {

@@ -2,6 +2,7 @@
 import ./engine { Engine, Orders }
 import ./hand { Intent }
 import ./heap { step_seconds }
+import ./ripples { Ripple }
 import ./scene { Scene }
 import ./water { Depth, usual_depth }
 
@@ -14,6 +15,7 @@ var wants_wake = false
 pub var seed = Random.below(1_000_000)
 pub var depth: Depth = usual_depth
 pub var latest: Scene? = none
+pub var rings: List<Ripple> = []
 
 pub live has_wake = @wants_wake or (@latest is some(scene) and scene.water.wake_time is not none)
 
@@ -27,12 +29,17 @@ pub fn start_again() {
   @wants_wake = false
 }
 
-// The lake moves in fixed steps, whatever the screen's rate is.
-pub fn advance(edit running: Engine, intent: Intent, seconds: F64) {
+// The lake moves in fixed steps, whatever the screen's rate is. Returns false if none was due.
+pub fn advance(edit running: Engine, intent: Intent, seconds: F64) -> Bool {
   @seconds_owed += min(seconds, longest_frame)
   steps = (@seconds_owed / step_seconds).round().to_int_clamped(0, 100)
+  if steps == 0 { return false }
   @seconds_owed -= F64(steps) * step_seconds
-  @latest =
-    engine.advance(edit running, Orders { intent, depth: @depth, sends_wake: @wants_wake }, steps)
+
+  orders = Orders { intent, depth: @depth, sends_wake: @wants_wake }
+  scene = engine.advance(edit running, orders, steps)
+  if @latest is some(before) { ripples.follow(edit @rings, before, scene) }
+  @latest = scene
   @wants_wake = false
+  true
 }

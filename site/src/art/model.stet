@@ -14,6 +14,7 @@ pub type Shape =
   | facet(corners: List<Pixel>)
   | dot(middle: Pixel, radius: F64)
   | oval(middle: Pixel, length: F64, width: F64, angle: F64)
+  | label(middle: Pixel, text: Text, size: F64)
 
 pub data Mark { order: F64, shape: Shape, color: Color }
 
@@ -68,6 +69,18 @@ fn Model.uncut_stick(edit self, from: Point, to: Point, is_above: Bool, radius: 
 pub fn Model.dot(edit self, middle: Point, radius: F64, color: Color, lift: F64 = 0.0) {
   pixel = @lens.project(middle)
   @add(middle, middle.z > @water.level, :dot(pixel, radius * pixel.scale), color, lift: lift)
+}
+
+pub fn Model.label(
+  edit self,
+  middle: Point,
+  take text: Text,
+  size: F64,
+  color: Color,
+  lift: F64 = 0.0,
+) {
+  pixel = @lens.project(middle)
+  @add(middle, middle.z > @water.level, :label(pixel, text, size * pixel.scale), color, lift: lift)
 }
 
 // A smooth solid whose long axis runs from `middle` to `tip`. It's painted whole.

@@ -51,6 +51,20 @@ pub fn add_reed(edit model: Model, id: Int, points: [Point]) {
 
     if i >= 6 { add_leaf(edit model, to, id * 16 + i) }
   }
+
+  add_plume(edit model, points[points.size - 1], id)
+}
+
+// Last year's seed head streams away from the breeze.
+fn add_plume(edit model: Model, top: Point, id: Int) {
+  for i in 0..12 {
+    number = id * 16 + i
+    root = top + space.up(0.7 * F64(i) - 0.5)
+    sway = 0.6 * (model.water.time * 1.3 + F64(id)).sin()
+    tip = root + around(2.4 * scatter(number, 5.0) - 1.2, 6.5 - 0.3 * F64(i) + sway, 7.0)
+    belly = root.mix(tip, 0.45) + space.up(2.2)
+    model.facet([root, belly, tip], rgb(150, 116, 104).mix(straws[2], 0.6 * scatter(number, 6.0)))
+  }
 }
 
 // A leaf rises from its joint, arches over and nods in the breeze.

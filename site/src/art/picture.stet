@@ -3,6 +3,7 @@ import browser
 import math { tau }
 
 import ../camera { Lens, Pixel }
+import ../ripples { Ripple }
 import ../scene { Scene }
 import ./bed
 import ./color { Color }
@@ -12,21 +13,25 @@ import ./nest
 import ./strokes { Pen }
 import ./shore
 import ./surface
+import ./weather
 
-pub fn paint(pen: Pen, lens: Lens, scene: Scene) {
+pub fn paint(pen: Pen, lens: Lens, scene: Scene, ripples: [Ripple]) {
   var model = Model { lens, water: scene.water }
   for id, stem in scene.stems { nest.add_stem(edit model, id, stem) }
   for id, reed in scene.reeds { nest.add_reed(edit model, id, reed) }
   for egg in scene.eggs { nest.add_egg(edit model, egg) }
   grebe.add(edit model, scene.body)
   bed.add_fish(edit model)
+  weather.add_depth_post(edit model)
   model.sort()
 
   bed.paint(pen, lens, scene.water)
   paint_marks(pen, model.below, is_sunlit: false)
   surface.paint(pen, lens, scene)
+  weather.paint_ripples(pen, lens, scene.water, ripples)
   shore.paint(pen, lens, scene.water)
   paint_marks(pen, model.above, is_sunlit: true)
+  weather.paint_rain(pen, lens, scene.water)
 }
 
 fn paint_marks(pen: Pen, marks: [Mark], is_sunlit: Bool = true) {
@@ -37,6 +42,7 @@ fn paint_marks(pen: Pen, marks: [Mark], is_sunlit: Bool = true) {
       :stick(from, to, width) if is_sunlit => paint_lit_stick(pen, from, to, width, mark.color)
       :stick(from, to, width) => stroke(pen, from, to, 0.0, width, mark.color)
       :facet(corners) => paint_facet(pen, corners, mark.color)
+      :label(middle, text, size) => paint_label(pen, middle, text, size, mark.color)
       :dot(middle, radius) => paint_dot(pen, middle, radius, mark.color)
       :oval(middle, length, width, angle) =>
         paint_oval(pen, middle, (length, width), angle, mark.color)
@@ -91,4 +97,12 @@ fn paint_oval(pen: Pen, middle: Pixel, radii: (F64, F64), angle: F64, color: Col
   pen.begin_path()
   pen.ellipse(middle.x, middle.y, radii.0, radii.1, angle, 0, tau)
   pen.fill()
+}
+
+fn paint_label(pen: Pen, middle: Pixel, text: Str, size: F64, color: Color) {
+  pen.fill_style = color.css()
+  pen.font = "600 {size.to_fixed(0)}px system-ui, sans-serif"
+  pen.text_align = :center
+  pen.text_baseline = :middle
+  pen.fill_text(text, middle.x, middle.y)
 }
