@@ -109,6 +109,41 @@ main {
   gap: 0.5rem;
 }
 
+.note {
+  font-size: 0.8rem;
+  color: var(--muted-foreground);
+}
+
+.survey {
+  display: grid;
+  grid-template-columns: 8.75rem 1fr;
+  align-items: center;
+  gap: 1rem;
+}
+
+.survey dl {
+  display: block;
+  margin: 0;
+}
+
+.survey dt {
+  font-size: 0.8rem;
+  color: var(--muted-foreground);
+}
+
+.survey dd {
+  margin: 0 0 0.3rem;
+  font-variant-numeric: tabular-nums;
+}
+
+#lowest { color: light-dark(#b0401f, #f59472) }
+
+.dial circle { fill: #4fb0c033; stroke: #4fb0c0; stroke-width: 0.7 }
+.dial polygon { fill: light-dark(#c4bfb2, #56605e) }
+.dial .part-reachable { fill: #d2a04c }
+.dial .lowest { fill: #d9482b; stroke: #d9482b; stroke-width: 1 }
+.dial path { fill: var(--foreground) }
+
 .bar {
   display: flex;
   height: 0.6rem;

@@ -131,3 +131,66 @@ test "dragging the water turns the view, and leaves the nest alone" {
   wait(300ms)
   expect tab.color_at(lake, 104.0, 52.0).b < 215 and tally(tab) == [166, 4, 0, 0]
 }
+
+test "the notebook follows her through a patch" {
+  set_time_limit(120s)
+  tab = open_lake()
+  expect tab.texts(css("#patches, #eggs")) == ["0", "3 dry"]
+  var errands = tab.texts(css("#errand"))
+  while errands.size < 6 {
+    wait(100ms)
+    errand = tab.texts(css("#errand"))[0]
+    if errands.last() != errand { errands.push(errand) }
+  }
+
+  expect errands == [
+    "Shifting round her eggs.",
+    "Swimming out for a stray.",
+    "Bringing a stem home.",
+    "Reaching for the lowest part.",
+    "Tucking it in.",
+    "Shifting round her eggs.",
+  ]
+  expect tab.texts(css("#patches")) == ["1"]
+}
+
+// How far from the dial's middle a wedge ends. The waterline is at 27.
+fn wedge_end(tab: BrowserTab, part: Int) -> F64 {
+  points = tab.attribute(css(".dial polygon:nth-of-type({part + 1})"), "points")
+    else panic("it has points")
+  corner = points.split(' ').list()[1].split(',').list().filter_map(number => number.to_float())
+  corner[0].hypot(corner[1])
+}
+
+test "the red wedge is the shortest in reach, and the figure beside it is its height" {
+  set_time_limit(120s)
+  tab = open_lake()
+  parts = List.filled_by(16, part => part)
+  classes = List.filled_by(
+    16,
+    part => tab.attribute(css(".dial polygon:nth-of-type({part + 1})"), "class") else "",
+  )
+  expect parts.filter(part => not classes[part].contains("reachable")) == [2, 6]
+  [red] = parts.filter(part => classes[part].contains("lowest")) else panic("just one is red")
+  for part in parts.filter(part => part != 2 and part != 6) {
+    expect wedge_end(tab, red) <= wedge_end(tab, part)
+  }
+
+  centimeters = ((wedge_end(tab, red) - 27.0) / 1.6 * 2.0).round() / 2.0
+  expect tab.texts(css("#lowest")) == ["{centimeters.to_fixed(1)} cm high"]
+}
+
+test "pressing the near rim puts it under water and out of her reach, until it's let go" {
+  set_time_limit(120s)
+  tab = open_lake()
+  near_part = css(".dial polygon:nth-of-type(13)")
+  expect tab.bounding_box(near_part).y > tab.bounding_box(css(".dial circle")).y + 60.0
+  tab.click("Press the rim")
+  tab.point_at(lake, 332.0, 380.0)
+  tab.pointer_down()
+  wait(1800ms)
+  expect wedge_end(tab, 12) < 27.0 and tab.attribute(near_part, "class") == "part-near_hand"
+  tab.pointer_up()
+  wait(2s)
+  expect wedge_end(tab, 12) > 29.0 and tab.count(css(".part-near_hand")) == 0
+}

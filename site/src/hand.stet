@@ -18,8 +18,8 @@ const pace = 160.0
 const pull_spring = 2600.0
 const pull_damping = 45.0
 const hardest_pull = 150.0 * gravity
-const hardest_press = 340.0 * gravity
-const deepest_press = 14.0
+const hardest_press = 440.0 * gravity
+const deepest_press = 16.0
 const leaning_seconds = 0.9
 
 pub fn Hand.place(self) -> Point? {

@@ -1,20 +1,26 @@
-// The watcher's notebook, beside the picture: the count of stems, and the lake's controls.
+// The watcher's notebook, beside the picture: the lake's controls, the bird, and the count of
+// stems.
 import icons { Icon }
 
 import ./census { Place, Tally }
 import ./chain { stem_count }
+import ./dial { Dial }
+import ./pointer
+import ./scene { Scene }
 import ./state
+import ./words
 
 pub view Notebook() {
-  live tally = state.latest?.tally
-
   <aside class="notebook">
     <header>
       <h1>"The Floating Nest"</h1>
       <p>"A great crested grebe's raft of loose reeds. Nothing holds it together but friction."</p>
     </header>
     <Controls/>
-    if @tally is some(counted) { <Stems tally={counted}/> }
+    if state.noted is some(scene) {
+      <Grebe scene={scene}/>
+      <Stems tally={scene.tally}/>
+    }
   </aside>
 }
 
@@ -38,6 +44,28 @@ view Controls() {
       </button>
       <button on.click={state.start_again()}><Icon name={icons.rotate_ccw}/>"New nest"</button>
     </div>
+  </section>
+}
+
+view Grebe(scene: Scene) {
+  <section>
+    <h2>"The grebe"<span id="errand">{words.bird(scene)}</span></h2>
+    <div class="survey">
+      <Dial scene={scene} bearing={pointer.viewpoint.bearing}/>
+      <dl>
+        <dt>"Lowest part in reach"</dt>
+        <dd id="lowest">
+          if scene.lowest is some(part) { {words.height(scene.rim.parts[part])} } else { "none" }
+        </dd>
+        <dt>"Patches laid"</dt>
+        <dd id="patches">"{scene.patch_count}"</dd>
+        <dt>"Eggs"</dt>
+        <dd id="eggs">{words.eggs(scene)}</dd>
+      </dl>
+    </div>
+    <p class="note">
+      "The ring shows the rim's height. She patches the red part, as the gray ones are behind a reed or too near your hand."
+    </p>
   </section>
 }
 

@@ -12,9 +12,9 @@ data Hold { gesture: Gesture, pointer_id: Int }
 
 var hold: Hold? = none
 var turners = gestures.Pointers()
-var viewpoint = Camera {}
 var canvas_size = (1.0, 1.0)
 
+pub var viewpoint = Camera {}
 pub var tool = Tool.pull
 pub var position: Pixel? = none
 

@@ -5,6 +5,7 @@ import ./census { Place, Tally }
 import ./chain { stem_count }
 import ./hand { Hand }
 import ./lake { Lake, first_egg }
+import ./rim { PartId, Rim }
 import ./rod { Rod }
 import ./space { Point }
 import ./water { Water }
@@ -20,12 +21,17 @@ pub data Scene {
   hand: Hand,
   body: Body,
   errand: Errand,
+  patch_count: Int,
+  rim: Rim,
+  // The part that she'd patch now.
+  lowest: PartId?,
 }
 
 fn points_of(rod: Rod) -> List<Point> { rod.nodes.map(node => node.at) }
 
 pub fn Scene.of(lake: Lake) -> Scene {
   rods = lake.heap.rods
+  rim = lake.rim()
   Scene {
     water: lake.water,
     stems: List.filled_by(stem_count, id => Stem {
@@ -40,5 +46,8 @@ pub fn Scene.of(lake: Lake) -> Scene {
     hand: lake.hand,
     body: lake.bird.body,
     errand: lake.bird.errand,
+    patch_count: lake.patch_count,
+    rim,
+    lowest: rim.lowest_reachable(lake.bird.part),
   }
 }

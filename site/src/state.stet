@@ -8,6 +8,7 @@ import ./water { Depth, usual_depth }
 
 // A hidden tab gets no frames, so a long gap counts as a short one.
 const longest_frame = 0.1
+const note_seconds = 0.15
 
 var seconds_owed = 0.0
 var wants_wake = false
@@ -15,6 +16,10 @@ var wants_wake = false
 pub var seed = Random.below(1_000_000)
 pub var depth: Depth = usual_depth
 pub var latest: Scene? = none
+
+// The notebook follows a few times a second, since figures that change in every frame can't be
+// read.
+pub var noted: Scene? = none
 pub var rings: List<Ripple> = []
 
 pub live has_wake = @wants_wake or (@latest is some(scene) and scene.water.wake_time is not none)
@@ -39,6 +44,7 @@ pub fn advance(edit running: Engine, intent: Intent, seconds: F64) -> Bool {
   orders = Orders { intent, depth: @depth, sends_wake: @wants_wake }
   scene = engine.advance(edit running, orders, steps)
   if @latest is some(before) { ripples.follow(edit @rings, before, scene) }
+  if (scene.water.time - (@noted?.water.time else -1.0)).abs() > note_seconds { @noted = scene }
   @latest = scene
   @wants_wake = false
   true

@@ -1,0 +1,52 @@
+// The rim as seen from above, turned to match the picture. Each part is a wedge whose length is its
+// height, so a part that's under water points inward.
+import math { pi }
+
+import ./rim { Part, part_count }
+import ./scene { Scene }
+import ./space { around }
+import ./words
+
+const waterline = 27.0
+
+// This is in the dial's units for each millimeter.
+const wedge_scale = 0.16
+
+// A wedge that lies along the x axis.
+fn wedge(part: Part) -> Text {
+  length = (F64(part.height) * wedge_scale).clamp(-9.0, 22.0)
+  end = waterline + (if length.abs() < 1.0 { 1.0.copysign(length) } else { length })
+  half = 0.88 * pi / F64(part_count)
+  corners = [
+    around(-half, waterline),
+    around(-half, end),
+    around(half, end),
+    around(half, waterline),
+  ]
+  corners.map(corner => "{corner.x.to_fixed(1)},{corner.y.to_fixed(1)}").join(" ")
+}
+
+// `bearing` is the watcher's, which is drawn at the bottom.
+pub view Dial(scene: Scene, bearing: F64) {
+  <svg class="dial" viewBox="-50 -50 100 100" role="img" aria-label="The rim's height, all round">
+    <g transform="scale(1 -1) rotate({-90.0 - bearing.to_degrees()})">
+      <circle r={waterline}/>
+      for id in 0..part_count {
+        part = scene.rim.parts[id]
+        <polygon
+          class="part-{part.access.name}"
+          class.lowest={scene.lowest == id}
+          points={wedge(part)}
+          transform="rotate({rim.bearing_of(id).to_degrees()})"
+        >
+          <title>{words.height(part)}</title>
+        </polygon>
+      }
+      place = space.limited(space.at_height(scene.body.at, 0.0), 44.0)
+      <path
+        d="M8 0 L2 1.2 C0 5 -7 4 -8 0 C-7 -4 0 -5 2 -1.2 Z"
+        transform="translate({place.x} {place.y}) rotate({scene.body.heading.to_degrees()})"
+      />
+    </g>
+  </svg>
+}

@@ -1,0 +1,22 @@
+import ./lake { Lake }
+import ./space { up }
+
+fn with_eggs_at(heights: [F64]) -> Scene {
+  Scene { ..Scene.of(Lake(1)), eggs: heights.map(z => (up(z - 0.5), up(z + 0.5))) }
+}
+
+test "each egg is dry, awash or lost, by its height in a lake that's 42 cm deep" {
+  expect eggs(with_eggs_at([47.0, 42.2, 50.0])) == "3 dry"
+  expect eggs(with_eggs_at([47.0, 41.8, 2.0])) == "1 dry, 1 awash, 1 lost"
+  expect eggs(with_eggs_at([30.0, 2.0, 2.0])) == "1 awash, 2 lost"
+}
+
+test "she isn't said to be by her eggs when there are none" {
+  expect bird(with_eggs_at([47.0, 2.0, 2.0])) == "Shifting round her eggs."
+  expect bird(with_eggs_at([2.0, 2.0, 2.0])) == "Sitting on an empty nest."
+}
+
+test "a part's height is given in centimeters" {
+  expect [65, -20, survey.gap_height].map(mm => height(Part { height: mm })).join("; ")
+    == "6.5 cm high; 2.0 cm under; a gap"
+}
