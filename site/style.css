@@ -37,14 +37,16 @@ main {
   user-select: none;
 }
 
+#lake.can-grab { cursor: grab }
 #lake.holding { cursor: grabbing }
 
 .tools {
   position: absolute;
-  inset: auto 0.75rem 0.9rem;
-  display: grid;
-  justify-items: center;
-  gap: 0.5rem;
+  inset: auto 1rem 1rem;
+  display: flex;
+  flex-wrap: wrap;
+  align-items: center;
+  gap: 0.4rem 1rem;
   pointer-events: none;
 }
 
@@ -56,7 +58,6 @@ main {
 #caption {
   margin: 0;
   color: #f3f0e2;
-  text-align: center;
   text-shadow: 0 1px 4px #042024;
 }
 
@@ -187,5 +188,9 @@ main {
     min-height: 100dvh;
   }
 
-  #caption { font-size: 0.8rem }
+  #caption {
+    flex-basis: 100%;
+    order: -1;
+    font-size: 0.8rem;
+  }
 }

@@ -194,3 +194,38 @@ test "pressing the near rim puts it under water and out of her reach, until it's
   wait(2s)
   expect wedge_end(tab, 12) > 29.0 and tab.count(css(".part-near_hand")) == 0
 }
+
+// How many of a grid of points on the nest have a color.
+fn samples(tab: BrowserTab, is_wanted: fn(test_tabs.TestColor) -> Bool) -> Int {
+  List
+    .filled_by(240, i => tab.color_at(lake, 250.0 + 27.0 * F64(i % 6), 315.0 + 2.0 * F64(i / 6)))
+    .count(is_wanted)
+}
+
+fn is_chain_yellow(color: test_tabs.TestColor) -> Bool {
+  color.r > 245 and color.g > 215 and color.b < 110
+}
+
+test "pointing at a stem lights its chain, and the caption follows it out of the nest" {
+  set_time_limit(120s)
+  tab = open_lake()
+  expect tab.has_text(css("#caption"), "Drag a stem") and samples(tab, is_chain_yellow) == 0
+  tab.point_at(lake, 332.0, 370.0)
+  wait(300ms)
+  expect tab.has_text(css("#caption"), "In the nest, ") and samples(tab, is_chain_yellow) > 0
+  pull_out_a_stem(tab)
+  expect tab.has_text(css("#caption"), "Free, and in your hand")
+    and samples(tab, is_chain_yellow) == 0
+}
+
+test "the switch marks the contacts, and takes them away again" {
+  set_time_limit(120s)
+  tab = open_lake()
+  before = samples(tab, color => color.b > 200)
+  tab.click("Show where stems touch")
+  wait(200ms)
+  expect samples(tab, color => color.b > 200) > before + 10
+  tab.click("Show where stems touch")
+  wait(200ms)
+  expect samples(tab, color => color.b > 200) < before + 5
+}

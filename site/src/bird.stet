@@ -49,8 +49,10 @@ pub fn Bird.new(level: F64) -> Bird {
   Bird { body: Body(around(seat, seat_radius, level + 5.0), seat + 2.0), seat }
 }
 
-pub fn Bird.carried_stem(self) -> StemId? {
-  match @errand {
+pub fn Bird.carried_stem(self) -> StemId? { @errand.carried_stem() }
+
+pub fn Errand.carried_stem(self) -> StemId? {
+  match self {
     :bringing(stem) | :patching(stem) => stem
     else => none
   }

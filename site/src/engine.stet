@@ -1,11 +1,18 @@
 // The lake runs as Wasm. It stays there, behind a handle, so only a Scene is copied for each frame.
+import ./chain { StemId }
 import ./hand { Intent }
 import ./lake { Lake }
 import ./scene { Scene }
 import ./water { Depth }
 
 // What the watcher is asking for in this frame.
-pub data Orders { intent: Intent, depth: Depth, sends_wake: Bool }
+pub data Orders {
+  intent: Intent,
+  depth: Depth,
+  sends_wake: Bool,
+  watched: StemId?,
+  shows_contacts: Bool,
+}
 
 pub unique type Engine { lake: Lake }
 
@@ -15,5 +22,5 @@ export fn advance(edit engine: Engine, orders: Orders, steps: Int) -> Scene {
   engine.lake.set_depth(orders.depth)
   if orders.sends_wake { engine.lake.send_wake() }
   for _ in 0..steps { engine.lake.step(intent: orders.intent) }
-  Scene.of(engine.lake)
+  Scene.of(engine.lake, watched: orders.watched, shows_contacts: orders.shows_contacts)
 }

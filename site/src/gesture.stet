@@ -26,8 +26,8 @@ pub fn begin(tool: Tool, scene: Scene, lens: Lens, pixel: Pixel, slack: F64) -> 
   match tool {
     :pull => {
       grip = try pick(scene, lens, pixel, slack)
-      points = scene.stems[grip.stem].points
-      :pulling(grip, points[grip.segment].mix(points[grip.segment + 1], grip.share))
+      if scene.errand.carried_stem() == grip.stem { return none }
+      :pulling(grip, scene.place_of(grip))
     }
     :press => {
       place = try lens.at_height(pixel, scene.water.level + rim_height)

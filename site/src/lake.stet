@@ -2,7 +2,7 @@
 import ./bird { Bird, Outlook, Patch }
 import ./census { Census, Situation }
 import ./chain { StemId, Touch, stem_count }
-import ./contact { touching_gap }
+import ./contact { Contact, touching_gap }
 import ./hand { Hand, Intent }
 import ./heap { Heap, step_seconds }
 import ./rim { Rim }
@@ -127,14 +127,17 @@ fn situation_of(stem: Rod) -> Situation {
 }
 
 // Only stems pass on a chain. Two that lean on the same reed or egg aren't joined by it.
-fn touches_in(heap: Heap) -> List<Touch> {
-  var touches = List<Touch>()
-  for found in heap.contacts {
-    if found.gap > touching_gap { continue }
-    a = StemId.of(found.a.rod) else continue
-    b = StemId.of(found.b.rod) else continue
-    if touches.last() != (Touch { a, b }) { touches.push(Touch { a, b }) }
-  }
+fn touch_of(found: Contact) -> Touch? {
+  if found.gap > touching_gap { return none }
+  Touch { a: try StemId.of(found.a.rod), b: try StemId.of(found.b.rod) }
+}
 
-  touches
+fn touches_in(heap: Heap) -> List<Touch> { heap.contacts.filter_map(found => touch_of(found)) }
+
+pub fn Lake.touching_places(self) -> List<Point> {
+  touching = @heap.contacts.filter(found => touch_of(found) is not none)
+  touching.map(found => {
+    stem = @heap.rods[found.a.rod]
+    stem.along(found.a.segment, found.a.share) - found.normal * stem.radius
+  })
 }

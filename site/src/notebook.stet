@@ -82,5 +82,14 @@ view Stems(tally: Tally) {
         <div class="is-{place.name}"><dt>{place.label}</dt><dd>"{tally.of(place)}"</dd></div>
       }
     </dl>
+    <label>
+      <input
+        type="checkbox"
+        role="switch"
+        checked={state.shows_contacts}
+        on.change={state.show_contacts(checked)}
+      />
+      "Show where stems touch"
+    </label>
   </section>
 }

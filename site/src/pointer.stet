@@ -3,9 +3,14 @@
 import extra/gestures
 
 import ./camera { Camera, Lens, Pixel }
+import ./chain { StemId }
 import ./gesture { Gesture, Tool }
 import ./hand { Intent }
 import ./state
+
+// A press may miss a stem by this many pixels.
+const mouse_slack = 7.0
+const finger_slack = 18.0
 
 // The gesture that's under way, and the id of the mouse or finger that's making it.
 data Hold { gesture: Gesture, pointer_id: Int }
@@ -37,7 +42,7 @@ pub fn press(event: PointerEvent) {
   if event.button != 0 or @is_holding { return }
   scene = state.latest else return
   pixel = Pixel { x: event.x, y: event.y }
-  slack = if event.touch { 18.0 } else { 7.0 }
+  slack = if event.touch { finger_slack } else { mouse_slack }
   if @turners.count() == 0 and gesture.begin(@tool, scene, @lens, pixel, slack) is some(begun) {
     @hold = Hold { gesture: begun, pointer_id: event.id }
     @position = pixel
@@ -88,6 +93,13 @@ pub fn intent() -> Intent {
   } else {
     :rest
   }
+}
+
+// The stem that's being pulled, or that a press would pull.
+pub fn watched() -> StemId? {
+  if @hold?.gesture is some(:pulling(grip, _)) { return grip.stem }
+  if @tool != :pull { return none }
+  gesture.pick(try state.latest, @lens, try @position, mouse_slack)?.stem
 }
 
 // A button that's let go in another window is never reported.

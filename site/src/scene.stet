@@ -2,8 +2,8 @@
 import ./bird { Errand }
 import ./body { Body }
 import ./census { Place, Tally }
-import ./chain { stem_count }
-import ./hand { Hand }
+import ./chain { StemId, stem_count }
+import ./hand { Grip, Hand }
 import ./lake { Lake, first_egg }
 import ./rim { PartId, Rim }
 import ./rod { Rod }
@@ -25,11 +25,16 @@ pub data Scene {
   rim: Rim,
   // The part that she'd patch now.
   lowest: PartId?,
+  // The stem that the watcher is pointing at, and the chain that joins it to the nest's heart.
+  watched: StemId?,
+  chain: List<StemId>,
+  // Where stems touch, if the watcher asked to see that.
+  contacts: List<Point>,
 }
 
 fn points_of(rod: Rod) -> List<Point> { rod.nodes.map(node => node.at) }
 
-pub fn Scene.of(lake: Lake) -> Scene {
+pub fn Scene.of(lake: Lake, watched: StemId? = none, shows_contacts: Bool = false) -> Scene {
   rods = lake.heap.rods
   rim = lake.rim()
   Scene {
@@ -49,5 +54,13 @@ pub fn Scene.of(lake: Lake) -> Scene {
     patch_count: lake.patch_count,
     rim,
     lowest: rim.lowest_reachable(lake.bird.part),
+    watched,
+    chain: if watched is some(stem) { lake.census.chain_from(stem) } else { [] },
+    contacts: if shows_contacts { lake.touching_places() } else { [] },
   }
+}
+
+pub fn Scene.place_of(self, grip: Grip) -> Point {
+  points = @stems[grip.stem].points
+  points[grip.segment].mix(points[grip.segment + 1], grip.share)
 }

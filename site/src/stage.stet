@@ -7,6 +7,7 @@ import ./engine
 import ./gesture { Tool }
 import ./pointer
 import ./state
+import ./words
 
 // Past this, more pixels cost more time than they're worth.
 const most_pixel_ratio = 2.0
@@ -18,7 +19,12 @@ fn animate(canvas: HTMLCanvasElement) {
   var last_frame = await Window.next_frame()
   loop {
     now = await Window.next_frame()
-    if state.advance(edit running, pointer.intent(), (now - last_frame) / 1000.0) {
+    if state.advance(
+      edit running,
+      pointer.intent(),
+      pointer.watched(),
+      (now - last_frame) / 1000.0,
+    ) {
       paint(canvas, pen)
     }
 
@@ -41,14 +47,21 @@ fn paint(canvas: HTMLCanvasElement, pen: CanvasRenderingContext2D) {
 
   pen.set_transform(F64(across) / width, 0, 0, F64(down) / height, 0, 0)
   pointer.fit(width, height)
-  picture.paint(pen, pointer.lens, scene, state.rings)
+  picture.paint(pen, pointer.lens, scene, state.rings, state.shows_contacts)
 }
 
 pub view Stage() {
+  live caption = if state.noted is some(scene) and scene.watched is some(stem) {
+    words.stem(scene, stem)
+  } else {
+    pointer.tool.hint
+  }
+
   <section class="stage" aria-label="The lake">
     <canvas
       id="lake"
       key={state.seed}
+      class.can-grab={state.latest?.watched is not none}
       class.holding={pointer.is_holding}
       role="img"
       aria-label="A grebe's nest, afloat among standing reeds"
@@ -69,7 +82,7 @@ pub view Stage() {
           </button>
         }
       </div>
-      <p id="caption">{pointer.tool.hint}</p>
+      <p id="caption">{@caption}</p>
     </div>
   </section>
 }

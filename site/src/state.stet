@@ -1,4 +1,5 @@
 // What the watcher has asked of the lake, and the latest scene from it.
+import ./chain { StemId }
 import ./engine { Engine, Orders }
 import ./hand { Intent }
 import ./heap { step_seconds }
@@ -15,6 +16,7 @@ var wants_wake = false
 
 pub var seed = Random.below(1_000_000)
 pub var depth: Depth = usual_depth
+pub var shows_contacts = false
 pub var latest: Scene? = none
 
 // The notebook follows a few times a second, since figures that change in every frame can't be
@@ -26,6 +28,8 @@ pub live has_wake = @wants_wake or (@latest is some(scene) and scene.water.wake_
 
 pub fn set_depth(wanted: Depth) { @depth = wanted }
 
+pub fn show_contacts(is_on: Bool) { @shows_contacts = is_on }
+
 pub fn send_wake() { @wants_wake = true }
 
 pub fn start_again() {
@@ -35,13 +39,20 @@ pub fn start_again() {
 }
 
 // The lake moves in fixed steps, whatever the screen's rate is. Returns false if none was due.
-pub fn advance(edit running: Engine, intent: Intent, seconds: F64) -> Bool {
+pub fn advance(edit running: Engine, intent: Intent, watched: StemId?, seconds: F64) -> Bool {
   @seconds_owed += min(seconds, longest_frame)
   steps = (@seconds_owed / step_seconds).round().to_int_clamped(0, 100)
   if steps == 0 { return false }
   @seconds_owed -= F64(steps) * step_seconds
 
-  orders = Orders { intent, depth: @depth, sends_wake: @wants_wake }
+  orders = Orders {
+    intent,
+    depth: @depth,
+    sends_wake: @wants_wake,
+    watched,
+    shows_contacts: @shows_contacts,
+  }
+
   scene = engine.advance(edit running, orders, steps)
   if @latest is some(before) { ripples.follow(edit @rings, before, scene) }
   if (scene.water.time - (@noted?.water.time else -1.0)).abs() > note_seconds { @noted = scene }

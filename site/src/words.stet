@@ -1,4 +1,5 @@
 // The sentences in which the notebook describes a scene.
+import ./chain { StemId }
 import ./rim { Part }
 import ./scene { Scene }
 import ./space { radius_of }
@@ -41,4 +42,18 @@ pub fn height(part: Part) -> Text {
   centimeters = (F64(part.height.abs()) / 10.0).to_fixed(1)
   if part.height == survey.gap_height { return "a gap" }
   if part.height < 0 { "{centimeters} cm under" } else { "{centimeters} cm high" }
+}
+
+pub fn stem(scene: Scene, id: StemId) -> Text {
+  contacts = scene.chain.size - 1
+  place: Text = match scene.stems[id].place {
+    :nest if contacts == 0 => "This stem is the nest's heart"
+    :nest => "In the nest, {contacts.with_noun("contact", "contacts")} from its heart"
+    :adrift => "Adrift, with no chain to the nest"
+    :sunk => "Sunk"
+    :carried if scene.hand.held_stem() == id => "Free, and in your hand"
+    :carried => "In her bill"
+  }
+
+  "{place}. It's {(scene.stems[id].soak * 100.0).to_fixed(0)}% soaked."
 }

@@ -20,3 +20,12 @@ test "a part's height is given in centimeters" {
   expect [65, -20, survey.gap_height].map(mm => height(Part { height: mm })).join("; ")
     == "6.5 cm high; 2.0 cm under; a gap"
 }
+
+test "a stem's caption counts the contacts in its chain, which is one less than the stems" {
+  var scene = Scene.of(Lake(1))
+  for edit each_stem in scene.stems { each_stem.soak = 0.254 }
+  expect stem(Scene { ..scene, chain: [9, 4, 0] }, 9)
+    == "In the nest, 2 contacts from its heart. It's 25% soaked."
+  expect stem(Scene { ..scene, chain: [0] }, 0) == "This stem is the nest's heart. It's 25% soaked."
+  expect stem(scene, 169) == "Adrift, with no chain to the nest. It's 25% soaked."
+}

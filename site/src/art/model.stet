@@ -34,7 +34,7 @@ fn Model.add(
   if is_above {
     @above.push(Mark { order, shape, color })
   } else {
-    murk = 1.0 - 0.74 * ((middle.z - @water.level) / 75.0).exp()
+    murk = 1.0 - 0.78 * ((middle.z - @water.level) / 75.0).exp()
     @below.push(Mark { order, shape, color: color.mix(deep_water, murk) })
   }
 }

@@ -1,6 +1,7 @@
 // The stems, the eggs and the standing reeds.
 import math { pi }
 
+import ../census { Place }
 import ../scene { Stem }
 import ../space { Point, around, ramp }
 import ./color { Color, rgb, scatter }
@@ -20,16 +21,35 @@ const shell = rgb(255, 252, 238)
 const reed_green = rgb(126, 152, 70)
 const leaf_green = rgb(98, 138, 66)
 
-// A stem darkens as it soaks, and the heap shades what's low down in it.
-pub fn add_stem(edit model: Model, id: Int, stem: Stem) {
-  straw = straws[id % straws.size].mix(sodden, stem.soak * 0.75)
+// These match the notebook's colors, in style.css.
+table tint_of(place: Place) -> Color {
+  :nest    => rgb(210, 160, 76)
+  :adrift  => rgb(110, 226, 244)
+  :sunk    => rgb(196, 160, 255)
+  :carried => rgb(240, 100, 60)
+}
+
+// A stem darkens as it soaks, and the heap shades what's low down in it. In a diagram it's thin, so
+// that the contacts show, and is colored by where it is.
+pub fn add_stem(edit model: Model, id: Int, stem: Stem, is_diagram: Bool) {
+  straw = if is_diagram {
+    tint_of(stem.place)
+  } else {
+    straws[id % straws.size].mix(sodden, stem.soak * 0.75)
+  }
+
+  radius = if is_diagram { stem.radius * 0.5 } else { stem.radius }
   for i in 1..stem.points.size {
     (from, to) = (stem.points[i - 1], stem.points[i])
     openness =
       max(ramp(from.z - model.water.level, -5.0, 11.0), ramp(space.radius_of(from), 16.0, 36.0))
     light = 0.55 + 0.42 * openness + 0.08 * scatter(id, F64(i))
-    model.stick(from, to, stem.radius, straw * light)
+    model.stick(from, to, radius, straw * light)
   }
+}
+
+pub fn add_contact(edit model: Model, place: Point) {
+  model.dot(place, 0.3, rgb(255, 255, 255), lift: 2.5)
 }
 
 pub fn add_egg(edit model: Model, ends: (Point, Point)) {

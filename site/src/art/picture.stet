@@ -11,15 +11,17 @@ import ./grebe
 import ./model { Mark, Model }
 import ./nest
 import ./strokes { Pen }
+import ./overlay
 import ./shore
 import ./surface
 import ./weather
 
-pub fn paint(pen: Pen, lens: Lens, scene: Scene, ripples: [Ripple]) {
+pub fn paint(pen: Pen, lens: Lens, scene: Scene, ripples: [Ripple], is_diagram: Bool) {
   var model = Model { lens, water: scene.water }
-  for id, stem in scene.stems { nest.add_stem(edit model, id, stem) }
+  for id, stem in scene.stems { nest.add_stem(edit model, id, stem, is_diagram) }
   for id, reed in scene.reeds { nest.add_reed(edit model, id, reed) }
   for egg in scene.eggs { nest.add_egg(edit model, egg) }
+  for place in scene.contacts { nest.add_contact(edit model, place) }
   grebe.add(edit model, scene.body)
   bed.add_fish(edit model)
   weather.add_depth_post(edit model)
@@ -32,6 +34,7 @@ pub fn paint(pen: Pen, lens: Lens, scene: Scene, ripples: [Ripple]) {
   shore.paint(pen, lens, scene.water)
   paint_marks(pen, model.above, is_sunlit: true)
   weather.paint_rain(pen, lens, scene.water)
+  overlay.paint(pen, lens, scene)
 }
 
 fn paint_marks(pen: Pen, marks: [Mark], is_sunlit: Bool = true) {
