@@ -40,6 +40,24 @@ main {
 #lake.can-grab { cursor: grab }
 #lake.holding { cursor: grabbing }
 
+#lake:focus-visible {
+  outline: 3px solid #ffe45c;
+  outline-offset: -3px;
+}
+
+#keys {
+  position: absolute;
+  inset: 0.75rem 1rem auto;
+  width: fit-content;
+  margin: 0 auto;
+  padding: 0.4rem 0.8rem;
+  border-radius: var(--radius);
+  background: var(--paper);
+  pointer-events: none;
+}
+
+#lake:not(:focus-visible) + #keys { display: none }
+
 .tools {
   position: absolute;
   inset: auto 1rem 1rem;

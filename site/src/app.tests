@@ -229,3 +229,50 @@ test "the switch marks the contacts, and takes them away again" {
   wait(200ms)
   expect samples(tab, color => color.b > 200) < before + 5
 }
+
+test "the keys can pull a stem out, and it's dropped when the focus moves on" {
+  set_time_limit(120s)
+  tab = open_lake()
+  tab.press_in(lake, "space")
+  expect tab.is_visible(css("#keys"))
+  for _ in 0..20 { tab.press("right") }
+  for _ in 0..20 { tab.press("up") }
+  expect becomes_true(4s, () => tab.has_text(css("#caption"), "Free, and in your hand"))
+  tab.press("tab")
+  wait(300ms)
+  expect tab.has_text(css("#caption"), "Drag a stem") and not tab.is_visible(css("#keys"))
+}
+
+test "a press by the keys ends on a second Space, on Escape, or on a change of tool" {
+  set_time_limit(120s)
+  tab = open_lake()
+  for ending in ["space", "escape", "tool"] {
+    tab.click("Press the rim")
+    tab.press_in(lake, "space")
+    wait(300ms)
+    expect tab.count(css(".part-near_hand")) >= 3
+    if ending == "tool" { tab.click("Pull a stem") } else { tab.press(ending) }
+    wait(300ms)
+    expect tab.count(css(".part-near_hand")) == 0
+  }
+}
+
+test "stems can still be pulled after a new nest interrupts a turn of the view" {
+  set_time_limit(120s)
+  tab = open_lake(has_touch: true)
+  tab.finger_down(lake, 30.0, 200.0)
+  tab.press_in("New nest", "enter")
+  tab.finger_up()
+  wait(300ms)
+  tab.finger_down(lake, 332.0, 370.0, finger: 2)
+  wait(300ms)
+  expect tab.count(css(".part-near_hand")) >= 1
+}
+
+test "the page fits a phone" {
+  set_time_limit(120s)
+  tab = open_lake()
+  tab.resize(360, 740)
+  wait(200ms)
+  expect not tab.overflows_horizontally(css("html")) and tab.bounding_box(lake).width == 360.0
+}

@@ -6,11 +6,16 @@ import ./camera { Camera, Lens, Pixel }
 import ./chain { StemId }
 import ./gesture { Gesture, Tool }
 import ./hand { Intent }
+import ./space
 import ./state
 
 // A press may miss a stem by this many pixels.
 const mouse_slack = 7.0
 const finger_slack = 18.0
+
+// The keys move a pointer of their own, by this many pixels at a time.
+const keyboard_id = -1
+const key_stride = 16.0
 
 // The gesture that's under way, and the id of the mouse or finger that's making it.
 data Hold { gesture: Gesture, pointer_id: Int }
@@ -22,11 +27,12 @@ var canvas_size = (1.0, 1.0)
 pub var viewpoint = Camera {}
 pub var tool = Tool.pull
 pub var position: Pixel? = none
+pub var is_keyboard = false
 
 pub live is_holding = @hold is not none
 
-pub live lens =
-  @viewpoint.lens(@canvas_size.0, @canvas_size.1, state.latest?.water.level else F64(state.depth))
+live level = state.latest?.water.level else F64(state.depth)
+pub live lens = @viewpoint.lens(@canvas_size.0, @canvas_size.1, @level)
 
 pub fn fit(width: F64, height: F64) { @canvas_size = (width, height) }
 
@@ -35,9 +41,17 @@ pub fn choose(chosen: Tool) {
   @tool = chosen
 }
 
-pub fn let_go() { @hold = none }
+fn let_go() { @hold = none }
+
+// Forgets every press, for when their ends won't be heard of.
+pub fn reset() {
+  let_go()
+  @turners = gestures.Pointers()
+}
 
 pub fn press(event: PointerEvent) {
+  put_keys_away()
+
   // There's one hand, so a second finger can't take it over.
   if event.button != 0 or @is_holding { return }
   scene = state.latest else return
@@ -63,7 +77,9 @@ pub fn move(event: PointerEvent) {
     @turners.count() == 0 and not event.touch
   }
 
-  if is_mine { @position = Pixel { x: event.x, y: event.y } }
+  if is_mine {
+    (@position, @is_keyboard) = (Pixel { x: event.x, y: event.y }, false)
+  }
 }
 
 // This ends a press however it ends, whether it's lifted or interrupted.
@@ -83,16 +99,67 @@ pub fn wheel(event: PointerEvent) {
   @viewpoint.turn(0.0, 0.0, scale: gestures.wheel(event, always_zooms: true).scale)
 }
 
+pub fn key(event: KeyEvent) {
+  if event.ctrl or event.meta or event.alt { return }
+  match event.key {
+    "ArrowLeft" => nudge(-key_stride, 0.0, event.shift)
+    "ArrowRight" => nudge(key_stride, 0.0, event.shift)
+    "ArrowUp" => nudge(0.0, -key_stride, event.shift)
+    "ArrowDown" => nudge(0.0, key_stride, event.shift)
+    "+" | "=" => @viewpoint.turn(0.0, 0.0, scale: 1.15)
+    "-" => @viewpoint.turn(0.0, 0.0, scale: 1.0 / 1.15)
+    " " | "Enter" => if not event.repeat { take_or_let_go() }
+    "Escape" => let_go()
+    else => return
+  }
+
+  event.prevent_default()
+}
+
+// The keys' pointer begins on the near side of the rim.
+fn key_position() -> Pixel {
+  @position else @lens.project(@lens.near * 21.0 + space.up(@level + 6.0))
+}
+
+fn nudge(across: F64, down: F64, turns_view: Bool) {
+  if turns_view {
+    @viewpoint.turn(across, down)
+    return
+  }
+
+  from = key_position()
+  @position = Pixel {
+    x: (from.x + across).clamp(0.0, @lens.width),
+    y: (from.y + down).clamp(0.0, @lens.height),
+  }
+
+  @is_keyboard = true
+}
+
+fn take_or_let_go() {
+  if @is_holding {
+    let_go()
+    return
+  }
+
+  scene = state.latest else return
+  pixel = key_position()
+  (@position, @is_keyboard) = (pixel, true)
+  begun = gesture.begin(@tool, scene, @lens, pixel, finger_slack) else return
+  @hold = Hold { gesture: begun, pointer_id: keyboard_id }
+}
+
+pub fn put_keys_away() {
+  if @hold?.pointer_id == keyboard_id { let_go() }
+  if @is_keyboard and not @is_holding { @position = none }
+  @is_keyboard = false
+}
+
 // What the hand should do in this frame.
 pub fn intent() -> Intent {
   pixel = @position else return :rest
-  scene = state.latest else return :rest
-  seen_by = @lens
-  if edit @hold is some(held) {
-    held.gesture.intent(seen_by, pixel, scene.water.level)
-  } else {
-    :rest
-  }
+  (seen_by, depth) = (@lens, @level)
+  if edit @hold is some(held) { held.gesture.intent(seen_by, pixel, depth) } else { :rest }
 }
 
 // The stem that's being pulled, or that a press would pull.
@@ -106,7 +173,6 @@ pub fn watched() -> StemId? {
 task let_go_on_blur {
   loop {
     await Window.wait_for(["blur"])
-    let_go()
-    @turners = gestures.Pointers()
+    reset()
   }
 }

@@ -2,6 +2,7 @@
 import browser
 import icons { Icon }
 
+import ./art/overlay
 import ./art/picture
 import ./engine
 import ./gesture { Tool }
@@ -14,7 +15,7 @@ const most_pixel_ratio = 2.0
 
 fn animate(canvas: HTMLCanvasElement) {
   pen = canvas.get_context("2d") else return
-  pointer.let_go()
+  pointer.reset()
   var running = engine.start(state.seed)
   var last_frame = await Window.next_frame()
   loop {
@@ -48,6 +49,7 @@ fn paint(canvas: HTMLCanvasElement, pen: CanvasRenderingContext2D) {
   pen.set_transform(F64(across) / width, 0, 0, F64(down) / height, 0, 0)
   pointer.fit(width, height)
   picture.paint(pen, pointer.lens, scene, state.rings, state.shows_contacts)
+  if pointer.is_keyboard and pointer.position is some(pixel) { overlay.paint_ring(pen, pixel) }
 }
 
 pub view Stage() {
@@ -63,16 +65,23 @@ pub view Stage() {
       key={state.seed}
       class.can-grab={state.latest?.watched is not none}
       class.holding={pointer.is_holding}
-      role="img"
+      role="application"
+      tabindex="0"
       aria-label="A grebe's nest, afloat among standing reeds"
+      aria-describedby="keys"
       on.mount={await animate(element)}
       on.pointerdown={pointer.press(event)}
       on.pointermove={pointer.move(event)}
       on.pointerup={pointer.lift(event)}
       on.pointercancel={pointer.lift(event)}
       on.pointerleave={pointer.leave()}
+      on.keydown={pointer.key(event)}
+      on.blur={pointer.put_keys_away()}
       on.wheel={pointer.wheel(event)}
     ></canvas>
+    <p id="keys">
+      "Arrows move your hand, and Space takes hold or lets go. Shift and an arrow turns the view. + and − zoom."
+    </p>
     <div class="tools">
       <div class="segmented" role="group" aria-label="Your hand">
         for tool in Tool.all {
