@@ -1,3 +1,5 @@
+import random { Rng }
+
 import ./hand { Grip }
 import ./space { Point, around }
 
@@ -176,4 +178,64 @@ test "with nothing to fetch she works her way round the eggs" {
   }
 
   expect quarters.size >= 2
+}
+
+// The space between two stems' surfaces, found without the lake's own contacts. It can be a little
+// too large, as it only tries a point every few millimeters along the first.
+fn gap_between(first: Rod, second: Rod) -> F64 {
+  var least = 1000.0
+  for i in 0..first.nodes.size - 1 {
+    for j in 0..second.nodes.size - 1 {
+      (start, run) = (second.nodes[j].at, second.nodes[j + 1].at - second.nodes[j].at)
+      if (first.nodes[i].at - start).length() > 25.0 { continue }
+      for k in 0..=40 {
+        from_start = first.along(i, F64(k) / 40.0) - start
+        share = (from_start.dot(run) / run.dot(run)).clamp(0.0, 1.0)
+        least = min(least, (from_start - run * share).length())
+      }
+    }
+  }
+
+  least - first.radius - second.radius
+}
+
+fn Lake.check_stems(self) {
+  for rod in @heap.rods {
+    expect rod.nodes.all(node => radius_of(node.at) < 120.1 and -1.0 < node.at.z < 200.0)
+  }
+
+  for stem in 0..stem_count {
+    rod = @heap.rods[stem]
+    place = @census.places[stem]
+    is_held = @hand.held_stem() == stem or @bird.carried_stem() == stem
+    if place != :nest { expect (place == :carried) == is_held }
+    if place == :sunk { expect rod.nodes.all(node => node.at.z < @water.level + 4.5) }
+    if @census.chain_from(stem).get(1) is some(next) {
+      expect gap_between(rod, @heap.rods[next]) < 0.15
+    }
+
+    if place == :nest or @bird.carried_stem() == stem { continue }
+    for other in 0..stem_count {
+      if @census.places[other] == :nest { expect gap_between(rod, @heap.rods[other]) > 0.099 }
+    }
+  }
+}
+
+fn any_intent(edit rng: Rng) -> Intent {
+  place = around(rng.float() * 6.3, rng.float() * 150.0, rng.float() * 200.0 - 50.0)
+  grip = Grip { stem: StemId(rng.below(stem_count)), segment: rng.below(6), share: rng.float() }
+  if rng.chance(0.7) { :pull(grip, place) } else { :press(place * 0.25) }
+}
+
+test "however roughly it's treated, a stem is in the nest just when it really touches it" {
+  set_time_limit(240s)
+  seed = each(1, 2, 3)
+  var lake = Lake(seed), rng = random.new(seed)
+  for _ in 0..30 {
+    if rng.chance(0.2) { lake.set_depth(water.Depth(rng.between(30, 80))) }
+    if rng.chance(0.2) { lake.send_wake() }
+    intent = any_intent(edit rng)
+    for _ in 0..rng.between(1, 90) { lake.step(intent: intent) }
+    lake.check_stems()
+  }
 }

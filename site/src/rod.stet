@@ -1,7 +1,7 @@
 // A rod is a string of nodes that bends but doesn't stretch. Loose stems, standing reeds and eggs
 // are all rods. Masses are counted in nodes of a stem, so a force is also that node's acceleration.
 import ./space { Point, origin, point }
-import ./water { Water }
+import ./water { Water, bank_radius }
 
 pub const gravity = 981.0
 
@@ -144,12 +144,17 @@ fn Rod.straighten(edit self, curl: F64, stiffness: F64) {
   }
 }
 
-// Ends a substep. The mud holds whatever reaches it, and each node keeps the speed that it really
-// had.
+// Ends a substep. The mud and the bank stop whatever reaches them, and each node keeps the speed
+// that it really had.
 pub fn Rod.come_to_rest(edit self, seconds: F64) {
   for edit node in @nodes {
     if node.at.z < @radius and @kind is not :reed(_, _) {
       node.at = space.at_height(node.at.mix(node.was, 0.05), @radius)
+    }
+
+    radius = space.radius_of(node.at)
+    if radius > bank_radius {
+      node.at = space.at_height(node.at * (bank_radius / radius), node.at.z)
     }
 
     node.velocity = (node.at - node.was) * (1.0 / seconds)

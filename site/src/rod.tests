@@ -52,3 +52,9 @@ test "a stem that's held by one end droops without stretching, and more so if it
     expect (wet.nodes[i].at - wet.nodes[i - 1].at).length().is_near(6.0, 0.1)
   }
 }
+
+test "a stem that's flung stops at the bank" {
+  var stem = stem_at(140.0)
+  for edit node in stem.nodes { (node.at.y, node.velocity.y) = (90.0, 200.0) }
+  expect after(1, stem).nodes.all(node => 100.0 < space.radius_of(node.at) < 120.1)
+}

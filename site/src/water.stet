@@ -9,6 +9,9 @@ pub const usual_depth: Depth = 42
 // The current keeps whatever floats within about this far of the moorings' middle.
 pub const pool_radius = 76.0
 
+// Nothing can be thrown further than this, which is short of where the shore is painted.
+pub const bank_radius = 120.0
+
 // Boats pass well behind the nest.
 pub const boat = point(-150.0, 250.0, 0.0)
 
