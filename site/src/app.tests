@@ -276,3 +276,27 @@ test "the page fits a phone" {
   wait(200ms)
   expect not tab.overflows_horizontally(css("html")) and tab.bounding_box(lake).width == 360.0
 }
+
+test "the dial turns with the view" {
+  set_time_limit(120s)
+  tab = open_lake()
+  first_part = css(".dial polygon:nth-of-type(1)")
+  ring = tab.bounding_box(css(".dial circle"))
+  expect tab.bounding_box(first_part).x > ring.x + 60.0
+
+  // A quarter turn to the left brings the nest's right-hand side to the front.
+  tab.point_at(lake, 300.0, 130.0)
+  tab.pointer_down()
+  tab.point_at(lake, 38.0, 130.0)
+  wait(200ms)
+  expect tab.bounding_box(first_part).y > ring.y + 60.0
+}
+
+test "the bar is shared out as the figures are" {
+  set_time_limit(120s)
+  tab = open_lake()
+  whole = tab.bounding_box(css(".bar")).width
+  expect tally(tab) == [166, 4, 0, 0]
+  expect tab.bounding_box(css(".bar .is-nest")).width.is_near(whole * 166.0 / 170.0, 0.5)
+  expect tab.bounding_box(css(".bar .is-adrift")).width.is_near(whole * 4.0 / 170.0, 0.5)
+}

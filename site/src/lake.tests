@@ -1,3 +1,4 @@
+import math
 import random { Rng }
 
 import ./hand { Grip }
@@ -238,4 +239,20 @@ test "however roughly it's treated, a stem is in the nest just when it really to
     for _ in 0..rng.between(1, 90) { lake.step(intent: intent) }
     lake.check_stems()
   }
+}
+
+// How high the stems on one side of the nest ride, on average, in calm water.
+fn Lake.ride_of_side(self, bearing: F64) -> F64 {
+  middles = @heap.rods[66..166].map(stem => stem.middle())
+  side = middles.filter(middle => middle.dot(around(bearing, 1.0)) > 10.0)
+  math.sum_of(side, middle => middle.z) / F64(side.size)
+}
+
+test "the side that she sits on rides lower" {
+  var north = Lake(1), south = Lake(1)
+  south.bird.body.at = around(-1.6, 17.0, 50.0)
+  north.wait(1)
+  south.wait(1)
+  expect south.ride_of_side(-1.6) < north.ride_of_side(-1.6) - 0.4
+  expect north.ride_of_side(1.6) < south.ride_of_side(1.6) - 0.4
 }
