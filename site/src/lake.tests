@@ -256,3 +256,28 @@ test "the side that she sits on rides lower" {
   expect south.ride_of_side(-1.6) < north.ride_of_side(-1.6) - 0.4
   expect north.ride_of_side(1.6) < south.ride_of_side(1.6) - 0.4
 }
+
+test "in midwater, a waterlogged stem is sunk, and one that will float up is adrift" {
+  var lake = Lake(1)
+  for stem in [166, 167] {
+    lake.sink(stem, around(F64(stem), 70.0))
+    for edit node in lake.heap.rods[stem].nodes { node.at.z = 20.0 }
+  }
+
+  lake.heap.rods[167].soak = 0.1
+  lake.step()
+  expect lake.census.places[166..168] == [:sunk, :adrift]
+}
+
+test "as she settles after a patch, she rolls a stray egg back toward the others" {
+  set_time_limit(120s)
+  var lake = Lake(1)
+  _ = lake.next_patch()
+  shift = around(space.bearing_to(lake.heap.rods[first_egg].middle()), 6.0, 2.0)
+  for edit node in lake.heap.rods[first_egg].nodes { node.at += shift }
+  lake.heap.contacts.clear()
+  for _ in 0..40 { lake.step() }
+  strayed = radius_of(lake.heap.rods[first_egg].middle())
+  lake.wait(2)
+  expect strayed > 8.0 and radius_of(lake.heap.rods[first_egg].middle()) < strayed - 2.0
+}
