@@ -72,6 +72,8 @@ pub fn Group.chain_from(self, stem: StemId) -> List<StemId> {
   var chain: List<StemId> = [stem], last = stem
   while last != @heart {
     invariant @has(last) and chain.size > 0 and chain[0] == stem and chain[chain.size - 1] == last
+
+    // Each link that is followed adds one real contact to the chain.
     invariant every i in 1..chain.size { are_touching(@touches, chain[i - 1], chain[i]) }
     decreases @links[last]?.hops else 0
 
