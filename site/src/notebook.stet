@@ -64,7 +64,7 @@ view Grebe(scene: Scene) {
       </dl>
     </div>
     <p class="note">
-      "The ring shows the rim's height. Her next patch goes on the red part. Gray parts are behind a reed, or too near your hand."
+      "The ring shows the rim's height. She patches whichever part is red when she gets there. Gray parts are behind a reed, or too near your hand."
     </p>
   </section>
 }
