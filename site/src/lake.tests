@@ -2,6 +2,7 @@ import math
 import random { Rng }
 
 import ./hand { Grip }
+import ./helpers { real_heights }
 import ./space { Point, around }
 
 fn Lake.wait(edit self, seconds: Int, intent: Intent = :rest) {
@@ -78,13 +79,20 @@ test "a new nest's rim is dry all round, and reeds stand in two parts of it" {
   expect List.filled_by(16, id => id).filter(id => parts[id].access != :reachable) == [2, 6]
 }
 
-// Waits for the bird's next patch, and checks it against the rim as it was just before.
+// Waits for the bird's next patch, and checks it against the rim as it was just before, both as it
+// was measured and as the stems really lay.
 fn Lake.next_patch(edit self, intent: Intent = :rest) -> Patch {
   for _ in 0..30 * 60 {
     parts = copy @rim().parts
+    (stems, places) = (copy @heap.rods[..stem_count], copy @census.places)
     patch = @step(intent: intent) else continue
     expect parts[patch.part].access == :reachable
     expect parts.all(part => part.access != :reachable or part.height >= parts[patch.part].height)
+
+    real = real_heights(stems, places, @water.level)
+    for id, part in parts {
+      if part.access == :reachable { expect real[patch.part].least <= real[id].most }
+    }
 
     laid_at = @heap.rods[patch.stem].middle()
     expect radius_of(laid_at - around(F64(patch.part) * 22.5.to_radians(), 21.0)) < 4.5
@@ -112,6 +120,29 @@ test "she brings in the first strays one by one, and each stays in the nest" {
   }
 
   expect lake.patch_count == 4 and lake.freeboard() > 2.0
+}
+
+// Takes the highest stems off the nest, and floats them round it in open water.
+fn Lake.pull_out_top_stems(edit self, count: Int) {
+  highest = List.filled_by(stem_count, id => id).sorted_by(id => -@heap.rods[id].middle().z)
+  for i, stem in highest[..count] {
+    edit rod = @heap.rods[stem]
+    bearing = F64(i) * math.tau / F64(count)
+    afloat = weave.arc(around(bearing, 72.0, @water.level), bearing, rod.span, 0.0)
+    for n, edit node in rod.nodes { node.at = afloat[n] }
+  }
+
+  @heap.contacts.clear()
+}
+
+test "her first four patches go where the rim is really lowest, with or without its top stems" {
+  set_time_limit(120s)
+  var lake = Lake(4)
+  pulled = each(0, 10)
+  if pulled > 0 { lake.pull_out_top_stems(pulled) }
+  lake.step()
+  expect lake.census.tally().adrift >= 4 + pulled
+  for _ in 0..4 { _ = lake.next_patch() }
 }
 
 test "she patches a breach, wherever it is" {

@@ -30,3 +30,43 @@ test "a reed blocks the part that it stands in, and a hand blocks those around i
   expect ids.filter(id => parts[id].access == :behind_reed) == [4]
   expect ids.filter(id => parts[id].access == :near_hand) == [0, 1, 2, 14, 15]
 }
+
+// The heights of the parts that aren't gaps, when the only stem is one straight piece.
+fn parts_of(start: Point, end: Point, place: Place = :nest) -> List<(Int, Int)> {
+  piece = Rod.through(:stem(0.0, 0.5), [start + space.up(42.0), end + space.up(42.0)], 0.5)
+  parts = measure([piece], [place], [], none, 42.0).parts
+  heights = List.filled_by(part_count, id => (id, parts[id].height))
+  heights.filter(((_, height)) => height != gap_height)
+}
+
+test "a sloping stem counts up to its higher end, above the lake or under it" {
+  expect parts_of(point(20.0, 0.0, 2.0), point(26.0, 0.0, 7.2)) == [(0, 75)]
+  expect parts_of(point(20.0, 0.0, -8.0), point(26.0, 0.0, -2.8)) == [(0, -25)]
+}
+
+test "a stem counts if only its tip is in the band" {
+  expect parts_of(point(27.0, 0.0, 9.2), point(35.0, 0.0, 9.2)) == [(0, 95)]
+}
+
+test "a stem that climbs out of the band counts up to the edge" {
+  expect parts_of(point(26.0, 0.0, 4.2), point(32.0, 0.0, 10.2)) == [(0, 65)]
+}
+
+test "a stem that lies in two parts counts in each, as far as it's there" {
+  expect parts_of(point(20.0, -3.0, 1.2), point(20.0, 5.0, 9.2)) == [(0, 85), (1, 95)]
+}
+
+test "a stem counts if only its middle is in the band" {
+  expect parts_of(point(27.95, -4.0, 6.2), point(27.95, 4.0, 6.2)) == [(0, 65)]
+}
+
+test "a stem that's adrift, sunk or carried leaves every part a gap" {
+  place = each(Place.adrift, :sunk, :carried)
+  expect parts_of(point(20.0, 0.0, 2.0), point(26.0, 0.0, 7.2), place: place) == []
+}
+
+test "a height is rounded down, however near it is to the next half centimeter" {
+  expect parts_of(point(20.0, 0.0, 6.99), point(26.0, 0.0, 6.99)) == [(0, 70)]
+  expect parts_of(point(20.0, 0.0, 7.0), point(26.0, 0.0, 7.0)) == [(0, 75)]
+  expect parts_of(point(20.0, 0.0, -0.51), point(26.0, 0.0, -0.51)) == [(0, -5)]
+}
