@@ -1,6 +1,7 @@
 // A slow model of the rim, which feels along each stem in tiny steps. It shares no code with the
 // survey.
 import ./census { Place }
+import ./rim { Rim }
 import ./rod { Rod }
 
 const stride = 0.02
@@ -26,6 +27,13 @@ pub fn real_heights(stems: [Rod], places: [Place], level: F64) -> List<Bounds> {
   }
 
   parts
+}
+
+// No stem of the nest stands higher in a part than is shown, and some stem does reach that height.
+pub fn expect_real_heights(shown: Rim, stems: [Rod], places: [Place], level: F64) {
+  for id, real in real_heights(stems, places, level) {
+    expect real.least <= shown.parts[id].height <= real.most
+  }
 }
 
 // Each point of a stem is within a stride of one that's felt, so `most` allows that much every way.

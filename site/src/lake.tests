@@ -2,7 +2,7 @@ import math
 import random { Rng }
 
 import ./hand { Grip }
-import ./helpers { real_heights }
+import ./helpers { expect_real_heights, real_heights }
 import ./space { Point, around }
 
 fn Lake.wait(edit self, seconds: Int, intent: Intent = :rest) {
@@ -259,6 +259,7 @@ fn any_intent(edit rng: Rng) -> Intent {
   if rng.chance(0.7) { :pull(grip, place) } else { :press(place * 0.25) }
 }
 
+// The rim is checked here too, as these runs are slow to make.
 test "however roughly it's treated, a stem is in the nest just when it really touches it" {
   set_time_limit(240s)
   seed = each(1, 2, 3)
@@ -269,6 +270,7 @@ test "however roughly it's treated, a stem is in the nest just when it really to
     intent = any_intent(edit rng)
     for _ in 0..rng.between(1, 90) { lake.step(intent: intent) }
     lake.check_stems()
+    expect_real_heights(lake.rim(), lake.heap.rods[..stem_count], lake.census.places, lake.water.level)
   }
 }
 

@@ -33,10 +33,8 @@ pub fn measure(stems: [Rod], places: [Place], reeds: [Point], hand: Point?, leve
       for share in [0.25, 0.75] {
         place = stem.along(segment, share)
         if not (inner_radius <= radius_of(place) <= outer_radius) { continue }
-        millimeters =
-          ((place.z + stem.radius - level) * 10.0).round().to_int_clamped(gap_height + grade, 2000)
         edit part = measured.parts[rim.part_at(space.bearing_to(place))]
-        part.height = max(part.height, millimeters.floor_div(grade) * grade)
+        part.height = max(part.height, graded(place.z + stem.radius - level))
       }
     }
   }
@@ -46,6 +44,17 @@ pub fn measure(stems: [Rod], places: [Place], reeds: [Point], hand: Point?, leve
   }
 
   measured
+}
+
+// Rounds a height down to the half centimeter, and gives it in millimeters.
+fn graded(centimeters: F64) -> Int {
+  claim result > gap_height and result % 5 == 0
+  claim if -79.5 <= centimeters <= 200.0 {
+    F64(result) - 1e-6 <= centimeters * 10.0 < F64(result) + 5.0
+  }
+
+  millimeters = (centimeters * 10.0).round().to_int_clamped(gap_height + grade, 2000)
+  millimeters.floor_div(grade) * grade
 }
 
 fn access_to(spot: Point, reeds: [Point], hand: Point?) -> Access {

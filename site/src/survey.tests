@@ -1,3 +1,7 @@
+import math { tau }
+import random { Rng }
+
+import ./helpers { expect_real_heights }
 import ./space { point }
 
 // A short stem that crosses the y axis, which runs through parts 4 and 12.
@@ -69,4 +73,63 @@ test "a height is rounded down, however near it is to the next half centimeter" 
   expect parts_of(point(20.0, 0.0, 6.99), point(26.0, 0.0, 6.99)) == [(0, 70)]
   expect parts_of(point(20.0, 0.0, 7.0), point(26.0, 0.0, 7.0)) == [(0, 75)]
   expect parts_of(point(20.0, 0.0, -0.51), point(26.0, 0.0, -0.51)) == [(0, -5)]
+}
+
+fn between(edit rng: Rng, low: F64, high: F64) -> F64 { space.mix(low, high, rng.float()) }
+
+// Some pieces are tiny, some upright, and some long enough to cross the cup.
+fn any_run(edit rng: Rng) -> Point {
+  across = [0.0, 1e-4, 1.0, 9.0, 60.0][rng.below(5)] * rng.float()
+  around(between(edit rng, 0.0, tau), across, between(edit rng, -8.0, 8.0))
+}
+
+fn any_stem(edit rng: Rng, level: F64) -> Rod {
+  height = level + between(edit rng, -5.0, 20.0)
+  var nodes: List<Point> = [
+    around(between(edit rng, 0.0, tau), between(edit rng, 0.0, 40.0), height),
+  ]
+  for i in 0..3 { nodes.push(nodes[i] + any_run(edit rng)) }
+  Rod.through(:stem(0.0, 0.5), nodes, between(edit rng, 0.4, 0.7))
+}
+
+test "however the stems lie, each part is as high as the nest's stems reach in it" (seed: Int) {
+  var rng = random.new(seed)
+  for count in 0..6 {
+    level = between(edit rng, 30.0, 80.0)
+    var stems = List<Rod>(), places = List<Place>()
+    for _ in 0..count {
+      stems.push(any_stem(edit rng, level))
+      places.push(if rng.chance(0.7) { :nest } else { Place.all[rng.below(4)] })
+    }
+
+    expect_real_heights(measure(stems, places, [], none, level), stems, places, level)
+  }
+}
+
+// A number that's often barely inside its range, at one end or the other.
+fn near_an_end(edit rng: Rng, low: F64, high: F64) -> F64 {
+  inset = [1e-7, 1e-3, rng.float()][rng.below(3)]
+  space.mix(low, high, if rng.chance(0.5) { inset } else { 1.0 - inset })
+}
+
+// The slow model would step over the shortest of these.
+test "a stem counts in a part that it enters, however briefly" (seed: Int, part: PartId) {
+  var rng = random.new(seed)
+  for _ in 0..50 {
+    degrees = 22.5 * F64(part) + near_an_end(edit rng, -11.25, 11.25)
+    inside = around(degrees.to_radians(), near_an_end(edit rng, 16.0, 28.0), 7.1)
+    run = any_run(edit rng)
+    share = near_an_end(edit rng, 0.0, 1.0)
+    found = parts_of(inside - run * share, inside + run * (1.0 - share))
+    expect found.any(((id, height)) => id == part and height >= 75)
+  }
+}
+
+test "a stem that only touches an edge of the band counts, and one that stops short doesn't" {
+  (edge, away) = each((16.0, -1.0), (28.0, 1.0))
+  for tenths in 1..90 {
+    far = point(edge + away * F64(tenths) / 10.0, 0.0, 9.2)
+    expect parts_of(far, point(edge, 0.0, 3.2)) == [(0, 35)]
+    expect parts_of(far, point(edge + away * 1e-6, 0.0, 3.2)) == []
+  }
 }
