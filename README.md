@@ -42,15 +42,22 @@ first of those is its *heart*. So a stem that you're tugging counts until its la
   whatever touches the nest is in it. There's a nest whenever a stem floats inside the ring.
 - Only tested: finding the contacts from the stems' shapes, and that the largest group is chosen.
 
-**The bird always patches the lowest reachable part of the rim.** The rim has 16 parts, each as
-high as its top stem, to the half centimeter. She stands over the eggs and can turn to any part,
-unless a standing reed comes up through it or your hand is within 19 cm.
+**The bird always patches the lowest reachable part of the rim.** She stands over the eggs and can
+turn to any part, unless a standing reed comes up through it or your hand is within 19 cm.
+
+A part is one sixteenth of the band from 16 to 28 cm from the middle. Every bit of a nest stem's
+center line that lies in a part counts for it, however short, and nothing outside it does. The
+part's height is the highest such point above the lake, plus that stem's radius, rounded down to the
+half centimeter. So no stem stands higher there, beyond the rounding, and some stem does reach that
+height. A part is a gap only if no nest stem enters it.
 
 - Proved: given the rim's measurements, the part that she chooses as she lets go of a stem is
   reachable, and no reachable part is lower. She gives up a stem in no other way. She never takes
   the one that you're holding, or one from the nest unless it trails well outside the reeds.
-- Only tested: measuring the rim, that the stem lands on the part that she chose, and that she does
-  get round to fetching and patching.
+- Proved: a height from 79.5 cm under to 2 m high is rounded down to the half centimeter.
+- Only tested: finding each part's highest point, which is compared with a slow model on drawn stems
+  and at her patches. Also that the stem lands on the part that she chose, and that she does get
+  round to fetching and patching.
 
 The physics, the gestures and the picture are only tested. The physics is made to feel right, and
 isn't fitted to real reeds. A stem in her bill passes through the others, and her body bears down
@@ -65,7 +72,8 @@ All of it is in site/src.
 |-|-|
 | chain, census, rim, bird | The rules, with their claims |
 | water, rod, contact, heap, weight, weave | The physics, and the nest as it's first built |
-| body, hand, survey, lake | The bird's and the hand's movements, and one step of everything |
+| survey, piece | Measuring the rim from the stems' shapes |
+| body, hand, lake | The bird's and the hand's movements, and one step of everything |
 | engine, scene | The lake runs as Wasm, and hands the page a Scene for each frame |
 | camera, gesture, pointer, state, ripples | The view, and what the watcher is doing |
 | app, stage, notebook, dial, words | The page |

@@ -270,7 +270,12 @@ test "however roughly it's treated, a stem is in the nest just when it really to
     intent = any_intent(edit rng)
     for _ in 0..rng.between(1, 90) { lake.step(intent: intent) }
     lake.check_stems()
-    expect_real_heights(lake.rim(), lake.heap.rods[..stem_count], lake.census.places, lake.water.level)
+    expect_real_heights(
+      lake.rim(),
+      lake.heap.rods[..stem_count],
+      lake.census.places,
+      lake.water.level,
+    )
   }
 }
 

@@ -1,5 +1,8 @@
 // Measures the rim from the stems as they lie.
+import math { pi }
+
 import ./census { Place }
+import ./piece { Piece }
 import ./rim { Access, Part, PartId, Rim, part_count }
 import ./rod { Rod }
 import ./space { Point, around, radius_of }
@@ -8,6 +11,14 @@ import ./space { Point, around, radius_of }
 const inner_radius = 16.0
 const outer_radius = 28.0
 const patch_radius = 21.0
+
+// Each part lies counterclockwise from its own border, as far as the next part's.
+const borders =
+  List.filled_by(part_count, id => around(rim.bearing_of(id) - pi / F64(part_count), 1.0))
+
+// This keeps a float's error from losing a stem that's right on the band's edge, or from rounding
+// down a height that's right on a half centimeter.
+const hair = 1e-9
 
 // A part that has no stems at all is lower than any that has one.
 pub const gap_height = -800
@@ -29,12 +40,11 @@ pub fn measure(stems: [Rod], places: [Place], reeds: [Point], hand: Point?, leve
   var measured = Rim { parts: [Part { height: gap_height }; part_count] }
   for id, stem in stems {
     if places[id] != :nest { continue }
-    for segment in 0..stem.nodes.size - 1 {
-      for share in [0.25, 0.75] {
-        place = stem.along(segment, share)
-        if not (inner_radius <= radius_of(place) <= outer_radius) { continue }
-        edit part = measured.parts[rim.part_at(space.bearing_to(place))]
-        part.height = max(part.height, graded(place.z + stem.radius - level))
+    lift = space.up(stem.radius - level)
+    for i in 1..stem.nodes.size {
+      piece = Piece { start: stem.nodes[i - 1].at + lift, end: stem.nodes[i].at + lift }
+      for found in piece.in_band(inner_radius - hair, outer_radius + hair) {
+        if found is some(bit) { raise_parts(edit measured, bit) }
       }
     }
   }
@@ -46,6 +56,15 @@ pub fn measure(stems: [Rod], places: [Place], reeds: [Point], hand: Point?, leve
   measured
 }
 
+// Raises each part to the top of whatever it holds of a piece that's in the band.
+fn raise_parts(edit measured: Rim, piece: Piece) {
+  for id, edit part in measured.parts {
+    onward = piece.left_of(borders[id]) else continue
+    inside = onward.left_of(-borders[(id + 1) % part_count]) else continue
+    part.height = max(part.height, graded(inside.top()))
+  }
+}
+
 // Rounds a height down to the half centimeter, and gives it in millimeters.
 fn graded(centimeters: F64) -> Int {
   claim result > gap_height and result % 5 == 0
@@ -53,7 +72,7 @@ fn graded(centimeters: F64) -> Int {
     F64(result) - 1e-6 <= centimeters * 10.0 < F64(result) + 5.0
   }
 
-  millimeters = (centimeters * 10.0).round().to_int_clamped(gap_height + grade, 2000)
+  millimeters = ((centimeters + hair) * 10.0).floor().to_int_clamped(gap_height + grade, 2000)
   millimeters.floor_div(grade) * grade
 }
 
