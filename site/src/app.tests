@@ -195,6 +195,24 @@ test "pressing the near rim puts it under water and out of her reach, until it's
   expect wedge_end(tab, 12) > 29.0 and tab.count(css(".part-near_hand")) == 0
 }
 
+test "a part where a stem is tugged up is drawn at its full height, inside the dial's frame" {
+  set_time_limit(120s)
+  tab = open_lake()
+  tab.point_at(lake, 332.0, 370.0)
+  tab.pointer_down()
+  tab.point_at(lake, 332.0, 200.0)
+  expect becomes_true(3s, () => {
+    List.filled_by(16, part => (wedge_end(tab, part) - 27.0) / 1.6).any(height => height > 25.0)
+  })
+
+  frame = tab.bounding_box(css(".dial"))
+  for part in 0..16 {
+    box = tab.bounding_box(css(".dial polygon:nth-of-type({part + 1})"))
+    expect frame.x <= box.x and box.x + box.width <= frame.x + frame.width
+    expect frame.y <= box.y and box.y + box.height <= frame.y + frame.height
+  }
+}
+
 // How many of a grid of points on the nest have a color.
 fn samples(tab: BrowserTab, is_wanted: fn(test_tabs.TestColor) -> Bool) -> Int {
   List
