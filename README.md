@@ -51,13 +51,17 @@ part's height is the highest such point above the lake, plus that stem's radius,
 half centimeter. So no stem stands higher there, beyond the rounding, and some stem does reach that
 height. A part is a gap only if no nest stem enters it.
 
+The ring draws those heights to one scale, and shrinks to fit a tall one. A part within half a
+centimeter of the waterline is a sliver. A gap, or a part that's 17 cm or more under, reaches the
+ring's middle.
+
 - Proved: given the rim's measurements, the part that she chooses as she lets go of a stem is
   reachable, and no reachable part is lower. She gives up a stem in no other way. She never takes
   the one that you're holding, or one from the nest unless it trails well outside the reeds.
 - Proved: a height from 79.5 cm under to 2 m high is rounded down to the half centimeter.
 - Only tested: finding each part's highest point, which is compared with a slow model on drawn stems
-  and at her patches. Also that the stem lands on the part that she chose, and that she does get
-  round to fetching and patching.
+  and at her patches. Also that the ring shows the heights, that the stem lands on the part that she
+  chose, and that she does get round to fetching and patching.
 
 The physics, the gestures and the picture are only tested. The physics is made to feel right, and
 isn't fitted to real reeds. A stem in her bill passes through the others, and her body bears down

@@ -12,10 +12,18 @@ const waterline = 27.0
 // This is in the dial's units for each millimeter.
 const wedge_scale = 0.16
 
+// This has room for most nests, so the dial keeps its size as they bob.
+const usual_radius = 56.0
+
+// How far from the middle a part's wedge ends. A gap's goes all the way in.
+fn end_of(part: Part) -> F64 {
+  length = max(F64(part.height) * wedge_scale, -waterline)
+  waterline + (if length.abs() < 1.0 { 1.0.copysign(length) } else { length })
+}
+
 // A wedge that lies along the x axis.
 fn wedge(part: Part) -> Text {
-  length = (F64(part.height) * wedge_scale).clamp(-9.0, 22.0)
-  end = waterline + (if length.abs() < 1.0 { 1.0.copysign(length) } else { length })
+  end = end_of(part)
   half = 0.88 * pi / F64(part_count)
   corners = [
     around(-half, waterline),
@@ -28,7 +36,15 @@ fn wedge(part: Part) -> Text {
 
 // `bearing` is the watcher's, which is drawn at the bottom.
 pub view Dial(scene: Scene, bearing: F64) {
-  <svg class="dial" viewBox="-50 -50 100 100" role="img" aria-label="The rim's height, all round">
+  // The whole dial shrinks to fit a taller part.
+  live radius = max(usual_radius, (scene.rim.parts.map(part => end_of(part) + 1.0).max() else 0.0))
+
+  <svg
+    class="dial"
+    viewBox="{-@radius} {-@radius} {2.0 * @radius} {2.0 * @radius}"
+    role="img"
+    aria-label="The rim's height, all round"
+  >
     <g transform="scale(1 -1) rotate({-90.0 - bearing.to_degrees()})">
       <circle r={waterline}/>
       for id in 0..part_count {
