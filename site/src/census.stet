@@ -1,5 +1,5 @@
 // Where every stem is: in the nest, adrift, sunk or being carried.
-import ./chain { Group, StemId, Touch, are_touching, stem_count }
+import ./chain { Group, StemId, Touch, are_touching, groups_agree, stem_count }
 
 pub table Place | label: Str {
   nest          | "In the nest"
@@ -28,6 +28,27 @@ pub type Census { nest: Group?, pub readonly places: List<Place> }
     (@places[stem] == :nest) == (@nest is some(group) and group.has(stem))
   }
 
+spec fn is_moored_in(group: Group, situations: [Situation], stem: Int) -> Bool {
+  0 <= stem < stem_count and situations.get(stem) == :moored and group.has(stem)
+}
+
+spec fn moored_count(group: Group, situations: [Situation]) -> Int {
+  range_list(0, stem_count).count(stem => is_moored_in(group, situations, stem))
+}
+
+// A Group can be any stem with all that's joined to it, so this compares with every raft there is.
+spec fn is_largest(group: Group, situations: [Situation]) -> Bool {
+  every other: Group {
+    if other.touches == group.touches {
+      moored_count(other, situations) <= moored_count(group, situations)
+    }
+  }
+}
+
+spec fn has_first_heart(group: Group, situations: [Situation]) -> Bool {
+  every stem in 0..group.heart { not is_moored_in(group, situations, stem) }
+}
+
 pub fn Census.new(situations: [Situation], touches: [Touch]) -> Census {
   require situations.size == stem_count
 
@@ -39,6 +60,11 @@ pub fn Census.new(situations: [Situation], touches: [Touch]) -> Census {
   // Whatever touches the nest is part of it.
   claim every touch in touches {
     (result.places[touch.a] == :nest) == (result.places[touch.b] == :nest)
+  }
+
+  // No group of touching stems has more that are moored, and the first of them is the heart.
+  claim if result.nest is some(group) {
+    is_largest(group, situations) and has_first_heart(group, situations)
   }
 
   // There's a nest for as long as any stem is moored.
@@ -63,27 +89,91 @@ pub fn Census.new(situations: [Situation], touches: [Touch]) -> Census {
 fn largest_moored_group(situations: [Situation], touches: [Touch]) -> Group? {
   require situations.size == stem_count
 
+  claim (result is none) == not situations.has(:moored)
+  claim if result is some(group) {
+    group.touches == touches
+      and situations[group.heart] == :moored
+      and is_largest(group, situations)
+      and has_first_heart(group, situations)
+  }
+
   var largest: Group? = none, most = 0
   var is_counted = List.filled(stem_count, false)
   for heart in 0..stem_count {
+    invariant is_counted.size == stem_count
     invariant if largest is none {
       not situations[..heart].has(:moored) and not is_counted.has(true)
     }
 
+    invariant if largest is some(best) {
+      best.touches == touches
+        and situations[best.heart] == :moored
+        and most == moored_count(best, situations)
+        and has_first_heart(best, situations)
+    }
+
+    invariant every stem in 0..heart {
+      if situations[stem] == :moored { is_counted[stem] }
+    }
+
+    invariant every other: Group {
+      every stem: StemId {
+        if other.touches == touches and other.has(stem) and is_counted[stem] {
+          moored_count(other, situations) <= most and every next: StemId {
+            if is_moored_in(other, situations, next) { is_counted[next] }
+          }
+        }
+      }
+    }
+
     if situations[heart] != :moored or is_counted[heart] { continue }
     group = Group(heart, touches)
+    prove has_first_heart(group, situations)
+    spec before = is_counted
     var size = 0
     for stem in 0..stem_count {
+      invariant size == range_list(0, stem).count(other => is_moored_in(group, situations, other))
+      invariant is_counted.size == stem_count
+      invariant every other: StemId {
+        is_counted[other]
+          == (before[other] or (other < stem and is_moored_in(group, situations, other)))
+      }
+
       if situations[stem] == :moored and group.has(stem) {
         is_counted[stem] = true
         size += 1
       }
     }
 
+    prove every other: Group {
+      every stem: StemId {
+        if other.touches == touches and other.has(stem) and group.has(stem) {
+          moored_count(other, situations) == size
+            and every next: StemId { other.has(next) == group.has(next) }
+        }
+      }
+    } by {
+      counts_agree(other, group, stem, situations)
+    }
+
     if largest is none or size > most { (largest, most) = (group, size) }
   }
 
   largest
+}
+
+proof fn counts_agree(one: Group, other: Group, shared: StemId, situations: [Situation]) {
+  require one.touches == other.touches and one.has(shared) and other.has(shared)
+
+  claim every stem: StemId { one.has(stem) == other.has(stem) }
+  claim moored_count(one, situations) == moored_count(other, situations)
+
+  groups_agree(one, other, shared)
+  count_same(
+    range_list(0, stem_count),
+    stem => is_moored_in(one, situations, stem),
+    stem => is_moored_in(other, situations, stem),
+  )
 }
 
 // The chain of contacts that makes this stem part of the nest, from it to the heart.

@@ -26,6 +26,13 @@ test "a larger raft outside the moorings isn't the nest, and nor is a heap on th
   expect census.tally().nest == 1 and census.places[3] == :nest
 }
 
+test "the nest is the group with the most moored stems, and not the first or the longest" {
+  first: List<Situation> = [:moored, :afloat, :afloat, :afloat, :moored, :moored]
+  census = census_of(first, [(0, 1), (1, 2), (2, 3), (5, 4)])
+  expect census.places[..6] == [:adrift, :adrift, :adrift, :adrift, :nest, :nest]
+  expect census.chain_from(5) == [5, 4]
+}
+
 test "there's no nest once nothing floats among the moorings" {
   census = census_of([:afloat, :afloat], [(0, 1)])
   expect census.tally().nest == 0 and census.chain_from(0).is_empty()

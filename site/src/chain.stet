@@ -84,3 +84,34 @@ pub fn Group.chain_from(self, stem: StemId) -> List<StemId> {
 
   chain
 }
+
+// Groups don't overlap: two that share a stem have all the same members.
+pub proof fn groups_agree(one: Group, other: Group, shared: StemId) {
+  require one.touches == other.touches and one.has(shared) and other.has(shared)
+
+  claim every stem: StemId { one.has(stem) == other.has(stem) }
+
+  goes_with_heart(one, other, shared)
+  goes_with_heart(other, one, shared)
+  prove every stem: StemId {
+    if one.has(stem) { other.has(stem) }
+  } by {
+    goes_with_heart(one, other, stem)
+  }
+
+  prove every stem: StemId {
+    if other.has(stem) { one.has(stem) }
+  } by {
+    goes_with_heart(other, one, stem)
+  }
+}
+
+// No contact leads out of `other`, so a chain of them is all inside it or all outside.
+proof fn goes_with_heart(one: Group, other: Group, stem: StemId) {
+  require one.touches == other.touches and one.has(stem)
+
+  claim other.has(stem) == other.has(one.heart)
+  decreases one.links[stem]?.hops else 0
+
+  if stem != one.heart and one.links[stem] is some(link) { goes_with_heart(one, other, link.via) }
+}
