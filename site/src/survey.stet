@@ -35,33 +35,99 @@ pub fn spot_of(part: PartId, height: F64 = 0.0) -> Point {
   around(rim.bearing_of(part), patch_radius, height)
 }
 
+// No stem of the nest stands higher in the part, and unless it's a gap, one of them does reach that
+// height. So a stem that isn't in the nest has no say.
+pub spec fn is_nest_height(
+  height: Int,
+  part: PartId,
+  stems: [Rod],
+  places: [Place],
+  level: F64,
+) -> Bool {
+  height >= gap_height
+    and (every id, stem in stems {
+      if places.get(id) == :nest { heights_of(stem, level)[part] <= height }
+    })
+    and (height == gap_height or any id, stem in stems {
+      places.get(id) == :nest and heights_of(stem, level)[part] == height
+    })
+}
+
+// A part is out of reach for a hand within 19 cm or a reed within 4.5, and for nothing else.
+pub spec fn is_true_access(access: Access, part: PartId, reeds: [Point], hand: Point?) -> Bool {
+  spot = around(rim.bearing_of(part), 21.0)
+  is_near_hand = hand is some(place) and radius_of(place - spot) < 19.0
+  is_behind_reed = any reed in reeds { radius_of(reed - spot) < 4.5 }
+  (access == :near_hand) == is_near_hand
+    and (access == :reachable) == not (is_near_hand or is_behind_reed)
+}
+
 // `reeds` has the places where the standing reeds come through the surface.
 pub fn measure(stems: [Rod], places: [Place], reeds: [Point], hand: Point?, level: F64) -> Rim {
-  var measured = Rim { parts: [Part { height: gap_height }; part_count] }
-  for id, stem in stems {
-    if places[id] != :nest { continue }
-    lift = space.up(stem.radius - level)
-    for i in 1..stem.nodes.size {
-      piece = Piece { start: stem.nodes[i - 1].at + lift, end: stem.nodes[i].at + lift }
-      for found in piece.in_band(inner_radius - hair, outer_radius + hair) {
-        if found is some(bit) { raise_parts(edit measured, bit) }
-      }
-    }
+  claim every part: PartId {
+    is_nest_height(result.parts[part].height, part, stems, places, level)
   }
 
-  for id in 0..part_count {
-    measured.parts[id].access = access_to(spot_of(id), reeds, hand)
+  claim every part: PartId { is_true_access(result.parts[part].access, part, reeds, hand) }
+
+  heights = nest_heights(stems, places, level)
+  var measured = Rim { parts: [Part { height: gap_height }; part_count] }
+  for part in 0..part_count {
+    invariant every done in 0..part {
+      measured.parts[done].height == heights[done]
+        and is_true_access(measured.parts[done].access, done, reeds, hand)
+    }
+
+    measured.parts[part] = Part { height: heights[part], access: access_to(part, reeds, hand) }
   }
 
   measured
 }
 
+fn nest_heights(stems: [Rod], places: [Place], level: F64) -> [Int; part_count] {
+  claim every part: PartId { is_nest_height(result[part], part, stems, places, level) }
+
+  var heights = [gap_height; part_count]
+  for id, stem in stems {
+    invariant every part: PartId {
+      is_nest_height(heights[part], part, stems[..id], places, level)
+    }
+
+    if places[id] != :nest { continue }
+    own = heights_of(stem, level)
+    spec before = heights
+    for part in 0..part_count {
+      invariant every other: PartId {
+        heights[other] == if other < part { max(before[other], own[other]) } else { before[other] }
+      }
+
+      heights[part] = max(heights[part], own[part])
+    }
+  }
+
+  heights
+}
+
+// How high one stem stands in each part. It's `gap_height` in those that it doesn't enter.
+fn heights_of(stem: Rod, level: F64) -> [Int; part_count] {
+  var heights = [gap_height; part_count]
+  lift = space.up(stem.radius - level)
+  for i in 1..stem.nodes.size {
+    piece = Piece { start: stem.nodes[i - 1].at + lift, end: stem.nodes[i].at + lift }
+    for found in piece.in_band(inner_radius - hair, outer_radius + hair) {
+      if found is some(bit) { raise_parts(edit heights, bit) }
+    }
+  }
+
+  heights
+}
+
 // Raises each part to the top of whatever it holds of a piece that's in the band.
-fn raise_parts(edit measured: Rim, piece: Piece) {
-  for id, edit part in measured.parts {
+fn raise_parts(edit heights: [Int; part_count], piece: Piece) {
+  for id, edit height in heights {
     onward = piece.left_of(borders[id]) else continue
     inside = onward.left_of(-borders[(id + 1) % part_count]) else continue
-    part.height = max(part.height, graded(inside.top()))
+    height = max(height, graded(inside.top()))
   }
 }
 
@@ -76,7 +142,10 @@ fn graded(centimeters: F64) -> Int {
   millimeters.floor_div(grade) * grade
 }
 
-fn access_to(spot: Point, reeds: [Point], hand: Point?) -> Access {
+fn access_to(part: PartId, reeds: [Point], hand: Point?) -> Access {
+  claim is_true_access(result, part, reeds, hand)
+
+  spot = spot_of(part)
   if hand is some(place) and radius_of(place - spot) < wary_distance { return :near_hand }
   if reeds.any(reed => radius_of(reed - spot) < reed_clearance) { :behind_reed } else { :reachable }
 }
