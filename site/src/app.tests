@@ -4,6 +4,9 @@ with test_tabs
 
 const lake = css("#lake")
 
+// In the middle of this row of pixels lies a stem of the near rim, and not one of the floor.
+const rim_row = 362.0
+
 // The canvas is 664 by 640 pixels. Ten frames a second is the least at which the lake keeps time.
 fn open_lake(has_touch: Bool = false) -> BrowserTab {
   tab = open_blank_tab()
@@ -27,7 +30,7 @@ fn carried(tab: BrowserTab) -> Int { tally(tab)[3] }
 // The middle one of the rows in which the nest's straw is painted.
 fn nest_row(tab: BrowserTab) -> F64 {
   rows = List.filled_by(40, i => 150.0 + 8.0 * F64(i)).filter(y => {
-    [290.0, 332.0, 370.0].count(x => is_straw(tab.color_at(lake, x, y))) >= 2
+    [290.0, 332.0, rim_row].count(x => is_straw(tab.color_at(lake, x, y))) >= 2
   })
 
   expect rows.size >= 5
@@ -40,7 +43,7 @@ fn is_straw(color: test_tabs.TestColor) -> Bool {
 
 // Stems are long, so this goes past the canvas's edge to get one's tail clear of the nest.
 fn pull_out_a_stem(tab: BrowserTab) {
-  tab.point_at(lake, 332.0, 370.0)
+  tab.point_at(lake, 332.0, rim_row)
   tab.pointer_down()
   tab.point_at(lake, 780.0, 120.0)
   wait(3s)
@@ -72,7 +75,7 @@ test "the nest is painted higher once the lake has risen" {
 test "an interrupted touch drops the stem, and a second finger doesn't" {
   set_time_limit(120s)
   tab = open_lake(has_touch: true)
-  tab.finger_down(lake, 332.0, 370.0)
+  tab.finger_down(lake, 332.0, rim_row)
   tab.finger_move(lake, 780.0, 120.0)
   wait(3s)
   tab.finger_down(lake, 300.0, 350.0, finger: 2)
@@ -198,7 +201,7 @@ test "pressing the near rim puts it under water and out of her reach, until it's
 test "a part where a stem is tugged up is drawn at its full height, inside the dial's frame" {
   set_time_limit(120s)
   tab = open_lake()
-  tab.point_at(lake, 332.0, 370.0)
+  tab.point_at(lake, 332.0, rim_row)
   tab.pointer_down()
   tab.point_at(lake, 332.0, 200.0)
   expect becomes_true(3s, () => {
@@ -228,7 +231,7 @@ test "pointing at a stem lights its chain, and the caption follows it out of the
   set_time_limit(120s)
   tab = open_lake()
   expect tab.has_text(css("#caption"), "Drag a stem") and samples(tab, is_chain_yellow) == 0
-  tab.point_at(lake, 332.0, 370.0)
+  tab.point_at(lake, 332.0, rim_row)
   wait(300ms)
   expect tab.has_text(css("#caption"), "In the nest, ") and samples(tab, is_chain_yellow) > 0
   pull_out_a_stem(tab)
@@ -282,7 +285,7 @@ test "stems can still be pulled after a new nest interrupts a turn of the view" 
   tab.press_in("New nest", "enter")
   tab.finger_up()
   wait(300ms)
-  tab.finger_down(lake, 332.0, 370.0, finger: 2)
+  tab.finger_down(lake, 332.0, rim_row, finger: 2)
   wait(300ms)
   expect tab.count(css(".part-near_hand")) >= 1
 }

@@ -23,6 +23,31 @@ test "a new nest holds together, and keeps its eggs out of the water" {
   expect lake.freeboard() > 3.0
 }
 
+// With a looser floor, this seed's eggs worked down between the stems within a minute.
+test "an untouched nest keeps its eggs dry and its stems together for minutes" {
+  set_time_limit(480s)
+  var lake = Lake(9)
+  for _ in 0..4 * 60 * 60 {
+    lake.step()
+    expect lake.freeboard() > 2.0 and lake.census.tally().nest >= stem_count - 10
+  }
+}
+
+// Few seeds have a floor that's weak enough to fail by itself, and the extra weight shows them up.
+test "the floor keeps eggs dry even if they're four times as heavy" {
+  set_time_limit(240s)
+  var lake = Lake(each(9, 38, 41))
+  for _ in 0..30 * 60 {
+    for edit egg in lake.heap.rods[first_egg..] {
+      weight = egg.density() * gravity
+      for edit node in egg.nodes { node.velocity.z -= 3.0 * weight * step_seconds }
+    }
+
+    lake.step()
+    expect lake.freeboard() > 0.0
+  }
+}
+
 test "the nest rides up its moorings as the lake rises, and the reeds stay rooted" {
   set_time_limit(120s)
   var lake = Lake(1)
@@ -149,7 +174,7 @@ test "she patches a breach, wherever it is" {
   set_time_limit(120s)
   var lake = Lake(1)
   breach = each(0, 9, 12)
-  for stem in 66..166 {
+  for stem in 0..166 {
     is_in_breach =
       lake.heap.rods[stem].nodes.any(node => radius_of(node.at - survey.spot_of(breach)) < 7.0)
     if is_in_breach { lake.sink(stem, around(F64(stem), 70.0)) }

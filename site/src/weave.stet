@@ -54,8 +54,12 @@ pub fn nest(seed: Int, level: F64) -> List<Rod> {
 fn floor_stem(edit rng: Rng, number: Int, level: F64) -> Rod {
   (layer, place) = (F64(number / stems_in_layer), number % stems_in_layer)
   bearing = layer * 1.2 + between(edit rng, -0.12, 0.12) + pi * F64(place % 2)
-  offset = F64((place + 1) / 2) * (1.9 + 0.55 * layer) + between(edit rng, -0.4, 0.4)
-  middle = around(bearing, offset, level + 2.0 - 1.1 * layer)
+
+  // An egg works its way down through a loose floor. So the lower layers spread out only away from
+  // the middle, and each starts less than a stem's width under the last, which packs them tight.
+  rank = F64((place + 1) / 2)
+  offset = rank * (1.9 + 0.022 * layer * rank * rank) + between(edit rng, -0.4, 0.4)
+  middle = around(bearing, offset, level + 2.0 - 0.6 * layer)
   places = arc(middle, bearing, between(edit rng, 7.0, 9.0), 0.02)
   stem(edit rng, places, 0.02, 0.15 + 0.06 * layer)
 }
