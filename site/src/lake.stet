@@ -85,13 +85,14 @@ fn feel_bird(edit rods: [Rod], edit bird: Bird, water: Water) {
   }
 }
 
-// An egg that's gone under, or over the rim, is past saving.
+// She lifts it as she rolls it, or it would stick in a groove between two stems. An egg that's gone
+// under, or over the rim, is past saving.
 fn roll_inward(edit egg: Rod, level: F64) {
   radius = radius_of(egg.middle())
   if radius < 4.5 or radius > mooring_radius or egg.middle().z < level - 4.0 { return }
   for edit node in egg.nodes {
     inward = space.at_height(node.at, 0.0) * (-14.0 / radius)
-    node.load += space.up(1.7 * gravity) + (inward - node.velocity) * 110.0
+    node.load += space.up(3.0 * gravity) + (inward - node.velocity) * 110.0
   }
 }
 

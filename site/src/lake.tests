@@ -334,7 +334,7 @@ test "in midwater, a waterlogged stem is sunk, and one that will float up is adr
 
 test "as she settles after a patch, she rolls a stray egg back toward the others" {
   set_time_limit(120s)
-  var lake = Lake(1)
+  var lake = Lake(each(1, 3, 6))
   _ = lake.next_patch()
   shift = around(space.bearing_to(lake.heap.rods[first_egg].middle()), 6.0, 2.0)
   for edit node in lake.heap.rods[first_egg].nodes { node.at += shift }
