@@ -31,6 +31,21 @@ pub data Contact {
   strain: Point = origin,
 }
 
+// The gap of a contact is the real space between two different rods, at the spots that it names.
+pub spec fn is_real(contact: Contact, rods: [Rod]) -> Bool {
+  (a, b) = (contact.a, contact.b)
+  0 <= a.rod < b.rod < rods.size
+    and 0 <= a.segment < rods[a.rod].nodes.size - 1
+    and 0 <= b.segment < rods[b.rod].nodes.size - 1
+    and not (a.share < 0.0 or a.share > 1.0 or b.share < 0.0 or b.share > 1.0)
+    and identical(
+      contact.gap,
+      (rods[a.rod].along(a.segment, a.share) - rods[b.rod].along(b.segment, b.share)).length()
+        - rods[a.rod].radius
+        - rods[b.rod].radius,
+    )
+}
+
 data Bounds { low: Point, high: Point }
 
 fn Bounds.meets(self, other: Bounds) -> Bool {
@@ -63,6 +78,10 @@ fn outline_of(rod: Rod, seconds: F64) -> Outline {
 
 // Finds the contacts for a step, in the order of their keys. The `absent` rod meets nothing.
 pub fn find(rods: [Rod], seconds: F64, absent: Int? = none) -> List<Contact> {
+  claim every found in result {
+    is_real(found, rods) and absent != found.a.rod and absent != found.b.rod
+  }
+
   outlines = rods.map(rod => outline_of(rod, seconds))
   var contacts = List<Contact>()
   for a, first in outlines {
@@ -117,6 +136,11 @@ fn Contact.offset(self, rods: [Rod]) -> Point {
 // A contact that lasts from one step to the next keeps its strain. Without that the heap would
 // creep, and slowly spread flat.
 pub fn keep_grip(edit contacts: [Contact], earlier: [Contact]) {
+  claim contacts.size == old contacts.size
+  claim every i, contact in contacts {
+    identical(contact, Contact { ..(old contacts)[i], anchor: contact.anchor })
+  }
+
   var next = 0
   for edit contact in contacts {
     while next < earlier.size and earlier[next].key() < contact.key() { next += 1 }

@@ -10,6 +10,18 @@ const substep_count = 8
 
 pub data Heap { rods: List<Rod>, contacts: List<Contact> = [] }
 
+// The contacts are all those that `find` gives for the rods as they now lie, and each is real.
+pub spec fn Heap.has_fresh_contacts(self, absent: Int?) -> Bool {
+  found = contact.find(@rods, step_seconds, absent: absent)
+  @contacts.size == found.size
+    and (every i, kept in @contacts {
+      identical(kept, Contact { ..found[i], anchor: kept.anchor })
+    })
+    and every kept in @contacts {
+      contact.is_real(kept, @rods) and absent != kept.a.rod and absent != kept.b.rod
+    }
+}
+
 // Begins a step. Between this and `settle`, the bird and the hand add their loads to the nodes.
 pub fn Heap.feel(edit self, water: Water) {
   for edit rod in @rods { rod.feel(water, step_seconds) }
@@ -19,6 +31,7 @@ pub fn Heap.feel(edit self, water: Water) {
 // one.
 pub fn Heap.settle(edit self, absent: Int? = none) {
   claim @rods.size == old @rods.size
+  claim @has_fresh_contacts(absent)
 
   seconds = step_seconds / F64(substep_count)
   for _ in 0..substep_count {
@@ -30,6 +43,12 @@ pub fn Heap.settle(edit self, absent: Int? = none) {
     for edit contact in @contacts { contact.resolve(edit @rods) }
     for edit rod in @rods { rod.come_to_rest(seconds) }
   }
+
+  @find_contacts(absent)
+}
+
+pub fn Heap.find_contacts(edit self, absent: Int?) {
+  claim identical(@rods, old @rods) and @has_fresh_contacts(absent)
 
   for edit contact in @contacts { contact.note_strain(@rods) }
   var found = contact.find(@rods, step_seconds, absent: absent)

@@ -5,7 +5,7 @@ import ./chain { StemId, Touch, stem_count }
 import ./contact { Contact, touching_gap }
 import ./hand { Hand, Intent }
 import ./heap { Heap, step_seconds }
-import ./rim { Rim }
+import ./rim { Rim, is_lowest_reachable }
 import ./rod { Rod, gravity }
 import ./space { Point, radius_of }
 import ./survey
@@ -27,6 +27,15 @@ pub type Lake {
 }
   // No stem is ever made or lost.
   claim @heap.rods.size == rod_count
+  // The hand and the bill never hold the same stem.
+  claim if @hand.held_stem() is some(stem) { @bird.carried_stem() != stem }
+  // The contacts are those of the rods as they now lie, and the census is taken from them.
+  claim @heap.has_fresh_contacts(as_rod(@bird.carried_stem()))
+  claim identical(@census, take_census(@heap, @hand.held_stem(), @bird.carried_stem()))
+
+spec fn as_rod(stem: StemId?) -> Int? {
+  if stem is some(id) { id } else { none }
+}
 
 pub fn Lake.new(seed: Int) -> Lake {
   water = Water {}
@@ -41,13 +50,41 @@ pub fn Lake.new(seed: Int) -> Lake {
     }
   }
 
-  Lake { water, heap, census: take_census(heap, []), bird: Bird(water.level) }
+  heap.find_contacts(none)
+  Lake { water, heap, census: take_census(heap, none, none), bird: Bird(water.level) }
 }
 
 // Moves everything on by one step. Returns the patch if the bird lays a stem.
 pub fn Lake.step(edit self, intent: Intent = :rest) -> ignorable Patch? {
-  @water.advance(step_seconds)
-  @heap.feel(@water)
+  // She judges the rim as it stands when the step begins, just as the ring would show it.
+  claim if result is some(patch) { is_lowest_reachable((old self).rim(), patch.part) }
+
+  // A stem leaves her bill only as a patch, and each patch is counted.
+  claim if old @bird.carried_stem() is some(stem) {
+    if result is some(patch) {
+      patch.stem == stem and @bird.carried_stem() is none
+    } else {
+      @bird.carried_stem() == stem
+    }
+  } else {
+    result is none
+  }
+
+  claim @patch_count == old @patch_count + Int(result is not none)
+
+  // She never takes the stem in the hand, or one of the nest whose middle is within 40 cm.
+  claim if old @bird.carried_stem() is none and @bird.carried_stem() is some(stem) {
+    old @hand.held_stem() != stem
+      and ((old @census.places)[stem] != :nest or radius_of((old @heap.rods)[stem].middle()) > 40.0)
+  }
+
+  // The hand holds the stem that it's asked to, unless that's in her bill.
+  claim if intent is :pull(grip, _) and @bird.carried_stem() != grip.stem {
+    @hand.held_stem() == grip.stem
+  } else {
+    @hand.held_stem() is none
+  }
+
   patch = @bird.advance(Outlook {
     stems: @heap.rods[..stem_count],
     places: @census.places,
@@ -57,6 +94,9 @@ pub fn Lake.step(edit self, intent: Intent = :rest) -> ignorable Patch? {
     level: @water.level,
   })
 
+  @water.advance(step_seconds)
+  @heap.feel(@water)
+
   // What's in her bill is hers.
   carried = @bird.carried_stem()
   allowed = if intent is :pull(grip, _) and carried == grip.stem { Intent.rest } else { intent }
@@ -64,7 +104,7 @@ pub fn Lake.step(edit self, intent: Intent = :rest) -> ignorable Patch? {
   feel_bird(edit @heap.rods, edit @bird, @water)
 
   @heap.settle(absent: carried)
-  @census = take_census(@heap, [@hand.held_stem(), carried])
+  @census = take_census(@heap, @hand.held_stem(), carried)
   if patch is not none { @patch_count += 1 }
   patch
 }
@@ -112,8 +152,8 @@ pub fn Lake.rim(self) -> Rim {
   survey.measure(@heap.rods[..stem_count], @census.places, @moorings(), @hand.place(), @water.level)
 }
 
-fn take_census(heap: Heap, held: [StemId?]) -> Census {
-  situations = List.filled_by(stem_count, stem => if held.has(StemId(stem)) {
+fn take_census(heap: Heap, in_hand: StemId?, in_bill: StemId?) -> Census {
+  situations = List.filled_by(stem_count, stem => if in_hand == stem or in_bill == stem {
     Situation.held
   } else {
     situation_of(heap.rods[stem])

@@ -170,6 +170,17 @@ test "her first four patches go where the rim is really lowest, with or without 
   for _ in 0..4 { _ = lake.next_patch() }
 }
 
+test "she patches the lowest part while the lake rises or falls under a wake" {
+  set_time_limit(120s)
+  var lake = Lake(2)
+  lake.wait(4)
+  lake.send_wake()
+  while lake.bird.errand is not :patching(_) { lake.step() }
+  lake.set_depth(each(30, 80))
+  _ = lake.next_patch()
+  expect lake.water.level != F64(lake.water.wanted_depth)
+}
+
 test "she patches a breach, wherever it is" {
   set_time_limit(120s)
   var lake = Lake(1)
@@ -235,6 +246,25 @@ test "with nothing to fetch she works her way round the eggs" {
   }
 
   expect quarters.size >= 2
+}
+
+test "of a hand and a bill that go for a stem at about the same time, just one gets it" {
+  set_time_limit(120s)
+  var lake = Lake(1), moments = Deque<Lake>()
+  while lake.bird.carried_stem() is none {
+    moments.push_back(lake)
+    if moments.size > 2 { _ = moments.pop_front() }
+    lake.step()
+  }
+
+  // The hand comes a step before her bill would close, or in the very same step.
+  stem = lake.bird.carried_stem() else panic("she has one")
+  is_sooner = each(true, false)
+  lake = (if is_sooner { moments.pop_front() } else { moments.pop_back() }) else panic("she swam")
+  lake.pull(stem, lake.heap.rods[stem].middle(), 1)
+  expect (lake.hand.held_stem() == stem) == is_sooner
+  expect (lake.bird.carried_stem() == stem) == not is_sooner
+  expect lake.census.tally().carried == 1
 }
 
 // The space between two stems' surfaces, found without the lake's own contacts. It can be a little
