@@ -22,7 +22,7 @@ table place_of(is_joined: Bool, situation: Situation) -> Place {
 
 pub data Tally { nest: Size, adrift: Size, sunk: Size, carried: Size }
 
-pub type Census { nest: Group?, pub readonly places: List<Place> }
+pub type Census { pub readonly nest: Group?, pub readonly places: List<Place> }
   claim @places.size == stem_count
   claim every stem: StemId {
     (@places[stem] == :nest) == (@nest is some(group) and group.has(stem))
@@ -55,6 +55,13 @@ pub fn Census.new(situations: [Situation], touches: [Touch]) -> Census {
   // A stem is in the nest only by a chain of these contacts, which ends at a moored stem.
   claim if result.nest is some(group) {
     group.touches == touches and situations[group.heart] == :moored
+  }
+
+  // So a stem that isn't moored and touches nothing is never in it.
+  claim every stem: StemId {
+    result.places[stem] != :nest
+      or situations[stem] == :moored
+      or any touch in touches { touch.a == stem or touch.b == stem }
   }
 
   // Whatever touches the nest is part of it.

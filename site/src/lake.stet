@@ -1,12 +1,14 @@
 // The whole scene: the water, the heap that floats in it, and the count of its stems.
 import ./bird { Bird, Outlook, Patch }
-import ./census { Census, Situation }
-import ./chain { StemId, Touch, stem_count }
-import ./contact { Contact, touching_gap }
+import ./census { Census }
+import ./chain { StemId, stem_count }
 import ./hand { Hand, Intent }
 import ./heap { Heap, step_seconds }
-import ./rim { Rim, is_lowest_reachable }
+import ./rim { PartId, Rim, is_lowest_reachable }
 import ./rod { Rod, gravity }
+import ./roll_call {
+  are_in_contact, floats_inside_reeds, has_true_nest, has_true_places, take_census, touch_of,
+}
 import ./space { Point, radius_of }
 import ./survey
 import ./water { Water }
@@ -32,6 +34,25 @@ pub type Lake {
   // The contacts are those of the rods as they now lie, and the census is taken from them.
   claim @heap.has_fresh_contacts(as_rod(@bird.carried_stem()))
   claim identical(@census, take_census(@heap, @hand.held_stem(), @bird.carried_stem()))
+  claim has_true_places(@census, @heap, @hand.held_stem(), @bird.carried_stem())
+  claim has_true_nest(@census, @heap, @hand.held_stem(), @bird.carried_stem())
+  // The stem in her bill never counts toward the nest, or the rim that she's about to patch.
+  claim if @bird.carried_stem() is some(stem) { @census.places[stem] == :carried }
+
+// In any lake, a stem is in the nest just when a chain of contacts joins it to the heart.
+pub proof fn nest_is_joined_by_contacts(lake: Lake, stem: StemId) {
+  claim if lake.census.places[stem] == :nest and lake.census.chain_from(stem) returns chain {
+    chain.first() == stem
+      and floats_inside_reeds(lake.heap.rods[chain[chain.size - 1]])
+      and every i in 1..chain.size { are_in_contact(lake.heap, chain[i - 1], chain[i]) }
+  }
+
+  claim every other: StemId {
+    if are_in_contact(lake.heap, stem, other) {
+      (lake.census.places[stem] == :nest) == (lake.census.places[other] == :nest)
+    }
+  }
+}
 
 spec fn as_rod(stem: StemId?) -> Int? {
   if stem is some(id) { id } else { none }
@@ -149,31 +170,18 @@ pub fn Lake.moorings(self) -> List<Point> {
 }
 
 pub fn Lake.rim(self) -> Rim {
+  claim every part: PartId {
+    survey.is_nest_height(
+      result.parts[part].height,
+      part,
+      @heap.rods[..stem_count],
+      @census.places,
+      @water.level,
+    ) and survey.is_true_access(result.parts[part].access, part, @moorings(), @hand.place())
+  }
+
   survey.measure(@heap.rods[..stem_count], @census.places, @moorings(), @hand.place(), @water.level)
 }
-
-fn take_census(heap: Heap, in_hand: StemId?, in_bill: StemId?) -> Census {
-  situations = List.filled_by(stem_count, stem => if in_hand == stem or in_bill == stem {
-    Situation.held
-  } else {
-    situation_of(heap.rods[stem])
-  })
-
-  Census(situations, touches_in(heap))
-}
-
-fn situation_of(stem: Rod) -> Situation {
-  if stem.is_under_water() and (stem.density() > 1.0 or stem.is_on_bed()) { return :foundered }
-  if radius_of(stem.middle()) < mooring_radius { :moored } else { :afloat }
-}
-
-// Only stems pass on a chain. Two that lean on the same reed or egg aren't joined by it.
-fn touch_of(found: Contact) -> Touch? {
-  if found.gap > touching_gap { return none }
-  Touch { a: try StemId.of(found.a.rod), b: try StemId.of(found.b.rod) }
-}
-
-fn touches_in(heap: Heap) -> List<Touch> { heap.contacts.filter_map(found => touch_of(found)) }
 
 pub fn Lake.touching_places(self) -> List<Point> {
   touching = @heap.contacts.filter(found => touch_of(found) is not none)

@@ -104,6 +104,19 @@ test "a new nest's rim is dry all round, and reeds stand in two parts of it" {
   expect List.filled_by(16, id => id).filter(id => parts[id].access != :reachable) == [2, 6]
 }
 
+test "at any depth, she sees each reed where it comes through the surface" {
+  var lake = Lake(1)
+  lake.water.level = F64(each(30, 42, 80))
+  moorings = lake.moorings()
+  expect moorings.size == 7
+  for id, reed in lake.heap.rods[stem_count..first_egg] {
+    above = reed.nodes.find_where(node => node.at.z > lake.water.level) else panic("reeds are tall")
+    (low, high) = (reed.nodes[above - 1].at, reed.nodes[above].at)
+    crossing = low.mix(high, (lake.water.level - low.z) / (high.z - low.z))
+    expect (moorings[id] - crossing).length() < 0.5
+  }
+}
+
 // Waits for the bird's next patch, and checks it against the rim as it was just before, both as it
 // was measured and as the stems really lay.
 fn Lake.next_patch(edit self, intent: Intent = :rest) -> Patch {
