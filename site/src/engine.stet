@@ -19,6 +19,8 @@ pub unique type Engine { lake: Lake }
 export fn start(seed: Int) -> Engine { Engine { lake: Lake(seed) } }
 
 export fn advance(edit engine: Engine, orders: Orders, steps: Int) -> Scene {
+  claim result.is_true_to(engine.lake)
+
   engine.lake.set_depth(orders.depth)
   if orders.sends_wake { engine.lake.send_wake() }
   for _ in 0..steps { engine.lake.step(intent: orders.intent) }

@@ -5,7 +5,7 @@ import ./census { Place, Tally }
 import ./chain { StemId, stem_count }
 import ./hand { Grip, Hand }
 import ./lake { Lake, first_egg }
-import ./rim { PartId, Rim }
+import ./rim { PartId, Rim, is_lowest_reachable }
 import ./rod { Rod }
 import ./space { Point }
 import ./water { Water }
@@ -34,7 +34,31 @@ pub data Scene {
 
 fn points_of(rod: Rod) -> List<Point> { rod.nodes.map(node => node.at) }
 
+// What the page is told follows the lake's rules as it now is.
+pub spec fn Scene.is_true_to(self, lake: Lake) -> Bool {
+  @stems.size == stem_count
+    and (every stem: StemId { @stems[stem].place == lake.census.places[stem] })
+    and (every place: Place {
+      @tally.of(place) == lake.census.places.count(other => other == place)
+    })
+    and @tally.nest + @tally.adrift + @tally.sunk + @tally.carried == stem_count
+    and @patch_count == lake.patch_count
+    and @rim == lake.rim()
+    and (if @lowest is some(part) {
+      is_lowest_reachable(@rim, part)
+    } else {
+      every part in @rim.parts { part.access != :reachable }
+    })
+    and (if @watched is some(stem) {
+      @chain == lake.census.chain_from(stem)
+    } else {
+      @chain.is_empty()
+    })
+}
+
 pub fn Scene.of(lake: Lake, watched: StemId? = none, shows_contacts: Bool = false) -> Scene {
+  claim result.is_true_to(lake) and result.watched == watched
+
   rods = lake.heap.rods
   rim = lake.rim()
   Scene {
