@@ -63,11 +63,20 @@ pub fn Bird.is_shuffling(self) -> Bool {
   @errand == :brooding and @seconds_still < 1.5 and radius_of(@body.at) < 2.0 * seat_radius
 }
 
+pub spec fn is_over(stem: Rod, part: PartId) -> Bool {
+  any height: F64 {
+    (stem.middle() - around(rim.bearing_of(part), 21.0, height)).length() < 4.0
+  }
+}
+
 // Does one step of her errand. Returns the patch if she lays a stem.
 pub fn Bird.advance(edit self, outlook: Outlook) -> Patch? {
   claim if result is some(patch) {
     is_lowest_reachable(outlook.rim, patch.part) and old @carried_stem() == patch.stem
   }
+
+  // The stem's middle is then over that part: within 4 cm of a spot that's further from its edges.
+  claim if result is some(patch) { is_over(outlook.stems[patch.stem], patch.part) }
 
   // She never drops a stem anywhere else, or swaps it for another.
   claim if old @carried_stem() is some(stem) {

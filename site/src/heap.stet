@@ -1,6 +1,6 @@
 // All the rods in the lake, and the step that moves them together.
 import ./contact { Contact }
-import ./rod { Rod }
+import ./rod { Rod, are_same_rods }
 import ./water { Water }
 
 pub const step_seconds = 1.0 / 60.0
@@ -24,13 +24,15 @@ pub spec fn Heap.has_fresh_contacts(self, absent: Int?) -> Bool {
 
 // Begins a step. Between this and `settle`, the bird and the hand add their loads to the nodes.
 pub fn Heap.feel(edit self, water: Water) {
+  claim are_same_rods(@rods, old @rods)
+
   for edit rod in @rods { rod.feel(water, step_seconds) }
 }
 
 // Ends a step. Afterward, `contacts` describes the rods as they now lie, apart from the `absent`
 // one.
 pub fn Heap.settle(edit self, absent: Int? = none) {
-  claim @rods.size == old @rods.size
+  claim are_same_rods(@rods, old @rods)
   claim @has_fresh_contacts(absent)
 
   seconds = step_seconds / F64(substep_count)

@@ -5,7 +5,7 @@ import ./chain { StemId, stem_count }
 import ./hand { Hand, Intent }
 import ./heap { Heap, step_seconds }
 import ./rim { PartId, Rim, is_lowest_reachable }
-import ./rod { Rod, gravity }
+import ./rod { Rod, are_same_rods, gravity }
 import ./roll_call {
   are_in_contact, floats_inside_reeds, has_true_nest, has_true_places, take_census, touch_of,
 }
@@ -29,6 +29,7 @@ pub type Lake {
 }
   // No stem is ever made or lost.
   claim @heap.rods.size == rod_count
+  claim every id, rod in @heap.rods { (rod.kind is :stem(_, _)) == (id < stem_count) }
   // The hand and the bill never hold the same stem.
   claim if @hand.held_stem() is some(stem) { @bird.carried_stem() != stem }
   // The contacts are those of the rods as they now lie, and the census is taken from them.
@@ -77,8 +78,12 @@ pub fn Lake.new(seed: Int) -> Lake {
 
 // Moves everything on by one step. Returns the patch if the bird lays a stem.
 pub fn Lake.step(edit self, intent: Intent = :rest) -> ignorable Patch? {
+  claim are_same_rods(@heap.rods, old @heap.rods)
+
   // She judges the rim as it stands when the step begins, just as the ring would show it.
   claim if result is some(patch) { is_lowest_reachable((old self).rim(), patch.part) }
+
+  claim if result is some(patch) { bird.is_over((old @heap.rods)[patch.stem], patch.part) }
 
   // A stem leaves her bill only as a patch, and each patch is counted.
   claim if old @bird.carried_stem() is some(stem) {

@@ -41,6 +41,14 @@ pub data Rod {
   soak: F64 = 0.0,
 }
 
+// However they've moved or soaked, none has been added, dropped, cut or swapped for another.
+pub spec fn are_same_rods(now: [Rod], before: [Rod]) -> Bool {
+  now.size == before.size and every id, rod in now {
+    identical(rod, Rod { ..before[id], nodes: rod.nodes, soak: rod.soak })
+      and rod.nodes.size == before[id].nodes.size
+  }
+}
+
 pub fn Rod.through(kind: Kind, places: [Point], radius: F64) -> Rod {
   require places.size >= 2
 

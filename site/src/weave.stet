@@ -35,6 +35,7 @@ fn between(edit rng: Rng, low: F64, high: F64) -> F64 { space.mix(low, high, rng
 // The stems come first, so that a stem's id is its index. The reeds follow, and then the eggs.
 pub fn nest(seed: Int, level: F64) -> List<Rod> {
   claim result.size == stem_count + reed_count + egg_count
+  claim every id, rod in result { (rod.kind is :stem(_, _)) == (id < stem_count) }
 
   var rng = random.new(seed)
   var rods = List<Rod>()
