@@ -183,6 +183,44 @@ test "her first four patches go where the rim is really lowest, with or without 
   for _ in 0..4 { _ = lake.next_patch() }
 }
 
+// Checks each of her patches until every stem is in the nest. A few slip off and are fetched again.
+fn Lake.wait_until_whole(edit self) {
+  most_patches = @patch_count + 2 * (stem_count - @census.tally().nest)
+  while @census.tally().nest < stem_count {
+    expect @patch_count < most_patches
+    _ = @next_patch()
+    @wait(2)
+  }
+
+  @check_stems()
+}
+
+test "she gets every stem back after twenty are set adrift and five are sunk" {
+  set_time_limit(600s)
+  var lake = Lake(5)
+  lake.pull_out_top_stems(20)
+  for stem in 70..75 { lake.sink(stem, around(F64(stem), 20.0 * F64(stem - 70))) }
+  lake.step()
+  expect lake.census.tally().adrift >= 24 and lake.census.tally().sunk == 5
+  lake.wait_until_whole()
+  expect lake.freeboard() > 0.0
+}
+
+test "she gets every stem back after the hand drags many out and the lake rises" {
+  set_time_limit(600s)
+  var lake = Lake(6)
+  lake.set_depth(70)
+  for stem in 70..166 by 6 {
+    away = around(space.bearing_to(lake.heap.rods[stem].nodes[0].at), 85.0, lake.water.level + 15.0)
+    lake.pull(StemId(stem), away, 2)
+  }
+
+  lake.wait(1)
+  expect lake.census.tally().nest <= stem_count - 15
+  lake.wait_until_whole()
+  expect lake.freeboard() > 0.0
+}
+
 test "she patches the lowest part while the lake rises or falls under a wake" {
   set_time_limit(120s)
   var lake = Lake(2)
