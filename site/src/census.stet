@@ -37,7 +37,7 @@ spec fn moored_count(group: Group, situations: [Situation]) -> Int {
 }
 
 // A Group can be any stem with all that's joined to it, so this compares with every raft there is.
-spec fn is_largest(group: Group, situations: [Situation]) -> Bool {
+pub spec fn is_largest(group: Group, situations: [Situation]) -> Bool {
   every other: Group {
     if other.touches == group.touches {
       moored_count(other, situations) <= moored_count(group, situations)
@@ -45,7 +45,7 @@ spec fn is_largest(group: Group, situations: [Situation]) -> Bool {
   }
 }
 
-spec fn has_first_heart(group: Group, situations: [Situation]) -> Bool {
+pub spec fn has_first_heart(group: Group, situations: [Situation]) -> Bool {
   every stem in 0..group.heart { not is_moored_in(group, situations, stem) }
 }
 

@@ -7,7 +7,8 @@ import ./heap { Heap, step_seconds }
 import ./rim { PartId, Rim, is_lowest_reachable }
 import ./rod { Rod, are_same_rods, gravity }
 import ./roll_call {
-  are_in_contact, floats_inside_reeds, has_true_nest, has_true_places, take_census, touch_of,
+  are_in_contact, floats_inside_reeds, has_largest_nest, has_true_nest, has_true_places,
+  take_census, touch_of,
 }
 import ./space { Point, radius_of }
 import ./survey
@@ -37,6 +38,7 @@ pub type Lake {
   claim identical(@census, take_census(@heap, @hand.held_stem(), @bird.carried_stem()))
   claim has_true_places(@census, @heap, @hand.held_stem(), @bird.carried_stem())
   claim has_true_nest(@census, @heap, @hand.held_stem(), @bird.carried_stem())
+  claim has_largest_nest(@census, @heap, @hand.held_stem(), @bird.carried_stem())
   // The stem in her bill never counts toward the nest, or the rim that she's about to patch.
   claim if @bird.carried_stem() is some(stem) { @census.places[stem] == :carried }
 

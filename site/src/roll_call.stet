@@ -1,5 +1,5 @@
 // Takes the census from the heap as it lies.
-import ./census { Census, Situation }
+import ./census { Census, Situation, has_first_heart, is_largest }
 import ./chain { StemId, Touch, are_touching, stem_count }
 import ./contact { Contact, touching_gap }
 import ./heap { Heap }
@@ -55,6 +55,32 @@ pub spec fn has_true_nest(census: Census, heap: Heap, in_hand: StemId?, in_bill:
     }
 }
 
+// No other group has more stems that float free inside the reeds, and the heart is its first.
+pub spec fn has_largest_nest(
+  census: Census,
+  heap: Heap,
+  in_hand: StemId?,
+  in_bill: StemId?,
+) -> Bool {
+  situations = true_situations(heap, in_hand, in_bill)
+  if census.nest is some(group) {
+    is_largest(group, situations) and has_first_heart(group, situations)
+  } else {
+    true
+  }
+}
+
+spec fn true_situations(heap: Heap, in_hand: StemId?, in_bill: StemId?) -> [Situation] {
+  range_list(0, stem_count).map(id => true_situation(heap, id, in_hand == id or in_bill == id))
+}
+
+spec fn true_situation(heap: Heap, id: Int, is_held: Bool) -> Situation {
+  stem = heap.rods.get(id) else return :foundered
+  if is_held { return :held }
+  if has_foundered(stem) { return :foundered }
+  if floats_inside_reeds(stem) { :moored } else { :afloat }
+}
+
 spec fn are_contacts(touches: [Touch], heap: Heap) -> Bool {
   every one: StemId {
     every other: StemId {
@@ -68,6 +94,7 @@ pub fn take_census(heap: Heap, in_hand: StemId?, in_bill: StemId?) -> Census {
 
   claim has_true_places(result, heap, in_hand, in_bill)
   claim has_true_nest(result, heap, in_hand, in_bill)
+  claim has_largest_nest(result, heap, in_hand, in_bill)
   claim if in_bill is some(stem)
       and heap.contacts.all(found => found.a.rod != stem and found.b.rod != stem) {
     result.places[stem] == :carried
@@ -79,12 +106,11 @@ pub fn take_census(heap: Heap, in_hand: StemId?, in_bill: StemId?) -> Census {
     situation_of(heap.rods[stem])
   })
 
+  prove situations == true_situations(heap, in_hand, in_bill)
   Census(situations, touches_in(heap))
 }
 
 fn situation_of(stem: Rod) -> Situation {
-  claim (result == :moored) == floats_inside_reeds(stem)
-
   if stem.is_under_water() and (stem.density() > 1.0 or stem.is_on_bed()) { return :foundered }
   if radius_of(stem.middle()) < mooring_radius { :moored } else { :afloat }
 }
