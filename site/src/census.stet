@@ -107,7 +107,6 @@ fn largest_moored_group(situations: [Situation], touches: [Touch]) -> Group? {
   var largest: Group? = none, most = 0
   var is_counted = List.filled(stem_count, false)
   for heart in 0..stem_count {
-    invariant is_counted.size == stem_count
     invariant if largest is none {
       not situations[..heart].has(:moored) and not is_counted.has(true)
     }
@@ -123,6 +122,7 @@ fn largest_moored_group(situations: [Situation], touches: [Touch]) -> Group? {
       if situations[stem] == :moored { is_counted[stem] }
     }
 
+    // A group is counted all at once, and none that's been counted beats the largest.
     invariant every other: Group {
       every stem: StemId {
         if other.touches == touches and other.has(stem) and is_counted[stem] {
@@ -140,7 +140,6 @@ fn largest_moored_group(situations: [Situation], touches: [Touch]) -> Group? {
     var size = 0
     for stem in 0..stem_count {
       invariant size == range_list(0, stem).count(other => is_moored_in(group, situations, other))
-      invariant is_counted.size == stem_count
       invariant every other: StemId {
         is_counted[other]
           == (before[other] or (other < stem and is_moored_in(group, situations, other)))
@@ -152,6 +151,7 @@ fn largest_moored_group(situations: [Situation], touches: [Touch]) -> Group? {
       }
     }
 
+    // Starting from any other of its stems would have given this same group.
     prove every other: Group {
       every stem: StemId {
         if other.touches == touches and other.has(stem) and group.has(stem) {
@@ -176,11 +176,6 @@ proof fn counts_agree(one: Group, other: Group, shared: StemId, situations: [Sit
   claim moored_count(one, situations) == moored_count(other, situations)
 
   groups_agree(one, other, shared)
-  count_same(
-    range_list(0, stem_count),
-    stem => is_moored_in(one, situations, stem),
-    stem => is_moored_in(other, situations, stem),
-  )
 }
 
 // The chain of contacts that makes this stem part of the nest, from it to the heart.

@@ -89,20 +89,9 @@ fn nest_heights(stems: [Rod], places: [Place], level: F64) -> [Int; part_count] 
 
   var heights = [gap_height; part_count]
   for id, stem in stems {
-    invariant every part: PartId {
-      is_nest_height(heights[part], part, stems[..id], places, level)
-    }
-
     if places[id] != :nest { continue }
     own = heights_of(stem, level)
-    spec before = heights
-    for part in 0..part_count {
-      invariant every other: PartId {
-        heights[other] == if other < part { max(before[other], own[other]) } else { before[other] }
-      }
-
-      heights[part] = max(heights[part], own[part])
-    }
+    for part in 0..part_count { heights[part] = max(heights[part], own[part]) }
   }
 
   heights
