@@ -7,6 +7,7 @@ back together.
     stet run --watch    # serves it at http://127.0.0.1:8080, and needs Node 22.15 or later
     stet test           # the page's tests need Chromium too
     stet prove
+    stet test --optimized slow/many_nests.tests    # after a change to the physics; takes minutes
 
 It's written in Stet, whose pages are experimental. It has only been tried in Chromium.
 
@@ -24,26 +25,36 @@ Eggs that fall through are lost, until you start a new nest.
 
 ## Its rules
 
+What's proved holds for every seed and whatever the hand does, in a new lake and after each step. It
+doesn't show that a step ends, or that it can't panic. The claims share the code's arithmetic for
+distances, bearings and points along a stem, which is only tested.
+
 **Every stem is in the nest, adrift, sunk or being carried, and there are always 170.** A stem that
 isn't in the nest is carried if you or the bird has hold of it. It's sunk if it's wholly under water
 and is either heavier than water or touching the bed. Otherwise it's adrift.
 
-- Proved: the lake never gains or loses a piece, each stem is given just one place, and the four
-  figures count those places and add up to 170.
-- Only tested: telling from the simulation whether a stem is held or has foundered, and that the
-  page shows those figures.
+- Proved: there are always 170 stems, and no step swaps one for another. Each is given just one
+  place, by those definitions and as it now lies. Your hand and her bill never hold the same stem,
+  and the one in her bill is always carried. Each frame's four figures count those places, and add
+  up to 170.
+- Only tested: telling whether a stem is under water, heavier than water or on the bed, and that the
+  page shows the figures that it's given.
 
 **A stem is part of the nest only through a chain of actual contacts.** Two stems are in contact
 when their surfaces are within a millimeter, and reeds and eggs don't pass a chain on. The nest is
 the group of touching stems that has the most afloat inside the ring of standing reeds, and the
 first of those is its *heart*. So a stem that you're tugging counts until its last contact goes.
 
-- Proved: given the list of contacts, each stem in the nest has a chain of them to the heart, and
-  whatever touches the nest is in it. There's a nest whenever a stem floats inside the ring.
-- Only tested: finding the contacts from the stems' shapes, and that the largest group is chosen.
+- Proved: contacts are found afresh after the stems move, and each one's gap is measured between a
+  point on each of its two stems. Each stem in the nest has a chain of those contacts to the heart,
+  and whatever has one with the nest is in it. No other group has more stems afloat inside the ring,
+  and there's a nest whenever one that nobody holds floats there.
+- Only tested: that the search for contacts misses none, which is compared with the stems' real
+  shapes.
 
 **The bird always patches the lowest reachable part of the rim.** She stands over the eggs and can
-turn to any part, unless a standing reed comes up through it or your hand is within 19 cm.
+turn to any part, unless a standing reed comes up within 4.5 cm of the spot where its patch would go,
+or your hand is within 19 cm of that. Both are as seen from above.
 
 A part is one sixteenth of the band from 16 to 28 cm from the middle. Every bit of a nest stem's
 center line that lies in a part counts for it, however short, and nothing outside it does. The
@@ -55,13 +66,24 @@ The ring draws those heights to one scale, and shrinks to fit a tall one. A part
 centimeter of the waterline is a sliver. A gap, or a part that's 17 cm or more under, reaches the
 ring's middle.
 
-- Proved: given the rim's measurements, the part that she chooses as she lets go of a stem is
-  reachable, and no reachable part is lower. She gives up a stem in no other way. She never takes
-  the one that you're holding, or one from the nest unless it trails well outside the reeds.
+- Proved: in the step in which she lets go of a stem, the part that she chooses is reachable, and no
+  reachable part is lower, on the rim as it then stands. The stem's middle is within 4 cm of that
+  part's spot, as seen from above. She gives up a stem in no other way. She never takes the one that
+  you're holding, or one from the nest unless its middle is 8 cm outside the ring of reeds.
+- Proved: given how high each stem stands in a part, the part's height is the highest of those among
+  the nest's stems, and no other stem has a say. A part is out of reach for a reed or your hand, and
+  for nothing else. Each frame is given that same rim, and a lowest reachable part of it.
 - Proved: a height from 79.5 cm under to 2 m high is rounded down to the half centimeter.
-- Only tested: finding each part's highest point, which is compared with a slow model on drawn stems
-  and at her patches. Also that the ring shows the heights, that the stem lands on the part that she
-  chose, and that she does get round to fetching and patching.
+- Only tested: finding how high a stem stands in each part, which is compared with a slow model on
+  drawn stems and at her patches. Also where the reeds come through the surface, that the ring shows
+  the heights, that a patch stays in the nest, and that she does get round to fetching and patching.
+
+**Left alone, the nest keeps its eggs dry, and she brings back whatever you pull out.** A wake or
+your hand can still wet an egg.
+
+- Only tested: one nest is left for four minutes, and three floors are tried with eggs of four times
+  the weight. Two nests lose 15 stems or more, and are watched until she has all 170 back. slow/
+  leaves forty nests for two minutes and three for half an hour, and takes eight through every depth.
 
 The physics, the gestures and the picture are only tested. The physics is made to feel right, and
 isn't fitted to real reeds. A stem in her bill passes through the others, and her body bears down
@@ -70,14 +92,14 @@ which has been looked at but has no tests.
 
 ## The code
 
-All of it is in site/src.
+All of it is in site/src, apart from the long runs in slow/.
 
 | Files | What they do |
 |-|-|
 | chain, census, rim, bird | The rules, with their claims |
 | water, rod, contact, heap, weight, weave | The physics, and the nest as it's first built |
-| survey, piece | Measuring the rim from the stems' shapes |
-| body, hand, lake | The bird's and the hand's movements, and one step of everything |
+| roll_call, survey, piece | Taking the census and measuring the rim, from the stems' shapes |
+| body, hand, lake | The bird's and the hand's movements, and one step of everything, with its claims |
 | engine, scene | The lake runs as Wasm, and hands the page a Scene for each frame |
 | camera, gesture, pointer, state, ripples | The view, and what the watcher is doing |
 | app, stage, notebook, dial, words | The page |
