@@ -111,8 +111,10 @@ fn heights_of(stem: Rod, level: F64) -> [Int; part_count] {
   heights
 }
 
-// Raises each part to the top of whatever it holds of a piece that's in the band.
-fn raise_parts(edit heights: [Int; part_count], piece: Piece) {
+// Raises each part to the top of whatever it holds of a piece that's in the band. Given an array
+// in place of the slice, the optimizer works out all sixteen every time, which is five times
+// slower.
+fn raise_parts(edit heights: [Int], piece: Piece) {
   for id, edit height in heights {
     onward = piece.left_of(borders[id]) else continue
     inside = onward.left_of(-borders[(id + 1) % part_count]) else continue
