@@ -7,7 +7,7 @@ back together.
     stet run --watch    # serves it at http://127.0.0.1:8080, and needs Node 22.15 or later
     stet test           # the page's tests need Chromium too
     stet prove
-    stet test --optimized slow/many_nests.tests    # after a change to the physics; takes minutes
+    stet build slow/many_nests.stet && tmp/many_nests    # long runs, for a change to the physics
 
 It's written in Stet, whose pages are experimental. It has only been tried in Chromium.
 
