@@ -425,3 +425,35 @@ test "as she settles after a patch, she rolls a stray egg back toward the others
   lake.wait(2)
   expect strayed > 8.0 and radius_of(lake.heap.rods[first_egg].middle()) < strayed - 2.0
 }
+
+// Lays a stem out straight and at rest, square to `bearing`.
+fn Lake.lay(edit self, stem: StemId, middle: Point, bearing: F64 = 0.0) {
+  edit rod = @heap.rods[stem]
+  places = weave.arc(middle, bearing, rod.span, 0.0)
+  for i, edit node in rod.nodes { (node.at, node.velocity) = (places[i], space.origin) }
+}
+
+test "she stays on the nest while a stem is held high over her, and then dropped" {
+  var lake = Lake(1)
+  lake.wait(1)
+  over_her = lake.bird.body.at + space.up(50.0)
+  lake.lay(166, over_her)
+  holding = Intent.pull(Grip { stem: 166, segment: 3, share: 0.0 }, over_her)
+  held_steps = each(30, 0)
+  for step in 0..90 {
+    lake.step(intent: if step < held_steps { holding } else { :rest })
+    expect lake.bird.body.at.z - lake.water.level < 8.0
+  }
+}
+
+test "she doesn't climb onto the stem in her own bill, when it swings over her back" {
+  set_time_limit(120s)
+  var lake = Lake(1)
+  while lake.bird.carried_stem() is none { lake.step() }
+  stem = lake.bird.carried_stem() else panic("she has one")
+  lake.lay(stem, lake.bird.body.at + space.up(27.0))
+  for _ in 0..30 {
+    lake.step()
+    expect lake.bird.body.at.z < lake.water.level
+  }
+}
