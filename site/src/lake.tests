@@ -457,3 +457,43 @@ test "she doesn't climb onto the stem in her own bill, when it swings over her b
     expect lake.bird.body.at.z < lake.water.level
   }
 }
+
+// The lake as she sits, as she swims home with a stem, and as she reaches out with it.
+fn at_each_errand() -> List<Lake> {
+  var lake = Lake(1)
+  var moments: List<Lake> = [lake]
+  while lake.bird.errand is not :bringing(_) { lake.step() }
+  moments.push(lake)
+  while lake.bird.errand is not :patching(_) { lake.step() }
+  moments + [lake]
+}
+
+// How high she and the hand are after a step that begins with a stem at this place.
+fn Lake.heights_with(self, stem: StemId, middle: Point, intent: Intent) -> (F64, F64?) {
+  var lake = copy self
+  lake.lay(stem, middle, bearing: middle.x)
+  lake.step(intent: intent)
+  (lake.bird.body.at.z, lake.hand.place()?.z)
+}
+
+test "no weight rests on a stem that's held, and hers doesn't on one that's over her head" {
+  set_time_limit(120s)
+  var rng = random.new(1)
+  far_off = around(0.0, 100.0, 42.0)
+  for lake in at_each_errand() {
+    stray = StemId(if lake.bird.carried_stem() == 166 { 167 } else { 166 })
+    holding = Intent.pull(Grip { stem: stray, segment: 0, share: 0.0 }, far_off)
+    for _ in 0..25 {
+      near = lake.bird.body.at + around(rng.float() * 6.3, rng.float() * 14.0, rng.float() * 30.0)
+      overhead = near + space.up(28.0 + rng.float() * 60.0)
+      expect lake.heights_with(stray, near, holding).0
+        == lake.heights_with(stray, far_off, holding).0
+      expect lake.heights_with(stray, overhead, :rest) == lake.heights_with(stray, far_off, :rest)
+
+      in_bill = lake.bird.carried_stem() else continue
+      pressing = Intent.press(near)
+      expect lake.heights_with(in_bill, near, pressing)
+        == lake.heights_with(in_bill, far_off, pressing)
+    }
+  }
+}
