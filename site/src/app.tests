@@ -203,7 +203,9 @@ test "a part where a stem is tugged up is drawn at its full height, inside the d
   tab = open_lake()
   tab.point_at(lake, 332.0, rim_row)
   tab.pointer_down()
-  tab.point_at(lake, 332.0, 200.0)
+
+  // This is over the side of the rim. Above the middle, the stem would swing in over the cup.
+  tab.point_at(lake, 460.0, 200.0)
   expect becomes_true(3s, () => {
     List.filled_by(16, part => (wedge_end(tab, part) - 27.0) / 1.6).any(height => height > 25.0)
   })

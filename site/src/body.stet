@@ -1,4 +1,5 @@
 // How the grebe gets about: she swims, dives, clambers over the heap and stretches her neck.
+import ./chain { StemId }
 import ./heap { step_seconds }
 import ./rod { Rod, gravity }
 import ./space { Point, around, at_height, limited, radius_of, ramp, turn_between }
@@ -9,6 +10,9 @@ pub const body_weight = 65.0 * gravity
 
 // Her underside is this far below the surface when she swims.
 const draft = 4.5
+
+// She can climb onto what's up to this far above her underside. Anything higher is over her back.
+const highest_step = 15.0
 
 // She dives and surfaces at least this far out, so as to clear the nest.
 const open_water = 46.0
@@ -110,10 +114,19 @@ pub fn Body.stretch(edit self, place: Point?) {
   @bill = @at + around(@heading + swing, reach, held.z.clamp(-20.0, 30.0))
 }
 
-// Rests her weight on the stems that are under her. The lake takes whatever they don't.
-pub fn Body.bear_down(edit self, edit stems: [Rod], surface: F64) {
+// Rests her weight on the stems that are under her and aren't `held`. The lake takes whatever they
+// don't.
+pub fn Body.bear_down(edit self, edit stems: [Rod], surface: F64, held: [StemId?]) {
   if not @is_diving {
-    @stride.z = (weight.bear_down(edit stems, @at, body_weight, surface - draft) - @at.z) * 0.25
+    footing = weight.bear_down(
+      edit stems,
+      @at,
+      body_weight,
+      surface - draft,
+      highest: @at.z + highest_step,
+      held: held,
+    )
+    @stride.z = (footing - @at.z) * 0.25
     @at.z += @stride.z
   }
 

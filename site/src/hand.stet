@@ -34,7 +34,14 @@ pub fn Hand.held_stem(self) -> StemId? {
 }
 
 // Does one step's work, by loading the stems' nodes. Returns the hand as it then is.
-pub fn Hand.after(self, intent: Intent, edit stems: [Rod], water: Water, seconds: F64) -> Hand {
+pub fn Hand.after(
+  self,
+  intent: Intent,
+  edit stems: [Rod],
+  in_bill: StemId?,
+  water: Water,
+  seconds: F64,
+) -> Hand {
   match intent {
     :rest => :away
     :pull(grip, toward) => {
@@ -49,8 +56,13 @@ pub fn Hand.after(self, intent: Intent, edit stems: [Rod], water: Water, seconds
         (if self is :pressing(_, so_far) { so_far } else { 0.0 }) + seconds / leaning_seconds,
         1.0,
       )
-      height =
-        weight.bear_down(edit stems, over, hardest_press * effort, water.level - deepest_press)
+      height = weight.bear_down(
+        edit stems,
+        over,
+        hardest_press * effort,
+        water.level - deepest_press,
+        held: [in_bill],
+      )
       :pressing(at_height(over, height), effort)
     }
   }

@@ -128,8 +128,8 @@ pub fn Lake.step(edit self, intent: Intent = :rest) -> ignorable Patch? {
   // What's in her bill is hers.
   carried = @bird.carried_stem()
   allowed = if intent is :pull(grip, _) and carried == grip.stem { Intent.rest } else { intent }
-  @hand = @hand.after(allowed, edit @heap.rods[..stem_count], @water, step_seconds)
-  feel_bird(edit @heap.rods, edit @bird, @water)
+  @hand = @hand.after(allowed, edit @heap.rods[..stem_count], carried, @water, step_seconds)
+  feel_bird(edit @heap.rods, edit @bird, @hand, @water)
 
   @heap.settle(absent: carried)
   @census = take_census(@heap, @hand.held_stem(), carried)
@@ -138,8 +138,9 @@ pub fn Lake.step(edit self, intent: Intent = :rest) -> ignorable Patch? {
 }
 
 // Loads the rods with the bird's weight, and with whatever her bill is doing.
-fn feel_bird(edit rods: [Rod], edit bird: Bird, water: Water) {
-  bird.body.bear_down(edit rods[..stem_count], water.height_at(bird.body.at))
+fn feel_bird(edit rods: [Rod], edit bird: Bird, hand: Hand, water: Water) {
+  held = [hand.held_stem(), bird.carried_stem()]
+  bird.body.bear_down(edit rods[..stem_count], water.height_at(bird.body.at), held)
   match bird.errand {
     :bringing(stem) | :patching(stem) => bird.body.carry(edit rods[stem])
     :tucking(stem) => {

@@ -1,4 +1,5 @@
 // How something soft and round, such as a bird's breast or a palm, bears down on the stems.
+import ./chain { StemId }
 import ./rod { Rod }
 import ./space { Point, radius_of }
 
@@ -9,16 +10,25 @@ const firmness = 1500.0
 const roundness = 9.0
 const widest = 15.0
 
-// Lowers it over `place` until the stems take all of `force`, or until it's down to `lowest`, and
-// loads the nodes that it rests on. Returns the height of its underside.
-pub fn bear_down(edit stems: [Rod], place: Point, force: F64, lowest: F64) -> F64 {
+// Lowers it over `place`, from `highest`, until the stems take all of `force` or it's down to
+// `lowest`, and loads the nodes that it rests on. It passes the stems that are `held` in a hand or
+// a bill. Returns the height of its underside.
+pub fn bear_down(
+  edit stems: [Rod],
+  place: Point,
+  force: F64,
+  lowest: F64,
+  highest: F64 = F64.infinity(),
+  held: [StemId?] = [],
+) -> F64 {
   // Each node is listed with the height that the underside is at when they first meet.
   var under = List<(Int, Int, F64)>()
   for id, stem in stems {
+    if held.any(other => other == id) { continue }
     for i, node in stem.nodes {
       aside = radius_of(node.at - place)
       meeting = node.at.z - aside * aside / (2.0 * roundness)
-      if aside < widest and meeting > lowest { under.push((id, i, meeting)) }
+      if aside < widest and lowest < meeting <= highest { under.push((id, i, meeting)) }
     }
   }
 
