@@ -1,5 +1,6 @@
 import ./lake { Lake }
 import ./space { up }
+import ./water { Water }
 
 fn with_eggs_at(heights: [F64]) -> Scene {
   Scene { ..Scene.of(Lake(1)), eggs: heights.map(z => (up(z - 0.5), up(z + 0.5))) }
@@ -9,6 +10,19 @@ test "each egg is dry, awash or lost, by its height in a lake that's 42 cm deep"
   expect eggs(with_eggs_at([47.0, 42.2, 50.0])) == "3 dry"
   expect eggs(with_eggs_at([47.0, 41.8, 2.0])) == "1 dry, 1 awash, 1 lost"
   expect eggs(with_eggs_at([30.0, 2.0, 2.0])) == "1 awash, 2 lost"
+}
+
+// The wake then lifts the water at the nest by 3.9 cm, and half a second later drops it as far.
+const crest_time = 3.8
+
+test "an egg is awash under a wake's crest, and dry in its trough" {
+  var scene = with_eggs_at([44.0, 44.0, 47.0])
+  scene.water = Water { time: crest_time, wake_time: 0.0 }
+  expect eggs(scene) == "1 dry, 2 awash"
+
+  scene = with_eggs_at([40.0, 40.0, 36.0])
+  scene.water = Water { time: crest_time + 0.5, wake_time: 0.0 }
+  expect eggs(scene) == "2 dry, 1 awash"
 }
 
 test "she isn't said to be by her eggs when there are none" {
