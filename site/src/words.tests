@@ -25,6 +25,20 @@ test "an egg is awash under a wake's crest, and dry in its trough" {
   expect eggs(scene) == "2 dry, 1 awash"
 }
 
+test "whatever the waves do, an egg is dry just when its middle is above the water there" {
+  var scene = Scene.of(Lake(1))
+  wake_time: F64? = each(none, some(0.0))
+  for tenths in 0..90 {
+    scene.water = Water { time: F64(tenths) / 10.0, wake_time }
+    place = space.around(F64(tenths), F64(tenths % 30))
+    for (lift, word) in [(0.05, "1 dry"), (-0.05, "1 awash")] {
+      middle = place + up(scene.water.height_at(place) + lift)
+      scene.eggs = [(middle - up(0.5), middle + up(0.5))]
+      expect eggs(scene) == word
+    }
+  }
+}
+
 test "she isn't said to be by her eggs when there are none" {
   expect bird(with_eggs_at([47.0, 2.0, 2.0])) == "Shifting round her eggs."
   expect bird(with_eggs_at([2.0, 2.0, 2.0])) == "Sitting on an empty nest."

@@ -18,3 +18,19 @@ test "a triangle is cut into its tip and the rest" {
   expect beyond(corners, 3.0, true) == [point(0.0, 0.0, 3.0), point(1.0, 0.0, 3.0), corners[2]]
   expect beyond(corners, 3.0, false).size == 4 and beyond(corners, 5.0, true).is_empty()
 }
+
+test "whatever the waves do, each kind of mark is painted on its own side of the surface" {
+  lift = each(1.0, -1.0)
+  for tenths in 0..90 {
+    var model = Model { ..empty_model(), water: Water { time: F64(tenths) / 10.0, wake_time: 0.0 } }
+    place = space.around(F64(tenths), F64(tenths % 30))
+    middle = place + space.up(model.water.height_at(place) + lift)
+    (beside, behind) = (middle + point(0.1, 0.0, 0.0), middle + point(0.0, 0.1, 0.0))
+    model.stick(middle, beside, 0.5, gray)
+    model.facet([middle, beside, behind], gray)
+    model.dot(middle, 0.3, gray)
+    model.label(middle, "40", 2.7, gray)
+    model.oval(middle, beside, 2.0, gray)
+    expect (model.above.size, model.below.size) == if lift > 0.0 { (5, 0) } else { (0, 5) }
+  }
+}
