@@ -25,9 +25,10 @@ pub fn bird(scene: Scene) -> Str {
 const lost_depth = 20.0
 
 fn eggs_below(scene: Scene, depth: F64) -> Int {
-  scene.eggs.count(
-    ((one_end, other_end)) => (one_end.z + other_end.z) / 2.0 < scene.water.level - depth
-  )
+  scene.eggs.count(((one_end, other_end)) => {
+    middle = one_end.mix(other_end, 0.5)
+    middle.z < scene.water.height_at(middle) - depth
+  })
 }
 
 fn lost_eggs(scene: Scene) -> Int { eggs_below(scene, lost_depth) }

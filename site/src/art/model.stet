@@ -68,7 +68,13 @@ fn Model.uncut_stick(edit self, from: Point, to: Point, is_above: Bool, radius: 
 // `lift` is for a marking, which has to be painted after the skin that it's on.
 pub fn Model.dot(edit self, middle: Point, radius: F64, color: Color, lift: F64 = 0.0) {
   pixel = @lens.project(middle)
-  @add(middle, middle.z > @water.level, :dot(pixel, radius * pixel.scale), color, lift: lift)
+  @add(
+    middle,
+    middle.z > @water.height_at(middle),
+    :dot(pixel, radius * pixel.scale),
+    color,
+    lift: lift,
+  )
 }
 
 pub fn Model.label(
@@ -80,7 +86,13 @@ pub fn Model.label(
   lift: F64 = 0.0,
 ) {
   pixel = @lens.project(middle)
-  @add(middle, middle.z > @water.level, :label(pixel, text, size * pixel.scale), color, lift: lift)
+  @add(
+    middle,
+    middle.z > @water.height_at(middle),
+    :label(pixel, text, size * pixel.scale),
+    color,
+    lift: lift,
+  )
 }
 
 // A smooth solid whose long axis runs from `middle` to `tip`. It's painted whole.
@@ -88,7 +100,12 @@ pub fn Model.oval(edit self, middle: Point, tip: Point, radius: F64, color: Colo
   (seen, end) = (@lens.project(middle), @lens.project(tip))
   (across, down, width) = (end.x - seen.x, end.y - seen.y, radius * seen.scale)
   length = max(across.hypot(down), width)
-  @add(middle, middle.z > @water.level - 0.5, :oval(seen, length, width, down.atan2(across)), color)
+  @add(
+    middle,
+    middle.z > @water.height_at(middle) - 0.5,
+    :oval(seen, length, width, down.atan2(across)),
+    color,
+  )
 }
 
 pub fn Model.faces_eye(self, place: Point, normal: Point) -> Bool {
