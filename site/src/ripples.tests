@@ -16,3 +16,11 @@ test "a stem that falls in makes rings along its length, and old rings are forgo
 }
 
 test "a stem that only bobs makes none" { expect after_fall(0.3).is_empty() }
+
+test "a new nest begins with no rings" {
+  var old_lake = Lake(1), new_lake = Lake(2), ripples = List<Ripple>()
+  for _ in 0..30 { old_lake.step() }
+  new_lake.step()
+  follow(edit ripples, Scene.of(old_lake), Scene.of(new_lake))
+  expect ripples.size == 0
+}
