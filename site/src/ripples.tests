@@ -24,3 +24,22 @@ test "a new nest begins with no rings" {
   follow(edit ripples, Scene.of(old_lake), Scene.of(new_lake))
   expect ripples.size == 0
 }
+
+test "the old lake has no say in a new one's rings, whatever was going on in it" {
+  set_time_limit(120s)
+  var old_lake = Lake(1), new_lake = Lake(each(2, 3)), ripples = List<Ripple>()
+  old_lake.send_wake()
+  old_lake.step()
+  new_lake.step()
+  for _ in 0..40 {
+    before = Scene.of(old_lake)
+    for _ in 0..6 { old_lake.step(intent: :press(space.around(0.0, 40.0))) }
+    follow(edit ripples, before, Scene.of(old_lake))
+
+    var carried_over = copy ripples
+    follow(edit carried_over, Scene.of(old_lake), Scene.of(new_lake))
+    expect carried_over.is_empty()
+  }
+
+  expect not ripples.is_empty()
+}
