@@ -11,7 +11,14 @@ pub data Ripple { place: Point, born: F64, size: F64 }
 // Forgets the rings that have faded, and adds those that began between two scenes.
 pub fn follow(edit ripples: List<Ripple>, before: Scene, after: Scene) {
   now = after.water.time
-  ripples.retain(ripple => 0.0 <= now - ripple.born < ripple_seconds)
+
+  // Time only goes back when a new nest begins, and the two scenes are then of different lakes.
+  if now < before.water.time {
+    ripples.clear()
+    return
+  }
+
+  ripples.retain(ripple => now - ripple.born < ripple_seconds)
   for id, stem in after.stems {
     for i in 0..stem.points.size by 3 {
       (from, to) = (before.stems[id].points[i], stem.points[i])
