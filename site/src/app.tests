@@ -183,6 +183,22 @@ test "the red wedge is the shortest in reach, and the figure beside it is its he
   expect tab.texts(css("#lowest")) == ["{centimeters.to_fixed(1)} cm high"]
 }
 
+// The height in centimeters that the tooltip gives, for a part that's above the water.
+fn tip_height(tab: BrowserTab) -> F64 {
+  [tip] = tab.texts(css("[role=tooltip]")) else panic("just one tooltip shows")
+  tip.cut(' ').0.to_float() else panic("it begins with a height")
+}
+
+test "Tab comes to the ring, and shows a part's height" {
+  set_time_limit(120s)
+  tab = open_lake()
+  tab.focus("New nest")
+  tab.press("tab")
+  wait(400ms)
+  expect tab.is_focused(css(".dial polygon:nth-of-type(1)"))
+  expect tip_height(tab).is_near((wedge_end(tab, 0) - 27.0) / 1.6, 0.1)
+}
+
 test "pressing the near rim puts it under water and out of her reach, until it's let go" {
   set_time_limit(120s)
   tab = open_lake()
