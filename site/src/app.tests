@@ -199,6 +199,27 @@ test "Tab comes to the ring, and shows a part's height" {
   expect tip_height(tab).is_near((wedge_end(tab, 0) - 27.0) / 1.6, 0.1)
 }
 
+test "whatever a mouse can read by resting on it, the keys can too" {
+  set_time_limit(120s)
+  tab = open_lake()
+
+  // A browser shows a title only to a mouse.
+  expect tab.count(css("main title, main [title]")) == 0 and tab.count(css("[data-tip]")) == 16
+  tab.focus("New nest")
+  tab.press("tab")
+  for step in 1..=16 {
+    tab.press("right")
+    wait(400ms)
+    expect tab.is_focused(css(".dial polygon:nth-of-type({step % 16 + 1})"))
+    expect tip_height(tab).is_near((wedge_end(tab, step % 16) - 27.0) / 1.6, 0.1)
+  }
+
+  tab.press("left")
+  expect tab.is_focused(css(".dial polygon:nth-of-type(16)"))
+  tab.press("tab")
+  expect tab.is_focused("Show where stems touch")
+}
+
 test "pressing the near rim puts it under water and out of her reach, until it's let go" {
   set_time_limit(120s)
   tab = open_lake()
