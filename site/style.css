@@ -134,6 +134,7 @@ main {
 }
 
 .survey {
+  position: relative;
   display: grid;
   grid-template-columns: 8.75rem 1fr;
   align-items: center;
@@ -161,7 +162,22 @@ main {
 .dial polygon { fill: light-dark(#c4bfb2, #56605e) }
 .dial .part-reachable { fill: #d2a04c }
 .dial .lowest { fill: #d9482b; stroke: #d9482b; stroke-width: 1 }
-.dial path { fill: var(--foreground) }
+.dial polygon:focus { outline: none }
+.dial polygon:focus-visible { stroke: var(--foreground); stroke-width: 2 }
+.dial path { fill: var(--foreground); pointer-events: none }
+
+.reading {
+  position: absolute;
+  inset: auto auto -0.5rem 4.375rem;
+  translate: -50%;
+  padding: 0 0.4rem;
+  border-radius: var(--radius);
+  background: var(--foreground);
+  color: var(--paper);
+  font-size: 0.8rem;
+  font-variant-numeric: tabular-nums;
+  pointer-events: none;
+}
 
 .bar {
   display: flex;

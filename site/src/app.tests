@@ -204,7 +204,7 @@ test "whatever a mouse can read by resting on it, the keys can too" {
   tab = open_lake()
 
   // A browser shows a title only to a mouse.
-  expect tab.count(css("main title, main [title]")) == 0 and tab.count(css("[data-tip]")) == 16
+  expect tab.count(css("main title, main [title]")) == 0
   tab.focus("New nest")
   tab.press("tab")
   for step in 1..=16 {
@@ -217,7 +217,9 @@ test "whatever a mouse can read by resting on it, the keys can too" {
   tab.press("left")
   expect tab.is_focused(css(".dial polygon:nth-of-type(16)"))
   tab.press("tab")
-  expect tab.is_focused("Show where stems touch")
+  expect tab.is_focused("Show where stems touch") and tab.count(css("[role=tooltip]")) == 0
+  tab.hover(css(".dial polygon:nth-of-type(5)"))
+  expect tip_height(tab).is_near((wedge_end(tab, 4) - 27.0) / 1.6, 0.1)
 }
 
 test "pressing the near rim puts it under water and out of her reach, until it's let go" {
