@@ -75,6 +75,9 @@ pub fn Bird.advance(edit self, outlook: Outlook) -> Patch? {
     is_lowest_reachable(outlook.rim, patch.part) and old @carried_stem() == patch.stem
   }
 
+  // Of parts that are equally low, it's the one that she was already making for.
+  claim if result is some(patch) { outlook.rim.lowest_reachable(old @part) == patch.part }
+
   // The stem's middle is then over that part: within 4 cm of a spot that's further from its edges.
   claim if result is some(patch) { is_over(outlook.stems[patch.stem], patch.part) }
 

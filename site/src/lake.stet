@@ -84,6 +84,7 @@ pub fn Lake.step(edit self, intent: Intent = :rest) -> ignorable Patch? {
 
   // She judges the rim as it stands when the step begins, just as the ring would show it.
   claim if result is some(patch) { is_lowest_reachable((old self).rim(), patch.part) }
+  claim if result is some(patch) { (old self).part_to_patch() == patch.part }
 
   claim if result is some(patch) { bird.is_over((old @heap.rods)[patch.stem], patch.part) }
 
@@ -190,6 +191,10 @@ pub fn Lake.rim(self) -> Rim {
 
   survey.measure(@heap.rods[..stem_count], @census.places, @moorings(), @hand.place(), @water.level)
 }
+
+// The part that the ring shows in red. Several are often equally low, and this says which she
+// takes.
+pub spec fn Lake.part_to_patch(self) -> PartId? { @rim().lowest_reachable(@bird.part) }
 
 pub fn Lake.touching_places(self) -> List<Point> {
   touching = @heap.contacts.filter(found => touch_of(found) is not none)

@@ -44,6 +44,7 @@ pub spec fn Scene.is_true_to(self, lake: Lake) -> Bool {
     and @tally.nest + @tally.adrift + @tally.sunk + @tally.carried == stem_count
     and @patch_count == lake.patch_count
     and @rim == lake.rim()
+    and @lowest == lake.part_to_patch()
     and (if @lowest is some(part) {
       is_lowest_reachable(@rim, part)
     } else {
