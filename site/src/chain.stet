@@ -38,13 +38,24 @@ pub type Group { pub readonly heart: StemId, pub readonly touches: List<Touch>, 
   claim every touch in @touches { (@links[touch.a] is none) == (@links[touch.b] is none) }
 
 pub fn Group.new(heart: StemId, take touches: List<Touch>) -> Group {
+  claim terminates
   claim result.heart == heart and result.touches == touches
 
   var links = List<Link?>.filled(stem_count, none)
   links[heart] = Link { via: heart, hops: 0 }
   var hops = 1
   while touches.any(touch => (links[touch.a] is none) != (links[touch.b] is none)) {
-    for touch in touches {
+    invariant links.size == stem_count
+      and every link in links { link is not some(made) or made.hops < hops }
+    decreases links.count(link => link is none)
+
+    spec before = links
+    for i, touch in touches {
+      // Either this round has reached a new stem, or the contacts so far led to none.
+      invariant links.count(link => link is none) < before.count(link => link is none)
+        or (links == before
+          and every done in touches[..i] { (links[done.a] is none) == (links[done.b] is none) })
+
       // Each round reaches one contact further, so every chain is as short as it can be.
       match (links[touch.a], links[touch.b]) {
         (some(near), none) if near.hops < hops => links[touch.b] = Link { via: touch.a, hops }

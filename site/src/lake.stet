@@ -62,6 +62,8 @@ spec fn as_rod(stem: StemId?) -> Int? {
 }
 
 pub fn Lake.new(seed: Int) -> Lake {
+  claim terminates
+
   water = Water {}
   var heap = Heap { rods: weave.nest(seed, water.level) }
   for _ in 0..settling_steps {
@@ -80,6 +82,7 @@ pub fn Lake.new(seed: Int) -> Lake {
 
 // Moves everything on by one step. Returns the patch if the bird lays a stem.
 pub fn Lake.step(edit self, intent: Intent = :rest) -> ignorable Patch? {
+  claim terminates
   claim are_same_rods(@heap.rods, old @heap.rods)
 
   // She judges the rim as it stands when the step begins, just as the ring would show it.
