@@ -1,7 +1,7 @@
 // A slow model of the rim, which feels along each stem in tiny steps. It shares no code with the
 // survey.
 import ./census { Place }
-import ./rim { Rim }
+import ./rim { PartId, Rim }
 import ./rod { Rod }
 
 const stride = 0.02
@@ -54,6 +54,8 @@ fn feel(edit parts: [Bounds], x: F64, y: F64, top: F64) {
     part.least = max(part.least, rounded_down(top))
   }
 }
+
+pub fn part_at(bearing: F64) -> PartId { sixteenth(bearing.to_degrees()) }
 
 fn sixteenth(degrees: F64) -> Int { whole(degrees / 22.5 + 0.5).floor_mod(16) }
 

@@ -2,7 +2,7 @@ import math
 import random { Rng }
 
 import ./hand { Grip }
-import ./helpers { expect_real_heights, real_heights }
+import ./helpers { expect_real_heights, part_at, real_heights }
 import ./space { Point, around }
 
 fn Lake.wait(edit self, seconds: Int, intent: Intent = :rest) {
@@ -293,7 +293,7 @@ test "with nothing to fetch she works her way round the eggs" {
   for _ in 0..6 {
     lake.wait(6)
     seat = space.bearing_to(lake.bird.body.at)
-    if lake.bird.errand == :brooding { quarters.add(rim.part_at(seat) / 4) }
+    if lake.bird.errand == :brooding { quarters.add(part_at(seat) / 4) }
   }
 
   expect quarters.size >= 2

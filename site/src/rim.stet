@@ -18,10 +18,6 @@ pub data Rim { parts: [Part; part_count] }
 
 pub fn bearing_of(part: PartId) -> F64 { F64(part) * tau / F64(part_count) }
 
-pub fn part_at(bearing: F64) -> PartId {
-  (bearing / tau * F64(part_count)).round().to_int_clamped(-1000, 1000).floor_mod(part_count)
-}
-
 pub spec fn is_lowest_reachable(rim: Rim, part: PartId) -> Bool {
   rim.parts[part].access == :reachable and every other in rim.parts {
     other.access != :reachable or rim.parts[part].height <= other.height

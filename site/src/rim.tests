@@ -1,3 +1,5 @@
+import ./helpers { part_at }
+
 fn level_rim() -> Rim { Rim { parts: [Part { height: 50 }; part_count] } }
 
 test "she chooses the lowest part, even one that's under water" {

@@ -39,6 +39,9 @@ fn Model.add(
   }
 }
 
+// How far a place is above the waves.
+fn Model.height_of(self, place: Point) -> F64 { place.z - @water.height_at(place) }
+
 pub fn Model.sort(edit self) {
   @above.sort_by(mark => mark.order)
   @below.sort_by(mark => mark.order)
@@ -68,13 +71,7 @@ fn Model.uncut_stick(edit self, from: Point, to: Point, is_above: Bool, radius: 
 // `lift` is for a marking, which has to be painted after the skin that it's on.
 pub fn Model.dot(edit self, middle: Point, radius: F64, color: Color, lift: F64 = 0.0) {
   pixel = @lens.project(middle)
-  @add(
-    middle,
-    middle.z > @water.height_at(middle),
-    :dot(pixel, radius * pixel.scale),
-    color,
-    lift: lift,
-  )
+  @add(middle, @height_of(middle) > 0.0, :dot(pixel, radius * pixel.scale), color, lift: lift)
 }
 
 pub fn Model.label(
@@ -86,13 +83,7 @@ pub fn Model.label(
   lift: F64 = 0.0,
 ) {
   pixel = @lens.project(middle)
-  @add(
-    middle,
-    middle.z > @water.height_at(middle),
-    :label(pixel, text, size * pixel.scale),
-    color,
-    lift: lift,
-  )
+  @add(middle, @height_of(middle) > 0.0, :label(pixel, text, size * pixel.scale), color, lift: lift)
 }
 
 // A smooth solid whose long axis runs from `middle` to `tip`. It's painted whole.
@@ -100,12 +91,7 @@ pub fn Model.oval(edit self, middle: Point, tip: Point, radius: F64, color: Colo
   (seen, end) = (@lens.project(middle), @lens.project(tip))
   (across, down, width) = (end.x - seen.x, end.y - seen.y, radius * seen.scale)
   length = max(across.hypot(down), width)
-  @add(
-    middle,
-    middle.z > @water.height_at(middle) - 0.5,
-    :oval(seen, length, width, down.atan2(across)),
-    color,
-  )
+  @add(middle, @height_of(middle) > -0.5, :oval(seen, length, width, down.atan2(across)), color)
 }
 
 pub fn Model.faces_eye(self, place: Point, normal: Point) -> Bool {
