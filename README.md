@@ -11,6 +11,17 @@ back together.
 
 It's written in Stet, whose pages are experimental. It has only been tried in Chromium.
 
+## Open questions
+
+- **Is one stem a nest?** With the rest gone, a lone stem inside the reeds counts as "In the nest",
+  though it touches nothing, and even while it's falling. That's how she begins again. The spec's
+  "chain of actual contacts" could instead mean that a nest takes two.
+- **Should a reed put its whole part out of reach?** It only does within 4.5 cm of the patch's spot,
+  so she now and then patches a part that has a reed at its outer edge. The other way, that part
+  would go unpatched however low it was.
+- **Should she free an egg that's wedged?** She only nudges eggs inward. After rough handling, about
+  one nest in seven has an egg that stays 8 cm or more from the middle. She could lift it out.
+
 ## Using it
 
 - **Pull a stem** by dragging it. Hold it high to drop it on the nest, or deep to soak it. Pointing
@@ -20,30 +31,34 @@ It's written in Stet, whose pages are experimental. It has only been tried in Ch
 - **Look around** by dragging the water, and zoom with the wheel or a pinch.
 - **From the keyboard,** Tab to the picture. The arrows move your hand, Space takes hold or lets
   go, Shift and an arrow turns the view, and + and − zoom.
+- **Read a part's height** by pointing at it in the ring. Or Tab to the ring, and go round it with
+  Left and Right.
 
-Eggs that fall through are lost, until you start a new nest.
+An egg is awash while the water, waves and all, is over its middle. Eggs that fall through are lost,
+until you start a new nest.
 
 ## Its rules
 
-What's proved holds for every seed and whatever the hand does, in a new lake and after each step. It
-doesn't show that a step ends, or that it can't panic. The claims share the code's arithmetic for
+What's proved holds for every seed and whatever the hand does, in a new lake and after each step.
+Each step is proved to end, but not to be free of panics. The claims share the code's arithmetic for
 distances, bearings and points along a stem, which is only tested.
 
 **Every stem is in the nest, adrift, sunk or being carried, and there are always 170.** A stem that
 isn't in the nest is carried if you or the bird has hold of it. It's sunk if it's wholly under water
 and is either heavier than water or touching the bed. Otherwise it's adrift.
 
-- Proved: there are always 170 stems, and no step swaps one for another. Each is given just one
-  place, by those definitions and as it now lies. Your hand and her bill never hold the same stem,
-  and the one in her bill is always carried. Each frame's four figures count those places, and add
-  up to 170.
-- Only tested: telling whether a stem is under water, heavier than water or on the bed, and that the
-  page shows the figures that it's given.
+- Proved: there are always 170 stems, and each keeps its own kind and thickness. Each is given just
+  one place, by those definitions and as it now lies. Your hand and her bill never hold the same
+  stem, and the one in her bill is always carried. Each frame's four figures count those places, and
+  add up to 170.
+- Only tested: telling whether a stem is under water, heavier than water or on the bed, that a stem
+  keeps its length, and that the page shows the figures that it's given and the stems where they lie.
 
 **A stem is part of the nest only through a chain of actual contacts.** Two stems are in contact
-when their surfaces are within a millimeter, and reeds and eggs don't pass a chain on. The nest is
-the group of touching stems that has the most afloat inside the ring of standing reeds, and the
-first of those is its *heart*. So a stem that you're tugging counts until its last contact goes.
+when their surfaces are within a millimeter. Reeds and eggs don't pass a chain on, and the stem in
+her bill touches nothing. The nest is the group of touching stems that has the most afloat inside
+the ring of standing reeds, and the first of those is its *heart*. So a stem that you're tugging
+counts until its last contact goes. Here "afloat" means only that it's neither sunk nor held.
 
 - Proved: contacts are found afresh after the stems move, and each one's gap is measured between a
   point on each of its two stems. Each stem in the nest has a chain of those contacts to the heart,
@@ -58,9 +73,9 @@ or your hand is within 19 cm of that. Both are as seen from above.
 
 A part is one sixteenth of the band from 16 to 28 cm from the middle. Every bit of a nest stem's
 center line that lies in a part counts for it, however short, and nothing outside it does. The
-part's height is the highest such point above the lake, plus that stem's radius, rounded down to the
-half centimeter. So no stem stands higher there, beyond the rounding, and some stem does reach that
-height. A part is a gap only if no nest stem enters it.
+part's height is the highest such point above the lake's level, waves aside, plus that stem's radius,
+rounded down to the half centimeter. So no stem stands higher there, beyond the rounding, and some
+stem does reach that height. A part is a gap only if no nest stem enters it.
 
 The ring draws those heights to one scale, and shrinks to fit a tall one. A part within half a
 centimeter of the waterline is a sliver. A gap, or a part that's 17 cm or more under, reaches the
@@ -72,7 +87,8 @@ ring's middle.
   you're holding, or one from the nest unless its middle is 8 cm outside the ring of reeds.
 - Proved: given how high each stem stands in a part, the part's height is the highest of those among
   the nest's stems, and no other stem has a say. A part is out of reach for a reed or your hand, and
-  for nothing else. Each frame is given that same rim, and a lowest reachable part of it.
+  for nothing else. Each frame is given that same rim, and the part that she'd patch in the next
+  step, even where several are equally low.
 - Proved: a height from 79.5 cm under to 2 m high is rounded down to the half centimeter.
 - Only tested: finding how high a stem stands in each part, which is compared with a slow model on
   drawn stems and at her patches. Also where the reeds come through the surface, that the ring shows
@@ -87,8 +103,9 @@ your hand can still wet an egg.
 
 The physics, the gestures and the picture are only tested. The physics is made to feel right, and
 isn't fitted to real reeds. A stem in her bill passes through the others, and her body bears down
-on the stems but doesn't otherwise collide with them. The fish, plants, post and rain are scenery,
-which has been looked at but has no tests.
+on the stems but doesn't otherwise collide with them. She never stands on a stem that's held, or one
+that's over her back. The fish, plants, post and rain are scenery, which has been looked at but has
+no tests.
 
 ## The code
 
@@ -105,6 +122,7 @@ All of it is in site/src, apart from the long runs in slow/.
 | app, stage, notebook, dial, words | The page |
 | art/ | The painting |
 
-The page uses Stet's look, its icons and extra/gestures. It leaves out extra/zoomable, which pans a
-flat picture where this camera orbits, and widgets/shortcuts, since the keys only steer a pointer
-on the focused canvas and aren't commands.
+The page uses Stet's look, its icons, extra/gestures and widgets/list_keys. It leaves out
+extra/zoomable, which pans a flat picture where this camera orbits, and widgets/shortcuts, since the
+keys only steer a pointer on the focused canvas and aren't commands. It leaves out widgets/tooltips
+too, whose text wouldn't follow a part's height as that changes.
