@@ -27,6 +27,14 @@ pub type Census { pub readonly nest: Group?, pub readonly places: List<Place> }
   claim every stem: StemId {
     (@places[stem] == :nest) == (@nest is some(group) and group.has(stem))
   }
+  // Every stem in the nest touches another stem of the nest.
+  claim every stem: StemId {
+    if @nest is some(group) and group.has(stem) {
+      any other: StemId {
+        other != stem and group.has(other) and are_touching(group.touches, stem, other)
+      }
+    }
+  }
 
 spec fn is_moored_in(group: Group, situations: [Situation], stem: Int) -> Bool {
   0 <= stem < stem_count and situations.get(stem) == :moored and group.has(stem)
@@ -194,6 +202,7 @@ pub fn Census.chain_from(self, stem: StemId) -> List<StemId> {
 pub fn Census.tally(self) -> Tally {
   claim result.nest + result.adrift + result.sunk + result.carried == stem_count
   claim every place: Place { result.of(place) == @places.count(other => other == place) }
+  claim result.nest != 1
 
   Tally {
     nest: @places.count(place => place == :nest),

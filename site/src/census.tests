@@ -40,7 +40,7 @@ test "there's no nest once nothing floats among the moorings" {
 
 type Few = Int where 0 <= it < 10
 
-test "no group has more moored stems than the nest" (
+test "the nest is the first of the groups of two or more that have the most moored stems" (
   first: [Situation; 10],
   pairs: List<(Few, Few)>,
 ) {
@@ -51,13 +51,18 @@ test "no group has more moored stems than the nest" (
     names = names.map(name => if name == gone { kept } else { name })
   }
 
-  var moored_by_name = List.filled(10, 0), moored_in_nest = 0
-  census = census_of(first, pairs.map(((a, b)) => (StemId(a), StemId(b))))
-  for stem in 0..10 {
-    if first[stem] != :moored { continue }
-    moored_by_name[names[stem]] += 1
-    if census.places[stem] == :nest { moored_in_nest += 1 }
+  moored = List.filled_by(10, stem => stem).filter(stem => first[stem] == :moored)
+  var heart: Int? = none, most = 0
+  for stem in moored {
+    count = moored.count(other => names[other] == names[stem])
+    if names.count(name => name == names[stem]) >= 2 and count > most {
+      (heart, most) = (stem, count)
+    }
   }
 
-  expect moored_by_name.max() == moored_in_nest
+  census = census_of(first, pairs.map(((a, b)) => (StemId(a), StemId(b))))
+  expect census.nest.map(group => Int(group.heart)) == heart
+  for stem in 0..10 {
+    expect (census.places[stem] == :nest) == (heart is some(id) and names[id] == names[stem])
+  }
 }

@@ -50,6 +50,15 @@ pub proof fn nest_is_joined_by_contacts(lake: Lake, stem: StemId) {
       and every i in 1..chain.size { are_in_contact(lake.heap, chain[i - 1], chain[i]) }
   }
 
+  // Each touches another stem of the nest, even the heart, whose own chain has no contacts in it.
+  claim if lake.census.places[stem] == :nest {
+    any other: StemId {
+      other != stem
+        and lake.census.places[other] == :nest
+        and are_in_contact(lake.heap, stem, other)
+    }
+  }
+
   claim every other: StemId {
     if are_in_contact(lake.heap, stem, other) {
       (lake.census.places[stem] == :nest) == (lake.census.places[other] == :nest)

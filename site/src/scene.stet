@@ -42,6 +42,7 @@ pub spec fn Scene.is_true_to(self, lake: Lake) -> Bool {
       @tally.of(place) == lake.census.places.count(other => other == place)
     })
     and @tally.nest + @tally.adrift + @tally.sunk + @tally.carried == stem_count
+    and @tally.nest != 1
     and @patch_count == lake.patch_count
     and @rim == lake.rim()
     and @lowest == lake.part_to_patch()
