@@ -13,12 +13,6 @@ It's written in Stet, whose pages are experimental. It has only been tried in Ch
 
 ## Open questions
 
-- **Is one stem a nest?** With the rest gone, a lone stem inside the reeds counts as "In the nest",
-  though it touches nothing, and even while it's falling. That's how she begins again. The spec's
-  "chain of actual contacts" could instead mean that a nest takes two.
-- **Should a reed put its whole part out of reach?** It only does within 4.5 cm of the patch's spot,
-  so she now and then patches a part that has a reed at its outer edge. The other way, that part
-  would go unpatched however low it was.
 - **Should she free an egg that's wedged?** She only nudges eggs inward. After rough handling, about
   one nest in seven has an egg that stays 8 cm or more from the middle. She could lift it out.
 
@@ -56,14 +50,17 @@ and is either heavier than water or touching the bed. Otherwise it's adrift.
 
 **A stem is part of the nest only through a chain of actual contacts.** Two stems are in contact
 when their surfaces are within a millimeter. Reeds and eggs don't pass a chain on, and the stem in
-her bill touches nothing. The nest is the group of touching stems that has the most afloat inside
-the ring of standing reeds, and the first of those is its *heart*. So a stem that you're tugging
-counts until its last contact goes. Here "afloat" means only that it's neither sunk nor held.
+her bill touches nothing. Of the groups of two or more touching stems, the nest is the one that has
+the most afloat inside the ring of standing reeds, and the first of those is its *heart*. So a stem
+that you're tugging counts until its last contact goes. Here "afloat" means only that it's neither
+sunk nor held. If no such group has a stem afloat there, there's no nest and no heart, and every part
+of the rim is a gap.
 
 - Proved: contacts are found afresh after the stems move, and each one's gap is measured between a
   point on each of its two stems. Each stem in the nest has a chain of those contacts to the heart,
-  and whatever has one with the nest is in it. No other group has more stems afloat inside the ring,
-  and there's a nest whenever one that nobody holds floats there.
+  and whatever has one with the nest is in it. Each touches another stem of the nest, so no frame's
+  figure for "In the nest" is 1. No group of two or more has more stems afloat inside the ring, and
+  there's a nest whenever one that's afloat there touches another.
 - Only tested: that the search for contacts misses none, which is compared with the stems' real
   shapes.
 

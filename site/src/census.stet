@@ -1,5 +1,8 @@
 // Where every stem is: in the nest, adrift, sunk or being carried.
-import ./chain { Group, StemId, Touch, are_touching, groups_agree, stem_count }
+import ./chain {
+  Group, StemId, Touch, are_touching, groups_agree, is_alone, members_touch, stem_count,
+  touches_another,
+}
 
 pub table Place | label: Str {
   nest          | "In the nest"
@@ -44,10 +47,14 @@ spec fn moored_count(group: Group, situations: [Situation]) -> Int {
   range_list(0, stem_count).count(stem => is_moored_in(group, situations, stem))
 }
 
+spec fn has_two_stems(group: Group) -> Bool {
+  any stem: StemId { stem != group.heart and group.has(stem) }
+}
+
 // A Group can be any stem with all that's joined to it, so this compares with every raft there is.
 pub spec fn is_largest(group: Group, situations: [Situation]) -> Bool {
   every other: Group {
-    if other.touches == group.touches {
+    if other.touches == group.touches and has_two_stems(other) {
       moored_count(other, situations) <= moored_count(group, situations)
     }
   }
@@ -55,6 +62,10 @@ pub spec fn is_largest(group: Group, situations: [Situation]) -> Bool {
 
 pub spec fn has_first_heart(group: Group, situations: [Situation]) -> Bool {
   every stem in 0..group.heart { not is_moored_in(group, situations, stem) }
+}
+
+spec fn can_be_heart(situations: [Situation], touches: [Touch], stem: Int) -> Bool {
+  situations.get(stem) == :moored and touches_another(touches, stem)
 }
 
 pub fn Census.new(situations: [Situation], touches: [Touch]) -> Census {
@@ -65,11 +76,9 @@ pub fn Census.new(situations: [Situation], touches: [Touch]) -> Census {
     group.touches == touches and situations[group.heart] == :moored
   }
 
-  // So a stem that isn't moored and touches nothing is never in it.
+  // A stem that touches no other is never in it.
   claim every stem: StemId {
-    result.places[stem] != :nest
-      or situations[stem] == :moored
-      or any touch in touches { touch.a == stem or touch.b == stem }
+    result.places[stem] != :nest or touches_another(touches, stem)
   }
 
   // Whatever touches the nest is part of it.
@@ -77,13 +86,14 @@ pub fn Census.new(situations: [Situation], touches: [Touch]) -> Census {
     (result.places[touch.a] == :nest) == (result.places[touch.b] == :nest)
   }
 
-  // No group of touching stems has more that are moored, and the first of them is the heart.
+  // No group of two or more stems has more that are moored, and the first of them is the heart.
   claim if result.nest is some(group) {
     is_largest(group, situations) and has_first_heart(group, situations)
   }
 
-  // There's a nest for as long as any stem is moored.
-  claim (result.nest is none) == not situations.has(:moored)
+  // There's a nest for as long as any moored stem touches another.
+  claim (result.nest is none)
+    == (every stem: StemId { not can_be_heart(situations, touches, stem) })
   claim every stem: StemId {
     place = result.places[stem]
     place == :nest
@@ -100,34 +110,45 @@ pub fn Census.new(situations: [Situation], touches: [Touch]) -> Census {
   Census { nest, places }
 }
 
-// The group with the most moored stems. Its heart is the first of them.
+// The group of two or more with the most moored stems. Its heart is the first of them.
 fn largest_moored_group(situations: [Situation], touches: [Touch]) -> Group? {
   require situations.size == stem_count
 
-  claim (result is none) == not situations.has(:moored)
+  claim (result is none) == (every stem: StemId { not can_be_heart(situations, touches, stem) })
   claim if result is some(group) {
     group.touches == touches
-      and situations[group.heart] == :moored
+      and can_be_heart(situations, touches, group.heart)
       and is_largest(group, situations)
       and has_first_heart(group, situations)
+  }
+
+  // Passing over the stems that are alone loses no group of two or more.
+  prove every other: Group {
+    every stem: StemId {
+      every next: StemId {
+        if other.has(stem) and other.has(next) and stem != next {
+          touches_another(other.touches, stem)
+        }
+      }
+    }
+  } by {
+    members_touch(other, stem, next)
   }
 
   var largest: Group? = none, most = 0
   var is_counted = List.filled(stem_count, false)
   for heart in 0..stem_count {
-    invariant if largest is none {
-      not situations[..heart].has(:moored) and not is_counted.has(true)
-    }
+    invariant if largest is none { not is_counted.has(true) }
 
     invariant if largest is some(best) {
       best.touches == touches
-        and situations[best.heart] == :moored
+        and can_be_heart(situations, touches, best.heart)
         and most == moored_count(best, situations)
         and has_first_heart(best, situations)
     }
 
     invariant every stem in 0..heart {
-      if situations[stem] == :moored { is_counted[stem] }
+      if can_be_heart(situations, touches, stem) { is_counted[stem] }
     }
 
     // A group is counted all at once, and none that's been counted beats the largest.
@@ -141,7 +162,7 @@ fn largest_moored_group(situations: [Situation], touches: [Touch]) -> Group? {
       }
     }
 
-    if situations[heart] != :moored or is_counted[heart] { continue }
+    if situations[heart] != :moored or is_counted[heart] or is_alone(touches, heart) { continue }
     group = Group(heart, touches)
     prove has_first_heart(group, situations)
     spec before = is_counted

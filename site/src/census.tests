@@ -22,8 +22,11 @@ test "breaking one contact sets adrift all that hung on it" {
 }
 
 test "a larger raft outside the moorings isn't the nest, and nor is a heap on the bed" {
-  census = census_of([:afloat, :afloat, :afloat, :moored], [(0, 1), (1, 2), (7, 8), (8, 9)])
-  expect census.tally().nest == 1 and census.places[3] == :nest
+  census = census_of(
+    [:afloat, :afloat, :afloat, :moored, :afloat],
+    [(0, 1), (1, 2), (3, 4), (7, 8), (8, 9)],
+  )
+  expect census.tally().nest == 2 and census.places[3..5] == [:nest, :nest]
 }
 
 test "the nest is the group with the most moored stems, and not the first or the longest" {

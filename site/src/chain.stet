@@ -16,6 +16,16 @@ pub spec fn are_touching(touches: [Touch], one: Int, other: Int) -> Bool {
   }
 }
 
+pub spec fn touches_another(touches: [Touch], stem: Int) -> Bool {
+  any other: StemId { other != stem and are_touching(touches, stem, other) }
+}
+
+pub fn is_alone(touches: [Touch], stem: StemId) -> Bool {
+  claim result == not touches_another(touches, stem)
+
+  touches.all(touch => (touch.a == stem) == (touch.b == stem))
+}
+
 // Every link but the heart's is a real contact, with a stem that's nearer to the heart.
 spec fn lead_to(links: [Link?], heart: Int, touches: [Touch]) -> Bool {
   every stem in 0..links.size {
@@ -114,6 +124,18 @@ pub proof fn groups_agree(one: Group, other: Group, shared: StemId) {
     if other.has(stem) { one.has(stem) }
   } by {
     goes_with_heart(other, one, stem)
+  }
+}
+
+// In a group of two or more, no stem is alone.
+pub proof fn members_touch(group: Group, stem: StemId, other: StemId) {
+  require group.has(stem) and group.has(other) and stem != other
+
+  claim touches_another(group.touches, stem)
+  decreases group.links[other]?.hops else 0
+
+  if stem == group.heart and group.links[other] is some(link) and link.via != stem {
+    members_touch(group, stem, link.via)
   }
 }
 

@@ -283,7 +283,7 @@ test "with every stem sunk, she begins a new nest" {
   expect lake.census.tally() == census.Tally { nest: 0, adrift: 0, sunk: stem_count, carried: 0 }
   patch = lake.next_patch()
   lake.step()
-  expect lake.census.places[patch.stem] == :nest
+  expect lake.census.places[patch.stem] == :adrift and lake.census.tally().nest == 0
 }
 
 test "with nothing to fetch she works her way round the eggs" {

@@ -40,7 +40,7 @@ pub spec fn has_true_places(
 }
 
 // The nest is joined by just the heap's contacts, to a heart that floats free inside the reeds.
-// There's a nest as long as any stem does.
+// There's a nest as long as any stem that does so touches another.
 pub spec fn has_true_nest(census: Census, heap: Heap, in_hand: StemId?, in_bill: StemId?) -> Bool {
   heap.rods.size >= stem_count
     and if census.nest is some(group) {
@@ -50,12 +50,16 @@ pub spec fn has_true_nest(census: Census, heap: Heap, in_hand: StemId?, in_bill:
         and are_contacts(group.touches, heap)
     } else {
       every stem: StemId {
-        in_hand == stem or in_bill == stem or not floats_inside_reeds(heap.rods[stem])
+        in_hand == stem
+          or in_bill == stem
+          or not floats_inside_reeds(heap.rods[stem])
+          or every other: StemId { other == stem or not are_in_contact(heap, stem, other) }
       }
     }
 }
 
-// No other group has more stems that float free inside the reeds, and the heart is its first.
+// No group of two or more has more stems that float free inside the reeds, and the heart is its
+// first.
 pub spec fn has_largest_nest(
   census: Census,
   heap: Heap,
