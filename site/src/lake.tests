@@ -275,7 +275,7 @@ test "the stem in her bill is carried, and the hand can't take it from her" {
   expect (lake.heap.rods[stem].middle() - lake.bird.body.bill).length() < 5.0
 }
 
-test "with every stem sunk, she begins a new nest" {
+test "with every stem sunk, she lays a first one, which is adrift while it's alone" {
   set_time_limit(120s)
   var lake = Lake(1)
   for stem in 0..stem_count { lake.sink(stem, around(F64(stem), 40.0 + F64(stem) * 0.4)) }
@@ -284,6 +284,29 @@ test "with every stem sunk, she begins a new nest" {
   patch = lake.next_patch()
   lake.step()
   expect lake.census.places[patch.stem] == :adrift and lake.census.tally().nest == 0
+}
+
+// Most of the stems float up again, in a ring round the reeds. That joins the nest whenever it
+// brushes it, so the count alone could be high with nothing built.
+test "left alone after a total wreck, she builds a nest of twenty stems in three minutes" {
+  set_time_limit(480s)
+  var lake = Lake(each(1, 2, 3, 4))
+  for stem in 0..stem_count {
+    lake.lay(stem, around(F64(stem), 40.0 + 0.4 * F64(stem), 0.5), bearing: F64(stem))
+    lake.heap.rods[stem].soak = 1.0
+  }
+
+  lake.heap.contacts.clear()
+  lake.step()
+  expect lake.census.tally().nest == 0
+  for _ in 0..3 * 60 * 60 {
+    lake.step()
+    expect lake.census.tally().nest != 1
+  }
+
+  nest = List.filled_by(stem_count, id => id).filter(id => lake.census.places[id] == :nest)
+  expect nest.count(id => radius_of(lake.heap.rods[id].middle()) < 32.0) >= 20
+  lake.check_stems()
 }
 
 test "with nothing to fetch she works her way round the eggs" {
