@@ -8,6 +8,7 @@ back together.
     stet test           # the page's tests need Chromium too
     stet prove
     stet build slow/many_nests.stet && tmp/many_nests    # long runs, for a change to the physics
+    stet build slow/wrecks.stet && tmp/wrecks            # and for one to the bird
 
 It's written in Stet, whose pages are experimental. It has only been tried in Chromium.
 
@@ -97,6 +98,13 @@ your hand can still wet an egg.
 - Only tested: one nest is left for four minutes, and three floors are tried with eggs of four times
   the weight. Two nests lose 15 stems or more, and are watched until she has all 170 back. slow/
   leaves forty nests for two minutes and three for half an hour, and takes eight through every depth.
+
+**Left alone after a total wreck, she builds a new nest.** Her first stem is adrift until another
+touches it. She needn't manage a lake of only rotten stems.
+
+- Only tested: four nests have all their own stems soaked and laid on the bed, and each has 20 back
+  inside the reeds after three minutes. slow/ watches them until all 170 are in the nest, which has
+  to be within half an hour.
 
 The physics, the gestures and the picture are only tested. The physics is made to feel right, and
 isn't fitted to real reeds. A stem in her bill passes through the others, and her body bears down

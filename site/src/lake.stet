@@ -85,6 +85,14 @@ pub fn Lake.new(seed: Int) -> Lake {
     }
   }
 
+  Lake.of(water, heap)
+}
+
+// A lake whose rods lie as they're given.
+pub fn Lake.of(water: Water, take heap: Heap) -> Lake {
+  require heap.rods.size == rod_count
+  require every id, rod in heap.rods { (rod.kind is :stem(_, _)) == (id < stem_count) }
+
   heap.find_contacts(none)
   Lake { water, heap, census: take_census(heap, none, none), bird: Bird(water.level) }
 }
