@@ -3,7 +3,9 @@ import random { Rng }
 
 import ./hand { Grip }
 import ./helpers { expect_real_heights, part_at, real_heights }
+import ./scene { Scene }
 import ./space { Point, around }
+import ./words
 
 fn Lake.wait(edit self, seconds: Int, intent: Intent = :rest) {
   for _ in 0..seconds * 60 { @step(intent: intent) }
@@ -519,4 +521,48 @@ test "no weight rests on a stem that's held, and hers doesn't on one that's over
         == lake.heights_with(in_bill, far_off, pressing)
     }
   }
+}
+
+fn Lake.egg_middles(self) -> List<Point> {
+  @heap.rods[first_egg..].map(egg => (egg.nodes[0].at + egg.nodes[1].at) / 2.0)
+}
+
+fn Lake.are_eggs_in(self) -> Bool { @egg_middles().all(middle => radius_of(middle) < 8.0) }
+
+fn Lake.has_lost_an_egg(self) -> Bool { words.eggs(Scene.of(self)).contains("lost") }
+
+// Seed 8 leaves an egg wedged where no nudge can move it.
+test "three minutes after a dozen stems are pulled from under the eggs, all three are in" {
+  set_time_limit(30m)
+  var lake = Lake(each(1..=16))
+  lake.wait(2)
+  for stem in 0..12 {
+    lake.wait(2, intent: :pull(Grip { stem, segment: 3, share: 0.0 }, space.up(42.0 + 40.0)))
+  }
+
+  lake.wait(3 * 60)
+  expect lake.are_eggs_in() and not lake.has_lost_an_egg()
+}
+
+// The lake once she has brought in the first four strays.
+fn with_nothing_to_fetch(seed: Int) -> Lake {
+  var lake = Lake(seed)
+  lake.wait_until_whole()
+  lake
+}
+
+// Sets an egg on top of the stems at a place, or `depth` centimeters down among them.
+fn Lake.set_egg(edit self, egg: Int, place: Point, depth: F64 = 0.0) {
+  middle = space.at_height(place, @water.level + @height_near(place) + 2.6 - depth)
+  shift = middle - @egg_middles()[egg]
+  for edit node in @heap.rods[first_egg + egg].nodes { node.at += shift }
+  @heap.find_contacts(none)
+}
+
+test "an egg that's set on the stems 14 cm out is back within a minute" {
+  set_time_limit(240s)
+  var lake = with_nothing_to_fetch(each(1, 3, 6))
+  lake.set_egg(0, around(0.0, 14.0))
+  lake.wait(60)
+  expect lake.are_eggs_in() and words.eggs(Scene.of(lake)) == "3 dry"
 }
