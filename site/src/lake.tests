@@ -566,3 +566,52 @@ test "an egg that's set on the stems 14 cm out is back within a minute" {
   lake.wait(60)
   expect lake.are_eggs_in() and words.eggs(Scene.of(lake)) == "3 dry"
 }
+
+// An egg that only rolls or is nudged goes about a centimeter in a step, at the most.
+fn Lake.step_smoothly(edit self) {
+  before = @egg_middles()
+  @step()
+  for egg, middle in @egg_middles() { expect (middle - before[egg]).length() < 1.2 }
+}
+
+test "wherever two eggs are lodged in the rim, they're back within a minute, and never jump" {
+  set_time_limit(15m)
+  seed = each(1, 2, 3)
+  whole = with_nothing_to_fetch(seed)
+  var rng = random.new(seed)
+  for _ in 0..4 {
+    var lake = copy whole
+    for egg in [0, 1 + rng.below(2)] {
+      lake.set_egg(egg, around(rng.float() * 6.3, 12.0 + rng.float() * 9.0), depth: 7.0)
+    }
+
+    lake.wait(1)
+    for _ in 0..59 * 60 { lake.step_smoothly() }
+    expect lake.are_eggs_in() and words.eggs(Scene.of(lake)) == "3 dry"
+  }
+}
+
+// Moves the floor's stems onto the rim, which leaves a ring like the one that she rebuilds.
+fn Lake.take_up_floor(edit self) {
+  for stem in 0..66 {
+    @lay(stem, around(F64(stem) * 2.4, 21.0, @water.level + 16.0), bearing: F64(stem) * 2.4)
+    @heap.find_contacts(none)
+    for _ in 0..8 { @step() }
+  }
+
+  @wait(2)
+}
+
+test "she leaves an egg on the rim when there's no floor to bring it to" {
+  set_time_limit(240s)
+  var ring = with_nothing_to_fetch(1)
+  ring.take_up_floor()
+
+  // This rim is tall and steep. At bearings of 2 and 5, an egg rolls off as soon as it's set down.
+  for bearing in [0.0, 1.0, 3.0, 4.0] {
+    var lake = copy ring
+    lake.set_egg(0, around(bearing, 21.0), depth: 3.0)
+    lake.wait(20)
+    expect lake.egg_middles()[0].z > lake.water.level and radius_of(lake.egg_middles()[0]) > 8.0
+  }
+}
