@@ -1,7 +1,8 @@
 // The whole scene: the water, the heap that floats in it, and the count of its stems.
 import ./bird { Bird, Outlook, Patch }
-import ./census { Census }
+import ./census { Census, Place }
 import ./chain { StemId, stem_count }
+import ./clutch { Clutch }
 import ./hand { Hand, Intent }
 import ./heap { Heap, step_seconds }
 import ./rim { PartId, Rim, is_lowest_reachable }
@@ -151,6 +152,7 @@ pub fn Lake.step(edit self, intent: Intent = :rest) -> ignorable Patch? {
   allowed = if intent is :pull(grip, _) and carried == grip.stem { Intent.rest } else { intent }
   @hand = @hand.after(allowed, edit @heap.rods[..stem_count], carried, @water, step_seconds)
   feel_bird(edit @heap.rods, edit @bird, @hand, @water)
+  if @bird.is_shuffling() { nudge_eggs(edit @heap.rods, @census.places, @water.level) }
 
   @heap.settle(absent: carried)
   @census = take_census(@heap, @hand.held_stem(), carried)
@@ -169,17 +171,23 @@ fn feel_bird(edit rods: [Rod], edit bird: Bird, hand: Hand, water: Water) {
     }
     else => {}
   }
+}
 
-  if bird.is_shuffling() {
-    for edit egg in rods[first_egg..] { roll_inward(edit egg, water.level) }
+// She leaves an egg that's past saving, and won't roll one toward a hole.
+fn nudge_eggs(edit rods: [Rod], places: [Place], level: F64) {
+  for egg in 0..egg_count {
+    end = rods[first_egg + egg].middle()
+    if radius_of(end) < 4.5 { continue }
+    all = Clutch { eggs: rods[first_egg..], stems: rods[..stem_count], places, level }
+    if not all.is_past_saving(egg) and all.has_floor(clutch.home_at(space.bearing_to(end))) {
+      roll_inward(edit rods[first_egg + egg])
+    }
   }
 }
 
-// She lifts it as she rolls it, or it would stick in a groove between two stems. An egg that's gone
-// under, or over the rim, is past saving.
-fn roll_inward(edit egg: Rod, level: F64) {
+// She lifts it as she rolls it, or it would stick in a groove between two stems.
+fn roll_inward(edit egg: Rod) {
   radius = radius_of(egg.middle())
-  if radius < 4.5 or radius > mooring_radius or egg.middle().z < level - 4.0 { return }
   for edit node in egg.nodes {
     inward = space.at_height(node.at, 0.0) * (-14.0 / radius)
     node.load += space.up(3.0 * gravity) + (inward - node.velocity) * 110.0

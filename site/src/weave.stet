@@ -8,6 +8,7 @@ import ./rod { Rod }
 import ./space { Point, around, point, up }
 
 pub const egg_count = 3
+pub const egg_radius = 2.0
 
 // Where each standing reed is rooted, as a bearing in degrees and a distance from the middle. Two
 // come up through the rim, and the rest fence it in.
@@ -118,6 +119,6 @@ fn egg(bearing: F64, level: F64) -> Rod {
   Rod.through(
     :egg,
     [around(bearing, 2.6, level + 9.0), around(bearing + 0.25, 4.0, level + 9.0)],
-    2.0,
+    egg_radius,
   )
 }

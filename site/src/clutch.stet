@@ -1,0 +1,96 @@
+// The eggs as the bird judges them: which have strayed, and where one could safely be set down.
+import math { tau }
+
+import ./census { Place }
+import ./rod { Rod }
+import ./space { Point, around, at_height, origin, radius_of }
+import ./weave { egg_count, egg_radius, mooring_radius }
+
+pub type EggId = Int where 0 <= it < egg_count
+
+const stray_radius = 8.0
+const deepest_rescue = 4.0
+
+// An egg belongs this far from the middle, which leaves room for three.
+const home_radius = 3.0
+
+// An egg rolls, and can part a thin floor. So it needs this many stems under it, and all round it.
+const thinnest_floor = 3
+const footprint: List<Point> = [origin] + List.filled_by(6, i => around(F64(i) * tau / 6.0, 3.0))
+
+// The eggs, and what they lie on.
+pub data Clutch { eggs: [Rod], stems: [Rod], places: [Place], level: F64 }
+
+// An egg has just two nodes, so Rod.middle gives one of its ends.
+pub fn middle_of(egg: Rod) -> Point { egg.along(0, 0.5) }
+
+pub fn top_of(egg: Rod) -> Point { middle_of(egg) + space.up(egg_radius) }
+
+pub fn home_at(bearing: F64) -> Point { around(bearing, home_radius) }
+
+pub fn Clutch.is_past_saving(self, egg: EggId) -> Bool {
+  middle = middle_of(@eggs[egg])
+  radius_of(middle) > mooring_radius or middle.z < @level - deepest_rescue
+}
+
+pub fn Clutch.is_astray(self, egg: EggId) -> Bool {
+  radius_of(middle_of(@eggs[egg])) >= stray_radius and not @is_past_saving(egg)
+}
+
+// An egg that was set here would neither fall through nor lie too deep to be saved.
+pub fn Clutch.has_floor(self, place: Point) -> Bool {
+  footprint.all(aside => {
+    tops = @tops_at(place + aside)
+    tops.size >= thinnest_floor and tops.any(top => top > -deepest_rescue)
+  })
+}
+
+// How high above the lake an egg has to be, to pass over all the stems between two places.
+pub fn Clutch.clear_height(self, from: Point, to: Point) -> F64 {
+  var height = from.z - @level
+  for i in 0..=10 {
+    for top in @tops_at(from.mix(to, F64(i) / 10.0)) { height = max(height, top + egg_radius) }
+  }
+
+  height + 2.0
+}
+
+// The height above the lake of each nest stem that an egg would meet, if it fell straight through
+// the heap at a place.
+fn Clutch.tops_at(self, place: Point) -> List<F64> {
+  (top, bottom) = (at_height(place, @level + 20.0), at_height(place, @level - 10.0))
+  var tops = List<F64>()
+  for id, stem in @stems {
+    if @places[id] != :nest { continue }
+    for i in 0..stem.nodes.size - 1 {
+      if radius_of(stem.nodes[i].at - place) > stem.span + egg_radius { continue }
+      (share, fall) = space.closest_shares(stem.nodes[i].at, stem.nodes[i + 1].at, top, bottom)
+      nearest = stem.along(i, share)
+      if (nearest - top.mix(bottom, fall)).length() < egg_radius {
+        tops.push(nearest.z + stem.radius - @level)
+        break
+      }
+    }
+  }
+
+  tops
+}
+
+// Of the places round the middle that have a floor, the one with the most room beside the others.
+pub fn Clutch.home_for(self, egg: EggId) -> Point? {
+  claim if result is some(home) { @has_floor(home) }
+
+  homes = List.filled_by(8, i => home_at(F64(i) * tau / 8.0))
+  homes.sorted_by(home => @awkwardness(egg, home)).first_where(home => @has_floor(home))
+}
+
+// How far an egg would overlap the others at a place. The way there counts for a little too.
+fn Clutch.awkwardness(self, egg: EggId, place: Point) -> F64 {
+  var total = 0.0
+  for id, other in @eggs {
+    distance = radius_of(middle_of(other) - place)
+    total += if id == egg { 0.1 * distance } else { max(2.0 * egg_radius - distance, 0.0) }
+  }
+
+  total
+}
