@@ -12,11 +12,6 @@ back together.
 
 It's written in Stet, whose pages are experimental. It has only been tried in Chromium.
 
-## Open questions
-
-- **Should she free an egg that's wedged?** She only nudges eggs inward. After rough handling, about
-  one nest in seven has an egg that stays 8 cm or more from the middle. She could lift it out.
-
 ## Using it
 
 - **Pull a stem** by dragging it. Hold it high to drop it on the nest, or deep to soak it. Pointing
@@ -106,6 +101,23 @@ touches it. She needn't manage a lake of only rotten stems.
   inside the reeds after three minutes. slow/ watches them until all 170 are in the nest, which has
   to be within half an hour.
 
+**She brings a stray egg back to the others, and never loses it by doing so.** An egg is astray if
+its middle is 8 cm or more from the nest's middle, as seen from above. It's past saving if it's
+outside the reeds, or over 4 cm below the lake's level. She nudges it first. If that fails, she takes
+it in her bill, works it free, lifts it over the stems and sets it down. It's back within a minute of
+her being home with nothing to fetch, and no hand within 42 cm of the middle or 19 cm of the egg.
+
+That has two limits, and in both she leaves the egg and tries later. Stems *pin it fast* if seven
+seconds of working at it with her own weight don't bring it out. And there's *no floor* unless three
+stems of the nest lie under its place and all round that, and aren't all over 4 cm under. She won't
+nudge an egg toward such a hole either. She only patches the rim, so she never mends a floor.
+
+- Proved: she only goes to an egg that's astray, with her bill empty, when she has found no stem to
+  fetch and has found a floor. Once she has hold, she only aims for a floor or for where she found
+  it, and goes on to lower it before she lets go. Each try is over within 19 seconds.
+- Only tested: judging a floor, keeping clear of a hand, that the egg gets where she aims it, with
+  her bill at it and no jump, that it isn't lost, and that she goes on patching while one is pinned.
+
 The physics, the gestures and the picture are only tested. The physics is made to feel right, and
 isn't fitted to real reeds. A stem in her bill passes through the others, and her body bears down
 on the stems but doesn't otherwise collide with them. She never stands on a stem that's held, or one
@@ -121,6 +133,7 @@ All of it is in site/src, apart from the long runs in slow/.
 | chain, census, rim, bird | The rules, with their claims |
 | water, rod, contact, heap, weight, weave | The physics, and the nest as it's first built |
 | roll_call, survey, piece | Taking the census and measuring the rim, from the stems' shapes |
+| clutch, rescue | Which eggs have strayed and where there's a floor, and one try at bringing an egg in |
 | body, hand, lake | The bird's and the hand's movements, and one step of everything, with its claims |
 | engine, scene | The lake runs as Wasm, and hands the page a Scene for each frame |
 | camera, gesture, pointer, state, ripples | The view, and what the watcher is doing |

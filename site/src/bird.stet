@@ -1,21 +1,27 @@
 // What the grebe decides to do. She sits by her eggs, fetches a loose stem, lays it on the lowest
-// part of the rim that she can reach, and sits down again.
+// part of the rim that she can reach, and sits down again. With nothing to fetch, she brings in any
+// egg that has strayed.
 import math { pi }
 
 import ./body { Body, neck_reach }
 import ./census { Place }
 import ./chain { StemId, stem_count }
+import ./clutch { Clutch, EggId, middle_of }
 import ./hand { Hand }
 import ./heap { step_seconds }
+import ./rescue { Rescue }
 import ./rim { PartId, Rim, is_lowest_reachable }
 import ./rod { Rod }
 import ./space { Point, around, at_height, origin, radius_of, turn_between }
 import ./survey
-import ./weave { mooring_radius }
+import ./weave { egg_count, mooring_radius }
 
 const rest_seconds = 2.5
 const shuffle_seconds = 6.0
 const tuck_seconds = 0.9
+
+// This is long enough for one whole shuffle, which may be all that a stray egg needs.
+const nudging_seconds = shuffle_seconds + 2.0
 
 // She sits this far from the middle, so that the eggs are against her side.
 const seat_radius = 10.5
@@ -26,9 +32,22 @@ pub type Errand =
   | bringing(stem: StemId)
   | patching(stem: StemId)
   | tucking(stem: StemId)
+  | freeing(Rescue)
 
 // What she can see in one step.
-pub data Outlook { stems: [Rod], places: [Place], rim: Rim, reeds: [Point], hand: Hand, level: F64 }
+pub data Outlook {
+  stems: [Rod],
+  eggs: [Rod],
+  places: [Place],
+  rim: Rim,
+  reeds: [Point],
+  hand: Hand,
+  level: F64,
+}
+
+fn Outlook.clutch(self) -> Clutch {
+  Clutch { eggs: @eggs, stems: @stems, places: @places, level: @level }
+}
 
 pub data Patch { stem: StemId, part: PartId }
 
@@ -42,6 +61,9 @@ pub type Bird {
   // How long she's been at this errand, and how long since she shifted her weight.
   seconds: F64 = 0.0,
   seconds_still: F64 = 2.0,
+  // How long she's sat since she noticed a stray egg, or 0 if she hasn't.
+  seconds_nudging: F64 = 0.0,
+  last_egg_tried: EggId = 0,
 }
 
 pub fn Bird.new(level: F64) -> Bird {
@@ -93,6 +115,21 @@ pub fn Bird.advance(edit self, outlook: Outlook) -> Patch? {
       and (outlook.places[stem] != :nest or is_trailing(outlook.stems[stem]))
   }
 
+  // She only goes to an egg that's astray, with her bill empty, nothing to fetch and a floor for
+  // it.
+  claim if old @errand is not :freeing(_) and @errand is :freeing(rescue) {
+    old @errand == :brooding
+      and not rescue.has_hold()
+      and outlook.clutch().is_astray(rescue.egg)
+      and outlook.clutch().home_for(rescue.egg) is not none
+      and nearest_stray(outlook, origin) is none
+  }
+
+  // Each try runs out, however fast the egg is pinned, and she then looks for stems again.
+  claim if old @errand is :freeing(before) {
+    @errand == :brooding or (@errand is :freeing(now) and now.steps_left() < before.steps_left())
+  }
+
   @seconds += step_seconds
   match @errand {
     :brooding => @brood(outlook)
@@ -100,6 +137,7 @@ pub fn Bird.advance(edit self, outlook: Outlook) -> Patch? {
     :bringing(stem) => @bring(stem, outlook)
     :patching(stem) => return @patch(stem, outlook)
     :tucking(_) => @tuck(outlook)
+    :freeing(rescue) => @free(rescue, outlook)
   }
 
   none
@@ -116,6 +154,7 @@ fn Bird.brood(edit self, outlook: Outlook) {
     @begin(:fetching(stem))
   } else if @head_home(outlook, 2.0 * seat_radius) {
     @shift_weight(outlook)
+    @watch_eggs(outlook)
   }
 }
 
@@ -140,11 +179,13 @@ fn Bird.head_home(edit self, outlook: Outlook, radius: F64) -> Bool {
   false
 }
 
+fn is_on_nest(hand: Point) -> Bool { radius_of(hand) < mooring_radius + 10.0 }
+
 // She moves round the eggs toward the high side of the raft, which trims it. If a hand is on the
 // nest, she goes to the far side at once.
 fn Bird.shift_weight(edit self, outlook: Outlook) {
   @seconds_still += step_seconds
-  if outlook.hand.place() is some(hand) and radius_of(hand) < mooring_radius + 10.0 {
+  if outlook.hand.place() is some(hand) and is_on_nest(hand) {
     @seat = space.bearing_to(hand) + pi
   } else if @seconds_still > shuffle_seconds {
     turn = turn_between(@seat, outlook.rim.high_side())
@@ -242,4 +283,36 @@ fn Bird.tuck(edit self, outlook: Outlook) {
   @seat = @body.heading - 2.0
   @seconds_still = 0.0
   @begin(:brooding)
+}
+
+// Stems come first, and she won't put her head down with a hand near.
+fn should_free(outlook: Outlook, egg: EggId) -> Bool {
+  if not outlook.clutch().is_astray(egg) or nearest_stray(outlook, origin) is not none {
+    return false
+  }
+
+  hand = outlook.hand.place() else return true
+  not is_on_nest(hand) and radius_of(hand - middle_of(outlook.eggs[egg])) > survey.wary_distance
+}
+
+// If nudging hasn't brought an egg in, she goes to it. She takes them in turn, so that one that's
+// pinned can't keep her from the others.
+fn Bird.watch_eggs(edit self, outlook: Outlook) {
+  in_turn = List.filled_by(egg_count, i => EggId((@last_egg_tried + 1 + i) % egg_count))
+  stray = in_turn.first_where(egg => should_free(outlook, egg))
+  if stray is not none or @seconds_nudging > 0.0 { @seconds_nudging += step_seconds }
+  if stray is some(egg) {
+    if @seconds_nudging < nudging_seconds or outlook.clutch().home_for(egg) is none { return }
+    (@last_egg_tried, @seconds_nudging) = (egg, 0.0)
+    @begin(:freeing(Rescue { egg }))
+  } else if @seconds_nudging > 2.0 * nudging_seconds {
+    // She doesn't forget an egg as soon as it's in, since it may roll out after every nudge.
+    @seconds_nudging = 0.0
+  }
+}
+
+fn Bird.free(edit self, rescue: Rescue, outlook: Outlook) {
+  next = rescue.after(edit @body, outlook.clutch(), should_free(outlook, rescue.egg))
+  @errand = if next is some(going_on) { :freeing(going_on) } else { :brooding }
+  @seat = space.bearing_to(@body.at)
 }

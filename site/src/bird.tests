@@ -10,7 +10,10 @@ fn choice_among(strays: [(Place, F64)], hand: Hand = :away) -> StemId? {
   })
 
   level_rim = Rim { parts: [Part { height: 50 }; rim.part_count] }
-  nearest_stray(Outlook { stems, places, rim: level_rim, reeds: [], hand, level: 42.0 }, origin)
+  nearest_stray(
+    Outlook { stems, eggs: [], places, rim: level_rim, reeds: [], hand, level: 42.0 },
+    origin,
+  )
 }
 
 test "she fetches the nearest stray, and would sooner swim far than dive" {

@@ -1,5 +1,6 @@
 // How the grebe gets about: she swims, dives, clambers over the heap and stretches her neck.
 import ./chain { StemId }
+import ./clutch
 import ./heap { step_seconds }
 import ./rod { Rod, gravity }
 import ./space { Point, around, at_height, limited, radius_of, ramp, turn_between }
@@ -21,7 +22,7 @@ const open_water = 46.0
 pub const neck_reach = 27.0
 
 const swimming_speed = 38.0
-const clambering_speed = 19.0
+pub const clambering_speed = 19.0
 const diving_speed = 26.0
 const turning_speed = 3.4
 const bill_speed = 70.0
@@ -146,4 +147,11 @@ pub fn Body.carry(self, edit stem: Rod) {
     firmness = if i == held.size / 2 { 1500.0 } else { 350.0 }
     node.load = limited(held[i] - node.at, 6.0) * firmness - node.velocity * 25.0
   }
+}
+
+// Draws an egg after her bill, with no more force than her own weight. She steadies it as well, so
+// that it doesn't leap when it comes free.
+pub fn Body.draw(self, edit egg: Rod) {
+  pull = limited((@bill - clutch.top_of(egg)) * 32000.0, body_weight)
+  for edit node in egg.nodes { (node.load, node.drag) = (pull / 2.0, 400.0) }
 }

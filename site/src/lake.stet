@@ -128,6 +128,14 @@ pub fn Lake.step(edit self, intent: Intent = :rest) -> ignorable Patch? {
       and ((old @census.places)[stem] != :nest or radius_of((old @heap.rods)[stem].middle()) > 40.0)
   }
 
+  // She goes to an egg only with her bill empty, and only if it's astray and can be saved.
+  claim if old @bird.errand is not :freeing(_) and @bird.errand is :freeing(rescue) {
+    egg = (old @heap.rods)[first_egg + rescue.egg].along(0, 0.5)
+    old @bird.carried_stem() is none
+      and radius_of(egg) >= 8.0
+      and not (radius_of(egg) > 32.0 or egg.z < old @water.level - 4.0)
+  }
+
   // The hand holds the stem that it's asked to, unless that's in her bill.
   claim if intent is :pull(grip, _) and @bird.carried_stem() != grip.stem {
     @hand.held_stem() == grip.stem
@@ -137,6 +145,7 @@ pub fn Lake.step(edit self, intent: Intent = :rest) -> ignorable Patch? {
 
   patch = @bird.advance(Outlook {
     stems: @heap.rods[..stem_count],
+    eggs: @heap.rods[first_egg..],
     places: @census.places,
     rim: @rim(),
     reeds: @moorings(),
@@ -169,6 +178,7 @@ fn feel_bird(edit rods: [Rod], edit bird: Bird, hand: Hand, water: Water) {
     :tucking(stem) => {
       for edit node in rods[stem].nodes { node.load.z -= 1.5 * gravity }
     }
+    :freeing(rescue) if rescue.has_hold() => bird.body.draw(edit rods[first_egg + rescue.egg])
     else => {}
   }
 }

@@ -3,6 +3,7 @@ import random { Rng }
 
 import ./hand { Grip }
 import ./helpers { expect_real_heights, part_at, real_heights }
+import ./rescue { Stage }
 import ./scene { Scene }
 import ./space { Point, around }
 import ./words
@@ -613,5 +614,119 @@ test "she leaves an egg on the rim when there's no floor to bring it to" {
     lake.set_egg(0, around(bearing, 21.0), depth: 3.0)
     lake.wait(20)
     expect lake.egg_middles()[0].z > lake.water.level and radius_of(lake.egg_middles()[0]) > 8.0
+  }
+}
+
+fn Lake.stage(self) -> Stage? {
+  if @bird.errand is :freeing(rescue) { rescue.stage } else { none }
+}
+
+fn Lake.wait_for(edit self, stage: Stage?) {
+  for _ in 0..30 * 60 {
+    if @stage() == stage { return }
+    @step_smoothly()
+  }
+
+  panic("she didn't get to that within half a minute")
+}
+
+// The first egg is deep in the rim, where no nudge can move it.
+fn with_wedged_egg() -> Lake {
+  var lake = with_nothing_to_fetch(1)
+  lake.set_egg(0, around(0.0, 19.0), depth: 8.0)
+  lake.wait(1)
+  lake
+}
+
+test "she nudges a wedged egg first, and then has her bill at it, as the notebook says" {
+  set_time_limit(120s)
+  var lake = with_wedged_egg(), notes = List<Text>(), has_nudged = false
+  for _ in 0..30 * 60 {
+    lake.step_smoothly()
+    has_nudged = has_nudged or lake.bird.is_shuffling()
+    if lake.stage() is some(stage) {
+      expect has_nudged and lake.census.tally().carried == 0
+      expect stage == :stooping or (lake.bird.body.bill - lake.egg_middles()[0]).length() < 4.5
+    }
+
+    note: Text = words.bird(Scene.of(lake))
+    if notes.last() != note { notes.push(note) }
+  }
+
+  expect notes == [
+    "Shifting round her eggs.",
+    "Reaching for a stray egg.",
+    "Working a stray egg free.",
+    "Setting the egg down.",
+    "Shifting round her eggs.",
+  ]
+  expect lake.are_eggs_in()
+}
+
+// Keeps the first egg where it is, as stems would that pinned it fast.
+fn Lake.step_pinned(edit self) {
+  pinned = copy @heap.rods[first_egg]
+  @step()
+  @heap.rods[first_egg] = pinned
+}
+
+test "she keeps trying an egg that's pinned fast, and brings in another meanwhile" {
+  set_time_limit(240s)
+  var lake = with_wedged_egg(), times_left = 0
+  lake.set_egg(2, around(3.5, 19.0), depth: 8.0)
+  for _ in 0..75 * 60 {
+    was_lifting = lake.stage() == :lifting
+    lake.step_pinned()
+    if was_lifting and words.bird(Scene.of(lake)) == "Leaving the egg for now." { times_left += 1 }
+  }
+
+  expect times_left >= 2
+  expect lake.egg_middles().map(middle => radius_of(middle) < 8.0) == [false, true, true]
+}
+
+test "a stem that comes adrift is soon patched in, whatever she's doing for a pinned egg" {
+  set_time_limit(480s)
+  var trying = with_wedged_egg()
+  for stage in Stage.all {
+    while trying.stage() != stage { trying.step_pinned() }
+    var lake = copy trying
+    lake.pull_out_top_stems(1)
+    for _ in 0..25 * 60 { lake.step_pinned() }
+    expect lake.patch_count > trying.patch_count
+  }
+}
+
+test "she leaves an egg while a hand is on the nest, but not for one that's far off" {
+  set_time_limit(240s)
+  var lake = with_wedged_egg()
+  for _ in 0..20 * 60 {
+    lake.step(intent: :press(around(1.8, 41.0)))
+    expect lake.stage() is none
+  }
+
+  expect not lake.are_eggs_in()
+  lake.wait(40, intent: :press(around(1.8, 90.0)))
+  expect lake.are_eggs_in()
+}
+
+type Upset = wake | flood | ebb | press | pull
+
+test "no egg is lost for what the watcher does while she has one in the air" {
+  set_time_limit(480s)
+  var lifting = with_wedged_egg()
+  lifting.wait_for(:lifting)
+  while radius_of(lifting.egg_middles()[0]) > 15.0 { lifting.step() }
+  for upset in Upset.all {
+    var lake = copy lifting
+    match upset {
+      :wake => lake.water.wake_time = lake.water.time - 1.6
+      :flood => lake.set_depth(80)
+      :ebb => lake.set_depth(30)
+      :press => lake.wait(3, intent: :press(around(0.0, 22.0)))
+      :pull => lake.pull(0, around(0.0, 85.0, 55.0), 3)
+    }
+
+    lake.wait(20)
+    expect lake.are_eggs_in() and words.eggs(Scene.of(lake)) == "3 dry"
   }
 }

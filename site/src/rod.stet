@@ -25,6 +25,8 @@ pub data Node {
   surface: F64 = 0.0,
   flow: Point = origin,
   load: Point = origin,
+  // Whatever has hold of it may steady it, by adding to the air's drag.
+  drag: F64 = air_drag,
 }
 
 // A stem's `curl` is its natural curve, in radians at each node, and `sodden_density` is how heavy
@@ -95,6 +97,7 @@ pub fn Rod.feel(edit self, water: Water, seconds: F64) {
     node.surface = water.height_at(node.at)
     node.flow = water.flow_at(node.at) * (node.at.z / water.level).clamp(0.0, 1.0)
     node.load = origin
+    node.drag = air_drag
     wet = immersion(node, @radius)
     pressure = 1.0 + max(node.surface - node.at.z - 8.0, 0.0)
     soaking = wet * pressure * (1.0 - @soak) / soaking_seconds
@@ -114,7 +117,7 @@ pub fn Rod.coast(edit self, seconds: F64) {
       else => point(0.0, 0.0, (wet - density) * gravity)
     }
 
-    drag = (node.flow - node.velocity) * (wet * water_drag) - node.velocity * air_drag
+    drag = (node.flow - node.velocity) * (wet * water_drag) - node.velocity * node.drag
     node.velocity += (force + drag + node.load * give) * seconds
     node.was = node.at
     node.at += space.limited(node.velocity, top_speed) * seconds

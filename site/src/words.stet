@@ -13,6 +13,12 @@ pub fn bird(scene: Scene) -> Str {
     :bringing(_) => "Bringing a stem home."
     :patching(_) => "Reaching for the lowest part."
     :tucking(_) => "Tucking it in."
+    :freeing(rescue) => match rescue.stage {
+      :stooping => "Reaching for a stray egg."
+      :lifting => "Working a stray egg free."
+      :returning => "Leaving the egg for now."
+      :setting => "Setting the egg down."
+    }
     :brooding if radius_of(scene.body.at) > mooring_radius => "Heading home."
     :brooding if scene.tally.nest == 0 => "Her nest is gone."
     :brooding if scene.hand.place() is not none => "Keeping an eye on your hand."
