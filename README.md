@@ -8,7 +8,8 @@ back together.
     stet test           # the page's tests need Chromium too
     stet prove
     stet build slow/many_nests.stet && tmp/many_nests    # long runs, for a change to the physics
-    stet build slow/wrecks.stet && tmp/wrecks            # and for one to the bird
+    stet build slow/wrecks.stet && tmp/wrecks            # and these, for one to the bird
+    stet build slow/stray_eggs.stet && tmp/stray_eggs
 
 It's written in Stet, whose pages are experimental. It has only been tried in Chromium.
 
@@ -111,6 +112,9 @@ That has two limits, and in both she leaves the egg and tries later. Stems *pin 
 seconds of working at it with her own weight don't bring it out. And there's *no floor* unless three
 stems of the nest lie under its place and all round that, and aren't all over 4 cm under. She won't
 nudge an egg toward such a hole either. She only patches the rim, so she never mends a floor.
+
+Both are rare. Neither left an egg out in any of the 64 nests that slow/ handles roughly, 10 of which
+needed an egg freed, or in the 16 that have a dozen stems pulled from under their eggs.
 
 - Proved: she only goes to an egg that's astray, with her bill empty, when she has found no stem to
   fetch and has found a floor. Once she has hold, she only aims for a floor or for where she found
