@@ -114,7 +114,9 @@ stems of the nest lie under its place and all round that, and aren't all over 4 
 nudge an egg toward such a hole either. She only patches the rim, so she never mends a floor.
 
 Both are rare. Neither left an egg out in any of the 64 nests that slow/ handles roughly, 10 of which
-needed an egg freed, or in the 16 that have a dozen stems pulled from under their eggs.
+needed an egg freed, or in the 16 that have a dozen stems pulled from under their eggs. In a trial
+of 96 nests with eggs pushed into the weave, 9 had one that beat her first try. Each came in later,
+though one kept slipping back for three minutes.
 
 - Proved: she only goes to an egg that's astray, with her bill empty, when she has found no stem to
   fetch and has found a floor. Once she has hold, she only aims for a floor or for where she found
