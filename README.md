@@ -19,11 +19,13 @@ It's written in Stet, whose pages are experimental. It has only been tried in Ch
   at a stem lights up the chain of contacts that joins it to the nest.
 - **Press the rim** by holding it down, with the other tool.
 - **Raise the lake** with the slider, or send a boat's wake through it.
+- **Fast-forward** to run the lake at four times the speed, with the same outcome. While you pull
+  or press, the speed is normal.
 - **Look around** by dragging the water, and zoom with the wheel or a pinch.
 - **From the keyboard,** Tab to the picture. The arrows move your hand, Space takes hold or lets
   go, Shift and an arrow turns the view, and + and − zoom.
 - **Read a part's height** by pointing at it in the ring. Or Tab to the ring, and go round it with
-  Left and Right.
+  Left and Right. The ring's red part is marked on the nest too.
 
 An egg is awash while the water, waves and all, is over its middle. Eggs that fall through are lost,
 until you start a new nest.
@@ -123,6 +125,28 @@ though one kept slipping back for three minutes.
   it, and goes on to lower it before she lets go. Each try is over within 19 seconds.
 - Only tested: judging a floor, keeping clear of a hand, that the egg gets where she aims it, with
   her bill at it and no jump, that it isn't lost, and that she goes on patching while one is pinned.
+
+**She sits on her eggs when she's home with no errand, and no hand is within 42 cm of the middle.**
+Home is within 21 cm of the middle. Shifting her weight and rising to turn the eggs count as sitting,
+and freeing an egg is an errand. While she sits, every egg within 8 cm of the middle is *covered*. One
+that's further out is astray, even if it's past saving.
+
+**An egg hatches only after all of its days of warmth, and a dead one never warms, grows or
+hatches.** A new nest's eggs are at 36 °C, on days 8, 6 and 4 of 28. A living egg stays between 12
+and 36 °C. Each second it cools by 1 °C if it's awash, warms by 0.5 °C if it's dry and covered, and
+otherwise cools by 0.2 °C. At 30 °C or more it grows, by a day in 15 seconds. It dies after 60
+unbroken seconds below 20 °C, or as soon as it's lost. On day 28 it hatches as soon as it's dry, not
+astray and not in her bill, and then neither weighs on anything nor touches it.
+
+**Cold eggs come before stems, for up to 20 seconds.** While she sits, she doesn't leave for a stem
+if a living, dry, covered egg is below 33 °C, unless she has sat for 20 seconds since her last
+errand. Warmth never interrupts an errand, or changes where a patch goes.
+
+**Eggs and chicks always add up to three.** A chick climbs onto her back, or waits in the nest until
+she's home, and then rides wherever she goes. When she dives it bobs on the surface, and it's aboard
+within 20 seconds of her coming up, unless she dives again. Chicks never jump, sink or die. They move
+no stem, pass on no chain and don't count for the rim. Left alone, she hatches all three and still
+brings back every stem. She doesn't lay again until you start a new nest.
 
 The physics, the gestures and the picture are only tested. The physics is made to feel right, and
 isn't fitted to real reeds. A stem in her bill passes through the others, and her body bears down
