@@ -3,7 +3,8 @@ import ./contact { Contact }
 import ./rod { Rod, are_same_rods }
 import ./water { Water }
 
-pub const step_seconds = 1.0 / 60.0
+pub const steps_in_second = 60
+pub const step_seconds = 1.0 / F64(steps_in_second)
 
 // Many short moves with one correction each give stiffer stems than one move with many would.
 const substep_count = 8
