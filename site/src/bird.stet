@@ -1,4 +1,4 @@
-// What the grebe decides to do. She sits by her eggs, fetches a loose stem, lays it on the lowest
+// What the grebe decides to do. She sits on her eggs, fetches a loose stem, lays it on the lowest
 // part of the rim that she can reach, and sits down again. With nothing to fetch, she brings in any
 // egg that has strayed.
 import math { pi }
@@ -8,11 +8,11 @@ import ./census { Place }
 import ./chain { StemId, stem_count }
 import ./clutch { Clutch, EggId, middle_of }
 import ./hand { Hand }
-import ./heap { step_seconds }
+import ./heap { step_seconds, steps_in_second }
 import ./rescue { Rescue }
 import ./rim { PartId, Rim, is_lowest_reachable }
 import ./rod { Rod }
-import ./space { Point, around, at_height, origin, radius_of, turn_between }
+import ./space { Point, around, at_height, origin, radius_of, ramp, turn_between }
 import ./survey
 import ./weave { egg_count, mooring_radius }
 
@@ -23,8 +23,16 @@ const tuck_seconds = 0.9
 // This is long enough for one whole shuffle, which may be all that a stray egg needs.
 const nudging_seconds = shuffle_seconds + 2.0
 
-// She sits this far from the middle, so that the eggs are against her side.
+// On the eggs she's this far from the middle, so that she still has a side to put her weight on.
+const sitting_radius = 2.5
+
+// Off them she's this far out, with the eggs against her side.
 const seat_radius = 10.5
+const home_radius = 2.0 * seat_radius
+
+// In each round of this many seconds of sitting, she's up to turn the eggs for the last few.
+const round_seconds = 16
+const turning_seconds = 4
 
 pub type Errand =
   | brooding
@@ -64,6 +72,10 @@ pub type Bird {
   // How long she's sat since she noticed a stray egg, or 0 if she hasn't.
   seconds_nudging: F64 = 0.0,
   last_egg_tried: EggId = 0,
+  // How many steps she has sat for since her last errand.
+  pub readonly steps_sat: Size = 0,
+  // She has stepped off the eggs to turn them.
+  pub readonly is_turning: Bool = false,
 }
 
 pub fn Bird.new(level: F64) -> Bird {
@@ -80,9 +92,21 @@ pub fn Errand.carried_stem(self) -> StemId? {
   }
 }
 
+pub fn Bird.is_home(self) -> Bool { not @body.is_diving and radius_of(@body.at) < home_radius }
+
+pub fn Bird.is_sitting(self, hand: Hand) -> Bool {
+  claim result
+    == (@errand == :brooding
+      and not @body.is_diving
+      and radius_of(@body.at) < 21.0
+      and not (hand.place() is some(place) and radius_of(place) < 42.0))
+
+  @errand == :brooding and @is_home() and not (hand.place() is some(place) and is_on_nest(place))
+}
+
 // As she settles in a new seat, she rolls the eggs back to the middle.
 pub fn Bird.is_shuffling(self) -> Bool {
-  @errand == :brooding and @seconds_still < 1.5 and radius_of(@body.at) < 2.0 * seat_radius
+  @errand == :brooding and @seconds_still < 1.5 and radius_of(@body.at) < home_radius
 }
 
 pub spec fn is_over(stem: Rod, part: PartId) -> Bool {
@@ -120,7 +144,7 @@ pub fn Bird.advance(edit self, outlook: Outlook) -> Patch? {
   claim if old @errand is not :freeing(_) and @errand is :freeing(rescue) {
     old @errand == :brooding
       and not rescue.has_hold()
-      and outlook.clutch().is_astray(rescue.egg)
+      and outlook.clutch().needs_rescue(rescue.egg)
       and outlook.clutch().home_for(rescue.egg) is not none
       and nearest_stray(outlook, origin) is none
   }
@@ -131,6 +155,7 @@ pub fn Bird.advance(edit self, outlook: Outlook) -> Patch? {
   }
 
   @seconds += step_seconds
+  @sit_or_stand(outlook)
   match @errand {
     :brooding => @brood(outlook)
     :fetching(stem) => @fetch(stem, outlook)
@@ -148,11 +173,35 @@ fn Bird.begin(edit self, errand: Errand) {
   @seconds = 0.0
 }
 
+fn Bird.is_on_eggs(self, outlook: Outlook) -> Bool {
+  @is_sitting(outlook.hand) and outlook.clutch().has_egg_in_cup()
+}
+
+// She lies low on the eggs, stands to step over them, and stands taller to turn them.
+fn Bird.sit_or_stand(edit self, outlook: Outlook) {
+  if @errand != :brooding { @steps_sat = 0 }
+  if @is_sitting(outlook.hand) { @steps_sat += 1 }
+  is_due = @steps_sat / steps_in_second % round_seconds >= round_seconds - turning_seconds
+  @is_turning = is_due and @is_on_eggs(outlook)
+  @body.is_lying = @is_on_eggs(outlook) and not @is_turning
+
+  is_afloat = @body.at.z < outlook.level - 3.0
+  @body.stand(
+    if @is_turning {
+      5.0
+    } else if is_afloat or @body.is_lying {
+      0.0
+    } else {
+      3.8 * (1.0 - ramp(radius_of(@body.at), 6.0, seat_radius))
+    }
+  )
+}
+
 fn Bird.brood(edit self, outlook: Outlook) {
   @body.stretch(@gaze(outlook))
   if @seconds > rest_seconds and nearest_stray(outlook, @body.at) is some(stem) {
     @begin(:fetching(stem))
-  } else if @head_home(outlook, 2.0 * seat_radius) {
+  } else if @head_home(outlook, home_radius) {
     @shift_weight(outlook)
     @watch_eggs(outlook)
   }
@@ -161,6 +210,10 @@ fn Bird.brood(edit self, outlook: Outlook) {
 // She keeps an eye on the hand, bends to her eggs as she settles, and otherwise looks about her.
 fn Bird.gaze(self, outlook: Outlook) -> Point? {
   if @body.is_diving { return none }
+  if @is_turning {
+    return at_height(origin, @body.at.z + 3.0 + (@seconds * 5.0).sin())
+  }
+
   if outlook.hand.place() is some(hand) {
     return @body.at + around(space.bearing_to(hand - @body.at), 21.0, 29.0)
   }
@@ -194,7 +247,8 @@ fn Bird.shift_weight(edit self, outlook: Outlook) {
   }
 
   bearing = space.bearing_to(@body.at)
-  @body.sidle(around(bearing + turn_between(bearing, @seat).clamp(-0.6, 0.6), seat_radius))
+  radius = if @body.is_lying { sitting_radius } else { seat_radius }
+  @body.sidle(around(bearing + turn_between(bearing, @seat).clamp(-0.6, 0.6), radius))
   _ = @body.face(@body.at + around(bearing + 2.0, 10.0))
 }
 
@@ -287,7 +341,7 @@ fn Bird.tuck(edit self, outlook: Outlook) {
 
 // Stems come first, and she won't put her head down with a hand near.
 fn should_free(outlook: Outlook, egg: EggId) -> Bool {
-  if not outlook.clutch().is_astray(egg) or nearest_stray(outlook, origin) is not none {
+  if not outlook.clutch().needs_rescue(egg) or nearest_stray(outlook, origin) is not none {
     return false
   }
 

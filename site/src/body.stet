@@ -21,6 +21,8 @@ const open_water = 46.0
 // Her bill can reach this far from the middle of her body.
 pub const neck_reach = 27.0
 
+const lying_roundness = 20.0
+
 const swimming_speed = 38.0
 pub const clambering_speed = 19.0
 const diving_speed = 26.0
@@ -36,6 +38,10 @@ pub data Body {
   is_diving: Bool = false,
   // Her breast tips up by this angle as she climbs, and down as she dives.
   pitch: F64 = 0.0,
+  // How far she has raised herself on her legs. It only moves her in the picture.
+  stance: F64 = 0.0,
+  // She's spread over the eggs, so the sides of the cup take her weight, and not just its floor.
+  is_lying: Bool = false,
   // How far she went in the last step.
   stride: Point = space.origin,
 }
@@ -115,6 +121,9 @@ pub fn Body.stretch(edit self, place: Point?) {
   @bill = @at + around(@heading + swing, reach, held.z.clamp(-20.0, 30.0))
 }
 
+// Rises or sinks a little toward a stance.
+pub fn Body.stand(edit self, stance: F64) { @stance = space.mix(@stance, stance, 0.1) }
+
 // Rests her weight on the stems that are under her and aren't `held`. The lake takes whatever they
 // don't.
 pub fn Body.bear_down(edit self, edit stems: [Rod], surface: F64, held: [StemId?]) {
@@ -126,6 +135,7 @@ pub fn Body.bear_down(edit self, edit stems: [Rod], surface: F64, held: [StemId?
       surface - draft,
       highest: @at.z + highest_step,
       held: held,
+      roundness: if @is_lying { lying_roundness } else { weight.usual_roundness },
     )
     @stride.z = (footing - @at.z) * 0.25
     @at.z += @stride.z

@@ -8,6 +8,8 @@ import ./weave { egg_count, egg_radius, mooring_radius }
 
 pub type EggId = Int where 0 <= it < egg_count
 
+pub const egg_ids = List.filled_by(egg_count, id => EggId(id))
+
 const stray_radius = 8.0
 const deepest_rescue = 4.0
 
@@ -33,9 +35,18 @@ pub fn Clutch.is_past_saving(self, egg: EggId) -> Bool {
   radius_of(middle) > mooring_radius or middle.z < @level - deepest_rescue
 }
 
-pub fn Clutch.is_astray(self, egg: EggId) -> Bool {
-  radius_of(middle_of(@eggs[egg])) >= stray_radius and not @is_past_saving(egg)
+pub fn is_astray(egg: Rod) -> Bool { radius_of(middle_of(egg)) >= stray_radius }
+
+pub fn Clutch.needs_rescue(self, egg: EggId) -> Bool {
+  is_astray(@eggs[egg]) and not @is_past_saving(egg)
 }
+
+// It lies in the middle of the nest, where she can sit on it.
+pub fn Clutch.is_in_cup(self, egg: EggId) -> Bool {
+  not is_astray(@eggs[egg]) and not @is_past_saving(egg)
+}
+
+pub fn Clutch.has_egg_in_cup(self) -> Bool { egg_ids.any(egg => @is_in_cup(egg)) }
 
 // An egg that was set here would neither fall through nor lie too deep to be saved.
 pub fn Clutch.has_floor(self, place: Point) -> Bool {

@@ -21,11 +21,13 @@ fn clutch_on(stems: [Rod], eggs: [Rod] = []) -> Clutch {
   Clutch { eggs, stems, places: all_in_nest, level }
 }
 
-test "an egg is astray from 8 cm out, unless it's outside the reeds or over 4 cm under" {
+test "an egg needs a rescue from 8 cm out, unless it's outside the reeds or over 4 cm under" {
   eggs = [7.9, 8.0, -7.9, -8.0, 31.9, 32.1].map(x => egg_at(x))
     + [38.0, 37.9].map(z => egg_at(14.0, z: z))
-  expect List.filled_by(8, i => clutch_on([], eggs: eggs[i..]).is_astray(0))
+  expect List.filled_by(8, i => clutch_on([], eggs: eggs[i..]).needs_rescue(0))
     == [false, true, false, true, true, false, true, false]
+  expect List.filled_by(8, i => clutch_on([], eggs: eggs[i..]).is_in_cup(0))
+    == [true, false, true, false, false, false, false, false]
 }
 
 test "a floor is close stems of the nest, that aren't deep under water" {

@@ -2,7 +2,7 @@
 import ./bird { Bird, Outlook, Patch }
 import ./census { Census, Place }
 import ./chain { StemId, stem_count }
-import ./clutch { Clutch }
+import ./clutch { Clutch, egg_ids }
 import ./hand { Hand, Intent }
 import ./heap { Heap, step_seconds }
 import ./rim { PartId, Rim, is_lowest_reachable }
@@ -162,6 +162,9 @@ pub fn Lake.step(edit self, intent: Intent = :rest) -> ignorable Patch? {
   @hand = @hand.after(allowed, edit @heap.rods[..stem_count], carried, @water, step_seconds)
   feel_bird(edit @heap.rods, edit @bird, @hand, @water)
   if @bird.is_shuffling() { nudge_eggs(edit @heap.rods, @census.places, @water.level) }
+  if @bird.is_sitting(@hand) {
+    tend_eggs(edit @heap.rods, @census.places, @water.level, @bird.is_turning)
+  }
 
   @heap.settle(absent: carried)
   @census = take_census(@heap, @hand.held_stem(), carried)
@@ -201,6 +204,21 @@ fn roll_inward(edit egg: Rod) {
   for edit node in egg.nodes {
     inward = space.at_height(node.at, 0.0) * (-14.0 / radius)
     node.load += space.up(3.0 * gravity) + (inward - node.velocity) * 110.0
+  }
+}
+
+// She steadies the eggs in the cup, so that one that she has nudged up comes down gently. To turn
+// them, she takes most of each one's weight and twirls it where it lies.
+fn tend_eggs(edit rods: [Rod], places: [Place], level: F64, is_turning: Bool) {
+  all = Clutch { eggs: rods[first_egg..], stems: rods[..stem_count], places, level }
+  for egg in egg_ids.filter(egg => all.is_in_cup(egg)) {
+    middle = clutch.middle_of(rods[first_egg + egg])
+    for edit node in rods[first_egg + egg].nodes {
+      node.drag = if is_turning { 800.0 } else { 25.0 }
+      if not is_turning { continue }
+      round = space.up(1.0).cross(node.at - middle).normalize_or_zero()
+      node.load = (space.up(2.1) + round * 2.5) * gravity
+    }
   }
 }
 

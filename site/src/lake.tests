@@ -65,6 +65,18 @@ fn Lake.pull(edit self, stem: StemId, toward: Point, seconds: Int) {
   @wait(seconds, intent: :pull(Grip { stem, segment: 0, share: 0.5 }, toward))
 }
 
+// Holds one of the four strays 30 cm above the lake at a place, where it touches nothing.
+fn Lake.holding_stray(edit self, place: Point) -> Intent {
+  above = space.at_height(place, @water.level + 30.0)
+  @lay(166, above, bearing: space.bearing_to(place))
+  :pull(Grip { stem: 166, segment: 3, share: 0.0 }, above)
+}
+
+fn Lake.hold_stray(edit self, place: Point, seconds: Int) {
+  holding = @holding_stray(place)
+  @wait(seconds, intent: holding)
+}
+
 // The highest that any of the nest stands above the lake, within 6 cm of a place.
 fn Lake.height_near(self, place: Point) -> F64 {
   var highest = -100.0
@@ -88,8 +100,9 @@ test "a stem that's pulled free is carried, and is adrift once it's dropped" {
 }
 
 test "the rim goes under where it's pressed, the far side lifts, and it bobs up again" {
+  // She goes to the far side from a hand, so this sends her there before that side is measured.
   var lake = Lake(1)
-  lake.wait(1)
+  lake.hold_stray(around(-1.5, 38.0), 1)
   (near, far) = (around(-1.5, 22.0), around(-1.5, -22.0))
   far_before = lake.height_near(far)
   expect lake.height_near(near) > 4.0
@@ -421,8 +434,10 @@ fn Lake.ride_of_side(self, bearing: F64) -> F64 {
 test "the side that she sits on rides lower" {
   var north = Lake(1), south = Lake(1)
   south.bird.body.at = around(-1.6, 17.0, 50.0)
-  north.wait(1)
-  south.wait(1)
+
+  // A hand keeps her off the eggs, on the side that's away from it.
+  north.hold_stray(around(-1.6, 38.0), 1)
+  south.hold_stray(around(1.6, 38.0), 1)
   expect south.ride_of_side(-1.6) < north.ride_of_side(-1.6) - 0.4
   expect north.ride_of_side(1.6) < south.ride_of_side(1.6) - 0.4
 }
@@ -607,12 +622,21 @@ test "she leaves an egg on the rim when there's no floor to bring it to" {
   set_time_limit(240s)
   var ring = with_nothing_to_fetch(1)
   ring.take_up_floor()
+  while not ring.bird.is_shuffling() { ring.step() }
+  ring.wait(2)
 
-  // This rim is tall and steep. At bearings of 2 and 5, an egg rolls off as soon as it's set down.
-  for bearing in [0.0, 1.0, 3.0, 4.0] {
+  // This rim is tall and steep. At the other bearings, an egg rolls off without being touched.
+  ledges = [0.5, 1.0, 4.5, 5.0]
+  for bearing in List.filled_by(12, i => 0.5 * F64(i)) {
     var lake = copy ring
     lake.set_egg(0, around(bearing, 21.0), depth: 3.0)
-    lake.wait(20)
+    for _ in 0..20 * 60 {
+      lake.step()
+      expect lake.heap.rods[first_egg].nodes.all(node => node.load == space.origin)
+      if lake.egg_middles()[0].z < lake.water.level - 10.0 { break }
+    }
+
+    if not ledges.has(bearing) { continue }
     expect lake.egg_middles()[0].z > lake.water.level and radius_of(lake.egg_middles()[0]) > 8.0
   }
 }
@@ -729,4 +753,42 @@ test "no egg is lost for what the watcher does while she has one in the air" {
     lake.wait(20)
     expect lake.are_eggs_in() and words.eggs(Scene.of(lake)) == "3 dry"
   }
+}
+
+fn Lake.is_she_sitting(self) -> Bool { @bird.is_sitting(@hand) }
+
+// The way that each egg points, as seen from above.
+fn Lake.egg_bearings(self) -> List<F64> {
+  @heap.rods[first_egg..].map(egg => space.bearing_to(egg.nodes[1].at - egg.nodes[0].at))
+}
+
+test "with no errand she lies on the eggs, and sometimes steps off them and turns them" {
+  set_time_limit(120s)
+  var lake = with_nothing_to_fetch(each(1, 3)), steps_on = 0, steps_off = 0
+  var turned = List.filled(3, 0.0)
+  for _ in 0..32 * 60 {
+    before = lake.egg_bearings()
+    lake.step()
+    expect lake.is_she_sitting()
+    body = lake.bird.body
+    if body.stance < 1.0 and radius_of(body.at) < 4.0 { steps_on += 1 }
+    if body.stance > 4.0 and radius_of(body.at) > 9.0 and radius_of(body.bill) < 7.0 {
+      steps_off += 1
+      for egg, bearing in lake.egg_bearings() {
+        turned[egg] += space.turn_between(before[egg], bearing)
+      }
+    }
+  }
+
+  expect steps_on > 20 * 60 and steps_off > 4 * 60
+  expect turned.all(angle => angle > 1.0) and lake.are_eggs_in()
+}
+
+test "a hand within 42 cm of the middle keeps her off the eggs, and one further out doesn't" {
+  set_time_limit(120s)
+  var lake = with_nothing_to_fetch(1)
+  lake.wait(3, intent: :press(around(1.8, 41.9)))
+  expect not lake.is_she_sitting() and radius_of(lake.bird.body.at) > 9.0
+  lake.wait(3, intent: :press(around(1.8, 42.1)))
+  expect lake.is_she_sitting() and radius_of(lake.bird.body.at) < 4.0
 }

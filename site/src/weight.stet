@@ -6,8 +6,8 @@ import ./space { Point, radius_of }
 // How hard it pushes on a node for each centimeter that the node is sunk into it.
 const firmness = 1500.0
 
-// Its underside curves like a ball of this radius.
-const roundness = 9.0
+// Its underside curves like a ball of this radius, unless it's given another.
+pub const usual_roundness = 9.0
 const widest = 15.0
 
 // Lowers it over `place`, from `highest`, until the stems take all of `force` or it's down to
@@ -20,6 +20,7 @@ pub fn bear_down(
   lowest: F64,
   highest: F64 = F64.infinity(),
   held: [StemId?] = [],
+  roundness: F64 = usual_roundness,
 ) -> F64 {
   // Each node is listed with the height that the underside is at when they first meet.
   var under = List<(Int, Int, F64)>()

@@ -33,10 +33,8 @@ fn Frame.hoop(self, forward: F64, top: F64, width: F64, height: F64) -> Hoop {
 }
 
 pub fn add(edit model: Model, body: Body) {
-  // She stands up to step over her eggs.
   is_afloat = body.at.z < model.water.level - 3.0
-  stance = if is_afloat { 0.0 } else { 3.8 * (1.0 - ramp(space.radius_of(body.at), 6.0, 10.5)) }
-  trunk = Frame(body.at + up(5.9 + stance), body.heading, body.pitch + 0.05 * stance)
+  trunk = Frame(body.at + up(5.9 + body.stance), body.heading, body.pitch + 0.05 * body.stance)
   head = head_frame(body)
   add_trunk(edit model, trunk)
   add_neck(edit model, trunk, head, body.is_diving)
