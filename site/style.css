@@ -179,6 +179,15 @@ main {
   pointer-events: none;
 }
 
+.clutch {
+  margin: 0;
+  padding-inline-start: 1.3rem;
+  font-variant-numeric: tabular-nums;
+}
+
+.clutch li { margin: 0 }
+.clutch li::marker { color: var(--muted-foreground) }
+
 .bar {
   display: flex;
   height: 0.6rem;

@@ -362,3 +362,27 @@ test "the bar is shared out as the figures are" {
   expect tab.bounding_box(css(".bar .is-nest")).width.is_near(whole * 166.0 / 170.0, 0.5)
   expect tab.bounding_box(css(".bar .is-adrift")).width.is_near(whole * 4.0 / 170.0, 0.5)
 }
+
+fn egg_rows(tab: BrowserTab) -> List<Text> { tab.texts(css(".clutch li")) }
+
+const new_rows: List<Text> = [
+  "Day 8 of 28, 36.0 °C",
+  "Day 6 of 28, 36.0 °C",
+  "Day 4 of 28, 36.0 °C",
+]
+
+// This presses at the very edge of the nest, which leaves the eggs dry.
+fn keep_her_off(tab: BrowserTab) {
+  tab.click("Press the rim")
+  tab.point_at(lake, 332.0, 425.0)
+  tab.pointer_down()
+}
+
+test "each egg has a row, which follows it as it grows and chills" {
+  set_time_limit(240s)
+  tab = open_lake()
+  expect egg_rows(tab) == new_rows
+  keep_her_off(tab)
+  wait(32500ms)
+  expect egg_rows(tab) == [10, 8, 6].map(day => "Day {day} of 28, 29.5 °C, chilled")
+}

@@ -104,6 +104,10 @@ pub fn Bird.is_sitting(self, hand: Hand) -> Bool {
   @errand == :brooding and @is_home() and not (hand.place() is some(place) and is_on_nest(place))
 }
 
+pub fn Bird.has_in_bill(self, egg: EggId) -> Bool {
+  @errand is :freeing(rescue) and rescue.egg == egg and rescue.has_hold()
+}
+
 // As she settles in a new seat, she rolls the eggs back to the middle.
 pub fn Bird.is_shuffling(self) -> Bool {
   @errand == :brooding and @seconds_still < 1.5 and radius_of(@body.at) < home_radius

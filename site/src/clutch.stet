@@ -2,8 +2,10 @@
 import math { tau }
 
 import ./census { Place }
+import ./egg { Wetness }
 import ./rod { Rod }
 import ./space { Point, around, at_height, origin, radius_of }
+import ./water { Water }
 import ./weave { egg_count, egg_radius, mooring_radius }
 
 pub type EggId = Int where 0 <= it < egg_count
@@ -12,6 +14,7 @@ pub const egg_ids = List.filled_by(egg_count, id => EggId(id))
 
 const stray_radius = 8.0
 const deepest_rescue = 4.0
+const lost_depth = 20.0
 
 // An egg belongs this far from the middle, which leaves room for three.
 const home_radius = 3.0
@@ -30,20 +33,28 @@ pub fn top_of(egg: Rod) -> Point { middle_of(egg) + space.up(egg_radius) }
 
 pub fn home_at(bearing: F64) -> Point { around(bearing, home_radius) }
 
-pub fn Clutch.is_past_saving(self, egg: EggId) -> Bool {
+// An egg is awash once its middle is under water, and lost once it's below the raft.
+pub fn wetness_of(egg: Rod, water: Water) -> Wetness {
+  middle = middle_of(egg)
+  surface = water.height_at(middle)
+  if middle.z < surface - lost_depth { return :lost }
+  if middle.z < surface { :awash } else { :dry }
+}
+
+// It has hatched, or it's past saving.
+pub fn Clutch.is_gone(self, egg: EggId) -> Bool {
+  if @eggs[egg].kind is :hatched { return true }
   middle = middle_of(@eggs[egg])
   radius_of(middle) > mooring_radius or middle.z < @level - deepest_rescue
 }
 
 pub fn is_astray(egg: Rod) -> Bool { radius_of(middle_of(egg)) >= stray_radius }
 
-pub fn Clutch.needs_rescue(self, egg: EggId) -> Bool {
-  is_astray(@eggs[egg]) and not @is_past_saving(egg)
-}
+pub fn Clutch.needs_rescue(self, egg: EggId) -> Bool { is_astray(@eggs[egg]) and not @is_gone(egg) }
 
 // It lies in the middle of the nest, where she can sit on it.
 pub fn Clutch.is_in_cup(self, egg: EggId) -> Bool {
-  not is_astray(@eggs[egg]) and not @is_past_saving(egg)
+  not is_astray(@eggs[egg]) and not @is_gone(egg)
 }
 
 pub fn Clutch.has_egg_in_cup(self) -> Bool { egg_ids.any(egg => @is_in_cup(egg)) }
@@ -99,6 +110,7 @@ pub fn Clutch.home_for(self, egg: EggId) -> Point? {
 fn Clutch.awkwardness(self, egg: EggId, place: Point) -> F64 {
   var total = 0.0
   for id, other in @eggs {
+    if other.kind is :hatched { continue }
     distance = radius_of(middle_of(other) - place)
     total += if id == egg { 0.1 * distance } else { max(2.0 * egg_radius - distance, 0.0) }
   }

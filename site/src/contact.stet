@@ -32,9 +32,12 @@ pub data Contact {
 }
 
 // The gap of a contact is the real space between two different rods, at the spots that it names.
+// Neither is an egg that has hatched.
 pub spec fn is_real(contact: Contact, rods: [Rod]) -> Bool {
   (a, b) = (contact.a, contact.b)
   0 <= a.rod < b.rod < rods.size
+    and rods[a.rod].kind is not :hatched
+    and rods[b.rod].kind is not :hatched
     and 0 <= a.segment < rods[a.rod].nodes.size - 1
     and 0 <= b.segment < rods[b.rod].nodes.size - 1
     and not (a.share < 0.0 or a.share > 1.0 or b.share < 0.0 or b.share > 1.0)
@@ -106,6 +109,7 @@ pub fn find(rods: [Rod], seconds: F64, absent: Int? = none) -> List<Contact> {
 // The contact between two segments, if their surfaces are within `margin` of each other.
 fn between(rods: [Rod], a: (Int, Int), b: (Int, Int), margin: F64) -> Contact? {
   (first, second) = (rods[a.0], rods[b.0])
+  if first.kind is :hatched or second.kind is :hatched { return none }
   (a_share, b_share) = space.closest_shares(
     first.nodes[a.1].at,
     first.nodes[a.1 + 1].at,

@@ -2,7 +2,8 @@
 import ./bird { Bird, Outlook, Patch }
 import ./census { Census, Place }
 import ./chain { StemId, stem_count }
-import ./clutch { Clutch, egg_ids }
+import ./clutch { Clutch, EggId, egg_ids }
+import ./egg { Egg, Setting }
 import ./hand { Hand, Intent }
 import ./heap { Heap, step_seconds }
 import ./rim { PartId, Rim, is_lowest_reachable }
@@ -21,11 +22,16 @@ const rod_count = first_egg + egg_count
 
 const settling_steps = 50
 
+pub type Eggs = [Egg; egg_count]
+
+const fresh_eggs: Eggs = [egg.on_day(8), egg.on_day(6), egg.on_day(4)]
+
 pub type Lake {
   pub readonly water: Water,
   pub readonly heap: Heap,
   pub readonly census: Census,
   pub readonly bird: Bird,
+  pub readonly eggs: Eggs,
   pub readonly hand: Hand = :away,
   pub readonly patch_count: Int = 0,
 }
@@ -42,6 +48,10 @@ pub type Lake {
   claim has_largest_nest(@census, @heap, @hand.held_stem(), @bird.carried_stem())
   // The stem in her bill never counts toward the nest, or the rim that she's about to patch.
   claim if @bird.carried_stem() is some(stem) { @census.places[stem] == :carried }
+  // An egg that has hatched touches nothing, since no real contact names such a rod.
+  claim every id: EggId {
+    if @eggs[id] == :hatched { @heap.rods[first_egg + id].kind is :hatched }
+  }
 
 // In any lake, a stem is in the nest just when a chain of contacts joins it to the heart.
 pub proof fn nest_is_joined_by_contacts(lake: Lake, stem: StemId) {
@@ -71,8 +81,11 @@ spec fn as_rod(stem: StemId?) -> Int? {
   if stem is some(id) { id } else { none }
 }
 
-pub fn Lake.new(seed: Int) -> Lake {
+pub fn Lake.new(seed: Int, eggs: Eggs = fresh_eggs) -> Lake {
+  require not eggs.has(:hatched)
+
   claim terminates
+  claim result.eggs == eggs
 
   water = Water {}
   var heap = Heap { rods: weave.nest(seed, water.level) }
@@ -86,22 +99,36 @@ pub fn Lake.new(seed: Int) -> Lake {
     }
   }
 
-  Lake.of(water, heap)
+  Lake.of(water, heap, eggs: eggs)
 }
 
 // A lake whose rods lie as they're given.
-pub fn Lake.of(water: Water, take heap: Heap) -> Lake {
+pub fn Lake.of(water: Water, take heap: Heap, eggs: Eggs = fresh_eggs) -> Lake {
   require heap.rods.size == rod_count
   require every id, rod in heap.rods { (rod.kind is :stem(_, _)) == (id < stem_count) }
+  require not eggs.has(:hatched)
 
   heap.find_contacts(none)
-  Lake { water, heap, census: take_census(heap, none, none), bird: Bird(water.level) }
+  Lake { water, heap, census: take_census(heap, none, none), bird: Bird(water.level), eggs }
 }
 
 // Moves everything on by one step. Returns the patch if the bird lays a stem.
 pub fn Lake.step(edit self, intent: Intent = :rest) -> ignorable Patch? {
   claim terminates
-  claim are_same_rods(@heap.rods, old @heap.rods)
+  claim are_same_rods(@heap.rods[..first_egg], (old @heap.rods)[..first_egg])
+  claim every id: EggId {
+    (now, before) = (@heap.rods[first_egg + id], (old @heap.rods)[first_egg + id])
+    @eggs[id] == :hatched or are_same_rods([now], [before])
+  }
+
+  // Each egg gets just one step of the rules, by how it lies when the step is over.
+  claim every id: EggId {
+    egg.is_next(
+      (old @eggs)[id],
+      setting_of(id, @heap.rods[first_egg + id], @water, @bird, @hand),
+      @eggs[id],
+    )
+  }
 
   // She judges the rim as it stands when the step begins, just as the ring would show it.
   claim if result is some(patch) { is_lowest_reachable((old self).rim(), patch.part) }
@@ -167,9 +194,34 @@ pub fn Lake.step(edit self, intent: Intent = :rest) -> ignorable Patch? {
   }
 
   @heap.settle(absent: carried)
+  if incubate(edit @eggs, edit @heap.rods[first_egg..], @water, @bird, @hand) {
+    @heap.find_contacts(carried)
+  }
+
   @census = take_census(@heap, @hand.held_stem(), carried)
   if patch is not none { @patch_count += 1 }
   patch
+}
+
+fn setting_of(id: EggId, rod: Rod, water: Water, bird: Bird, hand: Hand) -> Setting {
+  Setting {
+    wetness: clutch.wetness_of(rod, water),
+    is_astray: clutch.is_astray(rod),
+    is_in_bill: bird.has_in_bill(id),
+    is_she_sitting: bird.is_sitting(hand),
+  }
+}
+
+// Moves each egg's life on by a step. Returns true if any of them hatches.
+fn incubate(edit eggs: Eggs, edit rods: [Rod], water: Water, bird: Bird, hand: Hand) -> Bool {
+  var has_hatched = false
+  for id in 0..egg_count {
+    if eggs[id] is not :living(_) { continue }
+    eggs[id] = eggs[id].after(setting_of(id, rods[id], water, bird, hand))
+    if eggs[id] == :hatched { (rods[id].kind, has_hatched) = (:hatched, true) }
+  }
+
+  has_hatched
 }
 
 // Loads the rods with the bird's weight, and with whatever her bill is doing.
@@ -192,7 +244,7 @@ fn nudge_eggs(edit rods: [Rod], places: [Place], level: F64) {
     end = rods[first_egg + egg].middle()
     if radius_of(end) < 4.5 { continue }
     all = Clutch { eggs: rods[first_egg..], stems: rods[..stem_count], places, level }
-    if not all.is_past_saving(egg) and all.has_floor(clutch.home_at(space.bearing_to(end))) {
+    if not all.is_gone(egg) and all.has_floor(clutch.home_at(space.bearing_to(end))) {
       roll_inward(edit rods[first_egg + egg])
     }
   }

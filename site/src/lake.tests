@@ -1,6 +1,7 @@
 import math
 import random { Rng }
 
+import ./egg { Embryo }
 import ./hand { Grip }
 import ./helpers { expect_real_heights, part_at, real_heights }
 import ./rescue { Stage }
@@ -545,7 +546,7 @@ fn Lake.egg_middles(self) -> List<Point> {
 
 fn Lake.are_eggs_in(self) -> Bool { @egg_middles().all(middle => radius_of(middle) < 8.0) }
 
-fn Lake.has_lost_an_egg(self) -> Bool { words.eggs(Scene.of(self)).contains("lost") }
+fn Lake.has_lost_an_egg(self) -> Bool { @eggs_line().contains("lost") }
 
 // Seed 8 leaves an egg wedged where no nudge can move it.
 test "three minutes after a dozen stems are pulled from under the eggs, all three are in" {
@@ -580,7 +581,7 @@ test "an egg that's set on the stems 14 cm out is back within a minute" {
   var lake = with_nothing_to_fetch(each(1, 3, 6))
   lake.set_egg(0, around(0.0, 14.0))
   lake.wait(60)
-  expect lake.are_eggs_in() and words.eggs(Scene.of(lake)) == "3 dry"
+  expect lake.are_eggs_in() and lake.eggs_line() == "3 dry"
 }
 
 // An egg that only rolls or is nudged goes about a centimeter in a step, at the most.
@@ -603,7 +604,7 @@ test "wherever two eggs are lodged in the rim, they're back within a minute, and
 
     lake.wait(1)
     for _ in 0..59 * 60 { lake.step_smoothly() }
-    expect lake.are_eggs_in() and words.eggs(Scene.of(lake)) == "3 dry"
+    expect lake.are_eggs_in() and lake.eggs_line() == "3 dry"
   }
 }
 
@@ -751,7 +752,7 @@ test "no egg is lost for what the watcher does while she has one in the air" {
     }
 
     lake.wait(20)
-    expect lake.are_eggs_in() and words.eggs(Scene.of(lake)) == "3 dry"
+    expect lake.are_eggs_in() and lake.eggs_line() == "3 dry"
   }
 }
 
@@ -791,4 +792,81 @@ test "a hand within 42 cm of the middle keeps her off the eggs, and one further 
   expect not lake.is_she_sitting() and radius_of(lake.bird.body.at) > 9.0
   lake.wait(3, intent: :press(around(1.8, 42.1)))
   expect lake.is_she_sitting() and radius_of(lake.bird.body.at) < 4.0
+}
+
+fn Lake.eggs_line(self) -> Text { words.eggs(Scene.of(self)) }
+
+// Each living egg's warmth, in degrees.
+fn Lake.warmths(self) -> List<F64> {
+  @eggs.filter_map(life => if life is :living(embryo) { F64(embryo.warmth) / 600.0 } else { none })
+}
+
+fn living(day: Int, degrees: Int) -> Egg {
+  :living(Embryo { growth: day * 900, warmth: degrees * 600 })
+}
+
+// Holds an egg at a place for some seconds, whatever would move it.
+fn Lake.wait_with_egg_at(edit self, middle: Point, seconds: Int) {
+  for _ in 0..seconds * 60 {
+    shift = middle - @egg_middles()[0]
+    for edit node in @heap.rods[first_egg].nodes {
+      (node.at, node.velocity) = (node.at + shift, space.origin)
+    }
+
+    @heap.find_contacts(none)
+    @step()
+  }
+}
+
+test "under her, an egg cools if it's awash, or astray even past saving, and the others warm" {
+  var lake = Lake(1, eggs: [living(8, 30); 3])
+  (place, degrees) =
+    each((around(0.0, 14.0, 62.0), 29.6), (around(0.0, 50.0, 50.0), 29.6), (space.up(30.0), 28.0))
+  lake.wait_with_egg_at(place, 2)
+  expect lake.warmths() == [degrees, 31.0, 31.0]
+}
+
+test "a hand that keeps her off the eggs kills them, and she goes on patching" {
+  set_time_limit(480s)
+  var lake = Lake(1)
+  holding = lake.holding_stray(around(space.bearing_to(lake.heap.rods[166].middle()), 38.0))
+  for step in 1..=150 * 60 {
+    lake.step(intent: holding)
+    expect not lake.is_she_sitting()
+      and lake.eggs.all(life => (life == :dead) == (step >= 140 * 60))
+  }
+
+  expect lake.patch_count >= 3 and lake.census.tally().nest == 169 and lake.eggs_line() == "3 dead"
+  lake.wait_until_whole()
+  lake.wait(30)
+  expect lake.is_she_sitting() and lake.eggs_line() == "3 dead"
+}
+
+test "a ripe egg that's astray hatches once she has brought it in and let go, and is then gone" {
+  set_time_limit(240s)
+  var lake = with_nothing_to_fetch(1)
+  (place, depth) = each((around(0.0, 14.0), 0.0), (around(0.0, 19.0), 8.0))
+  lake.set_egg(0, place, depth: depth)
+  lake.eggs[0] = living(28, 36)
+  for edit node in lake.heap.rods[first_egg + 2].nodes { node.at.z = 2.0 }
+  lake.heap.find_contacts(none)
+  var was_held_in_cup = false
+  for _ in 0..60 * 60 {
+    lake.step()
+    is_in = radius_of(clutch.middle_of(lake.heap.rods[first_egg])) < 8.0
+    is_held = lake.stage() is some(stage) and stage != :stooping
+    was_held_in_cup = was_held_in_cup or (is_in and is_held)
+    expect (lake.eggs[0] == :hatched) == (is_in and not is_held)
+    if lake.eggs[0] == :hatched { break }
+  }
+
+  expect lake.eggs_line() == "1 dry, 1 lost, 1 hatched" and (was_held_in_cup or depth == 0.0)
+
+  // Wherever the hatched egg is put, nothing else goes any differently.
+  var other = copy lake
+  for edit node in other.heap.rods[first_egg].nodes { node.at.z += 50.0 }
+  lake.wait(5)
+  other.wait(5)
+  expect lake.heap.rods[..first_egg] == other.heap.rods[..first_egg]
+  expect lake.heap.contacts.all(found => found.a.rod != first_egg and found.b.rod != first_egg)
 }

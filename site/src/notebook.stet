@@ -19,6 +19,7 @@ pub view Notebook() {
     <Controls/>
     if state.noted is some(scene) {
       <Grebe scene={scene}/>
+      <Eggs scene={scene}/>
       <Stems tally={scene.tally}/>
     }
   </aside>
@@ -59,13 +60,22 @@ view Grebe(scene: Scene) {
         </dd>
         <dt>"Patches laid"</dt>
         <dd id="patches">"{scene.patch_count}"</dd>
-        <dt>"Eggs"</dt>
-        <dd id="eggs">{words.eggs(scene)}</dd>
       </dl>
     </div>
     <p class="note">
       "The ring shows the rim's height. She patches whichever part is red when she gets there. Gray parts are behind a reed, or too near your hand."
     </p>
+  </section>
+}
+
+view Eggs(scene: Scene) {
+  <section>
+    <h2>"Eggs"<span id="eggs">{words.eggs(scene)}</span></h2>
+    <ol class="clutch">
+      for id, seen in scene.eggs key id {
+        <li>{words.egg_row(seen)}</li>
+      }
+    </ol>
   </section>
 }
 

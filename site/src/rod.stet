@@ -31,7 +31,12 @@ pub data Node {
 
 // A stem's `curl` is its natural curve, in radians at each node, and `sodden_density` is how heavy
 // it can get, where water is 1. A reed springs back to a line that goes up by `rise` at each node.
-pub type Kind = stem(curl: F64, sodden_density: F64) | reed(root: Point, rise: Point) | egg
+// A hatched egg only keeps its place in the list. It doesn't move, and nothing meets it.
+pub type Kind =
+  | stem(curl: F64, sodden_density: F64)
+  | reed(root: Point, rise: Point)
+  | egg
+  | hatched
 
 pub data Rod {
   kind: Kind,
@@ -68,7 +73,7 @@ pub fn Rod.density(self) -> F64 {
   match @kind {
     :stem(_, sodden_density) => space.mix(dry_density, sodden_density, @soak)
     :reed(_, _) => 1.0
-    :egg => 1.12
+    :egg | :hatched => 1.12
   }
 }
 
@@ -77,7 +82,7 @@ pub fn Rod.give(self) -> F64 {
   match @kind {
     :stem(_, _) => 1.0
     :reed(_, _) => 0.3
-    :egg => 0.5
+    :egg | :hatched => 0.5
   }
 }
 
@@ -109,6 +114,7 @@ pub fn Rod.feel(edit self, water: Water, seconds: F64) {
 
 // Begins a substep, by moving each node as if it were alone.
 pub fn Rod.coast(edit self, seconds: F64) {
+  if @kind is :hatched { return }
   (density, give) = (@density(), @give())
   for i, edit node in @nodes {
     wet = immersion(node, @radius)
@@ -132,7 +138,7 @@ pub fn Rod.keep_shape(edit self) {
       @straighten(0.0, 0.9)
       @nodes[0].at = root
     }
-    :egg => {}
+    :egg | :hatched => {}
   }
 
   for i in 1..@nodes.size {
@@ -158,6 +164,7 @@ fn Rod.straighten(edit self, curl: F64, stiffness: F64) {
 // Ends a substep. The mud and the bank stop whatever reaches them, and each node keeps the speed
 // that it really had.
 pub fn Rod.come_to_rest(edit self, seconds: F64) {
+  if @kind is :hatched { return }
   for edit node in @nodes {
     if node.at.z < @radius and @kind is not :reed(_, _) {
       node.at = space.at_height(node.at.mix(node.was, 0.05), @radius)

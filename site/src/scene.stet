@@ -3,20 +3,25 @@ import ./bird { Errand }
 import ./body { Body }
 import ./census { Place, Tally }
 import ./chain { StemId, stem_count }
+import ./clutch { EggId }
+import ./egg { Egg, Wetness }
 import ./hand { Grip, Hand }
 import ./lake { Lake, first_egg }
 import ./rim { PartId, Rim, is_lowest_reachable }
 import ./rod { Rod }
 import ./space { Point }
 import ./water { Water }
+import ./weave { egg_count }
 
 pub data Stem { points: List<Point>, radius: F64, soak: F64, place: Place }
+
+pub data SeenEgg { life: Egg, wetness: Wetness, ends: (Point, Point) }
 
 pub data Scene {
   water: Water,
   stems: List<Stem>,
   reeds: List<List<Point>>,
-  eggs: List<(Point, Point)>,
+  eggs: List<SeenEgg>,
   tally: Tally,
   hand: Hand,
   body: Body,
@@ -34,6 +39,10 @@ pub data Scene {
 
 fn points_of(rod: Rod) -> List<Point> { rod.nodes.map(node => node.at) }
 
+fn seen(life: Egg, rod: Rod, water: Water) -> SeenEgg {
+  SeenEgg { life, wetness: clutch.wetness_of(rod, water), ends: (rod.nodes[0].at, rod.nodes[1].at) }
+}
+
 // What the page is told follows the lake's rules as it now is.
 pub spec fn Scene.is_true_to(self, lake: Lake) -> Bool {
   @stems.size == stem_count
@@ -43,6 +52,8 @@ pub spec fn Scene.is_true_to(self, lake: Lake) -> Bool {
     })
     and @tally.nest + @tally.adrift + @tally.sunk + @tally.carried == stem_count
     and @tally.nest != 1
+    and @eggs.size == egg_count
+    and (every id: EggId { @eggs[id].life == lake.eggs[id] })
     and @patch_count == lake.patch_count
     and @rim == lake.rim()
     and @lowest == lake.part_to_patch()
@@ -72,7 +83,7 @@ pub fn Scene.of(lake: Lake, watched: StemId? = none, shows_contacts: Bool = fals
       place: lake.census.places[id],
     }),
     reeds: rods[stem_count..first_egg].map(reed => points_of(reed)),
-    eggs: rods[first_egg..].map(egg => (egg.nodes[0].at, egg.nodes[1].at)),
+    eggs: List.filled_by(egg_count, id => seen(lake.eggs[id], rods[first_egg + id], lake.water)),
     tally: lake.census.tally(),
     hand: lake.hand,
     body: lake.bird.body,

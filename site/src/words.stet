@@ -1,7 +1,8 @@
 // The sentences in which the notebook describes a scene.
 import ./chain { StemId }
+import ./egg { Egg, Wetness }
 import ./rim { Part }
-import ./scene { Scene }
+import ./scene { Scene, SeenEgg }
 import ./space { radius_of }
 import ./survey
 import ./weave { mooring_radius }
@@ -22,27 +23,42 @@ pub fn bird(scene: Scene) -> Str {
     :brooding if radius_of(scene.body.at) > mooring_radius => "Heading home."
     :brooding if scene.tally.nest == 0 => "Her nest is gone."
     :brooding if scene.hand.place() is not none => "Keeping an eye on your hand."
-    :brooding if lost_eggs(scene) == scene.eggs.size => "Sitting on an empty nest."
+    :brooding if count_of(scene, :lost) == scene.eggs.size => "Sitting on an empty nest."
     :brooding => "Shifting round her eggs."
   }
 }
 
-// An egg is wet once its middle is under water, and lost once it's below the raft.
-const lost_depth = 20.0
+type Fate = dry | awash | lost | dead | hatched
 
-fn eggs_below(scene: Scene, depth: F64) -> Int {
-  scene.eggs.count(((one_end, other_end)) => {
-    middle = one_end.mix(other_end, 0.5)
-    middle.z < scene.water.height_at(middle) - depth
-  })
+// The first row that fits wins, so a lost egg isn't also counted as dead.
+table fate_of(life: Egg, wetness: Wetness) -> Fate {
+  :hatched   | _      => :hatched
+  _          | :lost  => :lost
+  :dead      | _      => :dead
+  :living(_) | :awash => :awash
+  :living(_) | :dry   => :dry
 }
 
-fn lost_eggs(scene: Scene) -> Int { eggs_below(scene, lost_depth) }
+fn count_of(scene: Scene, fate: Fate) -> Int {
+  scene.eggs.count(seen => fate_of(seen.life, seen.wetness) == fate)
+}
 
 pub fn eggs(scene: Scene) -> Text {
-  (under, lost) = (eggs_below(scene, 0.0), lost_eggs(scene))
-  counts = [(scene.eggs.size - under, "dry"), (under - lost, "awash"), (lost, "lost")]
-  counts.filter(((count, _)) => count > 0).map(((count, word)) => "{count} {word}").join(", ")
+  fates = Fate.all.filter(fate => count_of(scene, fate) > 0)
+  fates.map(fate => "{count_of(scene, fate)} {fate.name}").join(", ")
+}
+
+pub fn egg_row(seen: SeenEgg) -> Text {
+  match seen.life {
+    :hatched => "Hatched"
+    :dead => if seen.wetness == :lost { "Lost" } else { "Dead" }
+    :living(embryo) => {
+      // This rounds down, so that a chilled egg never reads 30.0.
+      tenths = embryo.warmth * 10 / egg.degree
+      chill = if embryo.is_chilled() { ", chilled" } else { "" }
+      "Day {embryo.day()} of {egg.day_count}, {tenths / 10}.{tenths % 10} °C{chill}"
+    }
+  }
 }
 
 pub fn height(part: Part) -> Text {

@@ -1,9 +1,23 @@
+import ./clutch
+import ./egg { Embryo }
 import ./lake { Lake }
-import ./space { up }
+import ./rod { Rod }
+import ./space { Point, up }
 import ./water { Water }
 
-fn with_eggs_at(heights: [F64]) -> Scene {
-  Scene { ..Scene.of(Lake(1)), eggs: heights.map(z => (up(z - 0.5), up(z + 0.5))) }
+fn egg_at(middle: Point, water: Water = Water {}, life: Egg = egg.on_day(8)) -> SeenEgg {
+  ends = (middle - up(0.5), middle + up(0.5))
+  SeenEgg {
+    life,
+    wetness: clutch.wetness_of(Rod.through(:egg, [ends.0, ends.1], 2.0), water),
+    ends,
+  }
+}
+
+fn with_eggs(take seen: List<SeenEgg>) -> Scene { Scene { ..Scene.of(Lake(1)), eggs: seen } }
+
+fn with_eggs_at(heights: [F64], water: Water = Water {}) -> Scene {
+  with_eggs(heights.map(z => egg_at(up(z), water: water)))
 }
 
 test "each egg is dry, awash or lost, by its height in a lake that's 42 cm deep" {
@@ -12,17 +26,38 @@ test "each egg is dry, awash or lost, by its height in a lake that's 42 cm deep"
   expect eggs(with_eggs_at([30.0, 2.0, 2.0])) == "1 awash, 2 lost"
 }
 
+test "dry and awash count only living eggs, and a lost one isn't also dead" {
+  dead = [47.0, 41.0, 2.0].map(z => egg_at(up(z), life: :dead))
+  expect eggs(with_eggs(dead)) == "1 lost, 2 dead"
+  expect dead.map(seen => egg_row(seen)) == ["Dead", "Dead", "Lost"]
+
+  // The lake may have risen far over the place where an egg hatched.
+  hatched = egg_at(up(2.0), life: :hatched)
+  expect egg_row(hatched) == "Hatched"
+  expect eggs(with_eggs([hatched, dead[0], dead[2], egg_at(up(41.0)), egg_at(up(47.0))]))
+    == "1 dry, 1 awash, 1 lost, 1 dead, 1 hatched"
+}
+
+fn row_of(growth: Int, warmth: Int) -> Text {
+  egg_row(egg_at(up(47.0), life: :living(Embryo { growth, warmth })))
+}
+
+test row_of {
+  8 * 900, 36 * 600        => "Day 8 of 28, 36.0 °C"
+  9 * 900 - 1, 30 * 600    => "Day 8 of 28, 30.0 °C"
+  9 * 900, 30 * 600 - 1    => "Day 9 of 28, 29.9 °C, chilled"
+  28 * 900, 12 * 600 + 300 => "Day 28 of 28, 12.5 °C, chilled"
+}
+
 // The wake then lifts the water at the nest by 3.9 cm, and half a second later drops it as far.
 const crest_time = 3.8
 
 test "an egg is awash under a wake's crest, and dry in its trough" {
-  var scene = with_eggs_at([44.0, 44.0, 47.0])
-  scene.water = Water { time: crest_time, wake_time: 0.0 }
-  expect eggs(scene) == "1 dry, 2 awash"
+  crest = Water { time: crest_time, wake_time: 0.0 }
+  expect eggs(with_eggs_at([44.0, 44.0, 47.0], water: crest)) == "1 dry, 2 awash"
 
-  scene = with_eggs_at([40.0, 40.0, 36.0])
-  scene.water = Water { time: crest_time + 0.5, wake_time: 0.0 }
-  expect eggs(scene) == "2 dry, 1 awash"
+  trough = Water { time: crest_time + 0.5, wake_time: 0.0 }
+  expect eggs(with_eggs_at([40.0, 40.0, 36.0], water: trough)) == "2 dry, 1 awash"
 }
 
 test "whatever the waves do, an egg is dry just when its middle is above the water there" {
@@ -33,7 +68,7 @@ test "whatever the waves do, an egg is dry just when its middle is above the wat
     place = space.around(F64(tenths), F64(tenths % 30))
     for (lift, word) in [(0.05, "1 dry"), (-0.05, "1 awash")] {
       middle = place + up(scene.water.height_at(place) + lift)
-      scene.eggs = [(middle - up(0.5), middle + up(0.5))]
+      scene.eggs = [egg_at(middle, water: scene.water)]
       expect eggs(scene) == word
     }
   }

@@ -2,7 +2,7 @@
 import math { pi }
 
 import ../census { Place }
-import ../scene { Stem }
+import ../scene { SeenEgg, Stem }
 import ../space { Point, around, ramp }
 import ./color { Color, rgb, scatter }
 import ./model { Model }
@@ -18,6 +18,8 @@ const straws: List<Color> = [
 
 const sodden = rgb(84, 66, 36)
 const shell = rgb(255, 252, 238)
+const dull_shell = rgb(168, 156, 124)
+const stain = rgb(112, 92, 58)
 const reed_green = rgb(126, 152, 70)
 const leaf_green = rgb(98, 138, 66)
 
@@ -52,9 +54,18 @@ pub fn add_contact(edit model: Model, place: Point) {
   model.dot(place, 0.3, rgb(255, 255, 255), lift: 2.5)
 }
 
-pub fn add_egg(edit model: Model, ends: (Point, Point)) {
-  middle = ends.0.mix(ends.1, 0.5)
-  model.oval(middle, middle + (ends.1 - ends.0).normalize_or_zero() * 2.9, 2.05, shell)
+pub fn add_egg(edit model: Model, egg: SeenEgg) {
+  if egg.life == :hatched { return }
+  (middle, axis) = (egg.ends.0.mix(egg.ends.1, 0.5), (egg.ends.1 - egg.ends.0).normalize_or_zero())
+  model.oval(middle, middle + axis * 2.9, 2.05, if egg.life == :dead { dull_shell } else { shell })
+  if egg.life != :dead { return }
+
+  // The stains are on the side that's seen, and are painted just after the shell.
+  for i in 0..6 {
+    aside = axis * (3.2 * scatter(i, 7.0) - 1.6) + model.lens.upward * (2.0 * scatter(i, 8.0) - 1.0)
+    lift = 0.02 - aside.z - 0.08 * aside.dot(model.lens.near)
+    model.dot(middle + aside, 0.3 + 0.35 * scatter(i, 9.0), stain, lift: lift)
+  }
 }
 
 pub fn add_reed(edit model: Model, id: Int, points: [Point]) {
