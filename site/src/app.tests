@@ -147,12 +147,12 @@ test "the notebook follows her through a patch" {
   }
 
   expect errands == [
-    "Shifting round her eggs.",
+    "Sitting on her eggs.",
     "Swimming out for a stray.",
     "Bringing a stem home.",
     "Reaching for the lowest part.",
     "Tucking it in.",
-    "Shifting round her eggs.",
+    "Sitting on her eggs.",
   ]
   expect tab.texts(css("#patches")) == ["1"]
 }
@@ -385,4 +385,5 @@ test "each egg has a row, which follows it as it grows and chills" {
   keep_her_off(tab)
   wait(32500ms)
   expect egg_rows(tab) == [10, 8, 6].map(day => "Day {day} of 28, 29.5 °C, chilled")
+  expect becomes_true(15s, () => tab.texts(css("#errand")) == ["Your hand keeps her off her eggs."])
 }

@@ -20,6 +20,9 @@ const rest_seconds = 2.5
 const shuffle_seconds = 6.0
 const tuck_seconds = 0.9
 
+// Cold eggs keep her from a stem until she has sat for this many steps.
+const longest_warming = 20 * steps_in_second
+
 // This is long enough for one whole shuffle, which may be all that a stray egg needs.
 const nudging_seconds = shuffle_seconds + 2.0
 
@@ -42,10 +45,15 @@ pub type Errand =
   | tucking(stem: StemId)
   | freeing(Rescue)
 
+// How she stands toward the eggs in the cup. She's `warming` when she has put off a stem for them.
+pub type Care = elsewhere | kept_off | sitting | warming
+
 // What she can see in one step.
 pub data Outlook {
   stems: [Rod],
   eggs: [Rod],
+  // She's sitting on one that's alive, dry and below 33 °C.
+  has_cold_egg: Bool = false,
   places: [Place],
   rim: Rim,
   reeds: [Point],
@@ -74,6 +82,7 @@ pub type Bird {
   last_egg_tried: EggId = 0,
   // How many steps she has sat for since her last errand.
   pub readonly steps_sat: Size = 0,
+  pub readonly care: Care = :sitting,
   // She has stepped off the eggs to turn them.
   pub readonly is_turning: Bool = false,
 }
@@ -153,15 +162,31 @@ pub fn Bird.advance(edit self, outlook: Outlook) -> Patch? {
       and nearest_stray(outlook, origin) is none
   }
 
+  // Once she has rested, she leaves for any stem that she finds, unless a cold egg keeps her.
+  claim if old @errand == :brooding {
+    (@errand is :fetching(_))
+      == (old @seconds + step_seconds > 2.5
+        and nearest_stray(outlook, old @body.at) is not none
+        and not (outlook.has_cold_egg and old @steps_sat < 20 * 60))
+  }
+
+  claim @steps_sat
+    == if old @errand == :brooding {
+      old @steps_sat + Int(old @is_sitting(outlook.hand))
+    } else {
+      0
+    }
+
   // Each try runs out, however fast the egg is pinned, and she then looks for stems again.
   claim if old @errand is :freeing(before) {
     @errand == :brooding or (@errand is :freeing(now) and now.steps_left() < before.steps_left())
   }
 
   @seconds += step_seconds
+  is_warming = outlook.has_cold_egg and @steps_sat < longest_warming
   @sit_or_stand(outlook)
   match @errand {
-    :brooding => @brood(outlook)
+    :brooding => @brood(outlook, is_warming)
     :fetching(stem) => @fetch(stem, outlook)
     :bringing(stem) => @bring(stem, outlook)
     :patching(stem) => return @patch(stem, outlook)
@@ -169,6 +194,7 @@ pub fn Bird.advance(edit self, outlook: Outlook) -> Patch? {
     :freeing(rescue) => @free(rescue, outlook)
   }
 
+  @care = @care_in(outlook, is_warming)
   none
 }
 
@@ -177,8 +203,10 @@ fn Bird.begin(edit self, errand: Errand) {
   @seconds = 0.0
 }
 
-fn Bird.is_on_eggs(self, outlook: Outlook) -> Bool {
-  @is_sitting(outlook.hand) and outlook.clutch().has_egg_in_cup()
+fn Bird.care_in(self, outlook: Outlook, is_warming: Bool) -> Care {
+  if not @is_sitting(:away) or not outlook.clutch().has_egg_in_cup() { return :elsewhere }
+  if not @is_sitting(outlook.hand) { return :kept_off }
+  if is_warming and nearest_stray(outlook, @body.at) is not none { :warming } else { :sitting }
 }
 
 // She lies low on the eggs, stands to step over them, and stands taller to turn them.
@@ -186,8 +214,8 @@ fn Bird.sit_or_stand(edit self, outlook: Outlook) {
   if @errand != :brooding { @steps_sat = 0 }
   if @is_sitting(outlook.hand) { @steps_sat += 1 }
   is_due = @steps_sat / steps_in_second % round_seconds >= round_seconds - turning_seconds
-  @is_turning = is_due and @is_on_eggs(outlook)
-  @body.is_lying = @is_on_eggs(outlook) and not @is_turning
+  is_on_eggs = @is_sitting(outlook.hand) and outlook.clutch().has_egg_in_cup()
+  (@is_turning, @body.is_lying) = (is_on_eggs and is_due, is_on_eggs and not is_due)
 
   is_afloat = @body.at.z < outlook.level - 3.0
   @body.stand(
@@ -201,9 +229,9 @@ fn Bird.sit_or_stand(edit self, outlook: Outlook) {
   )
 }
 
-fn Bird.brood(edit self, outlook: Outlook) {
+fn Bird.brood(edit self, outlook: Outlook, is_warming: Bool) {
   @body.stretch(@gaze(outlook))
-  if @seconds > rest_seconds and nearest_stray(outlook, @body.at) is some(stem) {
+  if @seconds > rest_seconds and not is_warming and nearest_stray(outlook, @body.at) is some(stem) {
     @begin(:fetching(stem))
   } else if @head_home(outlook, home_radius) {
     @shift_weight(outlook)

@@ -8,6 +8,7 @@ const coldest = 12 * degree
 const warmest = 36 * degree
 const deadly_warmth = 20 * degree
 const growing_warmth = 30 * degree
+const comfortable_warmth = 33 * degree
 
 pub const day_count = 28
 pub const steps_in_day = 15 * steps_in_second
@@ -41,6 +42,12 @@ pub fn Embryo.day(self) -> Int { @growth / steps_in_day }
 pub fn Embryo.is_chilled(self) -> Bool { @warmth < growing_warmth }
 
 pub fn Setting.is_covered(self) -> Bool { @is_she_sitting and not @is_astray }
+
+// It's cold enough to keep her from a stem, and her sitting would warm it.
+pub fn Egg.wants_warming(self, setting: Setting) -> Bool {
+  :living(embryo) = self else return false
+  setting.wetness == :dry and setting.is_covered() and embryo.warmth < comfortable_warmth
+}
 
 // This is in tenths of a degree a second, which is also 600ths in a step.
 table warming(wetness: Wetness, is_covered: Bool) -> Int {

@@ -163,6 +163,17 @@ pub fn Lake.step(edit self, intent: Intent = :rest) -> ignorable Patch? {
       and not (radius_of(egg) > 32.0 or egg.z < old @water.level - 4.0)
   }
 
+  // She doesn't get up for a stem from a living, dry, covered egg that's below 33 °C, until she has
+  // sat for 20 seconds.
+  claim if old @bird.is_sitting(old @hand) and @bird.errand is :fetching(_) {
+    old @bird.steps_sat >= 20 * 60 or every id: EggId {
+      rod = (old @heap.rods)[first_egg + id]
+      not ((old @eggs)[id] is :living(embryo) and embryo.warmth < 33 * 600)
+        or clutch.wetness_of(rod, old @water) != :dry
+        or radius_of(rod.along(0, 0.5)) >= 8.0
+    }
+  }
+
   // The hand holds the stem that it's asked to, unless that's in her bill.
   claim if intent is :pull(grip, _) and @bird.carried_stem() != grip.stem {
     @hand.held_stem() == grip.stem
@@ -173,6 +184,7 @@ pub fn Lake.step(edit self, intent: Intent = :rest) -> ignorable Patch? {
   patch = @bird.advance(Outlook {
     stems: @heap.rods[..stem_count],
     eggs: @heap.rods[first_egg..],
+    has_cold_egg: @has_cold_egg(),
     places: @census.places,
     rim: @rim(),
     reeds: @moorings(),
@@ -210,6 +222,15 @@ fn setting_of(id: EggId, rod: Rod, water: Water, bird: Bird, hand: Hand) -> Sett
     is_in_bill: bird.has_in_bill(id),
     is_she_sitting: bird.is_sitting(hand),
   }
+}
+
+fn Lake.has_cold_egg(self) -> Bool {
+  for id in 0..egg_count {
+    setting = setting_of(id, @heap.rods[first_egg + id], @water, @bird, @hand)
+    if @eggs[id].wants_warming(setting) { return true }
+  }
+
+  false
 }
 
 // Moves each egg's life on by a step. Returns true if any of them hatches.

@@ -674,16 +674,16 @@ test "she nudges a wedged egg first, and then has her bill at it, as the noteboo
       expect stage == :stooping or (lake.bird.body.bill - lake.egg_middles()[0]).length() < 4.5
     }
 
-    note: Text = words.bird(Scene.of(lake))
+    note: Text = lake.note()
     if notes.last() != note { notes.push(note) }
   }
 
   expect notes == [
-    "Shifting round her eggs.",
+    "Sitting on her eggs.",
     "Reaching for a stray egg.",
     "Working a stray egg free.",
     "Setting the egg down.",
-    "Shifting round her eggs.",
+    "Sitting on her eggs.",
   ]
   expect lake.are_eggs_in()
 }
@@ -702,7 +702,7 @@ test "she keeps trying an egg that's pinned fast, and brings in another meanwhil
   for _ in 0..75 * 60 {
     was_lifting = lake.stage() == :lifting
     lake.step_pinned()
-    if was_lifting and words.bird(Scene.of(lake)) == "Leaving the egg for now." { times_left += 1 }
+    if was_lifting and lake.note() == "Leaving the egg for now." { times_left += 1 }
   }
 
   expect times_left >= 2
@@ -805,24 +805,25 @@ fn living(day: Int, degrees: Int) -> Egg {
   :living(Embryo { growth: day * 900, warmth: degrees * 600 })
 }
 
-// Holds an egg at a place for some seconds, whatever would move it.
-fn Lake.wait_with_egg_at(edit self, middle: Point, seconds: Int) {
-  for _ in 0..seconds * 60 {
-    shift = middle - @egg_middles()[0]
-    for edit node in @heap.rods[first_egg].nodes {
-      (node.at, node.velocity) = (node.at + shift, space.origin)
-    }
-
-    @heap.find_contacts(none)
-    @step()
+// Puts the first egg at rest at a place, even in midair.
+fn Lake.put_egg(edit self, middle: Point) {
+  shift = middle - @egg_middles()[0]
+  for edit node in @heap.rods[first_egg].nodes {
+    (node.at, node.velocity) = (node.at + shift, space.origin)
   }
+
+  @heap.find_contacts(none)
 }
 
 test "under her, an egg cools if it's awash, or astray even past saving, and the others warm" {
   var lake = Lake(1, eggs: [living(8, 30); 3])
   (place, degrees) =
     each((around(0.0, 14.0, 62.0), 29.6), (around(0.0, 50.0, 50.0), 29.6), (space.up(30.0), 28.0))
-  lake.wait_with_egg_at(place, 2)
+  for _ in 0..2 * 60 {
+    lake.put_egg(place)
+    lake.step()
+  }
+
   expect lake.warmths() == [degrees, 31.0, 31.0]
 }
 
@@ -869,4 +870,83 @@ test "a ripe egg that's astray hatches once she has brought it in and let go, an
   other.wait(5)
   expect lake.heap.rods[..first_egg] == other.heap.rods[..first_egg]
   expect lake.heap.contacts.all(found => found.a.rod != first_egg and found.b.rod != first_egg)
+}
+
+// She has just tucked in a stem, and one more is adrift.
+fn just_sat_down() -> Lake {
+  var lake = Lake(1)
+  for _ in 0..3 { _ = lake.next_patch() }
+  while lake.bird.errand != :brooding { lake.step() }
+  expect lake.census.tally().adrift == 1
+  lake
+}
+
+fn Lake.note(self) -> Text { words.bird(Scene.of(self)) }
+
+fn Lake.seconds_until_she_leaves(edit self) -> F64 {
+  start = @water.time
+  while @bird.errand == :brooding and @water.time < start + 60.0 { @step() }
+  expect @bird.errand is :fetching(_)
+  @water.time - start
+}
+
+test "she warms cold eggs to 33 degrees before she fetches a stem, but for 20 seconds at most" {
+  set_time_limit(120s)
+  sat = just_sat_down()
+  for (degrees, seconds, warmed) in [(28, 10.0, 33.0), (21, 20.0, 31.0)] {
+    var lake = copy sat
+    lake.eggs = [living(8, degrees); 3]
+    lake.wait(5)
+    expect lake.note() == "Warming her eggs before fetching."
+    expect lake.seconds_until_she_leaves().is_near(seconds - 5.0, 0.05)
+    expect lake.warmths().all(warmth => warmth.is_near(warmed, 0.05))
+  }
+}
+
+test "a cold egg keeps her only if it's alive, dry and under her" {
+  set_time_limit(120s)
+  sat = just_sat_down()
+  cases: List<(Egg, Point?, F64)> = [
+    (living(8, 28), none, 10.0),
+    (Egg.dead, none, 2.5),
+    (living(8, 21), some(around(0.0, 50.0, 60.0)), 2.5),
+    (living(8, 21), some(around(0.0, 20.0, 62.0)), 2.5),
+    (living(8, 21), some(space.up(30.0)), 2.5),
+  ]
+
+  for (life, place, seconds) in cases {
+    var lake = copy sat, steps = 0
+    lake.eggs = [life, living(6, 36), living(4, 36)]
+    while lake.bird.errand == :brooding and steps < 30 * 60 {
+      if place is some(middle) { lake.put_egg(middle) }
+      lake.step()
+      steps += 1
+    }
+
+    expect (F64(steps) / 60.0).is_near(seconds, 0.05)
+  }
+}
+
+test "her 20 seconds of sitting add up across a hand's visit, and begin again after an errand" {
+  set_time_limit(120s)
+  var lake = just_sat_down()
+  lake.eggs = [living(8, 12); 3]
+  lake.wait(1)
+  lake.wait(1, intent: :press(around(1.8, 41.0)))
+  expect lake.note() == "Your hand keeps her off her eggs."
+  expect lake.seconds_until_she_leaves().is_near(19.0, 0.05)
+
+  _ = lake.next_patch()
+  lake.pull_out_top_stems(1)
+  while lake.bird.errand != :brooding { lake.step() }
+  expect lake.seconds_until_she_leaves().is_near(20.0, 0.05)
+}
+
+test "cold eggs don't call her back from an errand, or move its patch" {
+  set_time_limit(120s)
+  var warm = Lake(1)
+  while warm.bird.errand == :brooding { warm.step() }
+  var cold = copy warm
+  cold.eggs = [living(8, 15); 3]
+  expect cold.next_patch() == warm.next_patch() and cold.heap == warm.heap
 }

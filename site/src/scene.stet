@@ -1,5 +1,5 @@
 // What the page is told of the lake, once a frame.
-import ./bird { Errand }
+import ./bird { Care, Errand }
 import ./body { Body }
 import ./census { Place, Tally }
 import ./chain { StemId, stem_count }
@@ -26,6 +26,7 @@ pub data Scene {
   hand: Hand,
   body: Body,
   errand: Errand,
+  care: Care,
   patch_count: Int,
   rim: Rim,
   // The part that she'd patch now.
@@ -88,6 +89,7 @@ pub fn Scene.of(lake: Lake, watched: StemId? = none, shows_contacts: Bool = fals
     hand: lake.hand,
     body: lake.bird.body,
     errand: lake.bird.errand,
+    care: lake.bird.care,
     patch_count: lake.patch_count,
     rim,
     lowest: rim.lowest_reachable(lake.bird.part),

@@ -75,7 +75,9 @@ test "whatever the waves do, an egg is dry just when its middle is above the wat
 }
 
 test "she isn't said to be by her eggs when there are none" {
-  expect bird(with_eggs_at([47.0, 2.0, 2.0])) == "Shifting round her eggs."
+  expect bird(with_eggs_at([47.0, 2.0, 2.0])) == "Sitting on her eggs."
+  expect bird(Scene { ..with_eggs_at([30.0, 2.0, 2.0]), care: :elsewhere })
+    == "Shifting round her eggs."
   expect bird(with_eggs_at([2.0, 2.0, 2.0])) == "Sitting on an empty nest."
 }
 
