@@ -3,6 +3,7 @@
 import parallel
 
 import ../site/src/chain { stem_count }
+import ../site/src/egg { Egg }
 import ../site/src/lake { Lake, first_egg }
 import ../site/src/water { Depth, usual_depth }
 
@@ -11,11 +12,21 @@ data Trial { seed: Int, minutes: Int, depths: List<Depth> = [usual_depth] }
 
 // What went wrong first, if anything did.
 fn Trial.fault(self) -> Text? {
-  var lake = Lake(@seed)
+  // Dead eggs never hatch, and she sits on them and turns them as she does any others.
+  var lake = if @minutes * @depths.size < 5 {
+    Lake(@seed)
+  } else {
+    Lake(@seed, eggs: [Egg.dead; 3])
+  }
+
   for depth in @depths {
     lake.set_depth(depth)
     for _ in 0..@minutes * 60 * 60 {
       lake.step()
+      if lake.eggs.has(:hatched) {
+        return "nest {@seed} has hatched an egg that was to be checked"
+      }
+
       are_dry = lake.heap.rods[first_egg..].all(egg => egg.middle().z > lake.water.level)
       if are_dry and lake.census.tally().nest >= stem_count - 10 { continue }
       what = if are_dry { "came apart" } else { "wet an egg" }

@@ -4,13 +4,15 @@ import parallel
 import random
 
 import ../site/src/chain { StemId, stem_count }
+import ../site/src/egg { Egg }
 import ../site/src/hand { Grip, Intent }
 import ../site/src/lake { Lake, first_egg }
 import ../site/src/space { Point, around, radius_of, up }
 import ../site/src/water { Depth }
 
 fn roughly_handled(seed: Int) -> Lake {
-  var lake = Lake(seed), rng = random.new(seed)
+  // She moves a dead egg like any other, and it can't hatch before it's counted.
+  var lake = Lake(seed, eggs: [Egg.dead; 3]), rng = random.new(seed)
   for _ in 0..120 { lake.step() }
   for _ in 0..30 {
     if rng.chance(0.2) { lake.set_depth(Depth(rng.between(30, 80))) }

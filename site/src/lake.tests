@@ -13,10 +13,15 @@ fn Lake.wait(edit self, seconds: Int, intent: Intent = :rest) {
   for _ in 0..seconds * 60 { @step(intent: intent) }
 }
 
+// A check of the eggs would say nothing about one that had hatched.
+fn Lake.egg_rods(self) -> [Rod] {
+  expect not @eggs.has(:hatched)
+  @heap.rods[first_egg..]
+}
+
 // How far the lowest egg's middle is above the lake.
 fn Lake.freeboard(self) -> F64 {
-  (@heap.rods[first_egg..].map(egg => egg.middle().z).min() else panic("there are eggs"))
-    - @water.level
+  (@egg_rods().map(egg => egg.middle().z).min() else panic("there are eggs")) - @water.level
 }
 
 test "a new nest holds together, and keeps its eggs out of the water" {
@@ -201,12 +206,16 @@ test "her first four patches go where the rim is really lowest, with or without 
 }
 
 // Checks each of her patches until every stem is in the nest. A few slip off and are fetched again.
+// That can take longer than the eggs would, so they're kept young.
 fn Lake.wait_until_whole(edit self) {
   most_patches = @patch_count + 2 * (stem_count - @census.tally().nest)
   while @census.tally().nest < stem_count {
     expect @patch_count < most_patches
     _ = @next_patch()
     @wait(2)
+    for edit life in @eggs {
+      if edit life is :living(embryo) { embryo.growth = min(embryo.growth, 10 * 900) }
+    }
   }
 
   @check_stems()
@@ -541,7 +550,7 @@ test "no weight rests on a stem that's held, and hers doesn't on one that's over
 }
 
 fn Lake.egg_middles(self) -> List<Point> {
-  @heap.rods[first_egg..].map(egg => (egg.nodes[0].at + egg.nodes[1].at) / 2.0)
+  @egg_rods().map(egg => (egg.nodes[0].at + egg.nodes[1].at) / 2.0)
 }
 
 fn Lake.are_eggs_in(self) -> Bool { @egg_middles().all(middle => radius_of(middle) < 8.0) }
