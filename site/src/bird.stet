@@ -54,6 +54,8 @@ pub data Outlook {
   eggs: [Rod],
   // She's sitting on one that's alive, dry and below 33 °C.
   has_cold_egg: Bool = false,
+  // One is about to crack, or its chick is still getting out.
+  is_egg_hatching: Bool = false,
   places: [Place],
   rim: Rim,
   reeds: [Point],
@@ -209,11 +211,13 @@ fn Bird.care_in(self, outlook: Outlook, is_warming: Bool) -> Care {
   if is_warming and nearest_stray(outlook, @body.at) is not none { :warming } else { :sitting }
 }
 
-// She lies low on the eggs, stands to step over them, and stands taller to turn them.
+// She lies low on the eggs, stands to step over them, and stands taller to turn them. She does that
+// while one hatches too, or it would happen out of sight.
 fn Bird.sit_or_stand(edit self, outlook: Outlook) {
   if @errand != :brooding { @steps_sat = 0 }
   if @is_sitting(outlook.hand) { @steps_sat += 1 }
-  is_due = @steps_sat / steps_in_second % round_seconds >= round_seconds - turning_seconds
+  is_due = outlook.is_egg_hatching
+    or @steps_sat / steps_in_second % round_seconds >= round_seconds - turning_seconds
   is_on_eggs = @is_sitting(outlook.hand) and outlook.clutch().has_egg_in_cup()
   (@is_turning, @body.is_lying) = (is_on_eggs and is_due, is_on_eggs and not is_due)
 

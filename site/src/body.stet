@@ -1,4 +1,6 @@
 // How the grebe gets about: she swims, dives, clambers over the heap and stretches her neck.
+import math { pi }
+
 import ./chain { StemId }
 import ./clutch
 import ./heap { step_seconds }
@@ -38,7 +40,7 @@ pub data Body {
   is_diving: Bool = false,
   // Her breast tips up by this angle as she climbs, and down as she dives.
   pitch: F64 = 0.0,
-  // How far she has raised herself on her legs. It only moves her in the picture.
+  // How far she has raised herself on her legs. It has no bearing on the stems.
   stance: F64 = 0.0,
   // She's spread over the eggs, so the sides of the cup take her weight, and not just its floor.
   is_lying: Bool = false,
@@ -51,6 +53,16 @@ pub fn Body.new(at: Point, heading: F64) -> Body {
 }
 
 fn resting_bill(heading: F64) -> Point { around(heading, 22.0, 27.0) }
+
+// The middle of her trunk, and how far it's tipped up. Her legs raise them both.
+pub fn Body.trunk(self) -> (Point, F64) { (@at + space.up(5.9 + @stance), @pitch + 0.05 * @stance) }
+
+pub fn Body.on_back(self, forward: F64, left: F64) -> Point {
+  (middle, tilt) = @trunk()
+  along = around(@heading, tilt.cos(), tilt.sin())
+  across = around(@heading + pi / 2.0, 1.0)
+  middle + along * forward + across * left + along.cross(across) * 5.5
+}
 
 pub fn Body.distance_to(self, place: Point) -> F64 { radius_of(place - @at) }
 

@@ -77,6 +77,11 @@ pub fn Clutch.clear_height(self, from: Point, to: Point) -> F64 {
   height + 2.0
 }
 
+// The top of the nest at a place, leaving out whatever is over `highest`. It's 0 if there's none.
+pub fn Clutch.footing_at(self, place: Point, highest: F64) -> F64 {
+  @tops_at(place).map(top => @level + top).filter(top => top <= highest).max() else 0.0
+}
+
 // The height above the lake of each nest stem that an egg would meet, if it fell straight through
 // the heap at a place.
 fn Clutch.tops_at(self, place: Point) -> List<F64> {

@@ -49,6 +49,13 @@ pub fn Egg.wants_warming(self, setting: Setting) -> Bool {
   setting.wetness == :dry and setting.is_covered() and embryo.warmth < comfortable_warmth
 }
 
+// It will hatch within two seconds, if nothing changes.
+pub fn Egg.is_pipping(self, setting: Setting) -> Bool {
+  :living(embryo) = self else return false
+  is_due = not embryo.is_chilled() and embryo.growth >= full_growth - 2 * steps_in_second
+  is_due and setting.wetness == :dry and not setting.is_astray
+}
+
 // This is in tenths of a degree a second, which is also 600ths in a step.
 table warming(wetness: Wetness, is_covered: Bool) -> Int {
   :dry | true  => 5

@@ -2,6 +2,7 @@
 import ./bird { Bird, Outlook, Patch }
 import ./census { Census, Place }
 import ./chain { StemId, stem_count }
+import ./chick { Chick, Surroundings }
 import ./clutch { Clutch, EggId, egg_ids }
 import ./egg { Egg, Setting }
 import ./hand { Hand, Intent }
@@ -32,6 +33,7 @@ pub type Lake {
   pub readonly census: Census,
   pub readonly bird: Bird,
   pub readonly eggs: Eggs,
+  pub readonly chicks: List<Chick> = [],
   pub readonly hand: Hand = :away,
   pub readonly patch_count: Int = 0,
 }
@@ -48,6 +50,9 @@ pub type Lake {
   claim has_largest_nest(@census, @heap, @hand.held_stem(), @bird.carried_stem())
   // The stem in her bill never counts toward the nest, or the rim that she's about to patch.
   claim if @bird.carried_stem() is some(stem) { @census.places[stem] == :carried }
+  // Eggs and chicks add up to three, and no chick ever sinks.
+  claim @eggs.count(life => life != :hatched) + @chicks.size == 3
+  claim every one in @chicks { one.is_afloat(@water) }
   // An egg that has hatched touches nothing, since no real contact names such a rod.
   claim every id: EggId {
     if @eggs[id] == :hatched { @heap.rods[first_egg + id].kind is :hatched }
@@ -85,7 +90,7 @@ pub fn Lake.new(seed: Int, eggs: Eggs = fresh_eggs) -> Lake {
   require not eggs.has(:hatched)
 
   claim terminates
-  claim result.eggs == eggs
+  claim result.eggs == eggs and result.chicks.is_empty()
 
   water = Water {}
   var heap = Heap { rods: weave.nest(seed, water.level) }
@@ -122,13 +127,7 @@ pub fn Lake.step(edit self, intent: Intent = :rest) -> ignorable Patch? {
   }
 
   // Each egg gets just one step of the rules, by how it lies when the step is over.
-  claim every id: EggId {
-    egg.is_next(
-      (old @eggs)[id],
-      setting_of(id, @heap.rods[first_egg + id], @water, @bird, @hand),
-      @eggs[id],
-    )
-  }
+  claim every id: EggId { egg.is_next((old @eggs)[id], @setting(id), @eggs[id]) }
 
   // She judges the rim as it stands when the step begins, just as the ring would show it.
   claim if result is some(patch) { is_lowest_reachable((old self).rim(), patch.part) }
@@ -181,10 +180,13 @@ pub fn Lake.step(edit self, intent: Intent = :rest) -> ignorable Patch? {
     @hand.held_stem() is none
   }
 
+  body_before = @bird.body
   patch = @bird.advance(Outlook {
     stems: @heap.rods[..stem_count],
     eggs: @heap.rods[first_egg..],
-    has_cold_egg: @has_cold_egg(),
+    has_cold_egg: egg_ids.any(id => @eggs[id].wants_warming(@setting(id))),
+    is_egg_hatching: egg_ids.any(id => @eggs[id].is_pipping(@setting(id)))
+      or @chicks.any(one => one.doing is :hatching(_)),
     places: @census.places,
     rim: @rim(),
     reeds: @moorings(),
@@ -206,11 +208,21 @@ pub fn Lake.step(edit self, intent: Intent = :rest) -> ignorable Patch? {
   }
 
   @heap.settle(absent: carried)
-  if incubate(edit @eggs, edit @heap.rods[first_egg..], @water, @bird, @hand) {
-    @heap.find_contacts(carried)
+  hatchlings = incubate(edit @eggs, edit @heap.rods[first_egg..], @water, @bird, @hand)
+  if not hatchlings.is_empty() { @heap.find_contacts(carried) }
+  @census = take_census(@heap, @hand.held_stem(), carried)
+
+  nest = clutch_of(@heap.rods, @census.places, @water.level)
+  seen = Surroundings {
+    mother: @bird.body,
+    before: body_before,
+    is_she_home: @bird.is_home(),
+    nest,
+    water: @water,
   }
 
-  @census = take_census(@heap, @hand.held_stem(), carried)
+  for number, edit one in @chicks { one.advance(number, seen) }
+  @chicks += hatchlings
   if patch is not none { @patch_count += 1 }
   patch
 }
@@ -224,25 +236,28 @@ fn setting_of(id: EggId, rod: Rod, water: Water, bird: Bird, hand: Hand) -> Sett
   }
 }
 
-fn Lake.has_cold_egg(self) -> Bool {
-  for id in 0..egg_count {
-    setting = setting_of(id, @heap.rods[first_egg + id], @water, @bird, @hand)
-    if @eggs[id].wants_warming(setting) { return true }
-  }
-
-  false
+fn Lake.setting(self, id: EggId) -> Setting {
+  setting_of(id, @heap.rods[first_egg + id], @water, @bird, @hand)
 }
 
-// Moves each egg's life on by a step. Returns true if any of them hatches.
-fn incubate(edit eggs: Eggs, edit rods: [Rod], water: Water, bird: Bird, hand: Hand) -> Bool {
-  var has_hatched = false
+// Moves each egg's life on by a step. Returns a chick for each that hatches.
+fn incubate(
+  edit eggs: Eggs,
+  edit rods: [Rod],
+  water: Water,
+  bird: Bird,
+  hand: Hand,
+) -> List<Chick> {
+  var hatchlings = List<Chick>()
   for id in 0..egg_count {
     if eggs[id] is not :living(_) { continue }
     eggs[id] = eggs[id].after(setting_of(id, rods[id], water, bird, hand))
-    if eggs[id] == :hatched { (rods[id].kind, has_hatched) = (:hatched, true) }
+    if eggs[id] != :hatched { continue }
+    rods[id].kind = :hatched
+    hatchlings.push(Chick.out_of(rods[id], water))
   }
 
-  has_hatched
+  hatchlings
 }
 
 // Loads the rods with the bird's weight, and with whatever her bill is doing.
@@ -259,12 +274,16 @@ fn feel_bird(edit rods: [Rod], edit bird: Bird, hand: Hand, water: Water) {
   }
 }
 
+fn clutch_of(rods: [Rod], places: [Place], level: F64) -> Clutch {
+  Clutch { eggs: rods[first_egg..], stems: rods[..stem_count], places, level }
+}
+
 // She leaves an egg that's past saving, and won't roll one toward a hole.
 fn nudge_eggs(edit rods: [Rod], places: [Place], level: F64) {
   for egg in 0..egg_count {
     end = rods[first_egg + egg].middle()
     if radius_of(end) < 4.5 { continue }
-    all = Clutch { eggs: rods[first_egg..], stems: rods[..stem_count], places, level }
+    all = clutch_of(rods, places, level)
     if not all.is_gone(egg) and all.has_floor(clutch.home_at(space.bearing_to(end))) {
       roll_inward(edit rods[first_egg + egg])
     }
@@ -283,7 +302,7 @@ fn roll_inward(edit egg: Rod) {
 // She steadies the eggs in the cup, so that one that she has nudged up comes down gently. To turn
 // them, she takes most of each one's weight and twirls it where it lies.
 fn tend_eggs(edit rods: [Rod], places: [Place], level: F64, is_turning: Bool) {
-  all = Clutch { eggs: rods[first_egg..], stems: rods[..stem_count], places, level }
+  all = clutch_of(rods, places, level)
   for egg in egg_ids.filter(egg => all.is_in_cup(egg)) {
     middle = clutch.middle_of(rods[first_egg + egg])
     for edit node in rods[first_egg + egg].nodes {

@@ -959,3 +959,130 @@ test "cold eggs don't call her back from an errand, or move its patch" {
   cold.eggs = [living(8, 15); 3]
   expect cold.next_patch() == warm.next_patch() and cold.heap == warm.heap
 }
+
+fn Lake.are_chicks_aboard(self) -> Bool {
+  @chicks.all(one => {
+    one.doing == :riding
+      and @bird.body.distance_to(one.at) < 12.0
+      and one.at.z > @bird.body.at.z + 4.0
+  })
+}
+
+// No chick is ever lost, jumps or goes under. She can swim a centimeter in a step as she turns.
+fn Lake.step_with_chicks(edit self, intent: Intent = :rest) {
+  before = @chicks.map(one => one.at)
+  @step(intent: intent)
+  expect @chicks.size == @eggs.count(life => life == :hatched)
+  for id, one in @chicks {
+    expect one.at.z >= @water.height_at(one.at)
+    if id < before.size { expect (one.at - before[id]).length() < 1.5 }
+  }
+}
+
+// Soaks one of the nest's rotten stems, and lays it on the bed.
+fn Lake.sink_rotten_stem(edit self, place: Point) -> StemId {
+  stem = List.filled_by(stem_count, id => StemId(id)).last_where(id => {
+    @census.places[id] == :nest and @heap.rods[id].kind is :stem(_, sodden) and sodden > 1.0
+  }) else panic("one in five is rotten")
+
+  @lay(stem, space.at_height(place, 0.5))
+  @heap.rods[stem].soak = 1.0
+  @heap.find_contacts(@bird.carried_stem())
+  stem
+}
+
+test "left alone she hatches all three, and they bob while she dives and then come aboard" {
+  set_time_limit(15m)
+  var lake = Lake(1)
+  for step in 1..=8 * 60 * 60 {
+    lake.step_with_chicks()
+    expect lake.chicks.size <= [300, 330, 360].count(seconds => step >= seconds * 60)
+  }
+
+  expect lake.eggs_line() == "3 hatched" and lake.chicks.size == 3 and lake.are_chicks_aboard()
+  lake.wait_until_whole()
+  expect lake.note() == "Resting with her chicks."
+
+  stem = lake.sink_rotten_stem(around(0.0, 60.0))
+  while lake.bird.body.at.z > lake.water.level - 25.0 { lake.step_with_chicks() }
+  while lake.bird.body.is_diving {
+    expect lake.chicks.all(one => one.at.z == lake.water.height_at(one.at))
+    lake.step_with_chicks()
+  }
+
+  came_up = lake.water.time
+  expect lake.next_patch().stem == stem
+  while lake.water.time < came_up + 20.0 { lake.step_with_chicks() }
+  expect lake.are_chicks_aboard() and lake.census.tally().nest == stem_count
+}
+
+// All three have just hatched together, with the first strays still out.
+fn with_chicks(seed: Int) -> Lake {
+  var lake = Lake(seed)
+  lake.wait(1)
+  lake.eggs = [living(28, 36); 3]
+  lake.step_with_chicks()
+  expect lake.chicks.size == 3
+  lake
+}
+
+test "chicks that hatch as she leaves wait in the nest, and then ride out with her" {
+  set_time_limit(120s)
+  var lake = with_chicks(1)
+  while lake.bird.errand is not :bringing(_) { lake.step_with_chicks() }
+  expect lake.chicks.all(one => one.doing == :waiting and radius_of(one.at) < 8.0)
+  expect lake.chicks.all(one => one.at.z > lake.water.level + 2.0)
+  while lake.patch_count < 1 or lake.bird.errand is not :bringing(_) { lake.step_with_chicks() }
+  expect lake.are_chicks_aboard() and radius_of(lake.bird.body.at) > 30.0
+}
+
+test "she's off an egg when it cracks, and until its chick is out" {
+  set_time_limit(120s)
+  var lake = with_nothing_to_fetch(1)
+  lake.eggs[0] = :living(Embryo { growth: 28 * 900 - 4 * 60 })
+  while lake.chicks.is_empty() { lake.step_with_chicks() }
+  while lake.chicks[0].doing is :hatching(_) {
+    expect radius_of(lake.bird.body.at) > 9.0 and lake.is_she_sitting()
+    lake.step_with_chicks()
+  }
+
+  for _ in 0..4 * 60 { lake.step_with_chicks() }
+  expect lake.are_chicks_aboard()
+}
+
+test "chicks move no stem, and change neither the count nor the rim" {
+  set_time_limit(120s)
+  var lake = with_chicks(2)
+  lake.wait(4)
+  var other = copy lake
+  for edit one in other.chicks { (one.at, one.doing) = (around(1.0, 90.0, 42.0), :swimming) }
+  lake.wait(15)
+  other.wait(15)
+  expect lake.heap == other.heap and lake.census.places == other.census.places
+  expect lake.rim() == other.rim() and other.are_chicks_aboard()
+}
+
+test "however roughly it's treated, chicks stay up, and are aboard within 20 seconds of a dive" {
+  set_time_limit(15m)
+  seed = each(1, 2, 3)
+  var lake = with_chicks(seed), rng = random.new(seed), dive_count = 0, steps_astray = 0
+  for round in 0..80 {
+    if round % 16 == 0 {
+      _ = lake.sink_rotten_stem(around(rng.float() * 6.3, rng.float() * 110.0))
+    }
+
+    if rng.chance(0.2) { lake.set_depth(water.Depth(rng.between(30, 80))) }
+    if rng.chance(0.2) { lake.send_wake() }
+    intent: Intent = if round % 8 == 0 { any_intent(edit rng) } else { :rest }
+    for _ in 0..2 * 60 {
+      was_diving = lake.bird.body.is_diving
+      lake.step_with_chicks(intent: intent)
+      is_diving = lake.bird.body.is_diving
+      dive_count += Int(is_diving and not was_diving)
+      steps_astray = if is_diving or lake.are_chicks_aboard() { 0 } else { steps_astray + 1 }
+      expect steps_astray < 20 * 60
+    }
+  }
+
+  expect dive_count >= 2
+}

@@ -3,6 +3,7 @@ import ./bird { Care, Errand }
 import ./body { Body }
 import ./census { Place, Tally }
 import ./chain { StemId, stem_count }
+import ./chick { Chick }
 import ./clutch { EggId }
 import ./egg { Egg, Wetness }
 import ./hand { Grip, Hand }
@@ -22,6 +23,7 @@ pub data Scene {
   stems: List<Stem>,
   reeds: List<List<Point>>,
   eggs: List<SeenEgg>,
+  chicks: List<Chick>,
   tally: Tally,
   hand: Hand,
   body: Body,
@@ -55,6 +57,7 @@ pub spec fn Scene.is_true_to(self, lake: Lake) -> Bool {
     and @tally.nest != 1
     and @eggs.size == egg_count
     and (every id: EggId { @eggs[id].life == lake.eggs[id] })
+    and @eggs.count(one => one.life != :hatched) + @chicks.size == 3
     and @patch_count == lake.patch_count
     and @rim == lake.rim()
     and @lowest == lake.part_to_patch()
@@ -85,6 +88,7 @@ pub fn Scene.of(lake: Lake, watched: StemId? = none, shows_contacts: Bool = fals
     }),
     reeds: rods[stem_count..first_egg].map(reed => points_of(reed)),
     eggs: List.filled_by(egg_count, id => seen(lake.eggs[id], rods[first_egg + id], lake.water)),
+    chicks: lake.chicks,
     tally: lake.census.tally(),
     hand: lake.hand,
     body: lake.bird.body,

@@ -27,6 +27,7 @@ pub fn bird(scene: Scene) -> Str {
     :brooding if scene.hand.place() is not none => "Keeping an eye on your hand."
     :brooding if count_of(scene, :lost) == scene.eggs.size => "Sitting on an empty nest."
     :brooding if scene.care == :sitting => "Sitting on her eggs."
+    :brooding if not scene.chicks.is_empty() => "Resting with her chicks."
     :brooding => "Shifting round her eggs."
   }
 }

@@ -2,7 +2,7 @@
 import math { pi, tau }
 
 import ../body { Body }
-import ../space { Point, around, ramp, up }
+import ../space { Point, around, ramp }
 import ./color { Color, rgb, scatter }
 import ./model { Hoop, Model }
 
@@ -34,7 +34,8 @@ fn Frame.hoop(self, forward: F64, top: F64, width: F64, height: F64) -> Hoop {
 
 pub fn add(edit model: Model, body: Body) {
   is_afloat = body.at.z < model.water.level - 3.0
-  trunk = Frame(body.at + up(5.9 + body.stance), body.heading, body.pitch + 0.05 * body.stance)
+  (middle, tilt) = body.trunk()
+  trunk = Frame(middle, body.heading, tilt)
   head = head_frame(body)
   add_trunk(edit model, trunk)
   add_neck(edit model, trunk, head, body.is_diving)
