@@ -33,6 +33,9 @@ const sitting_radius = 2.5
 const seat_radius = 10.5
 const home_radius = 2.0 * seat_radius
 
+// At this bearing she's behind the eggs, as the watcher first sees them.
+const far_seat = 1.6
+
 // In each round of this many seconds of sitting, she's up to turn the eggs for the last few.
 const round_seconds = 16
 const turning_seconds = 4
@@ -90,8 +93,7 @@ pub type Bird {
 }
 
 pub fn Bird.new(level: F64) -> Bird {
-  seat = 1.6
-  Bird { body: Body(around(seat, seat_radius, level + 5.0), seat + 2.0), seat }
+  Bird { body: Body(around(far_seat, seat_radius, level + 5.0), far_seat + 2.0), seat: far_seat }
 }
 
 pub fn Bird.carried_stem(self) -> StemId? { @errand.carried_stem() }
@@ -276,6 +278,8 @@ fn Bird.shift_weight(edit self, outlook: Outlook) {
   @seconds_still += step_seconds
   if outlook.hand.place() is some(hand) and is_on_nest(hand) {
     @seat = space.bearing_to(hand) + pi
+  } else if outlook.is_egg_hatching {
+    @seat = far_seat
   } else if @seconds_still > shuffle_seconds {
     turn = turn_between(@seat, outlook.rim.high_side())
     @seat += turn.abs().clamp(0.7, 1.6).copysign(turn)

@@ -14,6 +14,7 @@ pub const day_count = 28
 pub const steps_in_day = 15 * steps_in_second
 pub const full_growth = day_count * steps_in_day
 const deadly_steps = 60 * steps_in_second
+const pipping_steps = 3 * steps_in_second
 
 pub type Warmth = Int where coldest <= it <= warmest
 
@@ -41,6 +42,11 @@ pub fn Embryo.day(self) -> Int { @growth / steps_in_day }
 
 pub fn Embryo.is_chilled(self) -> Bool { @warmth < growing_warmth }
 
+// How far its shell has cracked, from 0 to 1.
+pub fn Embryo.cracking(self) -> F64 {
+  F64(max(@growth - (full_growth - pipping_steps), 0)) / F64(pipping_steps)
+}
+
 pub fn Setting.is_covered(self) -> Bool { @is_she_sitting and not @is_astray }
 
 // It's cold enough to keep her from a stem, and her sitting would warm it.
@@ -49,10 +55,10 @@ pub fn Egg.wants_warming(self, setting: Setting) -> Bool {
   setting.wetness == :dry and setting.is_covered() and embryo.warmth < comfortable_warmth
 }
 
-// It will hatch within two seconds, if nothing changes.
+// It's cracking, and will soon hatch if nothing changes.
 pub fn Egg.is_pipping(self, setting: Setting) -> Bool {
   :living(embryo) = self else return false
-  is_due = not embryo.is_chilled() and embryo.growth >= full_growth - 2 * steps_in_second
+  is_due = not embryo.is_chilled() and embryo.growth >= full_growth - pipping_steps
   is_due and setting.wetness == :dry and not setting.is_astray
 }
 

@@ -236,7 +236,7 @@ fn setting_of(id: EggId, rod: Rod, water: Water, bird: Bird, hand: Hand) -> Sett
   }
 }
 
-fn Lake.setting(self, id: EggId) -> Setting {
+pub fn Lake.setting(self, id: EggId) -> Setting {
   setting_of(id, @heap.rods[first_egg + id], @water, @bird, @hand)
 }
 

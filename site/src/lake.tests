@@ -1039,7 +1039,7 @@ test "chicks that hatch as she leaves wait in the nest, and then ride out with h
 test "she's off an egg when it cracks, and until its chick is out" {
   set_time_limit(120s)
   var lake = with_nothing_to_fetch(1)
-  lake.eggs[0] = :living(Embryo { growth: 28 * 900 - 4 * 60 })
+  lake.eggs[0] = :living(Embryo { growth: 28 * 900 - 5 * 60 })
   while lake.chicks.is_empty() { lake.step_with_chicks() }
   while lake.chicks[0].doing is :hatching(_) {
     expect radius_of(lake.bird.body.at) > 9.0 and lake.is_she_sitting()

@@ -16,7 +16,7 @@ import ./weave { egg_count }
 
 pub data Stem { points: List<Point>, radius: F64, soak: F64, place: Place }
 
-pub data SeenEgg { life: Egg, wetness: Wetness, ends: (Point, Point) }
+pub data SeenEgg { life: Egg, wetness: Wetness, is_pipping: Bool = false, ends: (Point, Point) }
 
 pub data Scene {
   water: Water,
@@ -42,8 +42,14 @@ pub data Scene {
 
 fn points_of(rod: Rod) -> List<Point> { rod.nodes.map(node => node.at) }
 
-fn seen(life: Egg, rod: Rod, water: Water) -> SeenEgg {
-  SeenEgg { life, wetness: clutch.wetness_of(rod, water), ends: (rod.nodes[0].at, rod.nodes[1].at) }
+fn seen(lake: Lake, id: EggId) -> SeenEgg {
+  (life, setting, nodes) = (lake.eggs[id], lake.setting(id), lake.heap.rods[first_egg + id].nodes)
+  SeenEgg {
+    life,
+    wetness: setting.wetness,
+    is_pipping: life.is_pipping(setting),
+    ends: (nodes[0].at, nodes[1].at),
+  }
 }
 
 // What the page is told follows the lake's rules as it now is.
@@ -87,7 +93,7 @@ pub fn Scene.of(lake: Lake, watched: StemId? = none, shows_contacts: Bool = fals
       place: lake.census.places[id],
     }),
     reeds: rods[stem_count..first_egg].map(reed => points_of(reed)),
-    eggs: List.filled_by(egg_count, id => seen(lake.eggs[id], rods[first_egg + id], lake.water)),
+    eggs: List.filled_by(egg_count, id => seen(lake, id)),
     chicks: lake.chicks,
     tally: lake.census.tally(),
     hand: lake.hand,

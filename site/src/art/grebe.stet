@@ -17,18 +17,18 @@ const foot_olive = rgb(84, 92, 60)
 const bill_length = 9.6
 
 // A place with directions of its own, so that a part can be described as it would be at rest.
-data Frame { origin: Point, forward: Point, left: Point, top: Point }
+pub data Frame { origin: Point, forward: Point, left: Point, top: Point }
 
-fn Frame.new(origin: Point, heading: F64, pitch: F64) -> Frame {
+pub fn Frame.new(origin: Point, heading: F64, pitch: F64) -> Frame {
   (forward, left) = (around(heading, pitch.cos(), pitch.sin()), around(heading + pi / 2.0, 1.0))
   Frame { origin, forward, left, top: forward.cross(left) }
 }
 
-fn Frame.at(self, forward: F64, left: F64, top: F64) -> Point {
+pub fn Frame.at(self, forward: F64, left: F64, top: F64) -> Point {
   @origin + @forward * forward + @left * left + @top * top
 }
 
-fn Frame.hoop(self, forward: F64, top: F64, width: F64, height: F64) -> Hoop {
+pub fn Frame.hoop(self, forward: F64, top: F64, width: F64, height: F64) -> Hoop {
   Hoop { middle: @at(forward, 0.0, top), side: @left * width, top: @top * height }
 }
 
@@ -38,9 +38,14 @@ pub fn add(edit model: Model, body: Body) {
   trunk = Frame(middle, body.heading, tilt)
   head = head_frame(body)
   add_trunk(edit model, trunk)
+
+  // Standing tall over her eggs, she has her head below her breast, but it may still be the nearer.
+  nearness = ramp((head.origin - middle).dot(model.lens.near), 0.0, 5.0)
+  model.raised = 10.0 * nearness * ramp(body.stance, 3.8, 4.6)
   add_neck(edit model, trunk, head, body.is_diving)
   add_head(edit model, head)
   add_ruff(edit model, head, if body.is_diving { 0.45 } else { 1.0 })
+  model.raised = 0.0
   if is_afloat { add_feet(edit model, trunk) } else { add_legs(edit model, trunk, body.at.z) }
 }
 

@@ -18,7 +18,14 @@ pub type Shape =
 
 pub data Mark { order: F64, shape: Shape, color: Color }
 
-pub data Model { lens: Lens, water: Water, above: List<Mark> = [], below: List<Mark> = [] }
+pub data Model {
+  lens: Lens,
+  water: Water,
+  above: List<Mark> = [],
+  below: List<Mark> = [],
+  // Whatever is added is painted as if it were this much higher.
+  raised: F64 = 0.0,
+}
 
 // The eye looks down, so of two things on one line of sight, the higher is the nearer. Going by
 // height suits stems that lie flat far better than going by distance would.
@@ -30,7 +37,7 @@ fn Model.add(
   color: Color,
   lift: F64 = 0.0,
 ) {
-  order = middle.z + lift + 0.08 * middle.dot(@lens.near)
+  order = middle.z + lift + @raised + 0.08 * middle.dot(@lens.near)
   if is_above {
     @above.push(Mark { order, shape, color })
   } else {
@@ -84,6 +91,12 @@ pub fn Model.label(
 ) {
   pixel = @lens.project(middle)
   @add(middle, @height_of(middle) > 0.0, :label(pixel, text, size * pixel.scale), color, lift: lift)
+}
+
+// A marking on a solid's near side, which is painted just after the solid that's at `middle`.
+pub fn Model.marking(edit self, middle: Point, spots: [Point], color: Color) {
+  corners = spots.map(spot => @lens.project(middle + spot))
+  @add(middle, @height_of(middle) > -0.5, :facet(corners), color, lift: 0.01)
 }
 
 // A smooth solid whose long axis runs from `middle` to `tip`. It's painted whole.

@@ -17,11 +17,16 @@ const straws: List<Color> = [
 ]
 
 const sodden = rgb(84, 66, 36)
-const shell = rgb(255, 252, 238)
+pub const shell = rgb(255, 252, 238)
 const dull_shell = rgb(168, 156, 124)
 const stain = rgb(112, 92, 58)
+const crack = rgb(62, 44, 30)
 const reed_green = rgb(126, 152, 70)
 const leaf_green = rgb(98, 138, 66)
+
+// A hatching egg is painted as if it were this much higher, so that she can't hide it from any
+// side.
+pub const hatching_lift = 22.0
 
 // These match the notebook's colors, in style.css.
 table tint_of(place: Place) -> Color {
@@ -54,18 +59,51 @@ pub fn add_contact(edit model: Model, place: Point) {
   model.dot(place, 0.3, rgb(255, 255, 255), lift: 2.5)
 }
 
-pub fn add_egg(edit model: Model, egg: SeenEgg) {
-  if egg.life == :hatched { return }
-  (middle, axis) = (egg.ends.0.mix(egg.ends.1, 0.5), (egg.ends.1 - egg.ends.0).normalize_or_zero())
-  model.oval(middle, middle + axis * 2.9, 2.05, if egg.life == :dead { dull_shell } else { shell })
-  if egg.life != :dead { return }
-
-  // The stains are on the side that's seen, and are painted just after the shell.
-  for i in 0..6 {
-    aside = axis * (3.2 * scatter(i, 7.0) - 1.6) + model.lens.upward * (2.0 * scatter(i, 8.0) - 1.0)
-    lift = 0.02 - aside.z - 0.08 * aside.dot(model.lens.near)
-    model.dot(middle + aside, 0.3 + 0.35 * scatter(i, 9.0), stain, lift: lift)
+pub fn add_egg(edit model: Model, seen: SeenEgg) {
+  middle = seen.ends.0.mix(seen.ends.1, 0.5)
+  tip = middle + (seen.ends.1 - seen.ends.0).normalize_or_zero() * 2.9
+  match seen.life {
+    :living(embryo) => {
+      model.raised = if seen.is_pipping { hatching_lift } else { 0.0 }
+      model.oval(middle, tip, 2.05, shell)
+      add_crack(edit model, middle, embryo.cracking())
+      model.raised = 0.0
+    }
+    :dead => {
+      model.oval(middle, tip, 2.05, dull_shell)
+      for i in 0..5 { add_stain(edit model, middle, i) }
+    }
+    :hatched => {}
   }
+}
+
+// This is an offset as the eye sees it.
+fn facing_eye(model: Model, right: F64, upward: F64) -> Point {
+  model.lens.right * right + model.lens.upward * upward
+}
+
+// A crack zigzags down the shell, and opens as it goes.
+fn add_crack(edit model: Model, middle: Point, share: F64) {
+  for i in 0..(6.0 * share).ceil().to_int_clamped(0, 6) {
+    (swing, top, width) = (0.4 - 0.8 * F64(i % 2), 1.9 - 0.62 * F64(i), 0.04 + 0.1 * share)
+    corners = [
+      (swing - width, top),
+      (swing + width, top),
+      (width - swing, top - 0.62),
+      (-width - swing, top - 0.62),
+    ]
+    model.marking(middle, corners.map(((x, y)) => facing_eye(model, x, y)), crack)
+  }
+}
+
+fn add_stain(edit model: Model, middle: Point, number: Int) {
+  spot = around(2.4 * F64(number), 0.4 + 0.2 * F64(number))
+  outline = List.filled_by(7, i => {
+    edge = spot + around(0.9 * F64(i), 0.25 + 0.45 * scatter(number * 7 + i, 7.0))
+    facing_eye(model, edge.x, edge.y)
+  })
+
+  model.marking(middle, outline, stain)
 }
 
 pub fn add_reed(edit model: Model, id: Int, points: [Point]) {

@@ -8,6 +8,7 @@ import ../scene { Scene }
 import ./bed
 import ./color { Color }
 import ./grebe
+import ./hatchling
 import ./model { Mark, Model }
 import ./nest
 import ./strokes { Pen }
@@ -23,6 +24,7 @@ pub fn paint(pen: Pen, lens: Lens, scene: Scene, ripples: [Ripple], is_diagram: 
   for egg in scene.eggs { nest.add_egg(edit model, egg) }
   for place in scene.contacts { nest.add_contact(edit model, place) }
   grebe.add(edit model, scene.body)
+  for number, chick in scene.chicks { hatchling.add(edit model, number, chick) }
   bed.add_fish(edit model)
   weather.add_depth_post(edit model)
   model.sort()
