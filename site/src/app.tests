@@ -192,7 +192,7 @@ fn tip_height(tab: BrowserTab) -> F64 {
 test "Tab comes to the ring, and shows a part's height" {
   set_time_limit(120s)
   tab = open_lake()
-  tab.focus("New nest")
+  tab.focus("Fast-forward")
   tab.press("tab")
   wait(400ms)
   expect tab.is_focused(css(".dial polygon:nth-of-type(1)"))
@@ -205,7 +205,7 @@ test "whatever a mouse can read by resting on it, the keys can too" {
 
   // A browser shows a title only to a mouse.
   expect tab.count(css("main title, main [title]")) == 0
-  tab.focus("New nest")
+  tab.focus("Fast-forward")
   tab.press("tab")
   for step in 1..=16 {
     tab.press("right")
@@ -386,4 +386,44 @@ test "each egg has a row, which follows it as it grows and chills" {
   wait(32500ms)
   expect egg_rows(tab) == [10, 8, 6].map(day => "Day {day} of 28, 29.5 °C, chilled")
   expect becomes_true(15s, () => tab.texts(css("#errand")) == ["Your hand keeps her off her eggs."])
+}
+
+// The lake's time is read from how long a wake takes to pass, which is nine seconds.
+fn tenths_for_a_wake(tab: BrowserTab) -> Int {
+  tab.press_in("Send a wake", "enter")
+  var tenths = 0
+  while tab.is_disabled("Send a wake") {
+    wait(100ms)
+    tenths += 1
+  }
+
+  tenths
+}
+
+test "fast-forward runs four times as fast, but not while the hand pulls or presses" {
+  set_time_limit(240s)
+  tab = open_lake()
+  tab.click("Fast-forward")
+  expect 22 <= tenths_for_a_wake(tab) <= 24
+  pull_out_a_stem(tab)
+  expect 90 <= tenths_for_a_wake(tab) <= 92
+  tab.pointer_up()
+  keep_her_off(tab)
+  expect 90 <= tenths_for_a_wake(tab) <= 92
+  tab.pointer_up()
+  expect 22 <= tenths_for_a_wake(tab) <= 24
+}
+
+test "she hatches all three on the page, and a new nest has three new eggs and no chicks" {
+  set_time_limit(15m)
+  tab = open_lake()
+  tab.click("Fast-forward")
+  wait(74s)
+  expect tab.texts(css("#eggs")) == ["3 dry"] and egg_rows(tab)[0].starts_with("Day 27 of 28, ")
+  expect becomes_true(46s, () => tab.texts(css("#eggs")) == ["3 hatched"])
+  expect egg_rows(tab) == ["Hatched", "Hatched", "Hatched"]
+  expect becomes_true(10s, () => tab.texts(css("#errand")) == ["Resting with her chicks."])
+  tab.click("New nest")
+  wait(300ms)
+  expect egg_rows(tab) == new_rows and tab.texts(css("#eggs")) == ["3 dry"]
 }

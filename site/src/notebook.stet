@@ -45,6 +45,15 @@ view Controls() {
       </button>
       <button on.click={state.start_again()}><Icon name={icons.rotate_ccw}/>"New nest"</button>
     </div>
+    <label>
+      <input
+        type="checkbox"
+        role="switch"
+        checked={state.is_fast}
+        on.change={state.fast_forward(checked)}
+      />
+      "Fast-forward"
+    </label>
   </section>
 }
 

@@ -10,6 +10,7 @@ import ./water { Depth, usual_depth }
 // A hidden tab gets no frames, so a long gap counts as a short one.
 const longest_frame = 0.1
 const note_seconds = 0.15
+const fast_speed = 4.0
 
 var seconds_owed = 0.0
 var wants_wake = false
@@ -17,6 +18,7 @@ var wants_wake = false
 pub var seed = Random.below(1_000_000)
 pub var depth: Depth = usual_depth
 pub var shows_contacts = false
+pub var is_fast = false
 pub var latest: Scene? = none
 
 // The notebook follows a few times a second, since figures that change in every frame can't be
@@ -30,6 +32,8 @@ pub fn set_depth(wanted: Depth) { @depth = wanted }
 
 pub fn show_contacts(is_on: Bool) { @shows_contacts = is_on }
 
+pub fn fast_forward(is_on: Bool) { @is_fast = is_on }
+
 pub fn send_wake() { @wants_wake = true }
 
 pub fn start_again() {
@@ -38,9 +42,11 @@ pub fn start_again() {
   @wants_wake = false
 }
 
-// The lake moves in fixed steps, whatever the screen's rate is. Returns false if none was due.
+// The lake moves in fixed steps, whatever the screen's rate and the speed are, so it always comes
+// out the same. Returns false if none was due.
 pub fn advance(edit running: Engine, intent: Intent, watched: StemId?, seconds: F64) -> Bool {
-  @seconds_owed += min(seconds, longest_frame)
+  speed = if @is_fast and intent is :rest { fast_speed } else { 1.0 }
+  @seconds_owed += min(seconds, longest_frame) * speed
   steps = (@seconds_owed / step_seconds).round().to_int_clamped(0, 100)
   if steps == 0 { return false }
   @seconds_owed -= F64(steps) * step_seconds
@@ -55,7 +61,10 @@ pub fn advance(edit running: Engine, intent: Intent, watched: StemId?, seconds: 
 
   scene = engine.advance(edit running, orders, steps)
   if @latest is some(before) { ripples.follow(edit @rings, before, scene) }
-  if (scene.water.time - (@noted?.water.time else -1.0)).abs() > note_seconds { @noted = scene }
+  if (scene.water.time - (@noted?.water.time else -1.0)).abs() > note_seconds * speed {
+    @noted = scene
+  }
+
   @latest = scene
   @wants_wake = false
   true
