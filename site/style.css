@@ -179,7 +179,7 @@ main {
   pointer-events: none;
 }
 
-.clutch {
+.notebook .clutch {
   margin: 0;
   padding-inline-start: 1.3rem;
   font-variant-numeric: tabular-nums;

@@ -1,5 +1,8 @@
 import test_tabs { BrowserTab, becomes_true, css, open_blank_tab, wait }
 
+import ./camera
+import ./space
+
 with test_tabs
 
 const lake = css("#lake")
@@ -385,7 +388,7 @@ test "each egg has a row, which follows it as it grows and chills" {
   keep_her_off(tab)
   wait(32500ms)
   expect egg_rows(tab) == [10, 8, 6].map(day => "Day {day} of 28, 29.5 °C, chilled")
-  expect becomes_true(15s, () => tab.texts(css("#errand")) == ["Your hand keeps her off her eggs."])
+  expect becomes_true(15s, () => tab.texts(css("#errand")) == ["Kept off eggs by your hand."])
 }
 
 // The lake's time is read from how long a wake takes to pass, which is nine seconds.
@@ -426,4 +429,31 @@ test "she hatches all three on the page, and a new nest has three new eggs and n
   tab.click("New nest")
   wait(300ms)
   expect egg_rows(tab) == new_rows and tab.texts(css("#eggs")) == ["3 dry"]
+}
+
+// Whether a red dot is painted at the middle of a part's outer edge.
+fn is_marked(tab: BrowserTab, part: Int) -> Bool {
+  height = 42.0 + (wedge_end(tab, part) - 27.0) / 1.6
+  place = space.around(22.5.to_radians() * F64(part), 28.0, height)
+  pixel = camera.Camera {}.lens(664.0, 640.0, 42.0).project(place)
+  List
+    .filled_by(9, i => tab.color_at(lake, pixel.x, pixel.y + F64(i - 4)))
+    .any(color => { color.r > 205 and 60 < color.g < 85 and color.b < 60 })
+}
+
+// The part that's red in the ring, which has to be the only one that's marked.
+fn marked_part(tab: BrowserTab) -> Int {
+  parts = List.filled_by(16, part => part)
+  [red] = parts.filter(part => tab.count(css("#part-{part}.lowest")) == 1) else panic("one is red")
+  expect parts.filter(part => is_marked(tab, part)) == [red]
+  red
+}
+
+test "the ring's red part is marked on the nest, and the mark moves with it" {
+  set_time_limit(120s)
+  tab = open_lake()
+  at_first = marked_part(tab)
+  keep_her_off(tab)
+  wait(1s)
+  expect marked_part(tab) != at_first
 }

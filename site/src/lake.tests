@@ -906,7 +906,7 @@ test "she warms cold eggs to 33 degrees before she fetches a stem, but for 20 se
     var lake = copy sat
     lake.eggs = [living(8, degrees); 3]
     lake.wait(5)
-    expect lake.note() == "Warming her eggs before fetching."
+    expect lake.note() == "Warming eggs before fetching."
     expect lake.seconds_until_she_leaves().is_near(seconds - 5.0, 0.05)
     expect lake.warmths().all(warmth => warmth.is_near(warmed, 0.05))
   }
@@ -942,7 +942,7 @@ test "her 20 seconds of sitting add up across a hand's visit, and begin again af
   lake.eggs = [living(8, 12); 3]
   lake.wait(1)
   lake.wait(1, intent: :press(around(1.8, 41.0)))
-  expect lake.note() == "Your hand keeps her off her eggs."
+  expect lake.note() == "Kept off eggs by your hand."
   expect lake.seconds_until_she_leaves().is_near(19.0, 0.05)
 
   _ = lake.next_patch()

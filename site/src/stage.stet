@@ -48,7 +48,9 @@ fn paint(canvas: HTMLCanvasElement, pen: CanvasRenderingContext2D) {
 
   pen.set_transform(F64(across) / width, 0, 0, F64(down) / height, 0, 0)
   pointer.fit(width, height)
-  picture.paint(pen, pointer.lens, scene, state.rings, state.shows_contacts)
+
+  // The red part is the notebook's, so that the nest and the ring never disagree.
+  picture.paint(pen, pointer.lens, scene, state.rings, state.shows_contacts, state.noted?.lowest)
   if pointer.is_keyboard and pointer.position is some(pixel) { overlay.paint_ring(pen, pixel) }
 }
 

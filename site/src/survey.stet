@@ -8,8 +8,8 @@ import ./rod { Rod }
 import ./space { Point, around, radius_of }
 
 // The rim is the band of nest between these distances from the middle.
-const inner_radius = 16.0
-const outer_radius = 28.0
+pub const inner_radius = 16.0
+pub const outer_radius = 28.0
 const patch_radius = 21.0
 
 // Each part lies counterclockwise from its own border, as far as the next part's.

@@ -22,8 +22,8 @@ pub fn bird(scene: Scene) -> Str {
     }
     :brooding if radius_of(scene.body.at) > mooring_radius => "Heading home."
     :brooding if scene.tally.nest == 0 => "Her nest is gone."
-    :brooding if scene.care == :kept_off => "Your hand keeps her off her eggs."
-    :brooding if scene.care == :warming => "Warming her eggs before fetching."
+    :brooding if scene.care == :kept_off => "Kept off eggs by your hand."
+    :brooding if scene.care == :warming => "Warming eggs before fetching."
     :brooding if scene.hand.place() is not none => "Keeping an eye on your hand."
     :brooding if count_of(scene, :lost) == scene.eggs.size => "Sitting on an empty nest."
     :brooding if scene.care == :sitting => "Sitting on her eggs."

@@ -2,8 +2,10 @@
 import math { pi }
 
 import ../census { Place }
+import ../rim { Part, PartId }
 import ../scene { SeenEgg, Stem }
 import ../space { Point, around, ramp }
+import ../survey
 import ./color { Color, rgb, scatter }
 import ./model { Model }
 
@@ -29,6 +31,8 @@ const leaf_green = rgb(98, 138, 66)
 pub const hatching_lift = 22.0
 
 // These match the notebook's colors, in style.css.
+const ring_red = rgb(217, 72, 43)
+
 table tint_of(place: Place) -> Color {
   :nest    => rgb(210, 160, 76)
   :adrift  => rgb(110, 226, 244)
@@ -57,6 +61,24 @@ pub fn add_stem(edit model: Model, id: Int, stem: Stem, is_diagram: Bool) {
 
 pub fn add_contact(edit model: Model, place: Point) {
   model.dot(place, 0.3, rgb(255, 255, 255), lift: 2.5)
+}
+
+// A dotted line round a part of the rim, at its height, or on the water if it's lower than that.
+pub fn add_part_mark(edit model: Model, id: PartId, part: Part) {
+  height = model.water.level + F64(part.height) / 10.0
+  for out in 0..=6 {
+    for across in 0..=4 {
+      if 0 < out < 6 and 0 < across < 4 { continue }
+      bearing = rim.bearing_of(id) + (F64(across) / 2.0 - 1.0) * pi / F64(rim.part_count)
+      place = around(bearing, space.mix(survey.inner_radius, survey.outer_radius, F64(out) / 6.0))
+      model.dot(
+        space.at_height(place, max(height, model.water.height_at(place) + 0.1)),
+        0.36,
+        ring_red,
+        lift: 1.5,
+      )
+    }
+  }
 }
 
 pub fn add_egg(edit model: Model, seen: SeenEgg) {

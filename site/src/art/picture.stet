@@ -3,6 +3,7 @@ import browser
 import math { tau }
 
 import ../camera { Lens, Pixel }
+import ../rim { PartId }
 import ../ripples { Ripple }
 import ../scene { Scene }
 import ./bed
@@ -17,12 +18,20 @@ import ./shore
 import ./surface
 import ./weather
 
-pub fn paint(pen: Pen, lens: Lens, scene: Scene, ripples: [Ripple], is_diagram: Bool) {
+pub fn paint(
+  pen: Pen,
+  lens: Lens,
+  scene: Scene,
+  ripples: [Ripple],
+  is_diagram: Bool,
+  red_part: PartId?,
+) {
   var model = Model { lens, water: scene.water }
   for id, stem in scene.stems { nest.add_stem(edit model, id, stem, is_diagram) }
   for id, reed in scene.reeds { nest.add_reed(edit model, id, reed) }
   for egg in scene.eggs { nest.add_egg(edit model, egg) }
   for place in scene.contacts { nest.add_contact(edit model, place) }
+  if red_part is some(id) { nest.add_part_mark(edit model, id, scene.rim.parts[id]) }
   grebe.add(edit model, scene.body)
   for number, chick in scene.chicks { hatchling.add(edit model, number, chick) }
   bed.add_fish(edit model)
