@@ -35,6 +35,10 @@ pub fn home_at(bearing: F64) -> Point { around(bearing, home_radius) }
 
 // An egg is awash once its middle is under water, and lost once it's below the raft.
 pub fn wetness_of(egg: Rod, water: Water) -> Wetness {
+  spec place = egg.along(0, 0.5)
+  claim (result == :lost) == (place.z < water.height_at(place) - 20.0)
+  claim if result != :lost { (result == :awash) == (place.z < water.height_at(place)) }
+
   middle = middle_of(egg)
   surface = water.height_at(middle)
   if middle.z < surface - lost_depth { return :lost }
@@ -48,7 +52,11 @@ pub fn Clutch.is_gone(self, egg: EggId) -> Bool {
   radius_of(middle) > mooring_radius or middle.z < @level - deepest_rescue
 }
 
-pub fn is_astray(egg: Rod) -> Bool { radius_of(middle_of(egg)) >= stray_radius }
+pub fn is_astray(egg: Rod) -> Bool {
+  claim result == (radius_of(egg.along(0, 0.5)) >= 8.0)
+
+  radius_of(middle_of(egg)) >= stray_radius
+}
 
 pub fn Clutch.needs_rescue(self, egg: EggId) -> Bool { is_astray(@eggs[egg]) and not @is_gone(egg) }
 

@@ -42,6 +42,12 @@ pub fn Hand.after(
   water: Water,
   seconds: F64,
 ) -> Hand {
+  claim if intent is :pull(grip, _) {
+    result.held_stem() == grip.stem
+  } else {
+    result.held_stem() is none
+  }
+
   match intent {
     :rest => :away
     :pull(grip, toward) => {

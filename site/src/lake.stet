@@ -50,9 +50,8 @@ pub type Lake {
   claim has_largest_nest(@census, @heap, @hand.held_stem(), @bird.carried_stem())
   // The stem in her bill never counts toward the nest, or the rim that she's about to patch.
   claim if @bird.carried_stem() is some(stem) { @census.places[stem] == :carried }
-  // Eggs and chicks add up to three, and no chick ever sinks.
+  // Eggs and chicks add up to three.
   claim @eggs.count(life => life != :hatched) + @chicks.size == 3
-  claim every one in @chicks { one.is_afloat(@water) }
   // An egg that has hatched touches nothing, since no real contact names such a rod.
   claim every id: EggId {
     if @eggs[id] == :hatched { @heap.rods[first_egg + id].kind is :hatched }
@@ -79,6 +78,16 @@ pub proof fn nest_is_joined_by_contacts(lake: Lake, stem: StemId) {
     if are_in_contact(lake.heap, stem, other) {
       (lake.census.places[stem] == :nest) == (lake.census.places[other] == :nest)
     }
+  }
+}
+
+// No rod has been added, dropped, cut or swapped, and only an egg that has hatched has a new kind.
+spec fn are_same_unless_hatched(now: [Rod], before: [Rod], eggs: Eggs) -> Bool {
+  now.size == before.size and every id, rod in now {
+    identical(rod, Rod { ..before[id], kind: rod.kind, nodes: rod.nodes, soak: rod.soak })
+      and rod.nodes.size == before[id].nodes.size
+      and (identical(rod.kind, before[id].kind)
+        or (first_egg <= id < rod_count and eggs[id - first_egg] == :hatched))
   }
 }
 
@@ -120,14 +129,15 @@ pub fn Lake.of(water: Water, take heap: Heap, eggs: Eggs = fresh_eggs) -> Lake {
 // Moves everything on by one step. Returns the patch if the bird lays a stem.
 pub fn Lake.step(edit self, intent: Intent = :rest) -> ignorable Patch? {
   claim terminates
-  claim are_same_rods(@heap.rods[..first_egg], (old @heap.rods)[..first_egg])
-  claim every id: EggId {
-    (now, before) = (@heap.rods[first_egg + id], (old @heap.rods)[first_egg + id])
-    @eggs[id] == :hatched or are_same_rods([now], [before])
-  }
+  claim are_same_unless_hatched(@heap.rods, old @heap.rods, @eggs)
 
   // Each egg gets just one step of the rules, by how it lies when the step is over.
-  claim every id: EggId { egg.is_next((old @eggs)[id], @setting(id), @eggs[id]) }
+  claim every id: EggId {
+    if @setting(id) returns setting { egg.is_next((old @eggs)[id], setting, @eggs[id]) }
+  }
+
+  // No chick ever sinks.
+  claim every one in @chicks { one.is_afloat(@water) }
 
   // She judges the rim as it stands when the step begins, just as the ring would show it.
   claim if result is some(patch) { is_lowest_reachable((old self).rim(), patch.part) }
@@ -165,12 +175,7 @@ pub fn Lake.step(edit self, intent: Intent = :rest) -> ignorable Patch? {
   // She doesn't get up for a stem from a living, dry, covered egg that's below 33 °C, until she has
   // sat for 20 seconds.
   claim if old @bird.is_sitting(old @hand) and @bird.errand is :fetching(_) {
-    old @bird.steps_sat >= 20 * 60 or every id: EggId {
-      rod = (old @heap.rods)[first_egg + id]
-      not ((old @eggs)[id] is :living(embryo) and embryo.warmth < 33 * 600)
-        or clutch.wetness_of(rod, old @water) != :dry
-        or radius_of(rod.along(0, 0.5)) >= 8.0
-    }
+    old @bird.steps_sat >= 20 * 60 or every id: EggId { not is_cold_in_cup(old self, id) }
   }
 
   // The hand holds the stem that it's asked to, unless that's in her bill.
@@ -184,7 +189,7 @@ pub fn Lake.step(edit self, intent: Intent = :rest) -> ignorable Patch? {
   patch = @bird.advance(Outlook {
     stems: @heap.rods[..stem_count],
     eggs: @heap.rods[first_egg..],
-    has_cold_egg: egg_ids.any(id => @eggs[id].wants_warming(@setting(id))),
+    has_cold_egg: @has_cold_egg(),
     is_egg_hatching: egg_ids.any(id => @eggs[id].is_pipping(@setting(id)))
       or @chicks.any(one => one.doing is :hatching(_)),
     places: @census.places,
@@ -208,7 +213,8 @@ pub fn Lake.step(edit self, intent: Intent = :rest) -> ignorable Patch? {
   }
 
   @heap.settle(absent: carried)
-  hatchlings = incubate(edit @eggs, edit @heap.rods[first_egg..], @water, @bird, @hand)
+  prove are_same_rods(@heap.rods, old @heap.rods)
+  hatchlings = incubate(edit @eggs, edit @heap.rods, @water, @bird, @hand)
   if not hatchlings.is_empty() { @heap.find_contacts(carried) }
   @census = take_census(@heap, @hand.held_stem(), carried)
 
@@ -240,6 +246,21 @@ pub fn Lake.setting(self, id: EggId) -> Setting {
   setting_of(id, @heap.rods[first_egg + id], @water, @bird, @hand)
 }
 
+fn Lake.has_cold_egg(self) -> Bool {
+  claim result == (@bird.is_sitting(@hand) and any id: EggId { is_cold_in_cup(self, id) })
+
+  egg_ids.any(id => @eggs[id].wants_warming(@setting(id)))
+}
+
+// It's alive, dry, below 33 °C and not astray.
+spec fn is_cold_in_cup(lake: Lake, id: EggId) -> Bool {
+  rod = lake.heap.rods[first_egg + id]
+  lake.eggs[id] is :living(embryo)
+    and embryo.warmth < 33 * 600
+    and clutch.wetness_of(rod, lake.water) == :dry
+    and not (radius_of(rod.along(0, 0.5)) >= 8.0)
+}
+
 // Moves each egg's life on by a step. Returns a chick for each that hatches.
 fn incubate(
   edit eggs: Eggs,
@@ -248,13 +269,36 @@ fn incubate(
   bird: Bird,
   hand: Hand,
 ) -> List<Chick> {
+  require rods.size == rod_count
+
+  claim rods.size == rod_count
+  claim every id, rod in rods {
+    before = (old rods)[id]
+    if id >= first_egg
+        and eggs[id - first_egg] == :hatched
+        and (old eggs)[id - first_egg] != :hatched {
+      identical(rod, Rod { ..before, kind: :hatched })
+    } else {
+      identical(rod, before)
+    }
+  }
+
+  claim every id: EggId {
+    egg.is_next((old eggs)[id], setting_of(id, rods[first_egg + id], water, bird, hand), eggs[id])
+  }
+
+  claim if result.is_empty() { identical(rods, old rods) }
+  claim eggs.count(life => life != :hatched) + result.size
+    == (old eggs).count(life => life != :hatched)
+  claim every one in result { one.is_afloat(water) }
+
   var hatchlings = List<Chick>()
   for id in 0..egg_count {
     if eggs[id] is not :living(_) { continue }
-    eggs[id] = eggs[id].after(setting_of(id, rods[id], water, bird, hand))
+    eggs[id] = eggs[id].after(setting_of(id, rods[first_egg + id], water, bird, hand))
     if eggs[id] != :hatched { continue }
-    rods[id].kind = :hatched
-    hatchlings.push(Chick.out_of(rods[id], water))
+    rods[first_egg + id].kind = :hatched
+    hatchlings.push(Chick.out_of(rods[first_egg + id], water))
   }
 
   hatchlings
@@ -262,6 +306,8 @@ fn incubate(
 
 // Loads the rods with the bird's weight, and with whatever her bill is doing.
 fn feel_bird(edit rods: [Rod], edit bird: Bird, hand: Hand, water: Water) {
+  claim are_same_rods(rods, old rods) and identical(bird.errand, old bird.errand)
+
   held = [hand.held_stem(), bird.carried_stem()]
   bird.body.bear_down(edit rods[..stem_count], water.height_at(bird.body.at), held)
   match bird.errand {
@@ -280,6 +326,8 @@ fn clutch_of(rods: [Rod], places: [Place], level: F64) -> Clutch {
 
 // She leaves an egg that's past saving, and won't roll one toward a hole.
 fn nudge_eggs(edit rods: [Rod], places: [Place], level: F64) {
+  claim are_same_rods(rods, old rods)
+
   for egg in 0..egg_count {
     end = rods[first_egg + egg].middle()
     if radius_of(end) < 4.5 { continue }
@@ -302,6 +350,8 @@ fn roll_inward(edit egg: Rod) {
 // She steadies the eggs in the cup, so that one that she has nudged up comes down gently. To turn
 // them, she takes most of each one's weight and twirls it where it lies.
 fn tend_eggs(edit rods: [Rod], places: [Place], level: F64, is_turning: Bool) {
+  claim are_same_rods(rods, old rods)
+
   all = clutch_of(rods, places, level)
   for egg in egg_ids.filter(egg => all.is_in_cup(egg)) {
     middle = clutch.middle_of(rods[first_egg + egg])
