@@ -2,7 +2,7 @@
 
 A great crested grebe's nest, simulated stem by stem and painted on a 2D canvas. Its 170 stems bend,
 soak up water and hold each other by nothing but friction. Pull the heap apart, and she puts it
-back together.
+back together. Leave her alone, and in six minutes she has three chicks on her back.
 
     stet run --watch    # serves it at http://127.0.0.1:8080, and needs Node 22.15 or later
     stet test           # the page's tests need Chromium too
@@ -10,6 +10,7 @@ back together.
     stet build slow/many_nests.stet && tmp/many_nests    # long runs, for a change to the physics
     stet build slow/wrecks.stet && tmp/wrecks            # and these, for one to the bird
     stet build slow/stray_eggs.stet && tmp/stray_eggs
+    stet build slow/hatching.stet && tmp/hatching
 
 It's written in Stet, whose pages are experimental. It has only been tried in Chromium.
 
@@ -27,8 +28,9 @@ It's written in Stet, whose pages are experimental. It has only been tried in Ch
 - **Read a part's height** by pointing at it in the ring. Or Tab to the ring, and go round it with
   Left and Right. The ring's red part is marked on the nest too.
 
-An egg is awash while the water, waves and all, is over its middle. Eggs that fall through are lost,
-until you start a new nest.
+An egg is awash while the water, waves and all, is over its middle. It's lost while it's over
+20 cm under, as one that falls through is. That kills it, so if it ever comes up again it reads
+"Dead". The notebook rounds an egg's day and warmth down.
 
 ## Its rules
 
@@ -96,6 +98,8 @@ your hand can still wet an egg.
 - Only tested: one nest is left for four minutes, and three floors are tried with eggs of four times
   the weight. Two nests lose 15 stems or more, and are watched until she has all 170 back. slow/
   leaves forty nests for two minutes and three for half an hour, and takes eight through every depth.
+  So that there are still eggs to check, the longer runs keep them young or use dead ones, and fail
+  if one hatches.
 
 **Left alone after a total wreck, she builds a new nest.** Her first stem is adrift until another
 touches it. She needn't manage a lake of only rotten stems.
@@ -116,9 +120,9 @@ stems of the nest lie under its place and all round that, and aren't all over 4 
 nudge an egg toward such a hole either. She only patches the rim, so she never mends a floor.
 
 Both are rare. Neither left an egg out in any of the 64 nests that slow/ handles roughly, 10 of which
-needed an egg freed, or in the 16 that have a dozen stems pulled from under their eggs. In a trial
-of 96 nests with eggs pushed into the weave, 9 had one that beat her first try. Each came in later,
-though one kept slipping back for three minutes.
+needed an egg freed, or in the 16 that have a dozen stems pulled from under their eggs. In an
+earlier trial of 96 nests with eggs pushed into the weave, 9 had one that beat her first try. Each
+came in later, though one kept slipping back for three minutes.
 
 - Proved: she only goes to an egg that's astray, with her bill empty, when she has found no stem to
   fetch and has found a floor. Once she has hold, she only aims for a floor or for where she found
@@ -127,31 +131,64 @@ though one kept slipping back for three minutes.
   her bill at it and no jump, that it isn't lost, and that she goes on patching while one is pinned.
 
 **She sits on her eggs when she's home with no errand, and no hand is within 42 cm of the middle.**
-Home is within 21 cm of the middle. Shifting her weight and rising to turn the eggs count as sitting,
-and freeing an egg is an errand. While she sits, every egg within 8 cm of the middle is *covered*. One
-that's further out is astray, even if it's past saving.
+Home is on the surface within 21 cm of the middle, and freeing an egg is an errand. While she sits,
+every egg that isn't astray is *covered*. An egg that's 8 cm out or more is astray even if it's past
+saving, so one that's outside the reeds is never covered and never hatches.
+
+She steps off to turn the eggs for 4 seconds in every 16, and while one hatches. That counts as
+sitting, and so does shifting her weight. She sits on dead eggs too.
+
+- Proved: she counts as sitting just then.
+- Only tested: that she's really over the eggs, and that she rises and turns them.
 
 **An egg hatches only after all of its days of warmth, and a dead one never warms, grows or
 hatches.** A new nest's eggs are at 36 °C, on days 8, 6 and 4 of 28. A living egg stays between 12
 and 36 °C. Each second it cools by 1 °C if it's awash, warms by 0.5 °C if it's dry and covered, and
 otherwise cools by 0.2 °C. At 30 °C or more it grows, by a day in 15 seconds. It dies after 60
 unbroken seconds below 20 °C, or as soon as it's lost. On day 28 it hatches as soon as it's dry, not
-astray and not in her bill, and then neither weighs on anything nor touches it.
+astray and not in her bill, and then neither weighs on anything nor touches it. Until then it stays
+on day 28, and can still die.
+
+- Proved: in each step, each egg warms, cools, grows, dies or hatches by exactly those figures, as it
+  then lies. It never gains more than a step's growth, or any while it's below 30 °C. Dead and hatched
+  are for good. A hatched egg is in no contact, which is the only way that an egg bears on a stem.
+  Each frame is given each egg's true state.
+- Only tested: the three days that they start on, telling which egg is in her bill, and the
+  notebook's words. Also that, left alone, she hatches all three and still brings back every stem:
+  one nest in the gate and on the page, and eight in slow/.
 
 **Cold eggs come before stems, for up to 20 seconds.** While she sits, she doesn't leave for a stem
 if a living, dry, covered egg is below 33 °C, unless she has sat for 20 seconds since her last
-errand. Warmth never interrupts an errand, or changes where a patch goes.
+errand. If your hand puts her off the eggs, that count pauses and doesn't start again. Warmth never
+interrupts an errand, or changes where a patch goes.
 
-**Eggs and chicks always add up to three.** A chick climbs onto her back, or waits in the nest until
-she's home, and then rides wherever she goes. When she dives it bobs on the surface, and it's aboard
-within 20 seconds of her coming up, unless she dives again. Chicks never jump, sink or die. They move
-no stem, pass on no chain and don't count for the rim. Left alone, she hatches all three and still
-brings back every stem. She doesn't lay again until you start a new nest.
+- Proved: she doesn't leave such an egg for a stem before she has sat that long. Once she has had her
+  usual 2.5 seconds of rest, nothing else keeps her from a stem that she has found. The claims about
+  where a patch goes hold however cold the eggs are.
+- Only tested: that cold eggs don't cut an errand short.
+
+**Eggs and chicks always add up to three.** A chick takes three seconds to get out of its shell. It
+climbs onto her back, or waits in the nest until she's home, and then rides wherever she goes. When
+she dives it bobs on the surface, and it's aboard within 20 seconds of her coming up, unless she dives
+again. Chicks never jump, sink or die. They move no stem, pass on no chain and don't count for the
+rim. She doesn't lay again until you start a new nest.
+
+- Proved: the chicks and the unhatched eggs, dead and lost ones included, come to three in the lake
+  and in each frame. No chick is ever below the waves. The count of stems and the rim are worked out
+  from the rods alone, and a chick isn't one.
+- Only tested: the waiting, the riding, the 20 seconds, that a chick never jumps, and that it moves no
+  stem.
+
+**Fast-forward changes nothing but the speed.** It takes more of the same steps in each frame.
+
+- Only tested: a minute comes out the same at 1, 4 and 24 steps a frame, and the page runs at four
+  times the speed unless you're pulling or pressing.
 
 The physics, the gestures and the picture are only tested. The physics is made to feel right, and
 isn't fitted to real reeds. A stem in her bill passes through the others, and her body bears down
 on the stems but doesn't otherwise collide with them. She never stands on a stem that's held, or one
-that's over her back. The fish, plants, post and rain are scenery, which has been looked at but has
+that's over her back. A chick passes through standing reeds. A hatching egg is painted through her if
+she's in the way, so that it's seen from any side. The fish, plants, post and rain are scenery, which has been looked at but has
 no tests.
 
 ## The code
@@ -160,11 +197,11 @@ All of it is in site/src, apart from the long runs in slow/.
 
 | Files | What they do |
 |-|-|
-| chain, census, rim, bird | The rules, with their claims |
+| chain, census, rim, bird, egg | The rules, with their claims |
 | water, rod, contact, heap, weight, weave | The physics, and the nest as it's first built |
 | roll_call, survey, piece | Taking the census and measuring the rim, from the stems' shapes |
 | clutch, rescue | Which eggs have strayed and where there's a floor, and one try at bringing an egg in |
-| body, hand, lake | The bird's and the hand's movements, and one step of everything, with its claims |
+| body, chick, hand, lake | The bird's, the chicks' and the hand's movements, and one step of everything, with its claims |
 | engine, scene | The lake runs as Wasm, and hands the page a Scene for each frame |
 | camera, gesture, pointer, state, ripples | The view, and what the watcher is doing |
 | app, stage, notebook, dial, words | The page |
