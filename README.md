@@ -54,8 +54,8 @@ when their surfaces are within a millimeter. Reeds and eggs don't pass a chain o
 her bill touches nothing. Of the groups of two or more touching stems, the nest is the one that has
 the most afloat inside the ring of standing reeds, and the first of those is its *heart*. So a stem
 that you're tugging counts until its last contact goes. Here "afloat" means only that it's neither
-sunk nor held. If no such group has a stem afloat there, there's no nest and no heart, and every part
-of the rim is a gap.
+sunk nor held. If no such group has a stem afloat there, there's no nest and no heart, and every
+part of the rim is a gap.
 
 - Proved: contacts are found afresh after the stems move, and each one's gap is measured between a
   point on each of its two stems. Each stem in the nest has a chain of those contacts to the heart,
@@ -66,8 +66,8 @@ of the rim is a gap.
   shapes.
 
 **The bird always patches the lowest reachable part of the rim.** She stands over the eggs and can
-turn to any part, unless a standing reed comes up within 4.5 cm of the spot where its patch would go,
-or your hand is within 19 cm of that. Both are as seen from above.
+turn to any part, unless a standing reed comes up within 4.5 cm of the spot where its patch would
+go, or your hand is within 19 cm of that. Both are as seen from above.
 
 A part is one sixteenth of the band from 16 to 28 cm from the middle. Every bit of a nest stem's
 center line that lies in a part counts for it, however short, and nothing outside it does. The
@@ -97,9 +97,9 @@ your hand can still wet an egg.
 
 - Only tested: one nest is left for four minutes, and three floors are tried with eggs of four times
   the weight. Two nests lose 15 stems or more, and are watched until she has all 170 back. slow/
-  leaves forty nests for two minutes and three for half an hour, and takes eight through every depth.
-  So that there are still eggs to check, the longer runs keep them young or use dead ones, and fail
-  if one hatches.
+  leaves forty nests for two minutes and three for half an hour, and takes eight through every
+  depth. So that there are still eggs to check, the longer runs keep them young or use dead ones,
+  and fail if one hatches.
 
 **Left alone after a total wreck, she builds a new nest.** Her first stem is adrift until another
 touches it. She needn't manage a lake of only rotten stems.
@@ -110,17 +110,18 @@ touches it. She needn't manage a lake of only rotten stems.
 
 **She brings a stray egg back to the others, and never loses it by doing so.** An egg is astray if
 its middle is 8 cm or more from the nest's middle, as seen from above. It's past saving if it's
-outside the reeds, or over 4 cm below the lake's level. She nudges it first. If that fails, she takes
-it in her bill, works it free, lifts it over the stems and sets it down. It's back within a minute of
-her being home with nothing to fetch, and no hand within 42 cm of the middle or 19 cm of the egg.
+outside the reeds, or over 4 cm below the lake's level. She nudges it first. If that fails, she
+takes it in her bill, works it free, lifts it over the stems and sets it down. It's back within a
+minute of her being home with nothing to fetch, and no hand within 42 cm of the middle or 19 cm of
+the egg.
 
 That has two limits, and in both she leaves the egg and tries later. Stems *pin it fast* if seven
 seconds of working at it with her own weight don't bring it out. And there's *no floor* unless three
 stems of the nest lie under its place and all round that, and aren't all over 4 cm under. She won't
 nudge an egg toward such a hole either. She only patches the rim, so she never mends a floor.
 
-Both are rare. Neither left an egg out in any of the 64 nests that slow/ handles roughly, 10 of which
-needed an egg freed, or in the 16 that have a dozen stems pulled from under their eggs. In an
+Both are rare. Neither left an egg out in any of the 64 nests that slow/ handles roughly, 10 of
+which needed an egg freed, or in the 16 that have a dozen stems pulled from under their eggs. In an
 earlier trial of 96 nests with eggs pushed into the weave, 9 had one that beat her first try. Each
 came in later, though one kept slipping back for three minutes.
 
@@ -136,7 +137,8 @@ every egg that isn't astray is *covered*. An egg that's 8 cm out or more is astr
 saving, so one that's outside the reeds is never covered and never hatches.
 
 She steps off to turn the eggs for 4 seconds in every 16, and while one hatches. That counts as
-sitting, and so does shifting her weight. She sits on dead eggs too.
+sitting, and so does shifting her weight. She only turns one that's dry, in a calm lake. She sits on
+dead eggs too.
 
 - Proved: she counts as sitting just then.
 - Only tested: that she's really over the eggs, and that she rises and turns them.
@@ -149,10 +151,10 @@ unbroken seconds below 20 °C, or as soon as it's lost. On day 28 it hatches as 
 astray and not in her bill, and then neither weighs on anything nor touches it. Until then it stays
 on day 28, and can still die.
 
-- Proved: in each step, each egg warms, cools, grows, dies or hatches by exactly those figures, as it
-  then lies. It never gains more than a step's growth, or any while it's below 30 °C. Dead and hatched
-  are for good. A hatched egg is in no contact, which is the only way that an egg bears on a stem.
-  Each frame is given each egg's true state.
+- Proved: in each step, each egg warms, cools, grows, dies or hatches by exactly those figures, as
+  it then lies. It never gains more than a step's growth, or any while it's below 30 °C. Dead and
+  hatched are for good. A hatched egg is in no contact, which is the only way that an egg bears on a
+  stem. Each frame is given each egg's true state.
 - Only tested: the three days that they start on, telling which egg is in her bill, and the
   notebook's words. Also that, left alone, she hatches all three and still brings back every stem:
   one nest in the gate and on the page, and eight in slow/.
@@ -162,22 +164,22 @@ if a living, dry, covered egg is below 33 °C, unless she has sat for 20 seconds
 errand. If your hand puts her off the eggs, that count pauses and doesn't start again. Warmth never
 interrupts an errand, or changes where a patch goes.
 
-- Proved: she doesn't leave such an egg for a stem before she has sat that long. Once she has had her
-  usual 2.5 seconds of rest, nothing else keeps her from a stem that she has found. The claims about
-  where a patch goes hold however cold the eggs are.
+- Proved: she doesn't leave such an egg for a stem before she has sat that long. Once she has had
+  her usual 2.5 seconds of rest, nothing else keeps her from a stem that she has found. The claims
+  about where a patch goes hold however cold the eggs are.
 - Only tested: that cold eggs don't cut an errand short.
 
 **Eggs and chicks always add up to three.** A chick takes three seconds to get out of its shell. It
 climbs onto her back, or waits in the nest until she's home, and then rides wherever she goes. When
-she dives it bobs on the surface, and it's aboard within 20 seconds of her coming up, unless she dives
-again. Chicks never jump, sink or die. They move no stem, pass on no chain and don't count for the
-rim. She doesn't lay again until you start a new nest.
+she dives it bobs on the surface, and it's aboard within 20 seconds of her coming up, unless she
+dives again. Chicks never jump, sink or die. They move no stem, pass on no chain and don't count for
+the rim. She doesn't lay again until you start a new nest.
 
 - Proved: the chicks and the unhatched eggs, dead and lost ones included, come to three in the lake
   and in each frame. No chick is ever below the waves. The count of stems and the rim are worked out
   from the rods alone, and a chick isn't one.
-- Only tested: the waiting, the riding, the 20 seconds, that a chick never jumps, and that it moves no
-  stem.
+- Only tested: the waiting, the riding, the 20 seconds, that a chick never jumps, and that it moves
+  no stem.
 
 **Fast-forward changes nothing but the speed.** It takes more of the same steps in each frame.
 
@@ -185,11 +187,11 @@ rim. She doesn't lay again until you start a new nest.
   times the speed unless you're pulling or pressing.
 
 The physics, the gestures and the picture are only tested. The physics is made to feel right, and
-isn't fitted to real reeds. A stem in her bill passes through the others, and her body bears down
-on the stems but doesn't otherwise collide with them. She never stands on a stem that's held, or one
-that's over her back. A chick passes through standing reeds. A hatching egg is painted through her if
-she's in the way, so that it's seen from any side. The fish, plants, post and rain are scenery, which has been looked at but has
-no tests.
+isn't fitted to real reeds. A stem in her bill passes through the others, and her body bears down on
+the stems but doesn't otherwise collide with them. She never stands on a stem that's held, or one
+that's over her back. A chick passes through standing reeds. A hatching egg is painted through her
+if she's in the way, so that it's seen from any side. The fish, plants, post and rain are scenery,
+which has been looked at but has no tests.
 
 ## The code
 

@@ -209,7 +209,7 @@ pub fn Lake.step(edit self, intent: Intent = :rest) -> ignorable Patch? {
   feel_bird(edit @heap.rods, edit @bird, @hand, @water)
   if @bird.is_shuffling() { nudge_eggs(edit @heap.rods, @census.places, @water.level) }
   if @bird.is_sitting(@hand) {
-    tend_eggs(edit @heap.rods, @census.places, @water.level, @bird.is_turning)
+    tend_eggs(edit @heap, @census.places, @water, @bird.is_turning)
   }
 
   @heap.settle(absent: carried)
@@ -347,20 +347,31 @@ fn roll_inward(edit egg: Rod) {
   }
 }
 
-// She steadies the eggs in the cup, so that one that she has nudged up comes down gently. To turn
-// them, she takes most of each one's weight and twirls it where it lies.
-fn tend_eggs(edit rods: [Rod], places: [Place], level: F64, is_turning: Bool) {
-  claim are_same_rods(rods, old rods)
+// She steadies the eggs in the cup, so that one that she has nudged up comes down gently.
+fn tend_eggs(edit heap: Heap, places: [Place], water: Water, is_turning: Bool) {
+  claim are_same_rods(heap.rods, old heap.rods)
 
-  all = clutch_of(rods, places, level)
+  all = clutch_of(heap.rods, places, water.level)
   for egg in egg_ids.filter(egg => all.is_in_cup(egg)) {
-    middle = clutch.middle_of(rods[first_egg + egg])
-    for edit node in rods[first_egg + egg].nodes {
-      node.drag = if is_turning { 800.0 } else { 25.0 }
-      if not is_turning { continue }
-      round = space.up(1.0).cross(node.at - middle).normalize_or_zero()
-      node.load = (space.up(2.1) + round * 2.5) * gravity
+    id = first_egg + egg
+    for edit node in heap.rods[id].nodes { node.drag = 25.0 }
+
+    // Turning holds an egg in place, so it's only for one that lies dry on a floor that's still.
+    if is_turning
+        and water.is_calm()
+        and clutch.wetness_of(heap.rods[id], water) == :dry
+        and heap.contacts.any(found => found.a.rod < stem_count and found.b.rod == id) {
+      twirl(edit heap.rods[id])
     }
+  }
+}
+
+// She takes most of its weight, or friction would stop it.
+fn twirl(edit egg: Rod) {
+  middle = clutch.middle_of(egg)
+  for edit node in egg.nodes {
+    round = space.up(1.0).cross(node.at - middle).normalize_or_zero()
+    (node.load, node.drag) = ((space.up(2.1) + round * 2.5) * gravity, 800.0)
   }
 }
 

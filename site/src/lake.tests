@@ -1086,3 +1086,24 @@ test "however roughly it's treated, chicks stay up, and are aboard within 20 sec
 
   expect dive_count >= 2
 }
+
+// How far each egg's middle is above the top of the stems that are round it.
+fn Lake.egg_clearances(self) -> List<F64> {
+  @egg_middles().map(middle => middle.z - @water.level - @height_near(middle))
+}
+
+test "the eggs stay on the floor if the lake falls or a wake comes while she's turning them" {
+  set_time_limit(240s)
+  var turning = with_nothing_to_fetch(1)
+  while not turning.bird.is_turning { turning.step() }
+  for upset in [Upset.ebb, :wake] {
+    var lake = copy turning
+    if upset == :ebb { lake.set_depth(30) } else { lake.water.wake_time = lake.water.time - 1.6 }
+    for _ in 0..4 * 60 {
+      lake.step()
+      for egg, clearance in lake.egg_clearances() {
+        expect clearance.is_near(turning.egg_clearances()[egg], 2.5)
+      }
+    }
+  }
+}

@@ -38,6 +38,8 @@ pub fn Water.send_wake(edit self) {
   if @wake_time is none { @wake_time = @time }
 }
 
+pub fn Water.is_calm(self) -> Bool { @wake_time is none and @level == F64(@wanted_depth) }
+
 pub fn Water.height_at(self, place: Point) -> F64 {
   swell = 0.22 * (0.07 * place.x + 0.03 * place.y - 2.1 * @time).sin()
     + 0.13 * (0.04 * place.x - 0.11 * place.y - 2.9 * @time).sin()
