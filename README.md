@@ -120,7 +120,7 @@ seconds of working at it with her own weight don't bring it out. And there's *no
 stems of the nest lie under its place and all round that, and aren't all over 4 cm under. She won't
 nudge an egg toward such a hole either. She only patches the rim, so she never mends a floor.
 
-Both are rare. Neither left an egg out in any of the 64 nests that slow/ handles roughly, 10 of
+Both are rare. Neither left an egg out in any of the 64 nests that slow/ handles roughly, 9 of
 which needed an egg freed, or in the 16 that have a dozen stems pulled from under their eggs. In an
 earlier trial of 96 nests with eggs pushed into the weave, 9 had one that beat her first try. Each
 came in later, though one kept slipping back for three minutes.
