@@ -20,13 +20,14 @@ It's written in Stet, whose pages are experimental. It has only been tried in Ch
   at a stem lights up the chain of contacts that joins it to the nest.
 - **Press the rim** by holding it down, with the other tool.
 - **Raise the lake** with the slider, or send a boat's wake through it.
+- **Undo** your last pull or press, to see what another would have done.
 - **Fast-forward** to run the lake at four times the speed, with the same outcome. While you pull
   or press, the speed is normal.
 - **Look around** by dragging the water, and zoom with the wheel or a pinch.
 - **From the keyboard,** Tab to the picture. The arrows move your hand, Space takes hold or lets
   go, Shift and an arrow turns the view, and + and − zoom.
 - **Read a part's height** by pointing at it in the ring. Or Tab to the ring, and go round it with
-  Left and Right. The ring's red part is marked on the nest too.
+  Left and Right. Red dots mark the ring's red part on the nest.
 
 An egg is awash while the water, waves and all, is over its middle. It's lost while it's over
 20 cm under, as one that falls through is. That kills it, so if it ever comes up again it reads
@@ -185,6 +186,16 @@ the rim. She doesn't lay again until you start a new nest.
 
 - Only tested: a minute comes out the same at 1, 4 and 24 steps a frame, and the page runs at four
   times the speed unless you're pulling or pressing.
+
+**Undo puts the whole lake back as it was just before your last pull or press took hold.** That's
+every stem, the eggs, the chicks, the grebe, the water and the count of patches. An egg that has
+died or hatched since is alive in its shell again. Your view, your tool and the two switches stay as
+they are. Until you use it, it changes nothing about how the lake goes.
+
+It goes back once, with no redo. It's disabled on a new nest, while you pull or press, and after an
+Undo until your next pull or press. Each time that you take hold counts as one, however briefly you
+hold on. Looking around, the slider and a wake don't count. The slider goes back to where it stood,
+so a lake that was still rising or falling when you took hold goes on doing so, as a wake does.
 
 The physics, the gestures and the picture are only tested. The physics is made to feel right, and
 isn't fitted to real reeds. A stem in her bill passes through the others, and her body bears down on
