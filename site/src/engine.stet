@@ -14,15 +14,31 @@ pub data Orders {
   shows_contacts: Bool,
 }
 
-pub unique type Engine { lake: Lake }
+// `remembered` is the lake that Undo goes back to.
+pub unique type Engine { lake: Lake, remembered: Lake? = none }
 
 export fn start(seed: Int) -> Engine { Engine { lake: Lake(seed) } }
 
 export fn advance(edit engine: Engine, orders: Orders, steps: Int) -> Scene {
   claim result.is_true_to(engine.lake)
+  claim identical(engine.remembered, old engine.remembered)
 
   engine.lake.set_depth(orders.depth)
   if orders.sends_wake { engine.lake.send_wake() }
   for _ in 0..steps { engine.lake.step(intent: orders.intent) }
   Scene.of(engine.lake, watched: orders.watched, shows_contacts: orders.shows_contacts)
+}
+
+export fn remember(edit engine: Engine) {
+  claim identical(engine.lake, old engine.lake)
+  claim engine.remembered is some(kept) and identical(kept, engine.lake)
+
+  engine.remembered = engine.lake
+}
+
+export fn undo(edit engine: Engine) {
+  claim identical(engine.lake, old engine.remembered else old engine.lake)
+  claim engine.remembered is none
+
+  if engine.remembered.take() is some(kept) { engine.lake = kept }
 }

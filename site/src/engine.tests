@@ -1,4 +1,8 @@
+import ./chain { stem_count }
 import ./egg
+import ./hand { Grip }
+import ./space { Point, around }
+import ./words
 
 const left_alone = Orders {
   intent: :rest,
@@ -26,4 +30,103 @@ test "a new nest has no chicks, and three eggs at 36 degrees on days 8, 6 and 4"
   expect scene.chicks.is_empty()
   expect scene.eggs.map(seen => seen.life)
     == [8, 6, 4].map(day => egg.Egg.living(egg.Embryo { growth: day * 900, warmth: 36 * 600 }))
+}
+
+fn Engine.wait(edit self, seconds: Int, orders: Orders = left_alone) -> ignorable Scene {
+  advance(edit self, orders, seconds * 60)
+}
+
+fn egg_rows(scene: Scene) -> List<Text> { scene.eggs.map(seen => words.egg_row(seen)) }
+
+fn warm_rows(days: [Int]) -> List<Text> { days.map(day => "Day {day} of 28, 36.0 °C") }
+
+fn after_65_seconds() -> Engine {
+  var engine = start(1)
+  scene = engine.wait(65)
+  expect scene.tally.nest == 170 and scene.patch_count == 4
+  expect egg_rows(scene) == warm_rows([12, 10, 8])
+  engine
+}
+
+// Takes the highest stem by its middle, and draws it straight out to 75 cm.
+fn Engine.pull(edit self, seconds: Int) {
+  middles: List<Point> = @lake.heap.rods[..stem_count].map(rod => rod.middle())
+  stem = List.filled_by(stem_count, id => StemId(id)).max_by(id => middles[id].z)
+    else panic("there are stems")
+  toward = around(space.bearing_to(middles[stem]), 75.0, @lake.water.level + 10.0)
+  intent = Intent.pull(Grip { stem, segment: 3, share: 0.0 }, toward)
+  remember(edit self)
+  @wait(seconds, orders: Orders { ..left_alone, intent })
+}
+
+test "Undo takes back a pull, and the same pull then comes out the same" {
+  set_time_limit(240s)
+  var engine = after_65_seconds()
+  before = copy engine.lake
+  engine.pull(2)
+  pulled = engine.wait(30)
+  expect pulled.patch_count == 5 and egg_rows(pulled) == warm_rows([14, 12, 10])
+  expect pulled.stems != Scene.of(before).stems
+
+  undo(edit engine)
+  undone = Scene.of(engine.lake)
+  expect engine.lake == before
+  expect undone.patch_count == 4 and egg_rows(undone)[0] == "Day 12 of 28, 36.0 °C"
+
+  engine.pull(2)
+  expect engine.wait(30) == pulled
+}
+
+test "Undo goes back to just before the second of two pulls, and no further" {
+  set_time_limit(240s)
+  var engine = after_65_seconds()
+  engine.pull(2)
+  between = engine.wait(30)
+  engine.pull(1)
+  expect Scene.of(engine.lake).stems != between.stems
+  for _ in 0..2 {
+    undo(edit engine)
+    expect Scene.of(engine.lake) == between and between.patch_count == 5
+  }
+}
+
+test "Undo takes back a long press, with the soaking, the chill and a rise of the lake" {
+  set_time_limit(240s)
+  var engine = after_65_seconds()
+  before = Scene.of(engine.lake)
+  remember(edit engine)
+  engine.wait(40, orders: Orders { ..left_alone, intent: :press(around(0.0, 30.0)) })
+  pressed = engine.wait(5, orders: Orders { ..left_alone, depth: 70 })
+  expect pressed.water.level > 55.0 and egg_rows(pressed).all(row => not row.contains("36.0"))
+  expect pressed.stems.map(stem => stem.soak) != before.stems.map(stem => stem.soak)
+
+  undo(edit engine)
+  undone = Scene.of(engine.lake)
+  expect undone == before and undone.tally.nest == 170
+  expect undone.water.level == 42.0 and undone.water.wanted_depth == 42
+  expect egg_rows(undone) == warm_rows([12, 10, 8])
+  expect engine.wait(2).water.level == 42.0
+}
+
+test "Undo puts a chick back in its egg" {
+  set_time_limit(120s)
+  var engine = Engine { lake: Lake(1, eggs: [egg.on_day(27), egg.on_day(6), egg.on_day(4)]) }
+  before = engine.wait(13)
+  engine.pull(1)
+  expect before.chicks.is_empty() and engine.wait(8).chicks.size == 1
+  undo(edit engine)
+  expect Scene.of(engine.lake) == before
+  expect engine.wait(9).chicks.size == 1
+}
+
+test "until Undo is used, the lake goes just as one does that's never remembered" {
+  set_time_limit(120s)
+  var engine = start(3), plain = Lake(3)
+  pull = Intent.pull(Grip { stem: 160, segment: 2, share: 0.5 }, around(1.0, 70.0, 55.0))
+  for intent in [pull, :rest, :press(around(2.0, 25.0)), pull, :rest] {
+    if intent is not :rest { remember(edit engine) }
+    engine.wait(2, orders: Orders { ..left_alone, intent })
+    for _ in 0..2 * 60 { plain.step(intent: intent) }
+    expect engine.lake == plain
+  }
 }
