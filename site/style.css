@@ -124,8 +124,13 @@ main {
 
 .actions {
   display: grid;
-  grid-template-columns: auto auto;
-  gap: 0.5rem;
+  grid-template-columns: auto auto auto;
+  gap: 0.35rem;
+}
+
+.actions button {
+  gap: 0.3rem;
+  padding-inline: 0.4rem;
 }
 
 .note {

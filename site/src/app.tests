@@ -457,3 +457,190 @@ test "the ring's red part is marked on the nest, and the mark moves with it" {
   wait(1s)
   expect marked_part(tab) != at_first
 }
+
+test "Undo is enabled only once a pull has been let go, and until a new nest" {
+  set_time_limit(120s)
+  tab = open_lake()
+  expect tab.is_disabled("Undo")
+  tab.point_at(lake, 30.0, 200.0)
+  tab.pointer_down()
+  tab.point_at(lake, 50.0, 200.0)
+  tab.pointer_up()
+  tab.scroll_by(lake, 0.0, -20.0)
+  tab.type("Lake depth", "44")
+  tab.click("Send a wake")
+  wait(300ms)
+  expect tab.is_disabled("Undo")
+
+  // The second time, there's already a pull to undo.
+  for _ in 0..2 {
+    tab.point_at(lake, 332.0, rim_row)
+    tab.pointer_down()
+    wait(300ms)
+    expect tab.is_disabled("Undo")
+    tab.pointer_up()
+    expect tab.is_enabled("Undo")
+  }
+
+  tab.click("New nest")
+  expect tab.is_disabled("Undo")
+  wait(300ms)
+  expect tab.is_disabled("Undo")
+}
+
+// The notebook's figures, the ring's shape and a grid of the picture's colors.
+fn all_shown(tab: BrowserTab) -> (List<Text>, List<F64>, List<test_tabs.TestColor>) {
+  (
+    tab.texts(css(".notebook :is(output, #errand, dd, li)")),
+    List.filled_by(16, part => wedge_end(tab, part)),
+    List.filled_by(100, i => {
+      tab.color_at(lake, 60.0 + 60.0 * F64(i % 10), 220.0 + 30.0 * F64(i / 10))
+    }),
+  )
+}
+
+test "the notebook follows an Undo at once, and the same pull then shows the same again" {
+  set_time_limit(240s)
+  tab = open_lake()
+  var endings = List<(List<Text>, List<F64>, List<test_tabs.TestColor>)>()
+  for _ in 0..2 {
+    pull_out_a_stem(tab)
+    tab.pointer_up()
+    wait(13s)
+    expect tab.texts(css("#patches")) == ["1"] and egg_rows(tab)[0].starts_with("Day 9 of 28")
+    endings.push(all_shown(tab))
+    tab.click("Undo")
+    expect tab.texts(css("#patches")) == ["0"] and egg_rows(tab) == new_rows
+    expect tally(tab) == [166, 4, 0, 0] and tab.is_disabled("Undo")
+  }
+
+  expect endings[0] == endings[1]
+}
+
+test "Undo takes back only the second of two pulls, even with no frame between them" {
+  set_time_limit(240s)
+  tab = open_lake(has_touch: true)
+  tab.finger_down(lake, 332.0, rim_row)
+  tab.finger_move(lake, 780.0, 120.0)
+  wait(16s)
+  patches = tab.texts(css("#patches"))
+  expect patches != ["0"]
+  tab.finger_up()
+  tab.finger_down(lake, 332.0, rim_row)
+  tab.finger_move(lake, 780.0, 120.0)
+  wait(1s)
+  tab.finger_up()
+  tab.tap("Undo")
+  wait(500ms)
+  expect tab.texts(css("#patches")) == patches and egg_rows(tab)[0].starts_with("Day 9 of 28")
+  expect tab.is_disabled("Undo")
+}
+
+test "Undo takes back a press, and the slider and the wake that came after it" {
+  set_time_limit(240s)
+  tab = open_lake()
+  row = nest_row(tab)
+  keep_her_off(tab)
+  wait(4s)
+  tab.pointer_up()
+  tab.type("Lake depth", "70")
+  tab.click("Send a wake")
+  wait(5s)
+  expect egg_rows(tab) != new_rows and row - nest_row(tab) > 20.0
+
+  tab.click("Undo")
+  for pause in [200ms, 2s] {
+    expect tab.value("Lake depth") == "42" and tab.texts(css("output")) == ["42 cm"]
+    expect egg_rows(tab) == new_rows and tab.is_enabled("Send a wake")
+    wait(pause)
+    expect (row - nest_row(tab)).abs() <= 8.0
+  }
+}
+
+test "a press that strays above the horizon and comes back is still one press to undo" {
+  set_time_limit(120s)
+  tab = open_lake()
+  tab.click("Press the rim")
+  for _ in 0..4 {
+    tab.press_in(lake, "shift+up")
+    tab.press("-")
+  }
+
+  tab.point_at(lake, 332.0, 360.0)
+  tab.pointer_down()
+
+  // She warms the eggs again while the hand is off the nest, so that's kept short.
+  for (y, time) in [(360.0, 3s), (2.0, 300ms), (360.0, 300ms)] {
+    tab.point_at(lake, 332.0, y)
+    wait(time)
+    expect (tab.count(css(".part-near_hand")) == 0) == (y == 2.0) and egg_rows(tab) != new_rows
+  }
+
+  tab.pointer_up()
+  tab.click("Undo")
+  wait(200ms)
+  expect egg_rows(tab) == new_rows
+}
+
+test "a rise and a wake that were under way when the hand took hold go on after an Undo" {
+  set_time_limit(120s)
+  tab = open_lake()
+  row = nest_row(tab)
+  tab.type("Lake depth", "70")
+  tab.click("Send a wake")
+  wait(each(0s, 500ms))
+  keep_her_off(tab)
+  tab.type("Lake depth", "30")
+  wait(10s)
+  tab.pointer_up()
+  expect tab.is_enabled("Send a wake")
+  tab.click("Undo")
+  wait(8s)
+  expect tab.value("Lake depth") == "70" and tab.is_disabled("Send a wake")
+  expect row - nest_row(tab) > 35.0
+}
+
+fn tab_to(tab: BrowserTab, target: Str, key: Str = "tab") {
+  for _ in 0..12 {
+    if not tab.is_focused(target) { tab.press(key) }
+  }
+
+  expect tab.is_focused(target)
+}
+
+test "the keys alone can undo a pull, which leaves the view, the tool and the switches" {
+  set_time_limit(120s)
+  tab = open_lake()
+  tab_to(tab, lake)
+  tab.press("space")
+  for _ in 0..20 { tab.press("right") }
+  for _ in 0..20 { tab.press("up") }
+  expect becomes_true(4s, () => tab.has_text(css("#caption"), "Free, and in your hand"))
+
+  // Dropped from up there, it would fall back on the nest.
+  for _ in 0..30 { tab.press("down") }
+  wait(1s)
+  tab.press("space")
+  wait(500ms)
+  expect tally(tab)[0] < 166
+
+  first_view = tab.attribute(css(".dial g"), "transform")
+  for _ in 0..5 { tab.press("shift+left") }
+  turned_view = tab.attribute(css(".dial g"), "transform")
+  for control in ["Press the rim", "Fast-forward", "Show where stems touch"] {
+    tab_to(tab, control)
+    tab.press("space")
+  }
+
+  tab_to(tab, "Undo", key: "shift+tab")
+  tab.press("enter")
+  wait(200ms)
+  expect tally(tab) == [166, 4, 0, 0] and tab.is_disabled("Undo")
+  expect tab.attribute(css(".dial g"), "transform") == turned_view and turned_view != first_view
+  expect tab.attribute("Press the rim", "aria-pressed") == "true"
+  expect tab.is_checked("Fast-forward") and tab.is_checked("Show where stems touch")
+
+  // The button has gone dead under the focus, and Tab goes on from there.
+  tab.press("tab")
+  expect tab.is_focused("Fast-forward")
+}

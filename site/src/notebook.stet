@@ -44,6 +44,9 @@ view Controls() {
         <Icon name={icons.sailboat}/>"Send a wake"
       </button>
       <button on.click={state.start_again()}><Icon name={icons.rotate_ccw}/>"New nest"</button>
+      <button disabled={not state.has_undo or pointer.is_holding} on.click={state.undo()}>
+        <Icon name={icons.undo_2}/>"Undo"
+      </button>
     </div>
     <label>
       <input

@@ -41,6 +41,11 @@ pub fn choose(chosen: Tool) {
   @tool = chosen
 }
 
+fn take_hold(begun: Gesture, pointer_id: Int) {
+  state.remember()
+  @hold = Hold { gesture: begun, pointer_id }
+}
+
 fn let_go() { @hold = none }
 
 // Forgets every press, for when their ends won't be heard of.
@@ -58,7 +63,7 @@ pub fn press(event: PointerEvent) {
   pixel = Pixel { x: event.x, y: event.y }
   slack = if event.touch { finger_slack } else { mouse_slack }
   if @turners.count() == 0 and gesture.begin(@tool, scene, @lens, pixel, slack) is some(begun) {
-    @hold = Hold { gesture: begun, pointer_id: event.id }
+    take_hold(begun, event.id)
     @position = pixel
   } else {
     @turners.press(event)
@@ -146,7 +151,7 @@ fn take_or_let_go() {
   pixel = key_position()
   (@position, @is_keyboard) = (pixel, true)
   begun = gesture.begin(@tool, scene, @lens, pixel, finger_slack) else return
-  @hold = Hold { gesture: begun, pointer_id: keyboard_id }
+  take_hold(begun, keyboard_id)
 }
 
 pub fn put_keys_away() {

@@ -12,8 +12,17 @@ const longest_frame = 0.1
 const note_seconds = 0.15
 const fast_speed = 4.0
 
+// What the page knew when the hand last took hold. The engine remembers the lake itself.
+data Bookmark { depth: Depth, wants_wake: Bool, scene: Scene?, rings: List<Ripple> }
+
+type Request = remember | undo
+
 var seconds_owed = 0.0
 var wants_wake = false
+var bookmark: Bookmark? = none
+
+// Only a frame can reach the engine, so these wait for the next one, in the order they were made.
+var requests: List<Request> = []
 
 pub var seed = Random.below(1_000_000)
 pub var depth: Depth = usual_depth
@@ -27,6 +36,7 @@ pub var noted: Scene? = none
 pub var rings: List<Ripple> = []
 
 pub live has_wake = @wants_wake or (@latest is some(scene) and scene.water.wake_time is not none)
+pub live has_undo = @bookmark is not none
 
 pub fn set_depth(wanted: Depth) { @depth = wanted }
 
@@ -40,6 +50,20 @@ pub fn start_again() {
   @seed += 1
   @depth = usual_depth
   @wants_wake = false
+  @bookmark = none
+  @requests.clear()
+}
+
+pub fn remember() {
+  @bookmark = Bookmark { depth: @depth, wants_wake: @wants_wake, scene: @latest, rings: @rings }
+  @requests.push(:remember)
+}
+
+pub fn undo() {
+  kept = @bookmark.take() else return
+  (@depth, @wants_wake, @rings) = (kept.depth, kept.wants_wake, kept.rings)
+  (@latest, @noted) = (kept.scene, kept.scene)
+  @requests.push(:undo)
 }
 
 // The lake moves in fixed steps, whatever the screen's rate and the speed are, so it always comes
@@ -50,6 +74,13 @@ pub fn advance(edit running: Engine, intent: Intent, watched: StemId?, seconds: 
   steps = (@seconds_owed / step_seconds).round().to_int_clamped(0, 100)
   if steps == 0 { return false }
   @seconds_owed -= F64(steps) * step_seconds
+
+  for request in @requests {
+    match request {
+      :remember => engine.remember(edit running)
+      :undo => engine.undo(edit running)
+    }
+  }
 
   orders = Orders {
     intent,
@@ -67,5 +98,6 @@ pub fn advance(edit running: Engine, intent: Intent, watched: StemId?, seconds: 
 
   @latest = scene
   @wants_wake = false
+  @requests.clear()
   true
 }
