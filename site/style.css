@@ -84,8 +84,8 @@ main {
 .notebook {
   display: flex;
   flex-direction: column;
-  gap: 0.9rem;
-  padding: 1.25rem 1.5rem;
+  gap: 0.6rem;
+  padding: 0.75rem 1.5rem;
   overflow-y: auto;
 }
 
@@ -103,8 +103,8 @@ main {
 
 .notebook section {
   display: grid;
-  gap: 0.55rem;
-  padding-top: 0.8rem;
+  gap: 0.4rem;
+  padding-top: 0.55rem;
   border-top: 1px solid var(--rule);
 }
 
@@ -112,6 +112,7 @@ main {
   display: flex;
   align-items: baseline;
   justify-content: space-between;
+  margin: 0;
   font-size: 1.1rem;
 }
 
@@ -123,14 +124,15 @@ main {
 }
 
 .actions {
-  display: grid;
-  grid-template-columns: auto auto auto;
+  display: flex;
+  flex-wrap: wrap;
   gap: 0.35rem;
 }
 
 .actions button {
-  gap: 0.3rem;
-  padding-inline: 0.4rem;
+  flex: auto;
+  gap: 0.25rem;
+  padding-inline: 0.2rem;
 }
 
 .note {

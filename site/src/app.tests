@@ -644,3 +644,20 @@ test "the keys alone can undo a pull, which leaves the view, the tool and the sw
   tab.press("tab")
   expect tab.is_focused("Fast-forward")
 }
+
+test "the whole notebook is in sight at 1280 by 800, and says what the red dots are" {
+  set_time_limit(120s)
+  tab = open_lake()
+  tab.resize(1280, 800)
+  expect tab.has_text(css(".note"), "the red dots mark that part on the nest")
+
+  // The line that says what she's doing changes its length as she goes through a patch.
+  while tab.texts(css("#patches")) == ["0"] {
+    wait(500ms)
+    for box in tab.bounding_boxes(css(".notebook > *, .notebook :is(button, label)")) {
+      expect box.y >= 0.0 and box.y + box.height <= 800.0 - 12.0 and box.x + box.width <= 1280.0
+    }
+
+    expect not tab.overflows_horizontally(css(".notebook, .actions, .actions button"))
+  }
+}

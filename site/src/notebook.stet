@@ -75,7 +75,7 @@ view Grebe(scene: Scene) {
       </dl>
     </div>
     <p class="note">
-      "The ring shows the rim's height. She patches whichever part is red when she gets there. Gray parts are behind a reed, or too near your hand."
+      "The ring shows the rim's height. She patches whichever part is red when she gets there, and the red dots mark that part on the nest. Gray parts are behind a reed, or too near your hand."
     </p>
   </section>
 }
