@@ -38,24 +38,30 @@ pub fn add(edit model: Model, body: Body) {
   trunk = Frame(middle, body.heading, tilt)
   head = head_frame(body)
   add_trunk(edit model, trunk)
+  hoops = neck_hoops(trunk, head, body.is_diving)
 
-  // Standing tall over her eggs, she has her head below her breast, but it may still be the nearer.
-  nearness = ramp((head.origin - middle).dot(model.lens.near), 0.0, 5.0)
-  model.raised = 10.0 * nearness * ramp(body.stance, 3.8, 4.6)
-  add_neck(edit model, trunk, head, body.is_diving)
+  // Bowed toward the eye, her head is so close to her breast that the two would be mixed up.
+  nearness = ramp((head.origin - hoops[0].middle).dot(model.lens.near), 0.0, 3.0)
+  model.raised = 4.0 * nearness * bow_of(head)
+  add_neck(edit model, hoops)
   add_head(edit model, head)
   add_ruff(edit model, head, if body.is_diving { 0.45 } else { 1.0 })
   model.raised = 0.0
   if is_afloat { add_feet(edit model, trunk) } else { add_legs(edit model, trunk, body.at.z) }
 }
 
-// The lower her bill is, the more steeply it points down.
+// The lower her bill is, the more steeply it points down. Close to her breast it points straight
+// down, which holds her head clear of her body and leaves room for her neck to arch.
 fn head_frame(body: Body) -> Frame {
   held = body.bill - body.at
   stoop = 1.0 - ramp(held.z + 1.6 * max(space.radius_of(held) - 24.0, 0.0), 4.0, 26.0)
-  frame = Frame(body.bill, space.bearing_to(held), -0.08 - 0.9 * stoop)
+  tuck = ramp(space.radius_of(held), 30.0, 18.0) * ramp(held.z, 26.0, 16.0)
+  frame = Frame(body.bill, space.bearing_to(held), space.mix(-0.08 - 0.9 * stoop, -1.55, tuck))
   Frame { ..frame, origin: frame.at(-bill_length, 0.0, 0.0) }
 }
+
+// This goes from 0 when she looks ahead to 1 when she looks down.
+fn bow_of(head: Frame) -> F64 { ramp(-head.forward.z, 0.1, 0.9) }
 
 // How wide and how deep her body is, from 0 at her tail to 1 at her breast.
 fn girth_at(along: F64) -> (F64, F64) {
@@ -112,28 +118,48 @@ fn on_back(trunk: Frame, along: F64, angle: F64, proud: F64) -> Point {
   trunk.at(forward, (width + proud) * angle.sin(), top + (height + proud) * angle.cos())
 }
 
-// Her neck is a curve that leaves her shoulders upward, and comes into the back of her head.
-fn add_neck(edit model: Model, trunk: Frame, head: Frame, is_diving: Bool) {
-  (base, nape) = (trunk.at(8.6, 0.0, 0.6), head.at(-0.8, 0.0, -0.6))
-  slack = (21.0 - (nape - base).length()).clamp(0.0, 12.0)
+// The dark stripe down the back of her neck runs into her black crown.
+fn add_neck(edit model: Model, hoops: [Hoop]) {
+  at_head = model.raised
+  for row in 1..hoops.size {
+    along = F64(row) / F64(hoops.size - 1)
+    stripe = back_brown.mix(black, ramp(along, 0.6, 1.0))
+
+    // Its root is painted over her shoulders, whose feathers would otherwise show through it.
+    model.raised = space.mix(2.0, at_head, ramp(along, 0.3, 0.7))
+    model.skin(hoops[row - 1..=row], 14, (_, top) => white.mix(stripe, ramp(top, 0.0, 0.75)))
+  }
+}
+
+// Her neck is a curve that leaves her shoulders upward, and comes into the back of her head. As she
+// bows it becomes an arch, which is only as high as it can be without a kink.
+fn neck_hoops(trunk: Frame, head: Frame, is_diving: Bool) -> List<Hoop> {
+  bow = bow_of(head)
+  (base, nape) = (trunk.at(8.6 + 1.4 * bow, 0.0, 0.6), head.at(-0.8, 0.0, -0.6))
+  (climb, aside) = (nape.z - base.z, (nape - base).dot(trunk.left).abs())
   rising = if is_diving {
     trunk.at(14.0, 0.0, 1.0)
   } else {
-    trunk.at(13.0 - 0.5 * slack, 0.0, 7.0 + slack)
+    trunk.at(13.0, 0.0, 7.5).mix(trunk.at(12.8, 0.0, 6.5 + 0.35 * climb + 0.5 * aside), bow)
   }
 
-  arriving = head.at(-3.5 - 0.4 * slack, 0.0, -6.0 * ramp(nape.z - base.z, 4.0, 18.0))
-  hoops = List.filled_by(15, i => {
-    along = F64(i) / 14.0
+  arriving =
+    head.at(-3.5 - 3.5 * bow, 0.0, -2.0 * bow).mix(head.at(-3.5, 0.0, -6.0), ramp(climb, 4.0, 18.0))
+  var hoops = List<Hoop>(), side = trunk.left
+  for i in 0..=20 {
+    along = F64(i) / 20.0
     bend = rising.mix(arriving, along)
     (from, to) =
       (base.mix(rising, along).mix(bend, along), bend.mix(arriving.mix(nape, along), along))
-    girth = 1.85 + 2.7 * (1.0 - along).powi(4)
-    top = (to - from).cross(trunk.left).normalize_or_zero()
-    Hoop { middle: from.mix(to, along), side: trunk.left * girth, top: top * girth }
-  })
+    girth = 1.85 + space.mix(2.7, 1.2, bow) * (1.0 - along).powi(4)
 
-  model.skin(hoops, 14, (_, top) => white.mix(back_brown, ramp(top, 0.0, 0.75)))
+    // Each hoop lies square to the curve, and turns a little from the last one toward her head.
+    top = (to - from).cross(side.mix(head.left, 0.4 * along)).normalize_or_zero()
+    side = top.cross(to - from).normalize_or_zero()
+    hoops.push(Hoop { middle: from.mix(to, along), side: side * girth, top: top * girth })
+  }
+
+  hoops
 }
 
 fn add_head(edit model: Model, head: Frame) {
