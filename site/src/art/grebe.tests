@@ -83,9 +83,10 @@ test "from the front and from the side, nothing shows through her bent neck" {
   alone.sort()
 
   // This is the stretch between her shoulders and her ruff.
-  for i in 4..14 {
-    for across in [-1.2, -0.4, 0.4, 1.2] {
-      place = neck[i].middle.mix(neck[i + 1].middle, 0.4) + lens.right * across
+  for i in 2 * 4..12 * 4 {
+    middle = neck[i / 4].middle.mix(neck[i / 4 + 1].middle, F64(i % 4) / 4.0 + 0.1)
+    for across in [-1.5, -0.9, -0.3, 0.3, 0.9, 1.5] {
+      place = middle + lens.right * across
       expect color_at(alone, place) is not none and color_at(whole, place) == color_at(alone, place)
     }
   }
