@@ -42,3 +42,15 @@ export fn undo(edit engine: Engine) {
 
   if engine.remembered.take() is some(kept) { engine.lake = kept }
 }
+
+// Whatever happens in the frames after the hand takes hold, Undo leaves no stem out of place. The
+// page never calls this. It's real code only because a proof can't run an Engine.
+pub fn taken_back(before: Lake, frames: [(Orders, Int)]) -> Lake {
+  claim every stem: StemId { identical(result.heap.rods[stem], before.heap.rods[stem]) }
+
+  var engine = Engine { lake: before }
+  remember(edit engine)
+  for (orders, steps) in frames { _ = advance(edit engine, orders, steps) }
+  undo(edit engine)
+  engine.lake
+}
