@@ -517,6 +517,19 @@ test "the notebook follows an Undo at once, and the same pull then shows the sam
   expect endings[0] == endings[1]
 }
 
+test "Undo doesn't bring back the caption of the stem that was pointed at" {
+  set_time_limit(120s)
+  tab = open_lake()
+  tab.point_at(lake, 332.0, rim_row)
+  wait(300ms)
+  expect tab.has_text(css("#caption"), "In the nest, ")
+  tab.pointer_down()
+  wait(300ms)
+  tab.pointer_up()
+  tab.click("Undo")
+  expect tab.has_text(css("#caption"), "Drag a stem")
+}
+
 test "Undo takes back only the second of two pulls, even with no frame between them" {
   set_time_limit(240s)
   tab = open_lake(has_touch: true)

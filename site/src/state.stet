@@ -55,7 +55,9 @@ pub fn start_again() {
 }
 
 pub fn remember() {
-  @bookmark = Bookmark { depth: @depth, wants_wake: @wants_wake, scene: @latest, rings: @rings }
+  // By the time that this is used, the watcher won't be pointing at that stem.
+  scene = @latest.map(seen => Scene { ..seen, watched: none, chain: [] })
+  @bookmark = Bookmark { depth: @depth, wants_wake: @wants_wake, scene, rings: @rings }
   @requests.push(:remember)
 }
 
