@@ -197,12 +197,20 @@ Undo until your next pull or press. Each time that you take hold counts as one, 
 hold on. Looking around, the slider and a wake don't count. The slider goes back to where it stood,
 so a lake that was still rising or falling when you took hold goes on doing so, as a wake does.
 
+- Proved: whatever happens after the lake is remembered, Undo gives back exactly that lake, with
+  every stem where it lay, and leaves nothing to go back to. Remembering it changes nothing in it.
+- Only tested: that the page remembers the lake just as you take hold, when the button is enabled,
+  and that the slider and the notebook follow while the view, the tool and the switches stay. Also
+  that the same pull then comes out the same, and that a lake goes alike whether or not it's
+  remembered.
+
 The physics, the gestures and the picture are only tested. The physics is made to feel right, and
 isn't fitted to real reeds. A stem in her bill passes through the others, and her body bears down on
 the stems but doesn't otherwise collide with them. She never stands on a stem that's held, or one
 that's over her back. A chick passes through standing reeds. A hatching egg is painted through her
-if she's in the way, so that it's seen from any side. The fish, plants, post and rain are scenery,
-which has been looked at but has no tests.
+if she's in the way, so that it's seen from any side. Her neck's shape is tested as she turns her
+eggs and settles on them, and has only been looked at in her other poses. The fish, plants, post and
+rain are scenery, which has been looked at but has no tests.
 
 ## The code
 
@@ -215,7 +223,7 @@ All of it is in site/src, apart from the long runs in slow/.
 | roll_call, survey, piece | Taking the census and measuring the rim, from the stems' shapes |
 | clutch, rescue | Which eggs have strayed and where there's a floor, and one try at bringing an egg in |
 | body, chick, hand, lake | The bird's, the chicks' and the hand's movements, and one step of everything, with its claims |
-| engine, scene | The lake runs as Wasm, and hands the page a Scene for each frame |
+| engine, scene | The lake runs as Wasm, beside the copy that Undo goes back to, and hands the page a Scene for each frame |
 | camera, gesture, pointer, state, ripples | The view, and what the watcher is doing |
 | app, stage, notebook, dial, words | The page |
 | art/ | The painting |
