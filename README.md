@@ -36,8 +36,9 @@ An egg is awash while the water, waves and all, is over its middle. It's lost wh
 ## Its rules
 
 What's proved holds for every seed and whatever the hand does, in a new lake and after each step.
-Each step is proved to end, but not to be free of panics. The claims share the code's arithmetic for
-distances, bearings and points along a stem, which is only tested.
+A step is a sixtieth of a second, and each is proved to end, but not to be free of panics. The proofs
+rely on the code's arithmetic for distances, bearings, waves and points along a stem, which is only
+tested.
 
 **Every stem is in the nest, adrift, sunk or being carried, and there are always 170.** A stem that
 isn't in the nest is carried if you or the bird has hold of it. It's sunk if it's wholly under water
@@ -94,7 +95,8 @@ ring's middle.
   the heights, that a patch stays in the nest, and that she does get round to fetching and patching.
 
 **Left alone, the nest keeps its eggs dry, and she brings back whatever you pull out.** A wake or
-your hand can still wet an egg.
+your hand can still wet an egg. She never mends a floor, so after heavy pulling an egg can go under
+and die, minutes after you've let go.
 
 - Only tested: one nest is left for four minutes, and three floors are tried with eggs of four times
   the weight. Two nests lose 15 stems or more, and are watched until she has all 170 back. slow/
@@ -126,11 +128,11 @@ which needed an egg freed, or in the 16 that have a dozen stems pulled from unde
 earlier trial of 96 nests with eggs pushed into the weave, 9 had one that beat her first try. Each
 came in later, though one kept slipping back for three minutes.
 
-- Proved: she only goes to an egg that's astray, with her bill empty, when she has found no stem to
-  fetch and has found a floor. Once she has hold, she only aims for a floor or for where she found
-  it, and goes on to lower it before she lets go. Each try is over within 19 seconds.
-- Only tested: judging a floor, keeping clear of a hand, that the egg gets where she aims it, with
-  her bill at it and no jump, that it isn't lost, and that she goes on patching while one is pinned.
+- Proved: she only goes to an egg that's astray and not past saving. Her bill is empty then, and she
+  has found a floor for it and no stem to fetch. Each try is over within 19 seconds.
+- Only tested: what happens once she has hold. That's carrying the egg with no jump, setting it down
+  on a floor or where she found it, and never dropping or losing it. Also judging a floor, keeping
+  clear of a hand, and that she goes on patching while an egg is pinned.
 
 **She sits on her eggs when she's home with no errand, and no hand is within 42 cm of the middle.**
 Home is on the surface within 21 cm of the middle, and freeing an egg is an errand. While she sits,
@@ -141,7 +143,8 @@ She steps off to turn the eggs for 4 seconds in every 16, and while one hatches.
 sitting, and so does shifting her weight. She only turns one that's dry, in a calm lake. She sits on
 dead eggs too.
 
-- Proved: she counts as sitting just then.
+- Proved: she counts as sitting exactly when she's home with no errand, and no hand is within 42 cm
+  of the middle.
 - Only tested: that she's really over the eggs, and that she rises and turns them.
 
 **An egg hatches only after all of its days of warmth, and a dead one never warms, grows or
@@ -152,23 +155,24 @@ unbroken seconds below 20 °C, or as soon as it's lost. On day 28 it hatches as 
 astray and not in her bill, and then neither weighs on anything nor touches it. Until then it stays
 on day 28, and can still die.
 
-- Proved: in each step, each egg warms, cools, grows, dies or hatches by exactly those figures, as
-  it then lies. It never gains more than a step's growth, or any while it's below 30 °C. Dead and
-  hatched are for good. A hatched egg is in no contact, which is the only way that an egg bears on a
-  stem. Each frame is given each egg's true state.
-- Only tested: the three days that they start on, telling which egg is in her bill, and the
-  notebook's words. Also that, left alone, she hatches all three and still brings back every stem:
-  one nest in the gate and on the page, and eight in slow/.
+- Proved: given how an egg lies, it warms, cools, grows, dies or hatches by exactly those figures in
+  each step. It never grows too fast, or at all below 30 °C. Dead and hatched are for good, and a
+  hatched egg touches nothing. Each frame is given each egg's true day and warmth, and whether it's
+  dead or hatched.
+- Only tested: that those rules and the notebook are told truly how each egg lies: dry, awash or
+  lost, astray, covered or in her bill. Also the days that they start on, the notebook's words, and
+  that, left alone, she hatches all three and still brings back every stem. That's tried on one nest
+  in the lake's tests, one on the page and eight in slow/.
 
 **Cold eggs come before stems, for up to 20 seconds.** While she sits, she doesn't leave for a stem
 if a living, dry, covered egg is below 33 °C, unless she has sat for 20 seconds since her last
 errand. If your hand puts her off the eggs, that count pauses and doesn't start again. Warmth never
 interrupts an errand, or changes where a patch goes.
 
-- Proved: she doesn't leave such an egg for a stem before she has sat that long. Once she has had
-  her usual 2.5 seconds of rest, nothing else keeps her from a stem that she has found. The claims
-  about where a patch goes hold however cold the eggs are.
-- Only tested: that cold eggs don't cut an errand short.
+- Proved: she doesn't leave such an egg for a stem before she has sat that long. A patch goes to the
+  lowest reachable part however cold the eggs are.
+- Only tested: that she does leave once the eggs are warm or the 20 seconds are up, and that cold
+  eggs don't cut an errand short.
 
 **Eggs and chicks always add up to three.** A chick takes three seconds to get out of its shell. It
 climbs onto her back, or waits in the nest until she's home, and then rides wherever she goes. When
@@ -177,8 +181,7 @@ dives again. Chicks never jump, sink or die. They move no stem, pass on no chain
 the rim. She doesn't lay again until you start a new nest.
 
 - Proved: the chicks and the unhatched eggs, dead and lost ones included, come to three in the lake
-  and in each frame. No chick is ever below the waves. The count of stems and the rim are worked out
-  from the rods alone, and a chick isn't one.
+  and in each frame. No chick is ever below the waves, or counts as a stem or toward the rim.
 - Only tested: the waiting, the riding, the 20 seconds, that a chick never jumps, and that it moves
   no stem.
 
