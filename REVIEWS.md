@@ -74,3 +74,53 @@ committed code has none of them, but README.md's words covered them all:
 - She drops an egg partway through a try.
 - She raises an egg when she should set it down.
 - She forgets where she found an egg.
+
+## 2027-01-09, at 9d1adea
+
+I looked where the review above didn't, and found no new bug. The code hasn't changed since then, so
+its pinch bug and its four questions are still open.
+
+### For the owner to decide
+
+Each case first leaves seed 1 alone for 65 seconds. Pixels are those of a window of 1280 by 800.
+
+1. **Should strays that have drifted against the nest count as in it?** Take the highest stem inside
+   the reeds by its middle, draw it straight outward for 2 seconds toward 75 cm out and 10 cm above
+   the lake, and wait half a second. Do that 150 times. Only 80 stems are then inside the reeds, but
+   the count is 167 in the nest and none adrift, since the strays form a raft that touches the nest.
+   In the next five minutes "In the nest" jumps by over 40 some thirty times, as from 167 to 87 and
+   back two seconds later. That follows README.md's rule, but she fetches those same stems as strays.
+2. **Should a press land on the stem that's pointed at?** Choose "Press the rim", lower the view as
+   far as it goes, and hold (472, 404), on top of the near rim, for 2 seconds. The hand comes down in
+   the cup instead. All three eggs are awash, and no part of the rim is less than 3 cm high. A press
+   16 pixels lower, on the rim's side, does put the rim under.
+3. **Should the view follow the nest when it's zoomed in?** Raise the lake to 80 cm, lower the view,
+   and zoom right in. The nest is at the picture's top edge with her head cut off, and there's no way
+   to pan.
+
+### What I tried
+
+In a native build of the lake's code, at depths of 30, 42 and 80 cm:
+
+- 200 new nests left alone until they hatched, and four more for two hours. No egg got wet, every
+  nest had its third chick at six minutes, and the four kept all 170 stems.
+- 12 nests pulled apart stem by stem, six pressed for five minutes, and six stirred by a circling
+  press for two. Half had chicks, and none of those jumped or took 20 seconds to get aboard. All 12
+  were back to 170 stems within half an hour. A circling press can keep her from laying a patch.
+- 90 nests with two dozen stems lifted high and dropped, through the page's gesture code. In a third,
+  any rescue met a wake or a change of depth. She lost no egg by rescuing it, and left none astray
+  for much over a minute with nothing to fetch.
+- Hanging a stem on the reeds, out of her reach, by 3,600 drops and by draining 160 nests from 80 to
+  30 cm. None stayed up there.
+
+In Chromium, with the built site:
+
+- Two nests wrecked by mouse, and watched as she began again. In 7,600 readings of the notebook, the
+  figures added up to 170, the red part was the lowest in reach, and it all fitted at 1280 by 800.
+- The same 20 seconds at 10, 30, 60, 75 and 144 frames a second, and with Fast-forward. They all
+  ended alike.
+- Her neck from 24 viewpoints as she turns her eggs, a wake at the limits of the view, dark mode, a
+  tablet's screen, a resize during a pull, and a second mouse button during one.
+
+I didn't try another browser, or a real context menu during a pull. As the issue asked, I didn't
+check README.md's account of what's proved again.
