@@ -94,8 +94,7 @@ test "Undo takes back a long press, with the soaking, the chill and a rise of th
   set_time_limit(240s)
   var engine = after_65_seconds()
   before = Scene.of(engine.lake)
-  remember(edit engine)
-  engine.wait(40, orders: Orders { ..left_alone, intent: :press(around(0.0, 30.0)) })
+  engine.press(40)
   pressed = engine.wait(5, orders: Orders { ..left_alone, depth: 70 })
   expect pressed.water.level > 55.0 and egg_rows(pressed).all(row => not row.contains("36.0"))
   expect pressed.stems.map(stem => stem.soak) != before.stems.map(stem => stem.soak)
@@ -108,15 +107,42 @@ test "Undo takes back a long press, with the soaking, the chill and a rise of th
   expect engine.wait(2).water.level == 42.0
 }
 
-test "Undo puts a chick back in its egg" {
-  set_time_limit(120s)
-  var engine = Engine { lake: Lake(1, eggs: [egg.on_day(27), egg.on_day(6), egg.on_day(4)]) }
-  before = engine.wait(13)
-  engine.pull(1)
-  expect before.chicks.is_empty() and engine.wait(8).chicks.size == 1
-  undo(edit engine)
-  expect Scene.of(engine.lake) == before
-  expect engine.wait(9).chicks.size == 1
+fn Engine.press(edit self, seconds: Int) -> ignorable Scene {
+  remember(edit self)
+  @wait(seconds, orders: Orders { ..left_alone, intent: :press(around(0.0, 30.0)) })
+}
+
+// Uses Undo, and says whether that changed the lake.
+fn Engine.goes_back(edit self) -> Bool {
+  before = copy @lake
+  undo(edit self)
+  @lake != before
+}
+
+test "a press that has killed the eggs can't be undone, and the next pull can" {
+  set_time_limit(480s)
+  var engine = after_65_seconds()
+  expect egg_rows(engine.press(150)) == ["Dead", "Dead", "Dead"]
+  expect not engine.goes_back()
+
+  before = copy engine.lake
+  engine.pull(2)
+  expect engine.goes_back() and engine.lake == before
+  expect egg_rows(engine.wait(1)) == ["Dead", "Dead", "Dead"]
+}
+
+test "a pull can't be undone once an egg has hatched since, and the next one can" {
+  set_time_limit(480s)
+  var engine = start(1)
+  engine.wait(290)
+  engine.pull(2)
+  var at_once = Engine { lake: engine.lake, remembered: engine.remembered }
+  expect at_once.goes_back()
+  expect egg_rows(engine.wait(18))[0] == "Hatched"
+  expect not engine.goes_back()
+
+  engine.pull(2)
+  expect engine.goes_back() and engine.lake.chicks.size == 1
 }
 
 test "until Undo is used, the lake goes just as one does that's never remembered" {
