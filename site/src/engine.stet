@@ -1,5 +1,6 @@
 // The lake runs as Wasm. It stays there, behind a handle, so only a Scene is copied for each frame.
 import ./chain { StemId }
+import ./clutch { EggId }
 import ./hand { Intent }
 import ./lake { Lake }
 import ./scene { Scene }
@@ -16,31 +17,39 @@ pub data Orders {
 
 // `remembered` is the lake that Undo goes back to.
 pub unique type Engine { lake: Lake, remembered: Lake? = none }
+  // Whatever the page asks for, a dead egg stays dead and a chick stays hatched.
+  claim every method { keeps_fates(old @lake, @lake) }
+
+spec fn keeps_fates(before: Lake, now: Lake) -> Bool {
+  every id: EggId {
+    if before.eggs[id] is not :living(_) { now.eggs[id] == before.eggs[id] }
+  }
+}
 
 export fn start(seed: Int) -> Engine { Engine { lake: Lake(seed) } }
 
-export fn advance(edit engine: Engine, orders: Orders, steps: Int) -> Scene {
-  claim result.is_true_to(engine.lake)
-  claim identical(engine.remembered, old engine.remembered)
+export fn Engine.advance(edit self, orders: Orders, steps: Int) -> Scene {
+  claim result.is_true_to(@lake)
+  claim identical(@remembered, old @remembered)
 
-  engine.lake.set_depth(orders.depth)
-  if orders.sends_wake { engine.lake.send_wake() }
-  for _ in 0..steps { engine.lake.step(intent: orders.intent) }
-  Scene.of(engine.lake, watched: orders.watched, shows_contacts: orders.shows_contacts)
+  @lake.set_depth(orders.depth)
+  if orders.sends_wake { @lake.send_wake() }
+  for _ in 0..steps { @lake.step(intent: orders.intent) }
+  Scene.of(@lake, watched: orders.watched, shows_contacts: orders.shows_contacts)
 }
 
-export fn remember(edit engine: Engine) {
-  claim identical(engine.lake, old engine.lake)
-  claim engine.remembered is some(kept) and identical(kept, engine.lake)
+export fn Engine.remember(edit self) {
+  claim identical(@lake, old @lake)
+  claim @remembered is some(kept) and identical(kept, @lake)
 
-  engine.remembered = engine.lake
+  @remembered = @lake
 }
 
-export fn undo(edit engine: Engine) {
-  claim identical(engine.lake, old engine.remembered else old engine.lake)
-  claim engine.remembered is none
+export fn Engine.undo(edit self) {
+  claim identical(@lake, old @remembered else old @lake)
+  claim @remembered is none
 
-  if engine.remembered.take() is some(kept) { engine.lake = kept }
+  if @remembered.take() is some(kept) { @lake = kept }
 }
 
 // Whatever happens in the frames after the hand takes hold, Undo leaves no stem out of place. The
@@ -49,8 +58,8 @@ pub fn taken_back(before: Lake, frames: [(Orders, Int)]) -> Lake {
   claim every stem: StemId { identical(result.heap.rods[stem], before.heap.rods[stem]) }
 
   var engine = Engine { lake: before }
-  remember(edit engine)
-  for (orders, steps) in frames { _ = advance(edit engine, orders, steps) }
-  undo(edit engine)
+  engine.remember()
+  for (orders, steps) in frames { _ = engine.advance(orders, steps) }
+  engine.undo()
   engine.lake
 }

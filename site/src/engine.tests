@@ -14,8 +14,8 @@ const left_alone = Orders {
 
 fn after_a_minute(steps_in_frame: Int) -> Scene {
   var engine = start(1)
-  for _ in 1..60 * 60 / steps_in_frame { _ = advance(edit engine, left_alone, steps_in_frame) }
-  advance(edit engine, left_alone, steps_in_frame)
+  for _ in 1..60 * 60 / steps_in_frame { _ = engine.advance(left_alone, steps_in_frame) }
+  engine.advance(left_alone, steps_in_frame)
 }
 
 test "a minute of the lake comes out the same, however many steps a frame has" {
@@ -33,7 +33,7 @@ test "a new nest has no chicks, and three eggs at 36 degrees on days 8, 6 and 4"
 }
 
 fn Engine.wait(edit self, seconds: Int, orders: Orders = left_alone) -> ignorable Scene {
-  advance(edit self, orders, seconds * 60)
+  @advance(orders, seconds * 60)
 }
 
 fn egg_rows(scene: Scene) -> List<Text> { scene.eggs.map(seen => words.egg_row(seen)) }
@@ -55,7 +55,7 @@ fn Engine.pull(edit self, seconds: Int) {
     else panic("there are stems")
   toward = around(space.bearing_to(middles[stem]), 75.0, @lake.water.level + 10.0)
   intent = Intent.pull(Grip { stem, segment: 3, share: 0.0 }, toward)
-  remember(edit self)
+  @remember()
   @wait(seconds, orders: Orders { ..left_alone, intent })
 }
 
@@ -68,7 +68,7 @@ test "Undo takes back a pull, and the same pull then comes out the same" {
   expect pulled.patch_count == 5 and egg_rows(pulled) == warm_rows([14, 12, 10])
   expect pulled.stems != Scene.of(before).stems
 
-  undo(edit engine)
+  engine.undo()
   undone = Scene.of(engine.lake)
   expect engine.lake == before
   expect undone.patch_count == 4 and egg_rows(undone)[0] == "Day 12 of 28, 36.0 °C"
@@ -85,7 +85,7 @@ test "Undo goes back to just before the second of two pulls, and no further" {
   engine.pull(1)
   expect Scene.of(engine.lake).stems != between.stems
   for _ in 0..2 {
-    undo(edit engine)
+    engine.undo()
     expect Scene.of(engine.lake) == between and between.patch_count == 5
   }
 }
@@ -99,7 +99,7 @@ test "Undo takes back a long press, with the soaking, the chill and a rise of th
   expect pressed.water.level > 55.0 and egg_rows(pressed).all(row => not row.contains("36.0"))
   expect pressed.stems.map(stem => stem.soak) != before.stems.map(stem => stem.soak)
 
-  undo(edit engine)
+  engine.undo()
   undone = Scene.of(engine.lake)
   expect undone == before and undone.tally.nest == 170
   expect undone.water.level == 42.0 and undone.water.wanted_depth == 42
@@ -108,14 +108,14 @@ test "Undo takes back a long press, with the soaking, the chill and a rise of th
 }
 
 fn Engine.press(edit self, seconds: Int) -> ignorable Scene {
-  remember(edit self)
+  @remember()
   @wait(seconds, orders: Orders { ..left_alone, intent: :press(around(0.0, 30.0)) })
 }
 
 // Uses Undo, and says whether that changed the lake.
 fn Engine.goes_back(edit self) -> Bool {
   before = copy @lake
-  undo(edit self)
+  @undo()
   @lake != before
 }
 
@@ -150,7 +150,7 @@ test "until Undo is used, the lake goes just as one does that's never remembered
   var engine = start(3), plain = Lake(3)
   pull = Intent.pull(Grip { stem: 160, segment: 2, share: 0.5 }, around(1.0, 70.0, 55.0))
   for intent in [pull, :rest, :press(around(2.0, 25.0)), pull, :rest] {
-    if intent is not :rest { remember(edit engine) }
+    if intent is not :rest { engine.remember() }
     engine.wait(2, orders: Orders { ..left_alone, intent })
     for _ in 0..2 * 60 { plain.step(intent: intent) }
     expect engine.lake == plain

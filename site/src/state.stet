@@ -79,8 +79,8 @@ pub fn advance(edit running: Engine, intent: Intent, watched: StemId?, seconds: 
 
   for request in @requests {
     match request {
-      :remember => engine.remember(edit running)
-      :undo => engine.undo(edit running)
+      :remember => running.remember()
+      :undo => running.undo()
     }
   }
 
@@ -92,7 +92,7 @@ pub fn advance(edit running: Engine, intent: Intent, watched: StemId?, seconds: 
     shows_contacts: @shows_contacts,
   }
 
-  scene = engine.advance(edit running, orders, steps)
+  scene = running.advance(orders, steps)
   if @latest is some(before) { ripples.follow(edit @rings, before, scene) }
   if (scene.water.time - (@noted?.water.time else -1.0)).abs() > note_seconds * speed {
     @noted = scene
