@@ -191,21 +191,28 @@ the rim. She doesn't lay again until you start a new nest.
   times the speed unless you're pulling or pressing.
 
 **Undo puts the whole lake back as it was just before your last pull or press took hold.** That's
-every stem, the eggs, the chicks, the grebe, the water and the count of patches. An egg that has
-died or hatched since is alive in its shell again. Your view, your tool and the two switches stay as
-they are. Until you use it, it changes nothing about how the lake goes.
+every stem, the eggs, the chicks, the grebe, the water and the count of patches. Your view, your
+tool and the two switches stay as they are. Until you use it, it changes nothing about how the lake
+goes.
+
+Dead and hatched are for good. So once an egg has died, been lost or hatched since you took hold,
+that pull or press can't be undone. The button is disabled until your next, and the notebook says
+why. An egg that died or hatched before you took hold doesn't stop an Undo, even if it's lost
+afterward, or its chick was still climbing out.
 
 It goes back once, with no redo. It's disabled on a new nest, while you pull or press, and after an
 Undo until your next pull or press. Each time that you take hold counts as one, however briefly you
 hold on. Looking around, the slider and a wake don't count. The slider goes back to where it stood,
 so a lake that was still rising or falling when you took hold goes on doing so, as a wake does.
 
-- Proved: whatever happens after the lake is remembered, Undo gives back exactly that lake, with
-  every stem where it lay, and leaves nothing to go back to. Remembering it changes nothing in it.
+- Proved: if an egg that was alive when the lake was remembered has died or hatched, Undo changes
+  nothing. Whatever else happens, it gives back exactly that lake, and leaves nothing to go back to.
+  Remembering it changes nothing in it. Nothing that the page can ask of the lake, short of a new
+  nest, changes an egg that's dead or hatched.
 - Only tested: that the page remembers the lake just as you take hold, when the button is enabled,
-  and that the slider and the notebook follow while the view, the tool and the switches stay. Also
-  that the same pull then comes out the same, and that a lake goes alike whether or not it's
-  remembered.
+  the reason that's given, and that the slider and the notebook follow while the view, the tool and
+  the switches stay. Also that the same pull then comes out the same, and that a lake goes alike
+  whether or not it's remembered.
 
 The physics, the gestures and the picture are only tested. The physics is made to feel right, and
 isn't fitted to real reeds. A stem in her bill passes through the others, and her body bears down on

@@ -658,6 +658,14 @@ test "the keys alone can undo a pull, which leaves the view, the tool and the sw
   expect tab.is_focused("Fast-forward")
 }
 
+fn expect_whole_notebook(tab: BrowserTab) {
+  for box in tab.bounding_boxes(css(".notebook > *, .notebook :is(button, label)")) {
+    expect box.y >= 0.0 and box.y + box.height <= 800.0 - 12.0 and box.x + box.width <= 1280.0
+  }
+
+  expect not tab.overflows_horizontally(css(".notebook, .actions, .actions button"))
+}
+
 test "the whole notebook is in sight at 1280 by 800, and says what the red dots are" {
   set_time_limit(120s)
   tab = open_lake()
@@ -667,10 +675,45 @@ test "the whole notebook is in sight at 1280 by 800, and says what the red dots 
   // The line that says what she's doing changes its length as she goes through a patch.
   while tab.texts(css("#patches")) == ["0"] {
     wait(500ms)
-    for box in tab.bounding_boxes(css(".notebook > *, .notebook :is(button, label)")) {
-      expect box.y >= 0.0 and box.y + box.height <= 800.0 - 12.0 and box.x + box.width <= 1280.0
-    }
-
-    expect not tab.overflows_horizontally(css(".notebook, .actions, .actions button"))
+    expect_whole_notebook(tab)
   }
+}
+
+fn why_no_undo(tab: BrowserTab) -> Text { tab.texts(css("#no-undo")).join("") }
+
+test "once an egg hatches, Undo is disabled and says why, until the next pull" {
+  set_time_limit(15m)
+  tab = open_lake()
+  tab.click("Fast-forward")
+  wait(72s)
+  tab.click("Fast-forward")
+  pull_out_a_stem(tab)
+  tab.pointer_up()
+  expect tab.is_enabled("Undo") and why_no_undo(tab) == ""
+  expect becomes_true(18s, () => egg_rows(tab)[0] == "Hatched")
+  expect tab.is_disabled("Undo") and why_no_undo(tab) == "Can't undo: an egg has since hatched."
+  tab.resize(1280, 800)
+  expect_whole_notebook(tab)
+
+  tab.resize(1000, 640)
+  wait(200ms)
+  pull_out_a_stem(tab)
+  tab.pointer_up()
+  expect why_no_undo(tab) == ""
+  tab.click("Undo")
+  wait(200ms)
+  expect tab.texts(css("#eggs")) == ["2 dry, 1 hatched"] and why_no_undo(tab) == ""
+}
+
+test "a press that kills the eggs can't be undone, and a new nest takes away the reason" {
+  set_time_limit(15m)
+  tab = open_lake()
+  keep_her_off(tab)
+  wait(141s)
+  tab.pointer_up()
+  expect egg_rows(tab) == ["Dead", "Dead", "Dead"]
+  expect tab.is_disabled("Undo") and why_no_undo(tab) == "Can't undo: an egg has since died."
+  tab.click("New nest")
+  wait(200ms)
+  expect tab.is_disabled("Undo") and why_no_undo(tab) == ""
 }

@@ -1,6 +1,6 @@
 // The lake runs as Wasm. It stays there, behind a handle, so only a Scene is copied for each frame.
 import ./chain { StemId }
-import ./clutch { EggId }
+import ./clutch { EggId, egg_ids }
 import ./hand { Intent }
 import ./lake { Lake }
 import ./scene { Scene }
@@ -45,21 +45,37 @@ export fn Engine.remember(edit self) {
   @remembered = @lake
 }
 
-export fn Engine.undo(edit self) {
-  claim identical(@lake, old @remembered else old @lake)
-  claim @remembered is none
-
-  if @remembered.take() is some(kept) { @lake = kept }
+// An egg that has died or hatched since the lake was remembered, which rules out going back.
+export fn Engine.ended_egg(self) -> EggId? {
+  kept = try @remembered
+  egg_ids.first_where(id => @lake.eggs[id] is not :living(_) and @lake.eggs[id] != kept.eggs[id])
 }
 
-// Whatever happens in the frames after the hand takes hold, Undo leaves no stem out of place. The
-// page never calls this. It's real code only because a proof can't run an Engine.
-pub fn taken_back(before: Lake, frames: [(Orders, Int)]) -> Lake {
-  claim every stem: StemId { identical(result.heap.rods[stem], before.heap.rods[stem]) }
+export fn Engine.undo(edit self) {
+  claim if old @ended_egg() is none {
+    identical(@lake, old @remembered else old @lake) and @remembered is none
+  } else {
+    identical(@lake, old @lake) and identical(@remembered, old @remembered)
+  }
+
+  if @ended_egg() is none and @remembered.take() is some(kept) { @lake = kept }
+}
+
+// The lake just before an Undo and just after it, whatever happens in the frames since the hand
+// took hold. The page never calls this. It's real code only because a proof can't run an Engine.
+pub fn taken_back(before: Lake, frames: [(Orders, Int)]) -> (Lake, Lake) {
+  claim if any id: EggId {
+    before.eggs[id] is :living(_) and result.0.eggs[id] is not :living(_)
+  } {
+    identical(result.1, result.0)
+  } else {
+    identical(result.1, before)
+  }
 
   var engine = Engine { lake: before }
   engine.remember()
   for (orders, steps) in frames { _ = engine.advance(orders, steps) }
+  last = copy engine.lake
   engine.undo()
-  engine.lake
+  (last, engine.lake)
 }

@@ -145,6 +145,18 @@ test "a pull can't be undone once an egg has hatched since, and the next one can
   expect engine.goes_back() and engine.lake.chicks.size == 1
 }
 
+test "an egg that's lost after the hand takes hold stops an Undo, unless it was dead already" {
+  set_time_limit(120s)
+  life = each(egg.on_day(8), egg.Egg.dead)
+  usual = Lake(1)
+  var heap = copy usual.heap
+  for edit node in heap.rods[lake.first_egg].nodes { node.at += around(0.0, 60.0, -20.0) }
+  var engine = Engine { lake: Lake.of(usual.water, heap, eggs: [life; 3]) }
+  expect egg_rows(engine.wait(0))[0] != "Lost"
+  expect egg_rows(engine.press(5))[0] == "Lost"
+  expect engine.goes_back() == (life == :dead)
+}
+
 test "until Undo is used, the lake goes just as one does that's never remembered" {
   set_time_limit(120s)
   var engine = start(3), plain = Lake(3)

@@ -44,19 +44,28 @@ view Controls() {
         <Icon name={icons.sailboat}/>"Send a wake"
       </button>
       <button on.click={state.start_again()}><Icon name={icons.rotate_ccw}/>"New nest"</button>
-      <button disabled={not state.has_undo or pointer.is_holding} on.click={state.undo()}>
+      <button
+        disabled={not state.has_undo or pointer.is_holding}
+        aria-describedby="no-undo"
+        on.click={state.undo()}
+      >
         <Icon name={icons.undo_2}/>"Undo"
       </button>
     </div>
-    <label>
-      <input
-        type="checkbox"
-        role="switch"
-        checked={state.is_fast}
-        on.change={state.fast_forward(checked)}
-      />
-      "Fast-forward"
-    </label>
+    <div>
+      <label>
+        <input
+          type="checkbox"
+          role="switch"
+          checked={state.is_fast}
+          on.change={state.fast_forward(checked)}
+        />
+        "Fast-forward"
+      </label>
+      <p id="no-undo" class="note" role="status">
+        if state.ended_egg is some(ended) { {words.why_no_undo(ended)} }
+      </p>
+    </div>
   </section>
 }
 

@@ -4,7 +4,7 @@ import ./engine { Engine, Orders }
 import ./hand { Intent }
 import ./heap { step_seconds }
 import ./ripples { Ripple }
-import ./scene { Scene }
+import ./scene { Scene, SeenEgg }
 import ./water { Depth, usual_depth }
 
 // A hidden tab gets no frames, so a long gap counts as a short one.
@@ -35,6 +35,9 @@ pub var latest: Scene? = none
 pub var noted: Scene? = none
 pub var rings: List<Ripple> = []
 
+// The egg whose death or hatching keeps the last pull or press from being undone.
+pub var ended_egg: SeenEgg? = none
+
 pub live has_wake = @wants_wake or (@latest is some(scene) and scene.water.wake_time is not none)
 pub live has_undo = @bookmark is not none
 
@@ -50,7 +53,7 @@ pub fn start_again() {
   @seed += 1
   @depth = usual_depth
   @wants_wake = false
-  @bookmark = none
+  (@bookmark, @ended_egg) = (none, none)
   @requests.clear()
 }
 
@@ -58,6 +61,7 @@ pub fn remember() {
   // By the time that this is used, the watcher won't be pointing at that stem.
   scene = @latest.map(seen => Scene { ..seen, watched: none, chain: [] })
   @bookmark = Bookmark { depth: @depth, wants_wake: @wants_wake, scene, rings: @rings }
+  @ended_egg = none
   @requests.push(:remember)
 }
 
@@ -97,6 +101,9 @@ pub fn advance(edit running: Engine, intent: Intent, watched: StemId?, seconds: 
   if (scene.water.time - (@noted?.water.time else -1.0)).abs() > note_seconds * speed {
     @noted = scene
   }
+
+  @ended_egg = running.ended_egg().map(id => scene.eggs[id])
+  if @ended_egg is not none { @bookmark = none }
 
   @latest = scene
   @wants_wake = false

@@ -65,6 +65,14 @@ pub fn egg_row(seen: SeenEgg) -> Text {
   }
 }
 
+pub fn why_no_undo(ended: SeenEgg) -> Str {
+  match fate_of(ended.life, ended.wetness) {
+    :hatched => "Can't undo: an egg has since hatched."
+    :lost => "Can't undo: an egg has since been lost."
+    else => "Can't undo: an egg has since died."
+  }
+}
+
 pub fn height(part: Part) -> Text {
   centimeters = (F64(part.height.abs()) / 10.0).to_fixed(1)
   if part.height == survey.gap_height { return "a gap" }

@@ -38,6 +38,12 @@ test "dry and awash count only living eggs, and a lost one isn't also dead" {
     == "1 dry, 1 awash, 1 lost, 1 dead, 1 hatched"
 }
 
+test "the reason that Undo is disabled agrees with the egg's row" {
+  expect why_no_undo(egg_at(up(47.0), life: :dead)) == "Can't undo: an egg has since died."
+  expect why_no_undo(egg_at(up(2.0), life: :dead)) == "Can't undo: an egg has since been lost."
+  expect why_no_undo(egg_at(up(2.0), life: :hatched)) == "Can't undo: an egg has since hatched."
+}
+
 fn row_of(growth: Int, warmth: Int) -> Text {
   egg_row(egg_at(up(47.0), life: :living(Embryo { growth, warmth })))
 }
