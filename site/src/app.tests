@@ -11,10 +11,10 @@ const lake = css("#lake")
 const rim_row = 362.0
 
 // The canvas is 664 by 640 pixels. Ten frames a second is the least at which the lake keeps time.
-fn open_lake(has_touch: Bool = false) -> BrowserTab {
+fn open_lake(has_touch: Bool = false, window: (Int, Int) = (1000, 640)) -> BrowserTab {
   tab = open_blank_tab()
   if has_touch { tab.add_touch_screen() }
-  tab.resize(1000, 640)
+  tab.resize(window.0, window.1)
   tab.set_frame_rate(10)
   tab.visit("/")
   wait(500ms)
@@ -716,4 +716,74 @@ test "a press that kills the eggs can't be undone, and a new nest takes away the
   tab.click("New nest")
   wait(200ms)
   expect tab.is_disabled("Undo") and why_no_undo(tab) == ""
+}
+
+// The canvas is 390 by 487 pixels.
+fn open_on_phone() -> BrowserTab { open_lake(has_touch: true, window: (390, 800)) }
+
+// Only then does the nest fill a phone's picture from side to side.
+fn is_zoomed_in(tab: BrowserTab) -> Bool {
+  [25.0, 365.0].all(x => {
+    List.filled_by(30, i => tab.color_at(lake, x, 200.0 + 4.0 * F64(i))).count(is_straw) >= 8
+  })
+}
+
+// Two fingers land on the nest and spread apart. They're left down.
+fn pinch(tab: BrowserTab, lateness: Duration = 0s) {
+  tab.finger_down(lake, 170.0, 265.0)
+  wait(lateness)
+  tab.finger_down(lake, 220.0, 235.0, finger: 2)
+  for step in 1..=8 {
+    (across, down) = (15.0 * F64(step), 9.0 * F64(step))
+    tab.finger_move(lake, 170.0 - across, 265.0 + down)
+    tab.finger_move(lake, 220.0 + across, 235.0 - down, finger: 2)
+    wait(100ms)
+  }
+}
+
+test "a pinch on the nest zooms, and Undo still takes back the pull before it" {
+  set_time_limit(120s)
+  tab = open_on_phone()
+  expect tally(tab) == [166, 4, 0, 0] and not is_zoomed_in(tab)
+  tab.finger_down(lake, 195.0, 270.0)
+  tab.finger_move(lake, 385.0, 400.0)
+  wait(1500ms)
+  tab.finger_up()
+  wait(200ms)
+  expect tally(tab) == [165, 5, 0, 0]
+
+  pinch(tab)
+  tab.finger_up()
+  tab.finger_up(finger: 2)
+  expect is_zoomed_in(tab)
+  tab.tap("Undo")
+  expect tally(tab) == [166, 4, 0, 0]
+}
+
+test "a pinch whose second finger is late, or lifts first or last, takes hold of nothing" {
+  set_time_limit(120s)
+  tab = open_on_phone()
+  (tool, lateness, first_up) =
+    each(("Pull a stem", 200ms, 1), ("Press the rim", 200ms, 2), ("Press the rim", 250ms, 1))
+
+  tab.tap(tool)
+  pinch(tab, lateness: lateness)
+  for finger in [first_up, 3 - first_up] {
+    expect tab.count(css(".holding, .part-near_hand")) == 0 and tab.is_disabled("Undo")
+    expect tab.texts(css("#errand")) == ["Sitting on her eggs."]
+    tab.finger_up(finger: finger)
+    wait(300ms)
+  }
+
+  expect is_zoomed_in(tab) and tab.is_disabled("Undo") and egg_rows(tab) == new_rows
+}
+
+test "a second finger that lands too late neither drops the stem nor zooms" {
+  set_time_limit(120s)
+  tab = open_on_phone()
+  pinch(tab, lateness: each(260ms, 1s))
+  tab.finger_up(finger: 2)
+  wait(300ms)
+  expect tab.count(css(".holding")) == 1 and tab.has_text(css("#caption"), "% soaked")
+  expect not is_zoomed_in(tab)
 }
