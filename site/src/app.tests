@@ -1,3 +1,4 @@
+import random { Rng }
 import test_tabs { BrowserTab, becomes_true, css, open_blank_tab, wait }
 
 import ./camera
@@ -786,4 +787,75 @@ test "a second finger that lands too late neither drops the stem nor zooms" {
   wait(300ms)
   expect tab.count(css(".holding")) == 1 and tab.has_text(css("#caption"), "% soaked")
   expect not is_zoomed_in(tab)
+}
+
+// It's in the part of a phone's picture that the nest fills, or in the water round that.
+fn any_place(edit rng: Rng) -> (F64, F64) {
+  (60.0 + 270.0 * rng.float(), 190.0 + 130.0 * rng.float())
+}
+
+// Takes 300 ms. The fingers land anywhere, and up to a quarter of a second apart.
+fn any_pinch(tab: BrowserTab, edit rng: Rng) {
+  lateness = Duration.from_ms(rng.between(0, 250))
+  for (finger, time) in [(1, lateness), (2, 300ms - lateness)] {
+    (start, end) = (any_place(edit rng), any_place(edit rng))
+    tab.finger_down(lake, start.0, start.1, finger: finger)
+    tab.finger_move(lake, end.0, end.1, finger: finger)
+    wait(time)
+  }
+
+  first_up = rng.between(1, 2)
+  for finger in [first_up, 3 - first_up] { tab.finger_up(finger: finger) }
+}
+
+const view_keys: List<Text> = ["+", "-", "shift+left", "shift+right", "shift+up", "shift+down"]
+
+// The notebook's figures and the ring's shape, which don't depend on the view.
+fn lake_as_noted(tab: BrowserTab) -> (List<Text>, List<F64>, Bool) {
+  (
+    tab.texts(css(".notebook :is(#errand, dd, li)")),
+    List.filled_by(16, part => wedge_end(tab, part)),
+    tab.is_disabled("Undo"),
+  )
+}
+
+// The same pull or press is made twice from the same lake, and only the second has any looking.
+test "however you look around, in a pull or press or after it, the lake and Undo go the same" {
+  set_time_limit(480s)
+  (seed, tool, is_by_keys) = each(
+    (1, "Pull a stem", true),
+    (2, "Pull a stem", false),
+    (3, "Press the rim", true),
+    (4, "Press the rim", false),
+  )
+
+  tab = open_on_phone()
+  tab.click(tool)
+  tab.click("Fast-forward")
+  var rng = random.new(seed), runs = List<List<(List<Text>, List<F64>, Bool)>>()
+  for is_looking in [false, true] {
+    var notes = List<(List<Text>, List<F64>, Bool)>()
+    tab.point_at(lake, 195.0, 270.0)
+    tab.focus(lake)
+    if is_by_keys { tab.press("space") } else { tab.pointer_down() }
+    for round in 0..8 {
+      if round == 4 {
+        if is_by_keys { tab.press("space") } else { tab.pointer_up() }
+      }
+
+      if is_looking {
+        tab.press(view_keys[rng.below(view_keys.size)])
+        any_pinch(tab, edit rng)
+      } else {
+        wait(300ms)
+      }
+
+      notes.push(lake_as_noted(tab))
+    }
+
+    tab.click("Undo")
+    runs.push(notes + [lake_as_noted(tab)])
+  }
+
+  for round, notes in runs[1] { expect notes == runs[0][round] }
 }
