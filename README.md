@@ -23,7 +23,8 @@ It's written in Stet, whose pages are experimental. It has only been tried in Ch
 - **Undo** your last pull or press, to see what another would have done.
 - **Fast-forward** to run the lake at four times the speed, with the same outcome. While you pull
   or press, the speed is normal.
-- **Look around** by dragging the water, and zoom with the wheel or a pinch.
+- **Look around** by dragging the water, and zoom with the wheel or a pinch. Two fingers are a pinch
+  if they land within a quarter of a second of each other, even on the nest.
 - **From the keyboard,** Tab to the picture. The arrows move your hand, Space takes hold or lets
   go, Shift and an arrow turns the view, and + and − zoom.
 - **Read a part's height** by pointing at it in the ring. Or Tab to the ring, and go round it with
@@ -213,6 +214,16 @@ so a lake that was still rising or falling when you took hold goes on doing so, 
   the reason that's given, and that the slider and the notebook follow while the view, the tool and
   the switches stay. Also that the same pull then comes out the same, and that a lake goes alike
   whether or not it's remembered.
+
+**Looking around never changes the lake, or what Undo would take back.** Two fingers that land
+within a quarter of a second of each other are a pinch, wherever they land and with either tool. So
+one finger waits that long before it takes hold, and then takes the stem that it landed on. A tap
+that's over sooner moves nothing, but counts as a pull or press. A later second finger does nothing
+to a pull or press. If you turn or zoom the view during one, your hand stays where it is in the lake
+until you next move it.
+
+- Only tested: four pulls and presses come out the same with and without drawn pinches, turns and
+  zooms. A second finger is tried on each side of the quarter second.
 
 The physics, the gestures and the picture are only tested. The physics is made to feel right, and
 isn't fitted to real reeds. A stem in her bill passes through the others, and her body bears down on

@@ -331,7 +331,7 @@ test "stems can still be pulled after a new nest interrupts a turn of the view" 
   tab.finger_up()
   wait(300ms)
   tab.finger_down(lake, 332.0, rim_row, finger: 2)
-  wait(300ms)
+  wait(250ms + 300ms)
   expect tab.count(css(".part-near_hand")) >= 1
 }
 
@@ -540,10 +540,10 @@ test "Undo takes back only the second of two pulls, even with no frame between t
   patches = tab.texts(css("#patches"))
   expect patches != ["0"]
   tab.finger_up()
-  tab.finger_down(lake, 332.0, rim_row)
-  tab.finger_move(lake, 780.0, 120.0)
-  wait(1s)
-  tab.finger_up()
+
+  // A finger would wait for a few frames before it took hold.
+  pull_out_a_stem(tab)
+  tab.pointer_up()
   tab.tap("Undo")
   wait(500ms)
   expect tab.texts(css("#patches")) == patches and egg_rows(tab)[0].starts_with("Day 9 of 28")
@@ -722,9 +722,9 @@ test "a press that kills the eggs can't be undone, and a new nest takes away the
 // The canvas is 390 by 487 pixels.
 fn open_on_phone() -> BrowserTab { open_lake(has_touch: true, window: (390, 800)) }
 
-// Only then does the nest fill a phone's picture from side to side.
+// Only then does the nest reach the sides of a phone's picture. She may be hiding one of them.
 fn is_zoomed_in(tab: BrowserTab) -> Bool {
-  [25.0, 365.0].all(x => {
+  [25.0, 365.0].any(x => {
     List.filled_by(30, i => tab.color_at(lake, x, 200.0 + 4.0 * F64(i))).count(is_straw) >= 8
   })
 }
@@ -750,7 +750,9 @@ test "a pinch on the nest zooms, and Undo still takes back the pull before it" {
   tab.finger_move(lake, 385.0, 400.0)
   wait(1500ms)
   tab.finger_up()
-  wait(200ms)
+
+  // The count flickers until the stem has come to rest.
+  wait(800ms)
   expect tally(tab) == [165, 5, 0, 0]
 
   pinch(tab)
@@ -789,19 +791,40 @@ test "a second finger that lands too late neither drops the stem nor zooms" {
   expect not is_zoomed_in(tab)
 }
 
+test "a finger takes the stem that it landed on, though it's far off by the time that it does" {
+  set_time_limit(120s)
+  tab = open_lake(has_touch: true)
+  tab.finger_down(lake, 332.0, rim_row)
+  tab.finger_move(lake, 780.0, 120.0)
+  wait(300ms)
+  expect tab.count(css(".holding")) == 1
+  expect becomes_true(3s, () => tab.has_text(css("#caption"), "Free, and in your hand"))
+}
+
+test "a tap counts as a pull, and a touch that's interrupted before it takes hold doesn't" {
+  set_time_limit(120s)
+  tab = open_on_phone()
+  for is_tap in [false, true] {
+    tab.finger_down(lake, 195.0, 270.0)
+    wait(100ms)
+    if is_tap { tab.finger_up() } else { tab.cancel_touch() }
+    wait(500ms)
+    expect tab.count(css(".holding")) == 0 and tab.is_enabled("Undo") == is_tap
+  }
+}
+
 // It's in the part of a phone's picture that the nest fills, or in the water round that.
 fn any_place(edit rng: Rng) -> (F64, F64) {
   (60.0 + 270.0 * rng.float(), 190.0 + 130.0 * rng.float())
 }
 
-// Takes 300 ms. The fingers land anywhere, and up to a quarter of a second apart.
-fn any_pinch(tab: BrowserTab, edit rng: Rng) {
-  lateness = Duration.from_ms(rng.between(0, 250))
-  for (finger, time) in [(1, lateness), (2, 300ms - lateness)] {
+// Each finger lands anywhere, slides anywhere, and is followed by its pause.
+fn any_pinch(tab: BrowserTab, edit rng: Rng, pauses: [Duration]) {
+  for finger in [1, 2] {
     (start, end) = (any_place(edit rng), any_place(edit rng))
     tab.finger_down(lake, start.0, start.1, finger: finger)
     tab.finger_move(lake, end.0, end.1, finger: finger)
-    wait(time)
+    wait(pauses[finger - 1])
   }
 
   first_up = rng.between(1, 2)
@@ -833,21 +856,24 @@ test "however you look around, in a pull or press or after it, the lake and Undo
   tab.click(tool)
   tab.click("Fast-forward")
   var rng = random.new(seed), runs = List<List<(List<Text>, List<F64>, Bool)>>()
+  latenesses = List.filled_by(8, _ => Duration.from_ms(rng.between(0, 250)))
   for is_looking in [false, true] {
     var notes = List<(List<Text>, List<F64>, Bool)>()
     tab.point_at(lake, 195.0, 270.0)
     tab.focus(lake)
     if is_by_keys { tab.press("space") } else { tab.pointer_down() }
-    for round in 0..8 {
+    for round, lateness in latenesses {
       if round == 4 {
         if is_by_keys { tab.press("space") } else { tab.pointer_up() }
       }
 
+      // Each wait ends with a frame, so both runs need the same ones to be noted at the same times.
+      pauses = [lateness, 300ms - lateness]
       if is_looking {
         tab.press(view_keys[rng.below(view_keys.size)])
-        any_pinch(tab, edit rng)
+        any_pinch(tab, edit rng, pauses)
       } else {
-        wait(300ms)
+        for pause in pauses { wait(pause) }
       }
 
       notes.push(lake_as_noted(tab))

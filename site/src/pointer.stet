@@ -17,10 +17,18 @@ const finger_slack = 18.0
 const keyboard_id = -1
 const key_stride = 16.0
 
-// The gesture that's under way, and the id of the mouse or finger that's making it.
-data Hold { gesture: Gesture, pointer_id: Int }
+// Two fingers that land within this many milliseconds of each other are a pinch.
+const pinch_time = 250.0
+
+// The gesture that's under way, and the id of the mouse or finger that's making it. `seen_from` is
+// the view in which the pointer last moved, so that turning or zooming doesn't move the hand.
+data Hold { gesture: Gesture, pointer_id: Int, seen_from: Camera }
+
+// A finger that has landed on the nest, and may yet be half of a pinch.
+data Touch { gesture: Gesture, landed: F64, latest: PointerEvent }
 
 var hold: Hold? = none
+var waiting: Touch? = none
 var turners = gestures.Pointers()
 var canvas_size = (1.0, 1.0)
 
@@ -32,7 +40,9 @@ pub var is_keyboard = false
 pub live is_holding = @hold is not none
 
 live level = state.latest?.water.level else F64(state.depth)
-pub live lens = @viewpoint.lens(@canvas_size.0, @canvas_size.1, @level)
+pub live lens = lens_of(@viewpoint)
+
+fn lens_of(seen_from: Camera) -> Lens { seen_from.lens(@canvas_size.0, @canvas_size.1, @level) }
 
 pub fn fit(width: F64, height: F64) { @canvas_size = (width, height) }
 
@@ -41,12 +51,30 @@ pub fn choose(chosen: Tool) {
   @tool = chosen
 }
 
-fn take_hold(begun: Gesture, pointer_id: Int) {
+fn take_hold(begun: Gesture, pointer_id: Int, pixel: Pixel) {
   state.remember()
-  @hold = Hold { gesture: begun, pointer_id }
+  (@hold, @waiting) = (Hold { gesture: begun, pointer_id, seen_from: @viewpoint }, none)
+  (@position, @is_keyboard) = (pixel, pointer_id == keyboard_id)
 }
 
-fn let_go() { @hold = none }
+fn let_go() { (@hold, @waiting) = (none, none) }
+
+fn move_to(pixel: Pixel, is_keyboard: Bool) {
+  if @position != pixel and edit @hold is some(held) { held.seen_from = @viewpoint }
+  (@position, @is_keyboard) = (pixel, is_keyboard)
+}
+
+fn pixel_of(event: PointerEvent) -> Pixel { Pixel { x: event.x, y: event.y } }
+
+fn stop_waiting() {
+  touch = @waiting.take() else return
+  take_hold(touch.gesture, touch.latest.id, pixel_of(touch.latest))
+}
+
+// A finger takes hold once it's too late for a second to make a pinch of it.
+pub fn keep_time(now: F64) {
+  if @waiting is some(touch) and now - touch.landed > pinch_time { stop_waiting() }
+}
 
 // Forgets every press, for when their ends won't be heard of.
 pub fn reset() {
@@ -55,23 +83,30 @@ pub fn reset() {
 }
 
 pub fn press(event: PointerEvent) {
-  put_keys_away()
+  keep_time(event.time_stamp)
+  if not @is_holding { put_keys_away() }
+  if event.touch and @waiting.take() is some(first) { @turners.press(first.latest) }
 
-  // There's one hand, so a second finger can't take it over.
-  if event.button != 0 or @is_holding { return }
+  // There's one hand, and only the keys can have it taken from them.
+  is_taken = @waiting is not none or (@hold is some(held) and held.pointer_id != keyboard_id)
+  if event.button != 0 or is_taken { return }
   scene = state.latest else return
-  pixel = Pixel { x: event.x, y: event.y }
+  pixel = pixel_of(event)
   slack = if event.touch { finger_slack } else { mouse_slack }
   if @turners.count() == 0 and gesture.begin(@tool, scene, @lens, pixel, slack) is some(begun) {
-    take_hold(begun, event.id)
-    @position = pixel
+    if event.touch {
+      @waiting = Touch { gesture: begun, landed: event.time_stamp, latest: event }
+    } else {
+      take_hold(begun, event.id, pixel)
+    }
   } else {
     @turners.press(event)
-    @position = none
+    if not @is_holding { @position = none }
   }
 }
 
 pub fn move(event: PointerEvent) {
+  if edit @waiting is some(touch) and touch.latest.id == event.id { touch.latest = event }
   if @turners.move(event) is some(motion) {
     @viewpoint.turn(motion.dx, motion.dy, scale: motion.scale)
   }
@@ -82,14 +117,19 @@ pub fn move(event: PointerEvent) {
     @turners.count() == 0 and not event.touch
   }
 
-  if is_mine {
-    (@position, @is_keyboard) = (Pixel { x: event.x, y: event.y }, false)
-  }
+  if is_mine { move_to(pixel_of(event), false) }
+}
+
+// A tap counts as taking hold, just as a click does.
+pub fn lift(event: PointerEvent) {
+  if @waiting?.latest.id == event.id { stop_waiting() }
+  end_press(event)
 }
 
 // This ends a press however it ends, whether it's lifted or interrupted.
-pub fn lift(event: PointerEvent) {
+pub fn end_press(event: PointerEvent) {
   @turners.cancel(event)
+  if @waiting?.latest.id == event.id { @waiting = none }
   if @hold?.pointer_id != event.id { return }
   let_go()
   if event.touch { @position = none }
@@ -133,12 +173,12 @@ fn nudge(across: F64, down: F64, turns_view: Bool) {
   }
 
   from = key_position()
-  @position = Pixel {
+  to = Pixel {
     x: (from.x + across).clamp(0.0, @lens.width),
     y: (from.y + down).clamp(0.0, @lens.height),
   }
 
-  @is_keyboard = true
+  move_to(to, true)
 }
 
 fn take_or_let_go() {
@@ -151,7 +191,7 @@ fn take_or_let_go() {
   pixel = key_position()
   (@position, @is_keyboard) = (pixel, true)
   begun = gesture.begin(@tool, scene, @lens, pixel, finger_slack) else return
-  take_hold(begun, keyboard_id)
+  take_hold(begun, keyboard_id, pixel)
 }
 
 pub fn put_keys_away() {
@@ -163,7 +203,7 @@ pub fn put_keys_away() {
 // What the hand should do in this frame.
 pub fn intent() -> Intent {
   pixel = @position else return :rest
-  (seen_by, depth) = (@lens, @level)
+  (seen_by, depth) = (lens_of(@hold?.seen_from else @viewpoint), @level)
   if edit @hold is some(held) { held.gesture.intent(seen_by, pixel, depth) } else { :rest }
 }
 

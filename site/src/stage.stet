@@ -20,6 +20,7 @@ fn animate(canvas: HTMLCanvasElement) {
   var last_frame = await Window.next_frame()
   loop {
     now = await Window.next_frame()
+    pointer.keep_time(now)
     if state.advance(
       edit running,
       pointer.intent(),
@@ -75,7 +76,7 @@ pub view Stage() {
       on.pointerdown={pointer.press(event)}
       on.pointermove={pointer.move(event)}
       on.pointerup={pointer.lift(event)}
-      on.pointercancel={pointer.lift(event)}
+      on.pointercancel={pointer.end_press(event)}
       on.pointerleave={pointer.leave()}
       on.keydown={pointer.key(event)}
       on.blur={pointer.put_keys_away()}
