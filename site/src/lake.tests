@@ -743,6 +743,64 @@ test "she leaves an egg while a hand is on the nest, but not for one that's far 
   expect lake.are_eggs_in()
 }
 
+test "she brings in an egg that's chilling before the stems that were pulled from under it" {
+  set_time_limit(15m)
+  var lake = Lake(2)
+  lake.wait(65)
+  for stem in 0..20 {
+    tip = lake.heap.rods[stem].nodes[6].at
+    toward = around(space.bearing_to(tip), 100.0, lake.water.level + 10.0)
+    pull = Intent.pull(Grip { stem, segment: 5, share: 0.5 }, toward)
+    for step in 0..3 * 60 {
+      lake.step(intent: if step < 150 { pull } else { :rest })
+    }
+  }
+
+  expect lake.eggs_line() == "3 dry" and lake.warmths()[2].is_near(31.1, 0.1)
+  expect radius_of(lake.egg_middles()[2]).is_near(9.5, 0.1)
+  lake.wait(75)
+  expect lake.are_eggs_in() and lake.census.tally().adrift > 0
+  while lake.eggs.any(life => life is :living(_)) and lake.water.time < 600.0 { lake.step() }
+  expect lake.eggs_line() == "3 hatched"
+}
+
+// What she does in turn, as she takes hold of an egg or lays a patch.
+type Deed = egg(EggId) | patch
+
+// Her next few deeds, while the first egg is pinned fast.
+fn Lake.deeds(edit self, count: Int) -> List<Deed> {
+  var deeds = List<Deed>()
+  for _ in 0..count * 60 * 60 {
+    (was_stooping, patch_count) = (@stage() == :stooping, @patch_count)
+    @step_pinned()
+    if @patch_count > patch_count { deeds.push(:patch) }
+    if was_stooping and @bird.errand is :freeing(rescue) and rescue.has_hold() {
+      deeds.push(:egg(rescue.egg))
+    }
+
+    if deeds.size == count { break }
+  }
+
+  deeds
+}
+
+test "with ten stems adrift, she lays a patch between her tries at a chilled egg that's pinned" {
+  set_time_limit(240s)
+  var lake = with_wedged_egg()
+  lake.pull_out_top_stems(10)
+  lake.eggs[0] = living(8, 29)
+  expect lake.deeds(4) == [:egg(0), :patch, :egg(0), :patch]
+}
+
+test "with ten stems adrift, she doesn't take a dead egg in her bill until they're all in" {
+  set_time_limit(480s)
+  var lake = with_wedged_egg()
+  lake.pull_out_top_stems(10)
+  lake.eggs = [Egg.dead, living(0, 36), living(0, 36)]
+  while lake.deeds(1) == [:patch] { expect lake.patch_count < 30 }
+  expect lake.bird.has_in_bill(0) and lake.census.tally().nest == stem_count
+}
+
 type Upset = wake | flood | ebb | press | pull
 
 test "no egg is lost for what the watcher does while she has one in the air" {
