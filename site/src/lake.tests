@@ -801,6 +801,57 @@ test "with ten stems adrift, she doesn't take a dead egg in her bill until they'
   expect lake.bird.has_in_bill(0) and lake.census.tally().nest == stem_count
 }
 
+// The living eggs that are below 30 degrees, 8 cm out or more, and not past saving.
+fn Lake.chilling_strays(self) -> List<EggId> {
+  middles = @egg_middles()
+  egg_ids.filter(id => {
+    @eggs[id] is :living(embryo)
+      and embryo.warmth < 30 * 600
+      and 8.0 <= radius_of(middles[id]) <= 32.0
+      and middles[id].z >= @water.level - 4.0
+  })
+}
+
+// Strays of any warmth turn up at any point in an errand, with more stems out than she can fetch.
+test "no chilled stray waits for a stem or is lost, and no other egg comes before one" {
+  set_time_limit(15m)
+  seed = each(1, 2, 3)
+  whole = with_nothing_to_fetch(seed)
+  var rng = random.new(seed), rescue_count = 0
+  for _ in 0..3 {
+    var lake = copy whole, steps_left_out = [0; 3]
+    lake.pull_out_top_stems(16)
+    lake.wait(rng.between(1, 12))
+    for id in 0..3 {
+      lake.eggs[id] = if rng.chance(0.2) { :dead } else { living(8, rng.between(22, 36)) }
+      if id == 0 or rng.chance(0.5) {
+        place = around(rng.float() * 6.3, 12.0 + rng.float() * 9.0)
+        lake.set_egg(id, place, depth: if rng.chance(0.5) { 7.0 } else { 2.0 })
+      }
+    }
+
+    for _ in 0..80 * 60 {
+      (before, strays) = (lake.bird.errand, lake.chilling_strays())
+      lake.step()
+      if before == :brooding and lake.bird.errand is :fetching(_) { expect strays.is_empty() }
+      if before == :brooding and lake.bird.errand is :freeing(rescue) {
+        expect strays.has(rescue.egg)
+        rescue_count += 1
+      }
+
+      is_home = lake.bird.errand is :brooding | :freeing(_)
+      for id, edit steps in steps_left_out {
+        steps = if strays.has(id) { steps + Int(is_home) } else { 0 }
+        expect steps < 60 * 60
+      }
+    }
+
+    expect not lake.has_lost_an_egg() and lake.census.tally().adrift > 0
+  }
+
+  expect rescue_count > 0
+}
+
 type Upset = wake | flood | ebb | press | pull
 
 test "no egg is lost for what the watcher does while she has one in the air" {
