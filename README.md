@@ -10,6 +10,7 @@ back together. Leave her alone, and in six minutes she has three chicks on her b
     stet build slow/many_nests.stet && tmp/many_nests    # long runs, for a change to the physics
     stet build slow/wrecks.stet && tmp/wrecks            # and these, for one to the bird
     stet build slow/stray_eggs.stet && tmp/stray_eggs
+    stet build slow/chilled_eggs.stet && tmp/chilled_eggs
     stet build slow/hatching.stet && tmp/hatching
 
 It's written in Stet, whose pages are experimental. It has only been tried in Chromium.
@@ -130,10 +131,24 @@ earlier trial of 96 nests with eggs pushed into the weave, 9 had one that beat h
 came in later, though one kept slipping back for three minutes.
 
 - Proved: she only goes to an egg that's astray and not past saving. Her bill is empty then, and she
-  has found a floor for it and no stem to fetch. Each try is over within 19 seconds.
+  has found a floor for it. Each try is over within 19 seconds.
 - Only tested: what happens once she has hold. That's carrying the egg with no jump, setting it down
   on a floor or where she found it, and never dropping or losing it. Also judging a floor, keeping
   clear of a hand, and that she goes on patching while an egg is pinned.
+
+**A living stray that's chilled, below 30 °C, comes before stems.** She finishes the errand that
+she's on, and brings it in within a minute of being home. If it's past saving, has no floor or has a
+hand too near, she goes on fetching. If a try leaves it astray, as when it's pinned, she lays a patch
+before the next, so long as there's a stem to fetch. Dead eggs and warmer ones wait until there's
+nothing to fetch.
+
+- Proved: she doesn't set out for a stem past such an egg, unless one of those limits holds or a try
+  at it has failed since her last patch. She doesn't go back to it before that patch while she has a
+  stem to fetch. With your hand away, she doesn't go to a dead or warmer egg while any stem is adrift
+  or sunk.
+- Only tested: that she does then bring it in, within the minute, and that a failed try is
+  remembered. slow/ thins the floor under 80 cold clutches. Six needed an egg taken in her bill, and
+  none was lost by that or left out for the minute.
 
 **She sits on her eggs when she's home with no errand, and no hand is within 42 cm of the middle.**
 Home is on the surface within 21 cm of the middle, and freeing an egg is an errand. While she sits,

@@ -1,12 +1,12 @@
 // What the grebe decides to do. She sits on her eggs, fetches a loose stem, lays it on the lowest
-// part of the rim that she can reach, and sits down again. With nothing to fetch, she brings in any
-// egg that has strayed.
+// part of the rim that she can reach, and sits down again. She brings in a stray egg first if it's
+// chilled, and otherwise once there's nothing to fetch.
 import math { pi }
 
 import ./body { Body, neck_reach }
 import ./census { Place }
 import ./chain { StemId, stem_count }
-import ./clutch { Clutch, EggId, middle_of }
+import ./clutch { Clutch, EggId, egg_ids, middle_of }
 import ./hand { Hand }
 import ./heap { step_seconds, steps_in_second }
 import ./rescue { Rescue }
@@ -51,12 +51,16 @@ pub type Errand =
 // How she stands toward the eggs in the cup. She's `warming` when she has put off a stem for them.
 pub type Care = elsewhere | kept_off | sitting | warming
 
+pub type EggFlags = [Bool; egg_count]
+
 // What she can see in one step.
 pub data Outlook {
   stems: [Rod],
   eggs: [Rod],
   // She's sitting on one that's alive, dry and below 33 °C.
   has_cold_egg: Bool = false,
+  // Which of them are alive and below 30 °C.
+  is_chilled: EggFlags = [false; egg_count],
   // One is about to crack, or its chick is still getting out.
   is_egg_hatching: Bool = false,
   places: [Place],
@@ -85,6 +89,8 @@ pub type Bird {
   // How long she's sat since she noticed a stray egg, or 0 if she hasn't.
   seconds_nudging: F64 = 0.0,
   last_egg_tried: EggId = 0,
+  // The eggs that she has tried in vain since her last patch.
+  pub readonly has_beaten_her: EggFlags = [false; egg_count],
   // How many steps she has sat for since her last errand.
   pub readonly steps_sat: Size = 0,
   pub readonly care: Care = :sitting,
@@ -156,22 +162,39 @@ pub fn Bird.advance(edit self, outlook: Outlook) -> Patch? {
       and (outlook.places[stem] != :nest or is_trailing(outlook.stems[stem]))
   }
 
-  // She only goes to an egg that's astray, with her bill empty, nothing to fetch and a floor for
-  // it.
+  // She only goes to an egg that's astray, with her bill empty and a floor for it. There's nothing
+  // to fetch, unless it's chilled and hasn't beaten her since her last patch.
   claim if old @errand is not :freeing(_) and @errand is :freeing(rescue) {
     old @errand == :brooding
       and not rescue.has_hold()
       and outlook.clutch().needs_rescue(rescue.egg)
       and outlook.clutch().home_for(rescue.egg) is not none
-      and nearest_stray(outlook, origin) is none
+      and (nearest_stray(outlook, origin) is none
+        or (outlook.is_chilled[rescue.egg] and not (old @has_beaten_her)[rescue.egg]))
   }
 
-  // Once she has rested, she leaves for any stem that she finds, unless a cold egg keeps her.
+  // An egg has beaten her only if a try at it ends with it still astray, and that holds until her
+  // next patch.
+  claim every egg: EggId {
+    if result is not none {
+      not @has_beaten_her[egg]
+    } else if (old @has_beaten_her)[egg] {
+      @has_beaten_her[egg]
+    } else if @has_beaten_her[egg] {
+      old @errand is :freeing(rescue)
+        and rescue.egg == egg
+        and @errand == :brooding
+        and outlook.clutch().needs_rescue(egg)
+    }
+  }
+
+  // Once she has rested, she leaves for any stem that she finds, unless an egg keeps her.
   claim if old @errand == :brooding {
     (@errand is :fetching(_))
       == (old @seconds + step_seconds > 2.5
         and nearest_stray(outlook, old @body.at) is not none
-        and not (outlook.has_cold_egg and old @steps_sat < 20 * 60))
+        and not (outlook.has_cold_egg and old @steps_sat < 20 * 60)
+        and not has_egg_to_save(outlook, old @has_beaten_her))
   }
 
   claim @steps_sat
@@ -237,7 +260,9 @@ fn Bird.sit_or_stand(edit self, outlook: Outlook) {
 
 fn Bird.brood(edit self, outlook: Outlook, is_warming: Bool) {
   @body.stretch(@gaze(outlook))
-  if @seconds > rest_seconds and not is_warming and nearest_stray(outlook, @body.at) is some(stem) {
+  is_free =
+    @seconds > rest_seconds and not is_warming and not has_egg_to_save(outlook, @has_beaten_her)
+  if is_free and nearest_stray(outlook, @body.at) is some(stem) {
     @begin(:fetching(stem))
   } else if @head_home(outlook, home_radius) {
     @shift_weight(outlook)
@@ -305,6 +330,10 @@ fn is_stray(outlook: Outlook, stem: StemId) -> Bool {
 // She'd sooner swim than dive. A stray among the moorings comes last, as it may drift back by
 // itself.
 fn nearest_stray(outlook: Outlook, from: Point) -> StemId? {
+  claim if result is none and outlook.hand is :away {
+    every stem: StemId { outlook.places.get(stem) is not some(:adrift | :sunk) }
+  }
+
   strays = List.filled_by(stem_count, id => StemId(id)).filter(stem => is_stray(outlook, stem))
   strays.min_by(stem => {
     middle = outlook.stems[stem].middle()
@@ -362,6 +391,7 @@ fn Bird.patch(edit self, stem: StemId, outlook: Outlook) -> Patch? {
     (@body.bill - spot).length() < 2.0 and (outlook.stems[stem].middle() - spot).length() < 4.0
   if not is_in_place { return none }
   @begin(:tucking(stem))
+  @has_beaten_her = [false; egg_count]
   Patch { stem, part }
 }
 
@@ -379,12 +409,45 @@ fn Bird.tuck(edit self, outlook: Outlook) {
   @begin(:brooding)
 }
 
-// Stems come first, and she won't put her head down with a hand near.
-fn should_free(outlook: Outlook, egg: EggId) -> Bool {
-  if not outlook.clutch().needs_rescue(egg) or nearest_stray(outlook, origin) is not none {
-    return false
+// A chilled egg comes before stems, but takes turns with them if it's pinned.
+fn comes_first(outlook: Outlook, has_beaten_her: EggFlags, egg: EggId) -> Bool {
+  outlook.is_chilled[egg] and not has_beaten_her[egg]
+}
+
+fn has_egg_to_save(outlook: Outlook, has_beaten_her: EggFlags) -> Bool {
+  claim result == any egg: EggId {
+    outlook.is_chilled[egg]
+      and not has_beaten_her[egg]
+      and is_in_reach(outlook.clutch(), outlook.hand, egg)
   }
 
+  egg_ids.any(egg => {
+    comes_first(outlook, has_beaten_her, egg)
+      and can_free(outlook, egg)
+      and outlook.clutch().home_for(egg) is not none
+  })
+}
+
+// It's astray and not past saving, it has a floor, and no hand is too near.
+pub spec fn is_in_reach(eggs: Clutch, hand: Hand, egg: EggId) -> Bool {
+  rod = eggs.eggs.get(egg) else return false
+  middle = rod.along(0, 0.5)
+  radius_of(middle) >= 8.0
+    and not (rod.kind is :hatched or radius_of(middle) > 32.0 or middle.z < eggs.level - 4.0)
+    and eggs.home_for(egg) is not none
+    and (if hand.place() is some(place) {
+      not (radius_of(place) < 42.0) and radius_of(place - middle) > 19.0
+    })
+}
+
+fn Bird.should_free(self, outlook: Outlook, egg: EggId) -> Bool {
+  can_free(outlook, egg)
+    and (comes_first(outlook, @has_beaten_her, egg) or nearest_stray(outlook, origin) is none)
+}
+
+// She won't put her head down with a hand near.
+fn can_free(outlook: Outlook, egg: EggId) -> Bool {
+  if not outlook.clutch().needs_rescue(egg) { return false }
   hand = outlook.hand.place() else return true
   not is_on_nest(hand) and radius_of(hand - middle_of(outlook.eggs[egg])) > survey.wary_distance
 }
@@ -393,7 +456,7 @@ fn should_free(outlook: Outlook, egg: EggId) -> Bool {
 // pinned can't keep her from the others.
 fn Bird.watch_eggs(edit self, outlook: Outlook) {
   in_turn = List.filled_by(egg_count, i => EggId((@last_egg_tried + 1 + i) % egg_count))
-  stray = in_turn.first_where(egg => should_free(outlook, egg))
+  stray = in_turn.first_where(egg => @should_free(outlook, egg))
   if stray is not none or @seconds_nudging > 0.0 { @seconds_nudging += step_seconds }
   if stray is some(egg) {
     if @seconds_nudging < nudging_seconds or outlook.clutch().home_for(egg) is none { return }
@@ -406,7 +469,15 @@ fn Bird.watch_eggs(edit self, outlook: Outlook) {
 }
 
 fn Bird.free(edit self, rescue: Rescue, outlook: Outlook) {
-  next = rescue.after(edit @body, outlook.clutch(), should_free(outlook, rescue.egg))
+  is_wanted = @should_free(outlook, rescue.egg)
+  next = rescue.after(edit @body, outlook.clutch(), is_wanted)
+
+  // If a hand put her off before she had hold, that wasn't a try.
+  was_fair_try = next is none and (is_wanted or rescue.has_hold())
+  if was_fair_try and outlook.clutch().needs_rescue(rescue.egg) {
+    @has_beaten_her[rescue.egg] = true
+  }
+
   @errand = if next is some(going_on) { :freeing(going_on) } else { :brooding }
   @seat = space.bearing_to(@body.at)
 }

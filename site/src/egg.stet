@@ -42,6 +42,8 @@ pub fn Embryo.day(self) -> Int { @growth / steps_in_day }
 
 pub fn Embryo.is_chilled(self) -> Bool { @warmth < growing_warmth }
 
+pub fn Egg.is_chilled(self) -> Bool { self is :living(embryo) and embryo.is_chilled() }
+
 // How far its shell has cracked, from 0 to 1.
 pub fn Embryo.cracking(self) -> F64 {
   F64(max(@growth - (full_growth - pipping_steps), 0)) / F64(pipping_steps)

@@ -172,6 +172,21 @@ pub fn Lake.step(edit self, intent: Intent = :rest) -> ignorable Patch? {
       and not (radius_of(egg) > 32.0 or egg.z < old @water.level - 4.0)
   }
 
+  // She doesn't set out for a stem while a chilled egg that she could save lies astray, unless it
+  // has beaten her since her last patch.
+  claim if old @bird.errand == :brooding and @bird.errand is :fetching(_) {
+    every id: EggId {
+      (old @bird.has_beaten_her)[id] or not is_chilling_in_reach(old self, id)
+    }
+  }
+
+  // With no hand about, a stem that's adrift or sunk comes before any egg that's dead or warm.
+  claim if old @bird.errand is not :freeing(_) and @bird.errand is :freeing(rescue) {
+    ((old @eggs)[rescue.egg] is :living(embryo) and embryo.warmth < 30 * 600)
+      or old @hand is not :away
+      or every stem: StemId { (old @census.places)[stem] is not :adrift | :sunk }
+  }
+
   // She doesn't get up for a stem from a living, dry, covered egg that's below 33 °C, until she has
   // sat for 20 seconds.
   claim if old @bird.is_sitting(old @hand) and @bird.errand is :fetching(_) {
@@ -190,6 +205,7 @@ pub fn Lake.step(edit self, intent: Intent = :rest) -> ignorable Patch? {
     stems: @heap.rods[..stem_count],
     eggs: @heap.rods[first_egg..],
     has_cold_egg: @has_cold_egg(),
+    is_chilled: [@eggs[0].is_chilled(), @eggs[1].is_chilled(), @eggs[2].is_chilled()],
     is_egg_hatching: egg_ids.any(id => @eggs[id].is_pipping(@setting(id)))
       or @chicks.any(one => one.doing is :hatching(_)),
     places: @census.places,
@@ -198,6 +214,18 @@ pub fn Lake.step(edit self, intent: Intent = :rest) -> ignorable Patch? {
     hand: @hand,
     level: @water.level,
   })
+
+  prove if old @bird.errand == :brooding and @bird.errand is :fetching(_) {
+    every id: EggId {
+      (old @bird.has_beaten_her)[id] or not is_chilling_in_reach(old self, id)
+    }
+  }
+
+  prove if old @bird.errand is not :freeing(_) and @bird.errand is :freeing(rescue) {
+    (old @eggs)[rescue.egg].is_chilled()
+      or old @hand is not :away
+      or every stem: StemId { (old @census.places)[stem] is not :adrift | :sunk }
+  }
 
   @water.advance(step_seconds)
   @heap.feel(@water)
@@ -259,6 +287,17 @@ spec fn is_cold_in_cup(lake: Lake, id: EggId) -> Bool {
     and embryo.warmth < 33 * 600
     and clutch.wetness_of(rod, lake.water) == :dry
     and not (radius_of(rod.along(0, 0.5)) >= 8.0)
+}
+
+// It's alive and below 30 °C, and she could bring it in.
+spec fn is_chilling_in_reach(lake: Lake, id: EggId) -> Bool {
+  lake.eggs[id] is :living(embryo)
+    and embryo.warmth < 30 * 600
+    and bird.is_in_reach(
+      clutch_of(lake.heap.rods, lake.census.places, lake.water.level),
+      lake.hand,
+      id,
+    )
 }
 
 // Moves each egg's life on by a step. Returns a chick for each that hatches.

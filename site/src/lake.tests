@@ -697,11 +697,11 @@ test "she nudges a wedged egg first, and then has her bill at it, as the noteboo
   expect lake.are_eggs_in()
 }
 
-// Keeps the first egg where it is, as stems would that pinned it fast.
-fn Lake.step_pinned(edit self) {
-  pinned = copy @heap.rods[first_egg]
+// Keeps the first egg or two where they are, as stems would that pinned them fast.
+fn Lake.step_pinned(edit self, pinned_count: Int = 1) {
+  pinned = copy @heap.rods[first_egg..first_egg + pinned_count]
   @step()
-  @heap.rods[first_egg] = pinned
+  for id, rod in pinned { @heap.rods[first_egg + id] = rod }
 }
 
 test "she keeps trying an egg that's pinned fast, and brings in another meanwhile" {
@@ -767,12 +767,12 @@ test "she brings in an egg that's chilling before the stems that were pulled fro
 // What she does in turn, as she takes hold of an egg or lays a patch.
 type Deed = egg(EggId) | patch
 
-// Her next few deeds, while the first egg is pinned fast.
-fn Lake.deeds(edit self, count: Int) -> List<Deed> {
+// Her next few deeds, while eggs are pinned fast.
+fn Lake.deeds(edit self, count: Int, pinned_count: Int = 1) -> List<Deed> {
   var deeds = List<Deed>()
   for _ in 0..count * 60 * 60 {
     (was_stooping, patch_count) = (@stage() == :stooping, @patch_count)
-    @step_pinned()
+    @step_pinned(pinned_count: pinned_count)
     if @patch_count > patch_count { deeds.push(:patch) }
     if was_stooping and @bird.errand is :freeing(rescue) and rescue.has_hold() {
       deeds.push(:egg(rescue.egg))
@@ -801,6 +801,44 @@ test "with ten stems adrift, she doesn't take a dead egg in her bill until they'
   expect lake.bird.has_in_bill(0) and lake.census.tally().nest == stem_count
 }
 
+test "an egg that's pinned doesn't make another chilled one wait for a stem" {
+  set_time_limit(240s)
+  var lake = with_wedged_egg()
+  lake.set_egg(1, around(3.5, 19.0), depth: 8.0)
+  lake.pull_out_top_stems(10)
+  lake.eggs = [living(8, 29), living(8, 29), living(8, 36)]
+  expect lake.deeds(3, pinned_count: 2) == [:egg(1), :egg(0), :patch]
+}
+
+type Limit = outside_reeds | too_deep | no_floor | hand_on_nest | hand_by_egg
+
+test "she goes on fetching past a chilled egg that's past saving, has no floor or is near a hand" {
+  set_time_limit(480s)
+  whole = with_nothing_to_fetch(1)
+  for limit in Limit.all {
+    var lake = copy whole
+    if limit == :no_floor { lake.take_up_floor() }
+    lake.pull_out_top_stems(5)
+    lake.eggs[0] = living(8, 29)
+    (place, intent) = match limit {
+      :outside_reeds => (around(0.0, 34.0, 46.0), Intent.rest)
+      :too_deep => (around(0.0, 14.0, 37.0), Intent.rest)
+      :no_floor => (around(0.0, 14.0, 62.0), Intent.rest)
+      :hand_on_nest => (around(0.0, 14.0, 62.0), Intent.press(around(1.8, 41.0)))
+      :hand_by_egg => (around(0.0, 28.0, 62.0), Intent.press(around(0.0, 45.0)))
+    }
+
+    patch_count = lake.patch_count
+    for _ in 0..20 * 60 {
+      lake.put_egg(place)
+      lake.step(intent: intent)
+      expect lake.stage() is none
+    }
+
+    expect lake.patch_count > patch_count
+  }
+}
+
 // The living eggs that are below 30 degrees, 8 cm out or more, and not past saving.
 fn Lake.chilling_strays(self) -> List<EggId> {
   middles = @egg_middles()
@@ -824,7 +862,11 @@ test "no chilled stray waits for a stem or is lost, and no other egg comes befor
     lake.wait(rng.between(1, 12))
     for id in 0..3 {
       lake.eggs[id] = if rng.chance(0.2) { :dead } else { living(8, rng.between(22, 36)) }
-      if id == 0 or rng.chance(0.5) {
+
+      // A nudge brings most eggs in, so the first is put deep in the rim.
+      if id == 0 {
+        lake.set_egg(id, around(rng.float() * 6.3, 19.0), depth: 8.0)
+      } else if rng.chance(0.5) {
         place = around(rng.float() * 6.3, 12.0 + rng.float() * 9.0)
         lake.set_egg(id, place, depth: if rng.chance(0.5) { 7.0 } else { 2.0 })
       }
@@ -930,7 +972,7 @@ fn Lake.put_egg(edit self, middle: Point) {
     (node.at, node.velocity) = (node.at + shift, space.origin)
   }
 
-  @heap.find_contacts(none)
+  @heap.find_contacts(@bird.carried_stem())
 }
 
 test "under her, an egg cools if it's awash, or astray even past saving, and the others warm" {
@@ -1021,14 +1063,16 @@ test "she warms cold eggs to 33 degrees before she fetches a stem, but for 20 se
   }
 }
 
-test "a cold egg keeps her only if it's alive, dry and under her" {
+test "a cold egg keeps her sitting only if it's alive, dry and under her, or a chilled stray" {
   set_time_limit(120s)
   sat = just_sat_down()
   cases: List<(Egg, Point?, F64)> = [
     (living(8, 28), none, 10.0),
     (Egg.dead, none, 2.5),
     (living(8, 21), some(around(0.0, 50.0, 60.0)), 2.5),
-    (living(8, 21), some(around(0.0, 20.0, 62.0)), 2.5),
+    (living(8, 32), some(around(0.0, 20.0, 62.0)), 2.5),
+    // This one is chilled, so she nudges it and then goes to it.
+    (living(8, 21), some(around(0.0, 20.0, 62.0)), 8.0),
     (living(8, 21), some(space.up(30.0)), 2.5),
   ]
 

@@ -1,0 +1,74 @@
+// Pulls the floor from under many clutches of cold eggs, and counts how she does with those that
+// stray while there are stems to fetch.
+// Run `stet build slow/chilled_eggs.stet && tmp/chilled_eggs`. It takes minutes.
+import parallel
+
+import ../site/src/chain { StemId, stem_count }
+import ../site/src/clutch { Clutch, egg_ids }
+import ../site/src/egg { Egg, Embryo }
+import ../site/src/hand { Grip, Intent }
+import ../site/src/lake { Lake, first_egg }
+import ../site/src/space { around, bearing_to }
+
+// From 12 to 31 of the floor's stems are pulled out by their ends.
+fn with_thin_floor(seed: Int) -> Lake {
+  var lake = Lake(seed, eggs: [Egg.living(Embryo { growth: 0, warmth: 28 * egg.degree }); 3])
+  for _ in 0..120 { lake.step() }
+  for stem in 0..12 + seed % 20 {
+    toward = around(bearing_to(lake.heap.rods[stem].nodes[6].at), 100.0, lake.water.level + 10.0)
+    pull = Intent.pull(Grip { stem: StemId(stem), segment: 5, share: 0.5 }, toward)
+    for step in 0..180 {
+      lake.step(intent: if step < 150 { pull } else { :rest })
+    }
+  }
+
+  lake
+}
+
+fn clutch_of(lake: Lake) -> Clutch {
+  Clutch {
+    eggs: lake.heap.rods[first_egg..],
+    stems: lake.heap.rods[..stem_count],
+    places: lake.census.places,
+    level: lake.water.level,
+  }
+}
+
+table Ending | label: Str {
+  untouched  | "had no chilled egg that needed more than a nudge"
+  freed      | "had a chilled egg taken in her bill"
+  late       | "had one left out for a minute of her being home, though it had a floor"
+  lost       | "lost an egg after she had taken hold of it"
+}
+
+// How things go in the next three minutes.
+fn ending_of(seed: Int) -> Ending {
+  var lake = with_thin_floor(seed), was_held = [false; 3], steps_left_out = [0; 3]
+  for _ in 0..3 * 60 * 60 {
+    lake.step()
+    all = clutch_of(lake)
+    for id in egg_ids {
+      is_chilled = lake.eggs[id].is_chilled()
+      was_held[id] = was_held[id] or (is_chilled and lake.bird.has_in_bill(id))
+      if was_held[id] and all.is_gone(id) { return :lost }
+
+      is_due = is_chilled and all.needs_rescue(id) and all.home_for(id) is not none
+      is_home = lake.bird.errand is :brooding | :freeing(_)
+      steps_left_out[id] = if is_due { steps_left_out[id] + Int(is_home) } else { 0 }
+      if steps_left_out[id] >= 60 * 60 { return :late }
+    }
+  }
+
+  if was_held.has(true) { :freed } else { :untouched }
+}
+
+fn main() -> u8 {
+  seeds = List.filled_by(80, i => i + 1)
+  endings = parallel.map(seeds, seed => ending_of(seed))
+  for ending in Ending.all {
+    those = seeds.filter(seed => endings[seed - 1] == ending).map(seed => "{seed}")
+    Console.print("{those.size} {ending.label}: {those.join(" ")}")
+  }
+
+  if endings.has(:lost) or endings.has(:late) { 1 } else { 0 }
+}
