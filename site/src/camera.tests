@@ -1,3 +1,5 @@
+import ./lake { Lake, first_egg }
+
 test "at first x runs to the right, and both y and z run up the canvas" {
   lens = Camera {}.lens(1000.0, 800.0, 42.0)
   middle = lens.project(up(46.0))
@@ -10,4 +12,29 @@ test "a point that's put under a pixel is drawn there" (x: u8, y: u8, turn: u8) 
   lens = Camera { bearing: F64(turn), zoom: 1.5 }.lens(300.0, 300.0, 60.0)
   seen = lens.project(lens.unproject(Pixel { x: F64(x), y: F64(y) }, around(1.0, 20.0, 55.0)))
   expect seen.x.is_near(F64(x), 1e-6) and seen.y.is_near(F64(y), 1e-6)
+}
+
+fn zoomed_right_in(bearing: F64, tilt: F64) -> Camera {
+  var viewpoint = Camera { bearing, tilt }
+  viewpoint.turn(0.0, 0.0, scale: 100.0)
+  viewpoint
+}
+
+// The canvas is 944 by 800 pixels in a window of 1280 by 800.
+test "zoomed right in, the cup is in the middle third and her back is in sight, at any depth" {
+  set_time_limit(120s)
+  var lake = Lake(1)
+  lake.set_depth(each(30, 42, 80))
+  while not (lake.water.time > 12.0 and lake.bird.steps_sat > 2 * 60) { lake.step() }
+  expect lake.water.is_calm()
+  var cup = space.origin
+  for egg in lake.heap.rods[first_egg..] { cup += egg.along(0, 0.5) / 3.0 }
+  for tilt in [0.26, 0.46, 1.0] {
+    lens = zoomed_right_in(-pi / 2.0, tilt).lens(944.0, 800.0, lake.water.level)
+    expect 800.0 / 3.0 < lens.project(cup).y < 1600.0 / 3.0
+    for forward in [-15.0, 0.0, 12.0] {
+      back = lens.project(lake.bird.body.on_back(forward, 0.0))
+      expect 0.0 < back.x < 944.0 and 0.0 < back.y < 800.0
+    }
+  }
 }
