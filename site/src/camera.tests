@@ -38,3 +38,41 @@ test "zoomed right in, the cup is in the middle third and her back is in sight, 
     }
   }
 }
+
+type Side = Int where 200 <= it <= 3000
+
+// The cup's middle lies within 4 cm of the axis, and 4 cm above the lake give or take as much.
+test "zoomed right in, the cup is in the middle third from every view" (
+  depth: water.Depth,
+  turn: u8,
+  lean: u8,
+  width: Side,
+  height: Side,
+) {
+  viewpoint = zoomed_right_in(F64(turn), space.mix(0.26, 1.0, F64(lean) / 255.0))
+  lens = viewpoint.lens(F64(width), F64(height), F64(depth))
+  for bearing in 0..7 {
+    for rise in [0.0, 8.0] {
+      cup = lens.project(around(F64(bearing), 4.0, F64(depth) + rise))
+      expect 1.0 < 3.0 * cup.x / lens.width < 2.0 and 1.0 < 3.0 * cup.y / lens.height < 2.0
+    }
+
+    back = lens.project(around(F64(bearing), 10.0, F64(depth) + 20.0))
+    expect 0.0 < back.x < lens.width and 0.0 < back.y < lens.height
+  }
+}
+
+test "at the first zoom the nest is seen to rise, and zooming in brings it back with no jump" {
+  var viewpoint = Camera {}
+  expect viewpoint.lens(944.0, 800.0, 42.0).project(up(46.0)).y.is_near(416.0, 0.5)
+  var row = viewpoint.lens(944.0, 800.0, 80.0).project(up(84.0)).y
+  expect row.is_near(312.3, 0.5)
+  for _ in 0..100 {
+    viewpoint.turn(0.0, 0.0, scale: 1.01)
+    next = viewpoint.lens(944.0, 800.0, 80.0).project(up(84.0)).y
+    expect (next - row).abs() < 5.0
+    row = next
+  }
+
+  expect row.is_near(416.0, 0.5)
+}
