@@ -240,6 +240,13 @@ until you next move it.
 - Only tested: four pulls and presses come out the same with and without drawn pinches, turns and
   zooms. A second finger is tried on each side of the quarter second.
 
+**Zoomed right in, the middle of the cup is in the middle third of the picture,** with her back in
+sight as she sits, at every depth and from every view. At the first zoom the view only partly follows
+the lake, so that the nest is seen to rise.
+
+- Only tested: where the cup and her back fall in the picture, for one nest at three depths, and for
+  drawn depths, views and sizes. That nothing hides her back has only been looked at.
+
 The physics, the gestures and the picture are only tested. The physics is made to feel right, and
 isn't fitted to real reeds. A stem in her bill passes through the others, and her body bears down on
 the stems but doesn't otherwise collide with them. She never stands on a stem that's held, or one

@@ -5,6 +5,7 @@ import ./space { Point, around, up }
 import ./water { usual_depth }
 
 const distance = 250.0
+const closest_zoom = 2.2
 
 // `bearing` is from the nest to the eye, and `tilt` is how far the eye looks down.
 pub data Camera { bearing: F64 = -pi / 2.0, tilt: F64 = 0.46, zoom: F64 = 1.0 }
@@ -25,9 +26,11 @@ pub data Lens {
   middle: Pixel,
 }
 
-// The camera only half follows the lake's level, so that the nest is seen to rise.
+// At the first zoom the camera only half follows the lake's level, so that the nest is seen to
+// rise. Close up there's no room for that.
 pub fn Camera.lens(self, width: F64, height: F64, level: F64) -> Lens {
-  focus = up(space.mix(F64(usual_depth), level, 0.6) + 4.0)
+  following = space.mix(0.6, 1.0, space.ramp(@zoom, 1.0, closest_zoom))
+  focus = up(space.mix(F64(usual_depth), level, following) + 4.0)
   forward = -around(@bearing, @tilt.cos(), @tilt.sin())
   right = around(@bearing + pi / 2.0, 1.0)
   Lens {
@@ -73,5 +76,5 @@ pub fn Lens.at_height(self, pixel: Pixel, height: F64) -> Point? {
 pub fn Camera.turn(edit self, across: F64, down: F64, scale: F64 = 1.0) {
   @bearing -= across * 0.006
   @tilt = (@tilt + down * 0.004).clamp(0.26, 1.0)
-  @zoom = (@zoom * scale).clamp(0.7, 2.2)
+  @zoom = (@zoom * scale).clamp(0.7, closest_zoom)
 }
