@@ -46,3 +46,15 @@ test "a stray that's held high over the nest comes in over its middle" {
   for _ in 0..90 { intent = gesture.intent(lens, lens.project(up(70.0)), 42.0) }
   expect intent is :pull(_, toward) and (toward - up(70.0)).length() < 2.0
 }
+
+// The canvas is 944 by 800 pixels in a window of 1280 by 800.
+test "from the lowest view, a press on top of the near rim puts that part under" {
+  set_time_limit(240s)
+  var lake = Lake(1)
+  for _ in 0..65 * 60 { lake.step() }
+  (lens, pixel) = (Camera { tilt: 0.26 }.lens(944.0, 800.0, 42.0), Pixel { x: 472.0, y: 404.0 })
+  var gesture = begin(:press, Scene.of(lake), lens, pixel, 7.0) else panic("that's the rim")
+  for _ in 0..2 * 60 { lake.step(intent: gesture.intent(lens, pixel, 42.0)) }
+  expect lake.hand is :pressing(at, _) and radius_of(at - point(0.0, -21.0, 0.0)) < 2.0
+  expect lake.rim().parts[12].height < 0
+}
