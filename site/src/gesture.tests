@@ -1,6 +1,10 @@
+import random { Rng }
+
 import ./camera { Camera }
+import ./census { Place }
 import ./lake { Lake }
-import ./space { point, up }
+import ./scene { Stem }
+import ./space { around, point, up }
 
 fn usual_lens() -> Lens { Camera {}.lens(1000.0, 800.0, 42.0) }
 
@@ -57,4 +61,73 @@ test "from the lowest view, a press on top of the near rim puts that part under"
   for _ in 0..2 * 60 { lake.step(intent: gesture.intent(lens, pixel, 42.0)) }
   expect lake.hand is :pressing(at, _) and radius_of(at - point(0.0, -21.0, 0.0)) < 2.0
   expect lake.rim().parts[12].height < 0
+}
+
+// Only one short stem is in sight, and it lies level through `middle`.
+fn lay_lone_stem(edit scene: Scene, middle: Point, bearing: F64, place: Place = :nest) {
+  half = around(bearing, 4.0)
+  scene.stems = [Stem { points: [middle - half, middle + half], radius: 0.5, soak: 0.0, place }]
+}
+
+fn any_between(edit rng: Rng, low: F64, high: F64) -> F64 { space.mix(low, high, rng.float()) }
+
+fn any_lens(edit rng: Rng, level: F64) -> Lens {
+  viewpoint = Camera {
+    bearing: any_between(edit rng, 0.0, 6.3),
+    tilt: any_between(edit rng, 0.26, 1.0),
+    zoom: any_between(edit rng, 0.7, 2.2),
+  }
+
+  viewpoint.lens(944.0, 800.0, level)
+}
+
+fn Gesture.pressed(edit self, lens: Lens, pixel: Pixel, level: F64) -> Point {
+  :press(over) = @intent(lens, pixel, level) else panic("it's pressing")
+  over
+}
+
+fn try_any_press(edit scene: Scene, edit rng: Rng) {
+  level = any_between(edit rng, 30.0, 80.0)
+  lens = any_lens(edit rng, level)
+  spot = around(any_between(edit rng, 0.0, 6.3), any_between(edit rng, 0.0, 80.0))
+  rise = up(any_between(edit rng, -10.0, 22.0))
+  scene.water.level = level
+  lay_lone_stem(edit scene, spot + rise + up(level), any_between(edit rng, 0.0, 6.3))
+  seen = lens.project(spot + rise + up(level))
+  pixel = Pixel { x: seen.x, y: seen.y }
+  var gesture = begin(:press, scene, lens, pixel, 7.0) else panic("that's a stem")
+  first = gesture.pressed(lens, pixel, level)
+  expect radius_of(first - spot) < 0.2
+
+  // It keeps under the pointer, at the height of that stem.
+  var moving = copy gesture
+  aside = spot + around(any_between(edit rng, 0.0, 6.3), 10.0)
+  expect radius_of(moving.pressed(lens, lens.project(aside + rise + up(level)), level) - aside)
+    < 0.3
+
+  // The lake may rise or fall, and the view may change. A pixel is never as much as 2.5 cm.
+  new_level = any_between(edit rng, 30.0, 80.0)
+  new_lens = any_lens(edit rng, new_level)
+  expect gesture.pressed(new_lens, pixel, new_level) == first
+  next = gesture.pressed(new_lens, Pixel { x: pixel.x + 1.0, y: pixel.y + 1.0 }, new_level)
+  expect 0.0 < radius_of(next - first) < 2.5
+}
+
+test "a press on a stem of the nest comes down there, stays, and follows with no jump" {
+  var scene = Scene.of(Lake(1)), rng = random.new(1)
+  for _ in 0..5000 { try_any_press(edit scene, edit rng) }
+}
+
+test "a press on a stem that isn't in the nest is still aimed at the usual height of the rim" {
+  lens = usual_lens()
+  var scene = Scene.of(Lake(1))
+  lay_lone_stem(
+    edit scene,
+    point(0.0, -30.0, 42.0),
+    0.0,
+    place: each(Place.adrift, :sunk, :carried),
+  )
+  pixel = lens.project(point(0.0, -30.0, 42.0))
+  var gesture = begin(:press, scene, lens, pixel, 7.0) else panic("that's near the nest")
+  expect lens.project(gesture.pressed(lens, pixel, 42.0) + up(49.0)).y.is_near(pixel.y, 0.01)
 }
