@@ -37,8 +37,8 @@ An egg is awash while the water, waves and all, is over its middle. It's lost wh
 
 ## Its rules
 
-What's proved holds for every seed and whatever the hand does, in a new lake and after each step.
-A step is a sixtieth of a second, and each is proved to end, but not to be free of panics. The proofs
+What's proved holds for every seed and whatever the hand does, in a new lake and after each step. A
+step is a sixtieth of a second, and each is proved to end, but not to be free of panics. The proofs
 rely on the code's arithmetic for distances, bearings, waves and points along a stem, which is only
 tested.
 
@@ -51,7 +51,8 @@ and is either heavier than water or touching the bed. Otherwise it's adrift.
   stem, and the one in her bill is always carried. Each frame's four figures count those places, and
   add up to 170.
 - Only tested: telling whether a stem is under water, heavier than water or on the bed, that a stem
-  keeps its length, and that the page shows the figures that it's given and the stems where they lie.
+  keeps its length, and that the page shows the figures that it's given and the stems where they
+  lie.
 
 **A stem is part of the nest only through a chain of actual contacts.** Two stems are in contact
 when their surfaces are within a millimeter. Reeds and eggs don't pass a chain on, and the stem in
@@ -75,9 +76,9 @@ go, or your hand is within 19 cm of that. Both are as seen from above.
 
 A part is one sixteenth of the band from 16 to 28 cm from the middle. Every bit of a nest stem's
 center line that lies in a part counts for it, however short, and nothing outside it does. The
-part's height is the highest such point above the lake's level, waves aside, plus that stem's radius,
-rounded down to the half centimeter. So no stem stands higher there, beyond the rounding, and some
-stem does reach that height. A part is a gap only if no nest stem enters it.
+part's height is the highest such point above the lake's level, waves aside, plus that stem's
+radius, rounded down to the half centimeter. So no stem stands higher there, beyond the rounding,
+and some stem does reach that height. A part is a gap only if no nest stem enters it.
 
 The ring draws those heights to one scale, and shrinks to fit a tall one. A part within half a
 centimeter of the waterline is a sliver. A gap, or a part that's 17 cm or more under, reaches the
@@ -138,14 +139,14 @@ came in later, though one kept slipping back for three minutes.
 
 **A living stray that's chilled, below 30 °C, comes before stems.** She finishes the errand that
 she's on, and brings it in within a minute of being home. If it's past saving, has no floor or has a
-hand too near, she goes on fetching. If a try leaves it astray, as when it's pinned, she lays a patch
-before the next, so long as there's a stem to fetch. Dead eggs and warmer ones wait until there's
-nothing to fetch.
+hand too near, she goes on fetching. If a try leaves it astray, as when it's pinned, she lays a
+patch before the next, so long as there's a stem to fetch. Dead eggs and warmer ones wait until
+there's nothing to fetch.
 
 - Proved: she doesn't set out for a stem past such an egg, unless one of those limits holds or a try
   at it has failed since her last patch. She doesn't go back to it before that patch while she has a
-  stem to fetch. With your hand away, she doesn't go to a dead or warmer egg while any stem is adrift
-  or sunk.
+  stem to fetch. With your hand away, she doesn't go to a dead or warmer egg while any stem is
+  adrift or sunk.
 - Only tested: that she does then bring it in, within the minute, and that a failed try is
   remembered. slow/ thins the floor under 80 cold clutches. Six needed an egg taken in her bill, and
   none was lost by that or left out for the minute.
@@ -240,9 +241,16 @@ until you next move it.
 - Only tested: four pulls and presses come out the same with and without drawn pinches, turns and
   zooms. A second finger is tried on each side of the quarter second.
 
+**A press that begins on a stem of the nest comes down on the spot that's pointed at,** from any
+view, by mouse, touch or keys. A miss by a few pixels counts, and a stem that her body or an egg
+hides doesn't. It stays there while the pointer is still, even if the lake rises, and moves as the
+pointer does, with no jump. Any other press is aimed 7 cm above the lake.
+
+- Only tested: with drawn stems, depths and views, and on the near rim from the lowest view.
+
 **Zoomed right in, the middle of the cup is in the middle third of the picture,** with her back in
-sight as she sits, at every depth and from every view. At the first zoom the view only partly follows
-the lake, so that the nest is seen to rise.
+sight as she sits, at every depth and from every view. At the first zoom the view only partly
+follows the lake, so that the nest is seen to rise.
 
 - Only tested: where the cup and her back fall in the picture, for one nest at three depths, and for
   drawn depths, views and sizes. That nothing hides her back has only been looked at.

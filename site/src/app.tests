@@ -885,3 +885,22 @@ test "however you look around, in a pull or press or after it, the lake and Undo
 
   for round, notes in runs[1] { expect notes == runs[0][round] }
 }
+
+type Means = mouse | finger | keys
+
+test "from the lowest view, the mouse, a finger and the keys all press the near rim's top under" {
+  set_time_limit(240s)
+  tab = open_lake(has_touch: true, window: (1280, 800))
+  tab.click("Press the rim")
+  for _ in 0..4 { tab.press_in(lake, "shift+up") }
+  tab.point_at(lake, 472.0, 404.0)
+  match each(Means.mouse, :finger, :keys) {
+    :mouse => tab.pointer_down()
+    :finger => tab.finger_down(lake, 472.0, 404.0)
+    :keys => tab.press("space")
+  }
+
+  wait(2s)
+  expect wedge_end(tab, 12) < 27.0 and tab.count(css("#part-12.part-near_hand")) == 1
+  expect tab.count(css("#part-4.part-near_hand")) == 0
+}

@@ -3,19 +3,23 @@ import ./camera { Lens, Pixel }
 import ./chain { StemId }
 import ./hand { Grip, Intent }
 import ./scene { Scene }
-import ./space { Point, radius_of }
+import ./space { Point, around, radius_of, up }
 import ./water
-import ./weave { mooring_radius }
+import ./weave { egg_radius, mooring_radius }
 
 pub table Tool | label: Str      | hint: Str {
   pull         | "Pull a stem"   | "Drag a stem out of the nest. Drag the water to look around."
   press        | "Press the rim" | "Hold the rim down to press it under. Drag the water to look around."
 }
 
-// A stem is dragged across the picture, at the same distance from the eye as `beside`.
-pub type Gesture = pulling(grip: Grip, beside: Point) | pressing
+pub type Gesture =
+  // A stem is dragged across the picture, at the same distance from the eye as `beside`.
+  | pulling(grip: Grip, beside: Point)
+  // It came to `spot` when the pointer came to `pixel`. The spot's height is above the lake.
+  | pressing_stem(spot: Point, pixel: Pixel)
+  | pressing
 
-// A press is aimed at the top of the rim, which is about this far above the lake.
+// A press that doesn't begin on a stem of the nest is aimed at about the height of the rim.
 const rim_height = 7.0
 
 // A stem that's lifted this far above the lake clears the nest and the eggs.
@@ -30,6 +34,11 @@ pub fn begin(tool: Tool, scene: Scene, lens: Lens, pixel: Pixel, slack: F64) -> 
       :pulling(grip, scene.place_of(grip))
     }
     :press => {
+      pointed_at = pick(scene, lens, pixel, slack, skips_hidden: true)
+      if pointed_at is some(grip) and scene.stems[grip.stem].place == :nest {
+        return :pressing_stem(scene.place_of(grip) - up(scene.water.level), pixel)
+      }
+
       place = try lens.at_height(pixel, scene.water.level + rim_height)
       if radius_of(place) < mooring_radius + 12.0 { :pressing } else { none }
     }
@@ -37,7 +46,13 @@ pub fn begin(tool: Tool, scene: Scene, lens: Lens, pixel: Pixel, slack: F64) -> 
 }
 
 // The topmost stem that's drawn at this pixel, or else the nearest one that's within `slack`.
-pub fn pick(scene: Scene, lens: Lens, pixel: Pixel, slack: F64) -> Grip? {
+pub fn pick(
+  scene: Scene,
+  lens: Lens,
+  pixel: Pixel,
+  slack: F64,
+  skips_hidden: Bool = false,
+) -> Grip? {
   var best: Grip? = none, best_rank = (slack, 0.0)
   for id, stem in scene.stems {
     for segment in 0..stem.points.size - 1 {
@@ -45,13 +60,26 @@ pub fn pick(scene: Scene, lens: Lens, pixel: Pixel, slack: F64) -> Grip? {
       start = lens.project(from)
       (share, distance) = nearest_on_line(start, lens.project(to), pixel)
       rank = (max(distance - stem.radius * start.scale, 0.0), -from.mix(to, share).z)
-      if rank < best_rank {
+      if rank < best_rank and not (skips_hidden and is_hidden(scene, lens, from.mix(to, share))) {
         (best, best_rank) = (Grip { stem: StemId(id), segment, share }, rank)
       }
     }
   }
 
   best
+}
+
+// Her trunk or an egg is in front of it. Each is taken as a rod with round ends that fits inside
+// it.
+fn is_hidden(scene: Scene, lens: Lens, place: Point) -> Bool {
+  (middle, spine) = (scene.body.trunk().0, around(scene.body.heading, 8.0))
+  is_behind(lens, place, (middle - spine, middle + spine), 6.0)
+    or scene.eggs.any(egg => egg.life != :hatched and is_behind(lens, place, egg.ends, egg_radius))
+}
+
+fn is_behind(lens: Lens, place: Point, ends: (Point, Point), radius: F64) -> Bool {
+  (sight, along) = space.closest_shares(lens.eye, place, ends.0, ends.1)
+  (lens.eye.mix(place, sight) - ends.0.mix(ends.1, along)).length() < radius
 }
 
 // How far along a line it comes nearest to a pixel, and how near that is.
@@ -73,6 +101,18 @@ pub fn Gesture.intent(edit self, lens: Lens, pixel: Pixel, level: F64) -> Intent
       }
 
       :pull(grip, toward)
+    }
+    :pressing_stem(spot, last) => {
+      // It goes by how far the pointer has moved, since the lake or the view may have moved too.
+      var over = spot
+      if pixel != last {
+        seen = lens.project(spot + up(level))
+        aim = Pixel { x: seen.x + pixel.x - last.x, y: seen.y + pixel.y - last.y }
+        over = (lens.at_height(aim, level + spot.z) else return :rest) - up(level)
+        self = :pressing_stem(over, pixel)
+      }
+
+      :press(space.limited(space.at_height(over, 0.0), water.bank_radius))
     }
     :pressing => {
       over = lens.at_height(pixel, level + rim_height) else return :rest

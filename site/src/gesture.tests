@@ -63,10 +63,11 @@ test "from the lowest view, a press on top of the near rim puts that part under"
   expect lake.rim().parts[12].height < 0
 }
 
-// Only one short stem is in sight, and it lies level through `middle`.
+// Only one short stem is in sight, with no bird or egg to hide it. It lies level through `middle`.
 fn lay_lone_stem(edit scene: Scene, middle: Point, bearing: F64, place: Place = :nest) {
   half = around(bearing, 4.0)
   scene.stems = [Stem { points: [middle - half, middle + half], radius: 0.5, soak: 0.0, place }]
+  (scene.body.at, scene.eggs) = (up(-1000.0), [])
 }
 
 fn any_between(edit rng: Rng, low: F64, high: F64) -> F64 { space.mix(low, high, rng.float()) }
@@ -130,4 +131,24 @@ test "a press on a stem that isn't in the nest is still aimed at the usual heigh
   pixel = lens.project(point(0.0, -30.0, 42.0))
   var gesture = begin(:press, scene, lens, pixel, 7.0) else panic("that's near the nest")
   expect lens.project(gesture.pressed(lens, pixel, 42.0) + up(49.0)).y.is_near(pixel.y, 0.01)
+}
+
+test "a press isn't aimed at a stem that she or an egg hides, even through a gap in the near rim" {
+  lens = Camera { tilt: 0.26 }.lens(944.0, 800.0, 42.0)
+  var scene = Scene.of(Lake(1))
+  is_egg = each(true, false)
+  if is_egg { scene.body.at = up(-1000.0) }
+  screen = if is_egg { scene.eggs[0].ends.0 } else { scene.body.trunk().0 }
+  (pixel, sight) = (lens.project(screen), (screen - lens.eye).normalize_or_zero())
+
+  // The near stem passes just under the pointer, and the far one is right on the line of sight.
+  (near, far) = (screen - sight * 20.0 - up(0.9), screen + sight * 20.0)
+  scene.stems = [far, near].map(middle => {
+    Stem { ..scene.stems[0], points: [middle - lens.right, middle + lens.right], radius: 0.5 }
+  })
+
+  var gesture = begin(:press, scene, lens, pixel, 7.0) else panic("that's the nest")
+  expect radius_of(gesture.pressed(lens, pixel, 42.0) - near) < 0.2
+  scene.stems.truncate(1)
+  expect begin(:press, scene, lens, pixel, 7.0) == :pressing
 }
