@@ -375,10 +375,10 @@ const new_rows: List<Text> = [
   "Day 4 of 28, 36.0 °C",
 ]
 
-// This presses at the very edge of the nest, which leaves the eggs dry.
+// This presses just beside the nest, on no stem, which leaves the eggs dry.
 fn keep_her_off(tab: BrowserTab) {
   tab.click("Press the rim")
-  tab.point_at(lake, 332.0, 425.0)
+  tab.point_at(lake, 565.0, 350.0)
   tab.pointer_down()
 }
 
