@@ -3,7 +3,7 @@ import random { Rng }
 
 import ./egg { Embryo }
 import ./hand { Grip }
-import ./helpers { expect_real_heights, part_at, real_heights }
+import ./rim_model { expect_real_heights, part_at, real_heights }
 import ./rescue { Stage }
 import ./scene { Scene }
 import ./space { Point, around }

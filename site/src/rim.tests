@@ -1,4 +1,4 @@
-import ./helpers { part_at }
+import ./rim_model { part_at }
 
 fn level_rim() -> Rim { Rim { parts: [Part { height: 50 }; part_count] } }
 

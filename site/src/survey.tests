@@ -1,7 +1,7 @@
 import math { tau }
 import random { Rng }
 
-import ./helpers { expect_real_heights }
+import ./rim_model { expect_real_heights }
 import ./space { point }
 
 // A short stem that crosses the y axis, which runs through parts 4 and 12.
