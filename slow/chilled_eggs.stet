@@ -3,35 +3,17 @@
 // Run `stet build slow/chilled_eggs.stet && tmp/chilled_eggs`. It takes minutes.
 import parallel
 
-import ../site/src/chain { StemId, stem_count }
-import ../site/src/clutch { Clutch, egg_ids }
+import ../site/src/clutch { egg_ids }
 import ../site/src/egg { Egg, Embryo }
-import ../site/src/hand { Grip, Intent }
-import ../site/src/lake { Lake, first_egg }
-import ../site/src/space { around, bearing_to }
+import ../site/src/handling
+import ../site/src/lake { Lake }
 
 // From 12 to 31 of the floor's stems are pulled out by their ends.
 fn with_thin_floor(seed: Int) -> Lake {
   var lake = Lake(seed, eggs: [Egg.living(Embryo { growth: 0, warmth: 28 * egg.degree }); 3])
   for _ in 0..120 { lake.step() }
-  for stem in 0..12 + seed % 20 {
-    toward = around(bearing_to(lake.heap.rods[stem].nodes[6].at), 100.0, lake.water.level + 10.0)
-    pull = Intent.pull(Grip { stem: StemId(stem), segment: 5, share: 0.5 }, toward)
-    for step in 0..180 {
-      lake.step(intent: if step < 150 { pull } else { :rest })
-    }
-  }
-
+  handling.thin_floor(edit lake, 12 + seed % 20)
   lake
-}
-
-fn clutch_of(lake: Lake) -> Clutch {
-  Clutch {
-    eggs: lake.heap.rods[first_egg..],
-    stems: lake.heap.rods[..stem_count],
-    places: lake.census.places,
-    level: lake.water.level,
-  }
 }
 
 table Ending | label: Str {
@@ -46,7 +28,7 @@ fn ending_of(seed: Int) -> Ending {
   var lake = with_thin_floor(seed), was_held = [false; 3], steps_left_out = [0; 3]
   for _ in 0..3 * 60 * 60 {
     lake.step()
-    all = clutch_of(lake)
+    all = lake.clutch()
     for id in egg_ids {
       is_chilled = lake.eggs[id].is_chilled()
       was_held[id] = was_held[id] or (is_chilled and lake.bird.has_in_bill(id))

@@ -4,6 +4,7 @@ import parallel
 
 import ../site/src/chain { StemId, stem_count }
 import ../site/src/hand { Grip }
+import ../site/src/handling
 import ../site/src/lake { Lake }
 import ../site/src/scene { Scene }
 import ../site/src/space { around }
@@ -33,10 +34,7 @@ fn incubate(edit lake: Lake) -> List<Int> {
 
 // The hand pulls out the highest rotten stem, and holds it on the bed until it's soaked through.
 fn sink_a_stem(edit lake: Lake) -> StemId {
-  rotten = List.filled_by(stem_count, id => StemId(id)).filter(id => {
-    lake.census.places[id] == :nest and lake.heap.rods[id].kind is :stem(_, sodden) and sodden > 1.0
-  })
-
+  rotten = handling.rotten_stems(lake)
   stem = rotten.max_by(id => lake.heap.rods[id].middle().z) else panic("one in five is rotten")
   grip = Grip { stem, segment: 3, share: 0.0 }
   bearing = space.bearing_to(lake.heap.rods[stem].middle())

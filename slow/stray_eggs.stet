@@ -3,26 +3,16 @@
 import parallel
 import random
 
-import ../site/src/chain { StemId, stem_count }
 import ../site/src/egg { Egg }
-import ../site/src/hand { Grip, Intent }
+import ../site/src/handling
 import ../site/src/lake { Lake, first_egg }
-import ../site/src/space { Point, around, radius_of, up }
-import ../site/src/water { Depth }
+import ../site/src/space { Point, radius_of, up }
 
 fn roughly_handled(seed: Int) -> Lake {
   // She moves a dead egg like any other, and it can't hatch before it's counted.
   var lake = Lake(seed, eggs: [Egg.dead; 3]), rng = random.new(seed)
   for _ in 0..120 { lake.step() }
-  for _ in 0..30 {
-    if rng.chance(0.2) { lake.set_depth(Depth(rng.between(30, 80))) }
-    if rng.chance(0.2) { lake.send_wake() }
-    place = around(rng.float() * 6.3, rng.float() * 150.0, rng.float() * 200.0 - 50.0)
-    grip = Grip { stem: StemId(rng.below(stem_count)), segment: rng.below(6), share: rng.float() }
-    intent: Intent = if rng.chance(0.7) { :pull(grip, place) } else { :press(place * 0.25) }
-    for _ in 0..rng.between(1, 90) { lake.step(intent: intent) }
-  }
-
+  for _ in 0..30 { handling.handle_roughly(edit lake, edit rng) }
   lake
 }
 

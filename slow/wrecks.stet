@@ -3,29 +3,11 @@
 import parallel
 
 import ../site/src/chain { stem_count }
-import ../site/src/heap { Heap }
-import ../site/src/lake { Lake }
-import ../site/src/space { around }
-import ../site/src/water { Water }
-import ../site/src/weave
-
-// The nest's own stems are soaked through, and lie in a spiral on the bed.
-fn wreck(seed: Int) -> Lake {
-  water = Water {}
-  var heap = Heap { rods: weave.nest(seed, water.level) }
-  for id, edit stem in heap.rods[..stem_count] {
-    places = weave.arc(around(F64(id), 40.0 + 0.4 * F64(id), 0.5), F64(id), stem.span, 0.0)
-    for i, edit node in stem.nodes { node.at = places[i] }
-    stem.soak = 1.0
-  }
-
-  heap.feel(water)
-  Lake.of(water, heap)
-}
+import ../site/src/handling
 
 // Whether she rebuilt it, and a line that says how it went.
 fn rebuild(seed: Int) -> (Bool, Text) {
-  var lake = wreck(seed)
+  var lake = handling.wreck(seed)
   for _ in 0..30 * 60 * 60 {
     lake.step()
     count = lake.census.tally().nest

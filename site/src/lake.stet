@@ -270,6 +270,8 @@ fn setting_of(id: EggId, rod: Rod, water: Water, bird: Bird, hand: Hand) -> Sett
   }
 }
 
+pub fn Lake.clutch(self) -> Clutch { clutch_of(@heap.rods, @census.places, @water.level) }
+
 pub fn Lake.setting(self, id: EggId) -> Setting {
   setting_of(id, @heap.rods[first_egg + id], @water, @bird, @hand)
 }

@@ -1,10 +1,11 @@
 import math
-import random { Rng }
+import random
 
 import ./egg { Embryo }
 import ./hand { Grip }
-import ./rim_model { expect_real_heights, part_at, real_heights }
+import ./handling
 import ./rescue { Stage }
+import ./rim_model { expect_real_heights, part_at, real_heights }
 import ./scene { Scene }
 import ./space { Point, around }
 import ./words
@@ -316,13 +317,7 @@ test "with every stem sunk, she lays a first one, which is adrift while it's alo
 // brushes it, so the count alone could be high with nothing built.
 test "left alone after a total wreck, she builds a nest of twenty stems in three minutes" {
   set_time_limit(480s)
-  var lake = Lake(each(1, 2, 3, 4))
-  for stem in 0..stem_count {
-    lake.lay(stem, around(F64(stem), 40.0 + 0.4 * F64(stem), 0.5), bearing: F64(stem))
-    lake.heap.rods[stem].soak = 1.0
-  }
-
-  lake.heap.contacts.clear()
+  var lake = handling.wreck(each(1, 2, 3, 4))
   lake.step()
   expect lake.census.tally().nest == 0
   for _ in 0..3 * 60 * 60 {
@@ -408,22 +403,13 @@ fn Lake.check_stems(self) {
   }
 }
 
-fn any_intent(edit rng: Rng) -> Intent {
-  place = around(rng.float() * 6.3, rng.float() * 150.0, rng.float() * 200.0 - 50.0)
-  grip = Grip { stem: StemId(rng.below(stem_count)), segment: rng.below(6), share: rng.float() }
-  if rng.chance(0.7) { :pull(grip, place) } else { :press(place * 0.25) }
-}
-
 // The rim is checked here too, as these runs are slow to make.
 test "however roughly it's treated, a stem is in the nest just when it really touches it" {
   set_time_limit(240s)
   seed = each(1, 2, 3)
   var lake = Lake(seed), rng = random.new(seed)
   for _ in 0..30 {
-    if rng.chance(0.2) { lake.set_depth(water.Depth(rng.between(30, 80))) }
-    if rng.chance(0.2) { lake.send_wake() }
-    intent = any_intent(edit rng)
-    for _ in 0..rng.between(1, 90) { lake.step(intent: intent) }
+    handling.handle_roughly(edit lake, edit rng)
     lake.check_stems()
     expect_real_heights(
       lake.rim(),
@@ -747,15 +733,7 @@ test "she brings in an egg that's chilling before the stems that were pulled fro
   set_time_limit(15m)
   var lake = Lake(2)
   lake.wait(65)
-  for stem in 0..20 {
-    tip = lake.heap.rods[stem].nodes[6].at
-    toward = around(space.bearing_to(tip), 100.0, lake.water.level + 10.0)
-    pull = Intent.pull(Grip { stem, segment: 5, share: 0.5 }, toward)
-    for step in 0..3 * 60 {
-      lake.step(intent: if step < 150 { pull } else { :rest })
-    }
-  }
-
+  handling.thin_floor(edit lake, 20)
   expect lake.eggs_line() == "3 dry" and lake.warmths()[2].is_near(31.1, 0.1)
   expect radius_of(lake.egg_middles()[2]).is_near(9.5, 0.1)
   lake.wait(75)
@@ -1134,10 +1112,7 @@ fn Lake.step_with_chicks(edit self, intent: Intent = :rest) {
 
 // Soaks one of the nest's rotten stems, and lays it on the bed.
 fn Lake.sink_rotten_stem(edit self, place: Point) -> StemId {
-  stem = List.filled_by(stem_count, id => StemId(id)).last_where(id => {
-    @census.places[id] == :nest and @heap.rods[id].kind is :stem(_, sodden) and sodden > 1.0
-  }) else panic("one in five is rotten")
-
+  stem = handling.rotten_stems(self).last() else panic("one in five is rotten")
   @lay(stem, space.at_height(place, 0.5))
   @heap.rods[stem].soak = 1.0
   @heap.find_contacts(@bird.carried_stem())
@@ -1224,9 +1199,8 @@ test "however roughly it's treated, chicks stay up, and are aboard within 20 sec
       _ = lake.sink_rotten_stem(around(rng.float() * 6.3, rng.float() * 110.0))
     }
 
-    if rng.chance(0.2) { lake.set_depth(water.Depth(rng.between(30, 80))) }
-    if rng.chance(0.2) { lake.send_wake() }
-    intent: Intent = if round % 8 == 0 { any_intent(edit rng) } else { :rest }
+    handling.stir_water(edit lake, edit rng)
+    intent: Intent = if round % 8 == 0 { handling.any_intent(edit rng) } else { :rest }
     for _ in 0..2 * 60 {
       was_diving = lake.bird.body.is_diving
       lake.step_with_chicks(intent: intent)
