@@ -14,6 +14,47 @@ fn Lake.wait(edit self, seconds: Int, intent: Intent = :rest) {
   for _ in 0..seconds * 60 { @step(intent: intent) }
 }
 
+// Lays a stem out straight and at rest, square to `bearing`.
+fn Lake.lay(edit self, stem: StemId, middle: Point, bearing: F64 = 0.0) {
+  edit rod = @heap.rods[stem]
+  places = weave.arc(middle, bearing, rod.span, 0.0)
+  for i, edit node in rod.nodes { (node.at, node.velocity) = (places[i], space.origin) }
+  @heap.find_contacts(@bird.carried_stem())
+}
+
+// Lays a stem on the bed, soaked through. One that would float up again is made rotten.
+fn Lake.sink(edit self, stem: StemId, place: Point) {
+  edit rod = @heap.rods[stem]
+  rod.soak = 1.0
+  if rod.density() <= 1.0 { rod.kind = :stem(0.0, 1.3) }
+  @lay(stem, space.at_height(place, 0.5))
+}
+
+// Takes the highest stems off the nest, and floats them round it in open water.
+fn Lake.pull_out_top_stems(edit self, count: Int) {
+  highest = List.filled_by(stem_count, id => id).sorted_by(id => -@heap.rods[id].middle().z)
+  for i, stem in highest[..count] {
+    bearing = F64(i) * math.tau / F64(count)
+    @lay(stem, around(bearing, 72.0, @water.level), bearing: bearing)
+  }
+}
+
+// Puts an egg at rest with its middle at a place, even in midair.
+fn Lake.put_egg(edit self, id: EggId, middle: Point) {
+  shift = middle - @egg_middles()[id]
+  for edit node in @heap.rods[first_egg + id].nodes {
+    (node.at, node.velocity) = (node.at + shift, space.origin)
+  }
+
+  @heap.find_contacts(@bird.carried_stem())
+}
+
+// Where an egg's middle is if it lies on top of the stems at a place, or `depth` centimeters down
+// among them.
+fn Lake.on_stems(self, place: Point, depth: F64 = 0.0) -> Point {
+  space.at_height(place, @water.level + @height_near(place) + 2.6 - depth)
+}
+
 // A check of the eggs would say nothing about one that had hatched.
 fn Lake.egg_rods(self) -> [Rod] {
   expect not @eggs.has(:hatched)
@@ -163,13 +204,6 @@ fn Lake.next_patch(edit self, intent: Intent = :rest) -> Patch {
   panic("she didn't patch within half a minute")
 }
 
-// Puts a stem on the bed, as if it had rotted and sunk there.
-fn Lake.sink(edit self, stem: StemId, place: Point) {
-  sunk = Rod.through(:stem(0.0, 1.3), weave.arc(space.at_height(place, 0.5), 0.0, 6.0, 0.0), 0.5)
-  @heap.rods[stem] = Rod { ..sunk, soak: 1.0 }
-  @heap.contacts.clear()
-}
-
 test "she brings in the first strays one by one, and each stays in the nest" {
   set_time_limit(120s)
   var lake = Lake(each(1, 2))
@@ -181,19 +215,6 @@ test "she brings in the first strays one by one, and each stays in the nest" {
   }
 
   expect lake.patch_count == 4 and lake.freeboard() > 2.0
-}
-
-// Takes the highest stems off the nest, and floats them round it in open water.
-fn Lake.pull_out_top_stems(edit self, count: Int) {
-  highest = List.filled_by(stem_count, id => id).sorted_by(id => -@heap.rods[id].middle().z)
-  for i, stem in highest[..count] {
-    edit rod = @heap.rods[stem]
-    bearing = F64(i) * math.tau / F64(count)
-    afloat = weave.arc(around(bearing, 72.0, @water.level), bearing, rod.span, 0.0)
-    for n, edit node in rod.nodes { node.at = afloat[n] }
-  }
-
-  @heap.contacts.clear()
 }
 
 test "her first four patches go where the rim is really lowest, with or without its top stems" {
@@ -455,19 +476,11 @@ test "as she settles after a patch, she rolls a stray egg back toward the others
   var lake = Lake(each(1, 3, 6))
   _ = lake.next_patch()
   shift = around(space.bearing_to(lake.heap.rods[first_egg].middle()), 6.0, 2.0)
-  for edit node in lake.heap.rods[first_egg].nodes { node.at += shift }
-  lake.heap.contacts.clear()
+  lake.put_egg(0, lake.egg_middles()[0] + shift)
   for _ in 0..40 { lake.step() }
   strayed = radius_of(lake.heap.rods[first_egg].middle())
   lake.wait(2)
   expect strayed > 8.0 and radius_of(lake.heap.rods[first_egg].middle()) < strayed - 2.0
-}
-
-// Lays a stem out straight and at rest, square to `bearing`.
-fn Lake.lay(edit self, stem: StemId, middle: Point, bearing: F64 = 0.0) {
-  edit rod = @heap.rods[stem]
-  places = weave.arc(middle, bearing, rod.span, 0.0)
-  for i, edit node in rod.nodes { (node.at, node.velocity) = (places[i], space.origin) }
 }
 
 test "she stays on the nest while a stem is held high over her, and then dropped" {
@@ -563,18 +576,10 @@ fn with_nothing_to_fetch(seed: Int) -> Lake {
   lake
 }
 
-// Sets an egg on top of the stems at a place, or `depth` centimeters down among them.
-fn Lake.set_egg(edit self, egg: Int, place: Point, depth: F64 = 0.0) {
-  middle = space.at_height(place, @water.level + @height_near(place) + 2.6 - depth)
-  shift = middle - @egg_middles()[egg]
-  for edit node in @heap.rods[first_egg + egg].nodes { node.at += shift }
-  @heap.find_contacts(none)
-}
-
 test "an egg that's set on the stems 14 cm out is back within a minute" {
   set_time_limit(240s)
   var lake = with_nothing_to_fetch(each(1, 3, 6))
-  lake.set_egg(0, around(0.0, 14.0))
+  lake.put_egg(0, lake.on_stems(around(0.0, 14.0)))
   lake.wait(60)
   expect lake.are_eggs_in() and lake.eggs_line() == "3 dry"
 }
@@ -594,7 +599,10 @@ test "wherever two eggs are lodged in the rim, they're back within a minute, and
   for _ in 0..4 {
     var lake = copy whole
     for egg in [0, 1 + rng.below(2)] {
-      lake.set_egg(egg, around(rng.float() * 6.3, 12.0 + rng.float() * 9.0), depth: 7.0)
+      lake.put_egg(
+        egg,
+        lake.on_stems(around(rng.float() * 6.3, 12.0 + rng.float() * 9.0), depth: 7.0),
+      )
     }
 
     lake.wait(1)
@@ -607,7 +615,6 @@ test "wherever two eggs are lodged in the rim, they're back within a minute, and
 fn Lake.take_up_floor(edit self) {
   for stem in 0..66 {
     @lay(stem, around(F64(stem) * 2.4, 21.0, @water.level + 16.0), bearing: F64(stem) * 2.4)
-    @heap.find_contacts(none)
     for _ in 0..8 { @step() }
   }
 
@@ -625,7 +632,7 @@ test "she leaves an egg on the rim when there's no floor to bring it to" {
   ledges = [0.5, 1.0, 4.5, 5.0]
   for bearing in List.filled_by(12, i => 0.5 * F64(i)) {
     var lake = copy ring
-    lake.set_egg(0, around(bearing, 21.0), depth: 3.0)
+    lake.put_egg(0, lake.on_stems(around(bearing, 21.0), depth: 3.0))
     for _ in 0..20 * 60 {
       lake.step()
       expect lake.heap.rods[first_egg].nodes.all(node => node.load == space.origin)
@@ -653,7 +660,7 @@ fn Lake.wait_for(edit self, stage: Stage?) {
 // The first egg is deep in the rim, where no nudge can move it.
 fn with_wedged_egg() -> Lake {
   var lake = with_nothing_to_fetch(1)
-  lake.set_egg(0, around(0.0, 19.0), depth: 8.0)
+  lake.put_egg(0, lake.on_stems(around(0.0, 19.0), depth: 8.0))
   lake.wait(1)
   lake
 }
@@ -693,7 +700,7 @@ fn Lake.step_pinned(edit self, pinned_count: Int = 1) {
 test "she keeps trying an egg that's pinned fast, and brings in another meanwhile" {
   set_time_limit(240s)
   var lake = with_wedged_egg(), times_left = 0
-  lake.set_egg(2, around(3.5, 19.0), depth: 8.0)
+  lake.put_egg(2, lake.on_stems(around(3.5, 19.0), depth: 8.0))
   for _ in 0..75 * 60 {
     was_lifting = lake.stage() == :lifting
     lake.step_pinned()
@@ -782,7 +789,7 @@ test "with ten stems adrift, she doesn't take a dead egg in her bill until they'
 test "an egg that's pinned doesn't make another chilled one wait for a stem" {
   set_time_limit(240s)
   var lake = with_wedged_egg()
-  lake.set_egg(1, around(3.5, 19.0), depth: 8.0)
+  lake.put_egg(1, lake.on_stems(around(3.5, 19.0), depth: 8.0))
   lake.pull_out_top_stems(10)
   lake.eggs = [living(8, 29), living(8, 29), living(8, 36)]
   expect lake.deeds(3, pinned_count: 2) == [:egg(1), :egg(0), :patch]
@@ -808,7 +815,7 @@ test "she goes on fetching past a chilled egg that's past saving, has no floor o
 
     patch_count = lake.patch_count
     for _ in 0..20 * 60 {
-      lake.put_egg(place)
+      lake.put_egg(0, place)
       lake.step(intent: intent)
       expect lake.stage() is none
     }
@@ -843,10 +850,10 @@ test "no chilled stray waits for a stem or is lost, and no other egg comes befor
 
       // A nudge brings most eggs in, so the first is put deep in the rim.
       if id == 0 {
-        lake.set_egg(id, around(rng.float() * 6.3, 19.0), depth: 8.0)
+        lake.put_egg(id, lake.on_stems(around(rng.float() * 6.3, 19.0), depth: 8.0))
       } else if rng.chance(0.5) {
         place = around(rng.float() * 6.3, 12.0 + rng.float() * 9.0)
-        lake.set_egg(id, place, depth: if rng.chance(0.5) { 7.0 } else { 2.0 })
+        lake.put_egg(id, lake.on_stems(place, depth: if rng.chance(0.5) { 7.0 } else { 2.0 }))
       }
     }
 
@@ -943,22 +950,12 @@ fn living(day: Int, degrees: Int) -> Egg {
   :living(Embryo { growth: day * 900, warmth: degrees * 600 })
 }
 
-// Puts the first egg at rest at a place, even in midair.
-fn Lake.put_egg(edit self, middle: Point) {
-  shift = middle - @egg_middles()[0]
-  for edit node in @heap.rods[first_egg].nodes {
-    (node.at, node.velocity) = (node.at + shift, space.origin)
-  }
-
-  @heap.find_contacts(@bird.carried_stem())
-}
-
 test "under her, an egg cools if it's awash, or astray even past saving, and the others warm" {
   var lake = Lake(1, eggs: [living(8, 30); 3])
   (place, degrees) =
     each((around(0.0, 14.0, 62.0), 29.6), (around(0.0, 50.0, 50.0), 29.6), (space.up(30.0), 28.0))
   for _ in 0..2 * 60 {
-    lake.put_egg(place)
+    lake.put_egg(0, place)
     lake.step()
   }
 
@@ -985,10 +982,9 @@ test "a ripe egg that's astray hatches once she has brought it in and let go, an
   set_time_limit(240s)
   var lake = with_nothing_to_fetch(1)
   (place, depth) = each((around(0.0, 14.0), 0.0), (around(0.0, 19.0), 8.0))
-  lake.set_egg(0, place, depth: depth)
+  lake.put_egg(0, lake.on_stems(place, depth: depth))
   lake.eggs[0] = living(28, 36)
-  for edit node in lake.heap.rods[first_egg + 2].nodes { node.at.z = 2.0 }
-  lake.heap.find_contacts(none)
+  lake.put_egg(2, space.at_height(lake.egg_middles()[2], 2.0))
   var was_held_in_cup = false
   for _ in 0..60 * 60 {
     lake.step()
@@ -1058,7 +1054,7 @@ test "a cold egg keeps her sitting only if it's alive, dry and under her, or a c
     var lake = copy sat, steps = 0
     lake.eggs = [life, living(6, 36), living(4, 36)]
     while lake.bird.errand == :brooding and steps < 30 * 60 {
-      if place is some(middle) { lake.put_egg(middle) }
+      if place is some(middle) { lake.put_egg(0, middle) }
       lake.step()
       steps += 1
     }
@@ -1110,13 +1106,8 @@ fn Lake.step_with_chicks(edit self, intent: Intent = :rest) {
   }
 }
 
-// Soaks one of the nest's rotten stems, and lays it on the bed.
-fn Lake.sink_rotten_stem(edit self, place: Point) -> StemId {
-  stem = handling.rotten_stems(self).last() else panic("one in five is rotten")
-  @lay(stem, space.at_height(place, 0.5))
-  @heap.rods[stem].soak = 1.0
-  @heap.find_contacts(@bird.carried_stem())
-  stem
+fn last_rotten_stem(lake: Lake) -> StemId {
+  handling.rotten_stems(lake).last() else panic("one in five is rotten")
 }
 
 test "left alone she hatches all three, and they bob while she dives and then come aboard" {
@@ -1131,7 +1122,8 @@ test "left alone she hatches all three, and they bob while she dives and then co
   lake.wait_until_whole()
   expect lake.note() == "Resting with her chicks."
 
-  stem = lake.sink_rotten_stem(around(0.0, 60.0))
+  stem = last_rotten_stem(lake)
+  lake.sink(stem, around(0.0, 60.0))
   while lake.bird.body.at.z > lake.water.level - 25.0 { lake.step_with_chicks() }
   while lake.bird.body.is_diving {
     expect lake.chicks.all(one => one.at.z == lake.water.height_at(one.at))
@@ -1196,7 +1188,7 @@ test "however roughly it's treated, chicks stay up, and are aboard within 20 sec
   var lake = with_chicks(seed), rng = random.new(seed), dive_count = 0, steps_astray = 0
   for round in 0..80 {
     if round % 16 == 0 {
-      _ = lake.sink_rotten_stem(around(rng.float() * 6.3, rng.float() * 110.0))
+      lake.sink(last_rotten_stem(lake), around(rng.float() * 6.3, rng.float() * 110.0))
     }
 
     handling.stir_water(edit lake, edit rng)
