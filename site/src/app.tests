@@ -144,10 +144,11 @@ test "the notebook follows her through a patch" {
   tab = open_lake()
   expect tab.texts(css("#patches, #eggs")) == ["0", "3 dry"]
   var errands = tab.texts(css("#errand"))
-  while errands.size < 6 {
+  for _ in 0..300 {
     wait(100ms)
     errand = tab.texts(css("#errand"))[0]
     if errands.last() != errand { errands.push(errand) }
+    if errands.size == 6 { break }
   }
 
   expect errands == [
@@ -395,13 +396,12 @@ test "each egg has a row, which follows it as it grows and chills" {
 // The lake's time is read from how long a wake takes to pass, which is nine seconds.
 fn tenths_for_a_wake(tab: BrowserTab) -> Int {
   tab.press_in("Send a wake", "enter")
-  var tenths = 0
-  while tab.is_disabled("Send a wake") {
+  for tenths in 0..200 {
+    if tab.is_enabled("Send a wake") { return tenths }
     wait(100ms)
-    tenths += 1
   }
 
-  tenths
+  panic("the wake hadn't passed after 20 seconds")
 }
 
 test "fast-forward runs four times as fast, but not while the hand pulls or presses" {
@@ -674,10 +674,13 @@ test "the whole notebook is in sight at 1280 by 800, and says what the red dots 
   expect tab.has_text(css(".note"), "the red dots mark that part on the nest")
 
   // The line that says what she's doing changes its length as she goes through a patch.
-  while tab.texts(css("#patches")) == ["0"] {
+  for _ in 0..60 {
     wait(500ms)
     expect_whole_notebook(tab)
+    if tab.texts(css("#patches")) != ["0"] { break }
   }
+
+  expect tab.texts(css("#patches")) == ["1"]
 }
 
 fn why_no_undo(tab: BrowserTab) -> Text { tab.texts(css("#no-undo")).join("") }

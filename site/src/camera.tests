@@ -25,8 +25,12 @@ test "zoomed right in, the cup is in the middle third and her back is in sight, 
   set_time_limit(120s)
   var lake = Lake(1)
   lake.set_depth(each(30, 42, 80))
-  while not (lake.water.time > 12.0 and lake.bird.steps_sat > 2 * 60) { lake.step() }
-  expect lake.water.is_calm()
+  for _ in 0..60 * 60 {
+    lake.step()
+    if lake.water.time > 12.0 and lake.bird.steps_sat > 2 * 60 { break }
+  }
+
+  expect lake.water.is_calm() and lake.bird.steps_sat > 2 * 60
   var cup = space.origin
   for egg in lake.heap.rods[first_egg..] { cup += egg.along(0, 0.5) / 3.0 }
   for tilt in [0.26, 0.46, 1.0] {

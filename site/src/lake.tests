@@ -14,6 +14,30 @@ fn Lake.wait(edit self, seconds: Int, intent: Intent = :rest) {
   for _ in 0..seconds * 60 { @step(intent: intent) }
 }
 
+// Takes steps until something is so, and fails if it isn't in time. `what` says what's awaited.
+fn Lake.wait_until(
+  edit self,
+  what: Str,
+  is_so: fn(Lake) -> Bool,
+  seconds: Int = 30,
+  step: fn(edit Lake) = step_at_rest,
+) {
+  for _ in 0..seconds * 60 {
+    if is_so(self) { return }
+    step(edit self)
+  }
+
+  panic("waited {seconds} seconds in vain until {what}")
+}
+
+fn step_at_rest(edit lake: Lake) { lake.step() }
+
+// Returns the stem.
+fn Lake.wait_until_she_carries(edit self, step: fn(edit Lake) = step_at_rest) -> StemId {
+  @wait_until("she has a stem", now => now.bird.carried_stem() is not none, step: step)
+  @bird.carried_stem() else panic("she has one")
+}
+
 // Lays a stem out straight and at rest, square to `bearing`.
 fn Lake.lay(edit self, stem: StemId, middle: Point, bearing: F64 = 0.0) {
   edit rod = @heap.rods[stem]
@@ -274,7 +298,7 @@ test "she patches the lowest part while the lake rises or falls under a wake" {
   var lake = Lake(2)
   lake.wait(4)
   lake.send_wake()
-  while lake.bird.errand is not :patching(_) { lake.step() }
+  lake.wait_until("she's home with a stem", now => now.bird.errand is :patching(_))
   lake.set_depth(each(30, 80))
   _ = lake.next_patch()
   expect lake.water.level != F64(lake.water.wanted_depth)
@@ -316,8 +340,7 @@ test "she dives for sunk stems, even right under the nest of a shallow or a deep
 test "the stem in her bill is carried, and the hand can't take it from her" {
   set_time_limit(120s)
   var lake = Lake(1)
-  while lake.bird.carried_stem() is none { lake.step() }
-  stem = lake.bird.carried_stem() else panic("she has one")
+  stem = lake.wait_until_she_carries()
   lake.pull(stem, around(0.0, 80.0, 80.0), 1)
   expect lake.hand == :away and lake.census.places[stem] == :carried
   expect (lake.heap.rods[stem].middle() - lake.bird.body.bill).length() < 5.0
@@ -367,14 +390,13 @@ test "with nothing to fetch she works her way round the eggs" {
 test "of a hand and a bill that go for a stem at about the same time, just one gets it" {
   set_time_limit(120s)
   var lake = Lake(1), moments = Deque<Lake>()
-  while lake.bird.carried_stem() is none {
-    moments.push_back(lake)
+  stem = lake.wait_until_she_carries(step: (edit now) => {
+    moments.push_back(now)
     if moments.size > 2 { _ = moments.pop_front() }
-    lake.step()
-  }
+    now.step()
+  })
 
   // The hand comes a step before her bill would close, or in the very same step.
-  stem = lake.bird.carried_stem() else panic("she has one")
   is_sooner = each(true, false)
   lake = (if is_sooner { moments.pop_front() } else { moments.pop_back() }) else panic("she swam")
   lake.pull(stem, lake.heap.rods[stem].middle(), 1)
@@ -499,8 +521,7 @@ test "she stays on the nest while a stem is held high over her, and then dropped
 test "she doesn't climb onto the stem in her own bill, when it swings over her back" {
   set_time_limit(120s)
   var lake = Lake(1)
-  while lake.bird.carried_stem() is none { lake.step() }
-  stem = lake.bird.carried_stem() else panic("she has one")
+  stem = lake.wait_until_she_carries()
   lake.lay(stem, lake.bird.body.at + space.up(27.0))
   for _ in 0..30 {
     lake.step()
@@ -512,9 +533,9 @@ test "she doesn't climb onto the stem in her own bill, when it swings over her b
 fn at_each_errand() -> List<Lake> {
   var lake = Lake(1)
   var moments: List<Lake> = [lake]
-  while lake.bird.errand is not :bringing(_) { lake.step() }
+  _ = lake.wait_until_she_carries()
   moments.push(lake)
-  while lake.bird.errand is not :patching(_) { lake.step() }
+  lake.wait_until("she's home with a stem", now => now.bird.errand is :patching(_))
   moments + [lake]
 }
 
@@ -625,7 +646,7 @@ test "she leaves an egg on the rim when there's no floor to bring it to" {
   set_time_limit(240s)
   var ring = with_nothing_to_fetch(1)
   ring.take_up_floor()
-  while not ring.bird.is_shuffling() { ring.step() }
+  ring.wait_until("she shifts her weight", now => now.bird.is_shuffling())
   ring.wait(2)
 
   // This rim is tall and steep. At the other bearings, an egg rolls off without being touched.
@@ -646,15 +667,6 @@ test "she leaves an egg on the rim when there's no floor to bring it to" {
 
 fn Lake.stage(self) -> Stage? {
   if @bird.errand is :freeing(rescue) { rescue.stage } else { none }
-}
-
-fn Lake.wait_for(edit self, stage: Stage?) {
-  for _ in 0..30 * 60 {
-    if @stage() == stage { return }
-    @step_smoothly()
-  }
-
-  panic("she didn't get to that within half a minute")
 }
 
 // The first egg is deep in the rim, where no nudge can move it.
@@ -715,7 +727,11 @@ test "a stem that comes adrift is soon patched in, whatever she's doing for a pi
   set_time_limit(480s)
   var trying = with_wedged_egg()
   for stage in Stage.all {
-    while trying.stage() != stage { trying.step_pinned() }
+    trying.wait_until(
+      "she's {stage.name}",
+      now => now.stage() == stage,
+      step: (edit now) => now.step_pinned(),
+    )
     var lake = copy trying
     lake.pull_out_top_stems(1)
     for _ in 0..25 * 60 { lake.step_pinned() }
@@ -745,7 +761,7 @@ test "she brings in an egg that's chilling before the stems that were pulled fro
   expect radius_of(lake.egg_middles()[2]).is_near(9.5, 0.1)
   lake.wait(75)
   expect lake.are_eggs_in() and lake.census.tally().adrift > 0
-  while lake.eggs.any(life => life is :living(_)) and lake.water.time < 600.0 { lake.step() }
+  lake.wait_until("they've hatched", now => now.chicks.size == 3, seconds: 400)
   expect lake.eggs_line() == "3 hatched"
 }
 
@@ -884,8 +900,8 @@ type Upset = wake | flood | ebb | press | pull
 test "no egg is lost for what the watcher does while she has one in the air" {
   set_time_limit(480s)
   var lifting = with_wedged_egg()
-  lifting.wait_for(:lifting)
-  while radius_of(lifting.egg_middles()[0]) > 15.0 { lifting.step() }
+  lifting.wait_until("she lifts it", now => now.stage() == :lifting, step: Lake.step_smoothly)
+  lifting.wait_until("it's 15 cm out", now => radius_of(now.egg_middles()[0]) <= 15.0)
   for upset in Upset.all {
     var lake = copy lifting
     match upset {
@@ -1010,7 +1026,7 @@ test "a ripe egg that's astray hatches once she has brought it in and let go, an
 fn just_sat_down() -> Lake {
   var lake = Lake(1)
   for _ in 0..3 { _ = lake.next_patch() }
-  while lake.bird.errand != :brooding { lake.step() }
+  lake.wait_until("she sits down", now => now.bird.errand == :brooding)
   expect lake.census.tally().adrift == 1
   lake
 }
@@ -1019,7 +1035,7 @@ fn Lake.note(self) -> Text { words.bird(Scene.of(self)) }
 
 fn Lake.seconds_until_she_leaves(edit self) -> F64 {
   start = @water.time
-  while @bird.errand == :brooding and @water.time < start + 60.0 { @step() }
+  @wait_until("she gets up", now => now.bird.errand != :brooding)
   expect @bird.errand is :fetching(_)
   @water.time - start
 }
@@ -1051,15 +1067,14 @@ test "a cold egg keeps her sitting only if it's alive, dry and under her, or a c
   ]
 
   for (life, place, seconds) in cases {
-    var lake = copy sat, steps = 0
+    var lake = copy sat
     lake.eggs = [life, living(6, 36), living(4, 36)]
-    while lake.bird.errand == :brooding and steps < 30 * 60 {
-      if place is some(middle) { lake.put_egg(0, middle) }
-      lake.step()
-      steps += 1
-    }
+    lake.wait_until("she gets up", now => now.bird.errand != :brooding, step: (edit now) => {
+      if place is some(middle) { now.put_egg(0, middle) }
+      now.step()
+    })
 
-    expect (F64(steps) / 60.0).is_near(seconds, 0.05)
+    expect (lake.water.time - sat.water.time).is_near(seconds, 0.05)
   }
 }
 
@@ -1074,14 +1089,14 @@ test "her 20 seconds of sitting add up across a hand's visit, and begin again af
 
   _ = lake.next_patch()
   lake.pull_out_top_stems(1)
-  while lake.bird.errand != :brooding { lake.step() }
+  lake.wait_until("she sits down", now => now.bird.errand == :brooding)
   expect lake.seconds_until_she_leaves().is_near(20.0, 0.05)
 }
 
 test "cold eggs don't call her back from an errand, or move its patch" {
   set_time_limit(120s)
   var warm = Lake(1)
-  while warm.bird.errand == :brooding { warm.step() }
+  warm.wait_until("she gets up", now => now.bird.errand != :brooding)
   var cold = copy warm
   cold.eggs = [living(8, 15); 3]
   expect cold.next_patch() == warm.next_patch() and cold.heap == warm.heap
@@ -1124,11 +1139,15 @@ test "left alone she hatches all three, and they bob while she dives and then co
 
   stem = last_rotten_stem(lake)
   lake.sink(stem, around(0.0, 60.0))
-  while lake.bird.body.at.z > lake.water.level - 25.0 { lake.step_with_chicks() }
-  while lake.bird.body.is_diving {
-    expect lake.chicks.all(one => one.at.z == lake.water.height_at(one.at))
-    lake.step_with_chicks()
-  }
+  lake.wait_until(
+    "she's 25 cm down",
+    now => now.bird.body.at.z <= now.water.level - 25.0,
+    step: Lake.step_with_chicks,
+  )
+  lake.wait_until("she comes up", now => not now.bird.body.is_diving, step: (edit now) => {
+    expect now.chicks.all(one => one.at.z == now.water.height_at(one.at))
+    now.step_with_chicks()
+  })
 
   came_up = lake.water.time
   expect lake.next_patch().stem == stem
@@ -1149,10 +1168,11 @@ fn with_chicks(seed: Int) -> Lake {
 test "chicks that hatch as she leaves wait in the nest, and then ride out with her" {
   set_time_limit(120s)
   var lake = with_chicks(1)
-  while lake.bird.errand is not :bringing(_) { lake.step_with_chicks() }
+  _ = lake.wait_until_she_carries(step: Lake.step_with_chicks)
   expect lake.chicks.all(one => one.doing == :waiting and radius_of(one.at) < 8.0)
   expect lake.chicks.all(one => one.at.z > lake.water.level + 2.0)
-  while lake.patch_count < 1 or lake.bird.errand is not :bringing(_) { lake.step_with_chicks() }
+  lake.wait_until("she lays it", now => now.patch_count == 1, step: Lake.step_with_chicks)
+  _ = lake.wait_until_she_carries(step: Lake.step_with_chicks)
   expect lake.are_chicks_aboard() and radius_of(lake.bird.body.at) > 30.0
 }
 
@@ -1160,11 +1180,11 @@ test "she's off an egg when it cracks, and until its chick is out" {
   set_time_limit(120s)
   var lake = with_nothing_to_fetch(1)
   lake.eggs[0] = :living(Embryo { growth: 28 * 900 - 5 * 60 })
-  while lake.chicks.is_empty() { lake.step_with_chicks() }
-  while lake.chicks[0].doing is :hatching(_) {
-    expect radius_of(lake.bird.body.at) > 9.0 and lake.is_she_sitting()
-    lake.step_with_chicks()
-  }
+  lake.wait_until("it hatches", now => now.chicks.size == 1, step: Lake.step_with_chicks)
+  lake.wait_until("it's out", now => now.chicks[0].doing is not :hatching(_), step: (edit now) => {
+    expect radius_of(now.bird.body.at) > 9.0 and now.is_she_sitting()
+    now.step_with_chicks()
+  })
 
   for _ in 0..4 * 60 { lake.step_with_chicks() }
   expect lake.are_chicks_aboard()
@@ -1214,7 +1234,7 @@ fn Lake.egg_clearances(self) -> List<F64> {
 test "the eggs stay on the floor if the lake falls or a wake comes while she's turning them" {
   set_time_limit(240s)
   var turning = with_nothing_to_fetch(1)
-  while not turning.bird.is_turning { turning.step() }
+  turning.wait_until("she turns the eggs", now => now.bird.is_turning)
   for upset in [Upset.ebb, :wake] {
     var lake = copy turning
     if upset == :ebb { lake.set_depth(30) } else { lake.water.wake_time = lake.water.time - 1.6 }
