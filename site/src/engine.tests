@@ -18,22 +18,31 @@ fn after_a_minute(steps_in_frame: Int) -> Scene {
   engine.advance(left_alone, steps_in_frame)
 }
 
-test "a minute of the lake comes out the same, however many steps a frame has" {
-  set_time_limit(240s)
-  usual = after_a_minute(1)
-  expect usual.eggs[0].life is :living(embryo) and embryo.day() == 12
-  expect after_a_minute(4) == usual and after_a_minute(24) == usual
-}
-
-test "a new nest has no chicks, and three eggs at 36 degrees on days 8, 6 and 4" {
-  scene = Scene.of(start(2).lake)
-  expect scene.chicks.is_empty()
-  expect scene.eggs.map(seen => seen.life)
-    == [8, 6, 4].map(day => egg.Egg.living(egg.Embryo { growth: day * 900, warmth: 36 * 600 }))
-}
-
 fn Engine.wait(edit self, seconds: Int, orders: Orders = left_alone) -> ignorable Scene {
   @advance(orders, seconds * 60)
+}
+
+// Takes the highest stem by its middle, and draws it straight out to 75 cm.
+fn Engine.pull(edit self, seconds: Int) {
+  middles: List<Point> = @lake.heap.rods[..stem_count].map(rod => rod.middle())
+  stem = List.filled_by(stem_count, id => StemId(id)).max_by(id => middles[id].z)
+    else panic("there are stems")
+  toward = around(space.bearing_to(middles[stem]), 75.0, @lake.water.level + 10.0)
+  intent = Intent.pull(Grip { stem, segment: 3, share: 0.0 }, toward)
+  @remember()
+  @wait(seconds, orders: Orders { ..left_alone, intent })
+}
+
+fn Engine.press(edit self, seconds: Int, radius: F64 = 30.0) -> ignorable Scene {
+  @remember()
+  @wait(seconds, orders: Orders { ..left_alone, intent: :press(around(0.0, radius)) })
+}
+
+// Uses Undo, and says whether that changed the lake.
+fn Engine.goes_back(edit self) -> Bool {
+  before = copy @lake
+  @undo()
+  @lake != before
 }
 
 fn egg_rows(scene: Scene) -> List<Text> { scene.eggs.map(seen => words.egg_row(seen)) }
@@ -48,15 +57,18 @@ fn after_65_seconds() -> Engine {
   engine
 }
 
-// Takes the highest stem by its middle, and draws it straight out to 75 cm.
-fn Engine.pull(edit self, seconds: Int) {
-  middles: List<Point> = @lake.heap.rods[..stem_count].map(rod => rod.middle())
-  stem = List.filled_by(stem_count, id => StemId(id)).max_by(id => middles[id].z)
-    else panic("there are stems")
-  toward = around(space.bearing_to(middles[stem]), 75.0, @lake.water.level + 10.0)
-  intent = Intent.pull(Grip { stem, segment: 3, share: 0.0 }, toward)
-  @remember()
-  @wait(seconds, orders: Orders { ..left_alone, intent })
+test "a minute of the lake comes out the same, however many steps a frame has" {
+  set_time_limit(240s)
+  usual = after_a_minute(1)
+  expect usual.eggs[0].life is :living(embryo) and embryo.day() == 12
+  expect after_a_minute(4) == usual and after_a_minute(24) == usual
+}
+
+test "a new nest has no chicks, and three eggs at 36 degrees on days 8, 6 and 4" {
+  scene = Scene.of(start(2).lake)
+  expect scene.chicks.is_empty()
+  expect scene.eggs.map(seen => seen.life)
+    == [8, 6, 4].map(day => egg.Egg.living(egg.Embryo { growth: day * 900, warmth: 36 * 600 }))
 }
 
 test "Undo takes back a pull, and the same pull then comes out the same" {
@@ -107,18 +119,6 @@ test "Undo takes back a long press, with the soaking, the chill and a rise of th
   expect engine.wait(2).water.level == 42.0
 }
 
-fn Engine.press(edit self, seconds: Int) -> ignorable Scene {
-  @remember()
-  @wait(seconds, orders: Orders { ..left_alone, intent: :press(around(0.0, 30.0)) })
-}
-
-// Uses Undo, and says whether that changed the lake.
-fn Engine.goes_back(edit self) -> Bool {
-  before = copy @lake
-  @undo()
-  @lake != before
-}
-
 test "a press that has killed the eggs can't be undone, and the next pull can" {
   set_time_limit(480s)
   var engine = after_65_seconds()
@@ -143,6 +143,19 @@ test "a pull can't be undone once an egg has hatched since, and the next one can
 
   engine.pull(2)
   expect engine.goes_back() and engine.lake.chicks.size == 1
+}
+
+test "a press that begins while a chick is getting out can be undone, and the egg stays hatched" {
+  set_time_limit(480s)
+  var engine = start(1)
+  before = engine.wait(301)
+  expect egg_rows(before)[0] == "Hatched" and before.chicks[0].doing is :hatching(_)
+  lake_before = copy engine.lake
+  expect engine.press(5, radius: 60.0).chicks[0].doing is not :hatching(_)
+  expect engine.ended_egg() is none and engine.goes_back() and engine.lake == lake_before
+
+  undone = Scene.of(engine.lake)
+  expect undone.chicks.size == 1 and egg_rows(undone)[0] == "Hatched"
 }
 
 test "an egg that's lost after the hand takes hold stops an Undo, unless it was dead already" {

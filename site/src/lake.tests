@@ -702,10 +702,26 @@ test "she nudges a wedged egg first, and then has her bill at it, as the noteboo
   expect lake.are_eggs_in()
 }
 
+test "she lowers an egg that she has freed, so that it hardly drops when she lets go" {
+  set_time_limit(120s)
+  var lake = with_wedged_egg()
+  lake.wait_until("she sets it down", now => now.note() == "Setting the egg down.")
+  lifted = lake.egg_middles()[0]
+  lake.wait_until("she lets go", now => not now.bird.has_in_bill(0))
+  let_go = lake.egg_middles()[0]
+  expect lifted.z - let_go.z > 3.0
+  for _ in 0..30 {
+    lake.step()
+    expect let_go.z - lake.egg_middles()[0].z < 2.0
+  }
+
+  expect radius_of(lake.egg_middles()[0]) < 8.0
+}
+
 // Keeps the first egg or two where they are, as stems would that pinned them fast.
-fn Lake.step_pinned(edit self, pinned_count: Int = 1) {
+fn Lake.step_pinned(edit self, pinned_count: Int = 1, intent: Intent = :rest) {
   pinned = copy @heap.rods[first_egg..first_egg + pinned_count]
-  @step()
+  @step(intent: intent)
   for id, rod in pinned { @heap.rods[first_egg + id] = rod }
 }
 
@@ -727,11 +743,7 @@ test "a stem that comes adrift is soon patched in, whatever she's doing for a pi
   set_time_limit(480s)
   var trying = with_wedged_egg()
   for stage in Stage.all {
-    trying.wait_until(
-      "she's {stage.name}",
-      now => now.stage() == stage,
-      step: (edit now) => now.step_pinned(),
-    )
+    trying.wait_until("she's {stage.name}", now => now.stage() == stage, step: Lake.step_pinned)
     var lake = copy trying
     lake.pull_out_top_stems(1)
     for _ in 0..25 * 60 { lake.step_pinned() }
@@ -791,6 +803,25 @@ test "with ten stems adrift, she lays a patch between her tries at a chilled egg
   lake.pull_out_top_stems(10)
   lake.eggs[0] = living(8, 29)
   expect lake.deeds(4) == [:egg(0), :patch, :egg(0), :patch]
+}
+
+test "if a hand puts her off a chilled egg before she has hold, she tries it before a patch" {
+  set_time_limit(120s)
+  var lake = with_wedged_egg()
+  lake.pull_out_top_stems(10)
+  lake.eggs[0] = living(8, 29)
+  lake.wait_until(
+    "she reaches for it",
+    now => now.note() == "Reaching for a stray egg.",
+    step: Lake.step_pinned,
+  )
+
+  for _ in 0..15 {
+    lake.step_pinned(intent: :press(around(1.8, 41.0)))
+    expect not lake.bird.has_in_bill(0)
+  }
+
+  expect lake.bird.errand == :brooding and lake.deeds(1) == [:egg(0)]
 }
 
 test "with ten stems adrift, she doesn't take a dead egg in her bill until they're all in" {
