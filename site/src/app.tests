@@ -2,7 +2,8 @@
 import test_tabs { BrowserTab, becomes_true, css, wait }
 
 import ./page/helpers {
-  carried, expect_whole_notebook, keep_her_off, lake, nest_row, open_lake, pull_out_a_stem,
+  carried, egg_rows, expect_whole_notebook, keep_her_off, lake, nest_row, new_rows, open_lake,
+  pull_out_a_stem, ring_turn, tally,
 }
 
 with test_tabs
@@ -60,6 +61,31 @@ test "a new nest starts whole and in calm water, even in the middle of a pull" {
   tab.press_in("New nest", "enter")
   wait(500ms)
   expect carried(tab) == 0 and tab.value("Lake depth") == "42" and tab.is_enabled("Send a wake")
+}
+
+test "a new nest leaves the tool, the switches and the view as they were" {
+  set_time_limit(120s)
+  tab = open_lake()
+  first_view = ring_turn(tab)
+  for control in ["Press the rim", "Fast-forward", "Show where stems touch"] { tab.click(control) }
+  for _ in 0..5 { tab.press_in(lake, "shift+left") }
+  turned_view = ring_turn(tab)
+  tab.click("New nest")
+  wait(300ms)
+  expect tab.attribute("Press the rim", "aria-pressed") == "true"
+  expect tab.is_checked("Fast-forward") and tab.is_checked("Show where stems touch")
+  expect ring_turn(tab) == turned_view and turned_view != first_view
+}
+
+test "the lake doesn't run on while its tab is hidden" {
+  set_time_limit(120s)
+  tab = open_lake()
+  tab.hide()
+  wait(60s)
+  tab.show()
+  wait(300ms)
+  expect egg_rows(tab) == new_rows and tally(tab) == [166, 4, 0, 0]
+  expect tab.texts(css("#patches")) == ["0"]
 }
 
 test "the page fits a phone" {

@@ -2,8 +2,8 @@
 import test_tabs { BrowserTab, TestColor, becomes_true, css, wait }
 
 import ./helpers {
-  carried, far_off, lake, open_lake, parts_near_hand, pull_out_a_stem, pull_out_by_keys, near_rim,
-  tally, wedge, wedge_end,
+  carried, egg_rows, far_off, lake, near_rim, new_rows, open_lake, open_on_phone, parts_near_hand,
+  pull_out_a_stem, pull_out_by_keys, tab_to, tally, wedge, wedge_end,
 }
 
 with test_tabs
@@ -112,6 +112,23 @@ test "a press by the keys ends on a second Space, on Escape, or on a change of t
   }
 }
 
+test "Enter presses the near rim and lets go again, and Ctrl with Space takes hold of nothing" {
+  set_time_limit(120s)
+  tab = open_lake()
+  tab.click("Press the rim")
+  tab_to(tab, lake, key: "shift+tab")
+  tab.press("ctrl+space")
+  wait(300ms)
+  expect tab.count(css(".holding")) == 0 and parts_near_hand(tab) == 0 and tab.is_disabled("Undo")
+
+  tab.press("enter")
+  wait(300ms)
+  expect parts_near_hand(tab) >= 3 and tab.attribute(wedge(12), "class") == "part-near_hand"
+  tab.press("enter")
+  wait(300ms)
+  expect parts_near_hand(tab) == 0 and tab.is_enabled("Undo")
+}
+
 test "an interrupted touch drops the stem, and a second finger doesn't" {
   set_time_limit(120s)
   tab = open_lake(has_touch: true)
@@ -135,6 +152,17 @@ test "a finger takes the stem that it landed on, though it's far off by the time
   wait(300ms)
   expect tab.count(css(".holding")) == 1
   expect becomes_true(3s, () => tab.has_text(css("#caption"), "Free, and in your hand"))
+}
+
+test "a flick that's over within a quarter of a second moves nothing, but counts as a pull" {
+  set_time_limit(120s)
+  tab = open_on_phone()
+  tab.finger_down(lake, 195.0, 270.0)
+  tab.finger_move(lake, 385.0, 400.0)
+  wait(200ms)
+  tab.finger_up()
+  wait(1500ms)
+  expect tally(tab) == [166, 4, 0, 0] and egg_rows(tab) == new_rows and tab.is_enabled("Undo")
 }
 
 test "stems can still be pulled after a new nest interrupts a turn of the view" {

@@ -1,6 +1,6 @@
 // Turning and zooming the view, which never changes the lake or what Undo would take back.
 import random { Rng }
-import test_tabs { BrowserTab, css, wait }
+import test_tabs { BrowserTab, TestColor, css, wait }
 
 import ./helpers {
   Notes, egg_rows, errand, is_straw, lake, new_rows, notes_of, open_lake, open_on_phone, tally,
@@ -15,6 +15,19 @@ fn is_zoomed_in(tab: BrowserTab) -> Bool {
   [25.0, 365.0].any(x => {
     List.filled_by(30, i => tab.color_at(lake, x, 200.0 + 4.0 * F64(i))).count(is_straw) >= 8
   })
+}
+
+// How many of a grid of points over the picture show the nest's straw.
+fn nest_size(tab: BrowserTab) -> Int {
+  List
+    .filled_by(300, i => tab.color_at(lake, 47.0 + 30.0 * F64(i % 20), 220.0 + 22.0 * F64(i / 20)))
+    .count(is_straw)
+}
+
+// A column of colors through the treetops. They stand still, as the nest and the reeds don't, so
+// this tells exactly whether the view is the same.
+fn treetops(tab: BrowserTab) -> List<TestColor> {
+  List.filled_by(20, i => tab.color_at(lake, 330.0, 78.0 + F64(i)))
 }
 
 // Two fingers land on the nest and spread apart. They're left down.
@@ -58,6 +71,27 @@ test "dragging the water turns the view, and leaves the nest alone" {
   tab.point_at(lake, 330.0, 200.0)
   wait(300ms)
   expect tab.color_at(lake, 104.0, 52.0).b < 215 and tally(tab) == [166, 4, 0, 0]
+}
+
+test "the wheel and the keys zoom in and back out, and leave nothing to undo" {
+  set_time_limit(120s)
+  tab = open_lake()
+  (first_size, first_trees) = (nest_size(tab), treetops(tab))
+  way = each("wheel", "=", "+")
+  for is_in in [true, false] {
+    if way == "wheel" {
+      tab.scroll_by(lake, 0.0, if is_in { -300.0 } else { 300.0 })
+    } else {
+      for _ in 0..3 {
+        tab.press_in(lake, if is_in { way } else { "-" })
+      }
+    }
+
+    wait(100ms)
+    expect (3 * nest_size(tab) > 4 * first_size) == is_in
+    expect (treetops(tab) == first_trees) == not is_in
+    expect tab.is_disabled("Undo")
+  }
 }
 
 test "a pinch on the nest zooms, and Undo still takes back the pull before it" {

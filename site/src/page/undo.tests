@@ -2,8 +2,8 @@
 import test_tabs { BrowserTab, TestColor, becomes_true, css, wait }
 
 import ./helpers {
-  Notes, egg_rows, expect_whole_notebook, far_off, grab_rim, keep_her_off, lake, nest_row, new_rows,
-  notes_of, open_lake, open_on_phone, parts_near_hand, pull_out_a_stem, pull_out_by_keys, near_rim,
+  Notes, egg_rows, expect_whole_notebook, far_off, grab_rim, keep_her_off, lake, near_rim, nest_row,
+  new_rows, notes_of, open_lake, open_on_phone, parts_near_hand, pull_out_a_stem, pull_out_by_keys,
   ring_turn, tab_to, tally,
 }
 
