@@ -30,11 +30,11 @@ fn ending_of(seed: Int) -> Ending {
     lake.step()
     all = lake.clutch()
     for id in egg_ids {
-      is_chilled = lake.eggs[id].is_chilled()
+      is_chilled = lake.eggs[id].is_too_cold_to_grow()
       was_held[id] = was_held[id] or (is_chilled and lake.bird.has_in_bill(id))
       if was_held[id] and all.is_gone(id) { return :lost }
 
-      is_due = is_chilled and all.needs_rescue(id) and all.home_for(id) is not none
+      is_due = is_chilled and all.needs_rescue(id) and all.berth_for(id) is not none
       is_home = lake.bird.errand is :brooding | :freeing(_)
       steps_left_out[id] = if is_due { steps_left_out[id] + Int(is_home) } else { 0 }
       if steps_left_out[id] >= 60 * 60 { return :late }

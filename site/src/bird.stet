@@ -20,7 +20,7 @@ const rest_seconds = 2.5
 const shuffle_seconds = 6.0
 const tuck_seconds = 0.9
 
-// Cold eggs keep her from a stem until she has sat for this many steps.
+// An egg that wants warming keeps her from a stem until she has sat for this many steps.
 const longest_warming = 20 * steps_in_second
 
 // This is long enough for one whole shuffle, which may be all that a stray egg needs.
@@ -31,6 +31,8 @@ const sitting_radius = 2.5
 
 // Off them she's this far out, with the eggs against her side.
 const seat_radius = 10.5
+
+// She's home when she's on the surface within this far of the middle.
 const home_radius = 2.0 * seat_radius
 
 // At this bearing she's behind the eggs, as the watcher first sees them.
@@ -58,9 +60,9 @@ pub data Outlook {
   stems: [Rod],
   eggs: [Rod],
   // She's sitting on one that's alive, dry and below 33 °C.
-  has_cold_egg: Bool = false,
+  has_egg_to_warm: Bool = false,
   // Which of them are alive and below 30 °C.
-  is_chilled: EggFlags = [false; egg_count],
+  is_too_cold_to_grow: EggFlags = [false; egg_count],
   // One is about to crack, or its chick is still getting out.
   is_egg_hatching: Bool = false,
   places: [Place],
@@ -120,7 +122,7 @@ pub fn Bird.is_sitting(self, hand: Hand) -> Bool {
       and radius_of(@body.at) < 21.0
       and not (hand.place() is some(place) and radius_of(place) < 42.0))
 
-  @errand == :brooding and @is_home() and not (hand.place() is some(place) and is_on_nest(place))
+  @errand == :brooding and @is_home() and not (hand.place() is some(place) and keeps_her_off(place))
 }
 
 pub fn Bird.has_in_bill(self, egg: EggId) -> Bool {
@@ -168,9 +170,9 @@ pub fn Bird.advance(edit self, outlook: Outlook) -> Patch? {
     old @errand == :brooding
       and not rescue.has_hold()
       and outlook.clutch().needs_rescue(rescue.egg)
-      and outlook.clutch().home_for(rescue.egg) is not none
-      and (nearest_stray(outlook, origin) is none
-        or (outlook.is_chilled[rescue.egg] and not (old @has_beaten_her)[rescue.egg]))
+      and outlook.clutch().berth_for(rescue.egg) is not none
+      and (nearest_stem_to_fetch(outlook, origin) is none
+        or (outlook.is_too_cold_to_grow[rescue.egg] and not (old @has_beaten_her)[rescue.egg]))
   }
 
   // An egg has beaten her only if a try at it ends with it still astray, and that holds until her
@@ -192,8 +194,8 @@ pub fn Bird.advance(edit self, outlook: Outlook) -> Patch? {
   claim if old @errand == :brooding {
     (@errand is :fetching(_))
       == (old @seconds + step_seconds > 2.5
-        and nearest_stray(outlook, old @body.at) is not none
-        and not (outlook.has_cold_egg and old @steps_sat < 20 * 60)
+        and nearest_stem_to_fetch(outlook, old @body.at) is not none
+        and not (outlook.has_egg_to_warm and old @steps_sat < 20 * 60)
         and not has_egg_to_save(outlook, old @has_beaten_her))
   }
 
@@ -210,7 +212,7 @@ pub fn Bird.advance(edit self, outlook: Outlook) -> Patch? {
   }
 
   @seconds += step_seconds
-  is_warming = outlook.has_cold_egg and @steps_sat < longest_warming
+  is_warming = outlook.has_egg_to_warm and @steps_sat < longest_warming
   @sit_or_stand(outlook)
   match @errand {
     :brooding => @brood(outlook, is_warming)
@@ -233,7 +235,11 @@ fn Bird.begin(edit self, errand: Errand) {
 fn Bird.care_in(self, outlook: Outlook, is_warming: Bool) -> Care {
   if not @is_sitting(:away) or not outlook.clutch().has_egg_in_cup() { return :elsewhere }
   if not @is_sitting(outlook.hand) { return :kept_off }
-  if is_warming and nearest_stray(outlook, @body.at) is not none { :warming } else { :sitting }
+  if is_warming and nearest_stem_to_fetch(outlook, @body.at) is not none {
+    :warming
+  } else {
+    :sitting
+  }
 }
 
 // She lies low on the eggs, stands to step over them, and stands taller to turn them. She does that
@@ -262,7 +268,7 @@ fn Bird.brood(edit self, outlook: Outlook, is_warming: Bool) {
   @body.stretch(@gaze(outlook))
   is_free =
     @seconds > rest_seconds and not is_warming and not has_egg_to_save(outlook, @has_beaten_her)
-  if is_free and nearest_stray(outlook, @body.at) is some(stem) {
+  if is_free and nearest_stem_to_fetch(outlook, @body.at) is some(stem) {
     @begin(:fetching(stem))
   } else if @head_home(outlook, home_radius) {
     @shift_weight(outlook)
@@ -295,13 +301,14 @@ fn Bird.head_home(edit self, outlook: Outlook, radius: F64) -> Bool {
   false
 }
 
-fn is_on_nest(hand: Point) -> Bool { radius_of(hand) < mooring_radius + 10.0 }
+// The hand is inside the reeds, or less than 10 cm outside them.
+fn keeps_her_off(hand: Point) -> Bool { radius_of(hand) < mooring_radius + 10.0 }
 
-// She moves round the eggs toward the high side of the raft, which trims it. If a hand is on the
-// nest, she goes to the far side at once.
+// She moves round the eggs toward the high side of the raft, which trims it. If a hand keeps
+// her off them, she goes to the far side at once.
 fn Bird.shift_weight(edit self, outlook: Outlook) {
   @seconds_still += step_seconds
-  if outlook.hand.place() is some(hand) and is_on_nest(hand) {
+  if outlook.hand.place() is some(hand) and keeps_her_off(hand) {
     @seat = space.bearing_to(hand) + pi
   } else if outlook.is_egg_hatching {
     @seat = far_seat
@@ -317,25 +324,26 @@ fn Bird.shift_weight(edit self, outlook: Outlook) {
   _ = @body.face(@body.at + around(bearing + 2.0, 10.0))
 }
 
-// A stem that trails this far outside the moorings is a stray, even if it still touches the nest.
+// A stem that trails this far outside the moorings is fetched, even if it still touches the nest.
 fn is_trailing(stem: Rod) -> Bool { radius_of(stem.middle()) > mooring_radius + 8.0 }
 
-fn is_stray(outlook: Outlook, stem: StemId) -> Bool {
+fn is_to_be_fetched(outlook: Outlook, stem: StemId) -> Bool {
   if outlook.hand.held_stem() == stem or outlook.places[stem] == :carried { return false }
   if outlook.places[stem] == :nest and not is_trailing(outlook.stems[stem]) { return false }
   hand = outlook.hand.place() else return true
   (hand - outlook.stems[stem].middle()).length() > survey.wary_distance
 }
 
-// She'd sooner swim than dive. A stray among the moorings comes last, as it may drift back by
+// She'd sooner swim than dive. A stem among the moorings comes last, as it may drift back by
 // itself.
-fn nearest_stray(outlook: Outlook, from: Point) -> StemId? {
+fn nearest_stem_to_fetch(outlook: Outlook, from: Point) -> StemId? {
   claim if result is none and outlook.hand is :away {
     every stem: StemId { outlook.places.get(stem) is not some(:adrift | :sunk) }
   }
 
-  strays = List.filled_by(stem_count, id => StemId(id)).filter(stem => is_stray(outlook, stem))
-  strays.min_by(stem => {
+  stems =
+    List.filled_by(stem_count, id => StemId(id)).filter(stem => is_to_be_fetched(outlook, stem))
+  stems.min_by(stem => {
     middle = outlook.stems[stem].middle()
     effort = match outlook.places[stem] {
       :sunk => 200.0
@@ -347,7 +355,7 @@ fn nearest_stray(outlook: Outlook, from: Point) -> StemId? {
 }
 
 fn Bird.fetch(edit self, stem: StemId, outlook: Outlook) {
-  if not is_stray(outlook, stem) {
+  if not is_to_be_fetched(outlook, stem) {
     @errand = :brooding
     return
   }
@@ -411,30 +419,30 @@ fn Bird.tuck(edit self, outlook: Outlook) {
 
 // A chilled egg comes before stems, but takes turns with them if it's pinned.
 fn comes_first(outlook: Outlook, has_beaten_her: EggFlags, egg: EggId) -> Bool {
-  outlook.is_chilled[egg] and not has_beaten_her[egg]
+  outlook.is_too_cold_to_grow[egg] and not has_beaten_her[egg]
 }
 
 fn has_egg_to_save(outlook: Outlook, has_beaten_her: EggFlags) -> Bool {
   claim result == any egg: EggId {
-    outlook.is_chilled[egg]
+    outlook.is_too_cold_to_grow[egg]
       and not has_beaten_her[egg]
-      and is_in_reach(outlook.clutch(), outlook.hand, egg)
+      and can_be_brought_in(outlook.clutch(), outlook.hand, egg)
   }
 
   egg_ids.any(egg => {
     comes_first(outlook, has_beaten_her, egg)
       and can_free(outlook, egg)
-      and outlook.clutch().home_for(egg) is not none
+      and outlook.clutch().berth_for(egg) is not none
   })
 }
 
 // It's astray and not past saving, it has a floor, and no hand is too near.
-pub spec fn is_in_reach(eggs: Clutch, hand: Hand, egg: EggId) -> Bool {
+pub spec fn can_be_brought_in(eggs: Clutch, hand: Hand, egg: EggId) -> Bool {
   rod = eggs.eggs.get(egg) else return false
   middle = rod.along(0, 0.5)
   radius_of(middle) >= 8.0
     and not (rod.kind is :hatched or radius_of(middle) > 32.0 or middle.z < eggs.level - 4.0)
-    and eggs.home_for(egg) is not none
+    and eggs.berth_for(egg) is not none
     and (if hand.place() is some(place) {
       not (radius_of(place) < 42.0) and radius_of(place - middle) > 19.0
     })
@@ -442,24 +450,25 @@ pub spec fn is_in_reach(eggs: Clutch, hand: Hand, egg: EggId) -> Bool {
 
 fn Bird.should_free(self, outlook: Outlook, egg: EggId) -> Bool {
   can_free(outlook, egg)
-    and (comes_first(outlook, @has_beaten_her, egg) or nearest_stray(outlook, origin) is none)
+    and (comes_first(outlook, @has_beaten_her, egg)
+      or nearest_stem_to_fetch(outlook, origin) is none)
 }
 
 // She won't put her head down with a hand near.
 fn can_free(outlook: Outlook, egg: EggId) -> Bool {
   if not outlook.clutch().needs_rescue(egg) { return false }
   hand = outlook.hand.place() else return true
-  not is_on_nest(hand) and radius_of(hand - middle_of(outlook.eggs[egg])) > survey.wary_distance
+  not keeps_her_off(hand) and radius_of(hand - middle_of(outlook.eggs[egg])) > survey.wary_distance
 }
 
 // If nudging hasn't brought an egg in, she goes to it. She takes them in turn, so that one that's
 // pinned can't keep her from the others.
 fn Bird.watch_eggs(edit self, outlook: Outlook) {
   in_turn = List.filled_by(egg_count, i => EggId((@last_egg_tried + 1 + i) % egg_count))
-  stray = in_turn.first_where(egg => @should_free(outlook, egg))
-  if stray is not none or @seconds_nudging > 0.0 { @seconds_nudging += step_seconds }
-  if stray is some(egg) {
-    if @seconds_nudging < nudging_seconds or outlook.clutch().home_for(egg) is none { return }
+  wanted = in_turn.first_where(egg => @should_free(outlook, egg))
+  if wanted is not none or @seconds_nudging > 0.0 { @seconds_nudging += step_seconds }
+  if wanted is some(egg) {
+    if @seconds_nudging < nudging_seconds or outlook.clutch().berth_for(egg) is none { return }
     (@last_egg_tried, @seconds_nudging) = (egg, 0.0)
     @begin(:freeing(Rescue { egg }))
   } else if @seconds_nudging > 2.0 * nudging_seconds {

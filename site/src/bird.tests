@@ -10,7 +10,7 @@ fn choice_among(strays: [(Place, F64)], hand: Hand = :away) -> StemId? {
   })
 
   level_rim = Rim { parts: [Part { height: 50 }; rim.part_count] }
-  nearest_stray(
+  nearest_stem_to_fetch(
     Outlook { stems, eggs: [], places, rim: level_rim, reeds: [], hand, level: 42.0 },
     origin,
   )

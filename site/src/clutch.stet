@@ -12,12 +12,13 @@ pub type EggId = Int where 0 <= it < egg_count
 
 pub const egg_ids = List.filled_by(egg_count, id => EggId(id))
 
-const stray_radius = 8.0
+const astray_radius = 8.0
 const deepest_rescue = 4.0
 const lost_depth = 20.0
 
-// An egg belongs this far from the middle, which leaves room for three.
-const home_radius = 3.0
+// A berth is a place in the cup for an egg. It's this far from the middle, which leaves room for
+// three.
+const berth_radius = 3.0
 
 // An egg rolls, and can part a thin floor. So it needs this many stems under it, and all round it.
 const thinnest_floor = 3
@@ -31,7 +32,7 @@ pub fn middle_of(egg: Rod) -> Point { egg.along(0, 0.5) }
 
 pub fn top_of(egg: Rod) -> Point { middle_of(egg) + space.up(egg_radius) }
 
-pub fn home_at(bearing: F64) -> Point { around(bearing, home_radius) }
+pub fn berth_at(bearing: F64) -> Point { around(bearing, berth_radius) }
 
 // An egg is awash once its middle is under water, and lost once it's below the raft.
 pub fn wetness_of(egg: Rod, water: Water) -> Wetness {
@@ -55,7 +56,7 @@ pub fn Clutch.is_gone(self, egg: EggId) -> Bool {
 pub fn is_astray(egg: Rod) -> Bool {
   claim result == (radius_of(egg.along(0, 0.5)) >= 8.0)
 
-  radius_of(middle_of(egg)) >= stray_radius
+  radius_of(middle_of(egg)) >= astray_radius
 }
 
 pub fn Clutch.needs_rescue(self, egg: EggId) -> Bool { is_astray(@eggs[egg]) and not @is_gone(egg) }
@@ -111,12 +112,12 @@ fn Clutch.tops_at(self, place: Point) -> List<F64> {
   tops
 }
 
-// Of the places round the middle that have a floor, the one with the most room beside the others.
-pub fn Clutch.home_for(self, egg: EggId) -> Point? {
-  claim if result is some(home) { @has_floor(home) }
+// Of the berths that have a floor, the one with the most room beside the others.
+pub fn Clutch.berth_for(self, egg: EggId) -> Point? {
+  claim if result is some(berth) { @has_floor(berth) }
 
-  homes = List.filled_by(8, i => home_at(F64(i) * tau / 8.0))
-  homes.sorted_by(home => @awkwardness(egg, home)).first_where(home => @has_floor(home))
+  berths = List.filled_by(8, i => berth_at(F64(i) * tau / 8.0))
+  berths.sorted_by(berth => @awkwardness(egg, berth)).first_where(berth => @has_floor(berth))
 }
 
 // How far an egg would overlap the others at a place. The way there counts for a little too.

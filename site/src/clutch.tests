@@ -40,15 +40,15 @@ test "a floor is close stems of the nest, that aren't deep under water" {
   expect not Clutch { eggs: [], stems, places, level }.has_floor(origin)
 }
 
-test "an egg's home is clear of the other eggs, and of any hole" {
+test "an egg's berth is clear of the other eggs, and of any hole" {
   eggs = [egg_at(-14.0), egg_at(-2.0, y: 2.0), egg_at(-2.0, y: -2.0)]
-  roomy = clutch_on(mat(), eggs: eggs).home_for(0) else panic("there's a floor")
+  roomy = clutch_on(mat(), eggs: eggs).berth_for(0) else panic("there's a floor")
   expect radius_of(roomy) < 4.0 and eggs.all(egg => radius_of(middle_of(egg) - roomy) >= 4.0)
 
   holed = mat().filter(stem => stem.middle().x < 3.5)
-  expect clutch_on(holed, eggs: eggs).home_for(0) is some(home) and home.x < 0.1
+  expect clutch_on(holed, eggs: eggs).berth_for(0) is some(berth) and berth.x < 0.1
   ring = mat().filter(stem => stem.middle().x.abs() > 2.5)
-  expect clutch_on(ring, eggs: eggs).home_for(0) is none
+  expect clutch_on(ring, eggs: eggs).berth_for(0) is none
 }
 
 test "an egg is lifted 2 cm clear of the highest stem on its way, and of no other" {

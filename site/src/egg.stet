@@ -40,9 +40,12 @@ pub fn on_day(day: Int) -> Egg { :living(Embryo { growth: day * steps_in_day }) 
 
 pub fn Embryo.day(self) -> Int { @growth / steps_in_day }
 
-pub fn Embryo.is_chilled(self) -> Bool { @warmth < growing_warmth }
+// It's below 30 °C, which the notebook calls "chilled".
+pub fn Embryo.is_too_cold_to_grow(self) -> Bool { @warmth < growing_warmth }
 
-pub fn Egg.is_chilled(self) -> Bool { self is :living(embryo) and embryo.is_chilled() }
+pub fn Egg.is_too_cold_to_grow(self) -> Bool {
+  self is :living(embryo) and embryo.is_too_cold_to_grow()
+}
 
 // How far its shell has cracked, from 0 to 1.
 pub fn Embryo.cracking(self) -> F64 {
@@ -51,7 +54,7 @@ pub fn Embryo.cracking(self) -> F64 {
 
 pub fn Setting.is_covered(self) -> Bool { @is_she_sitting and not @is_astray }
 
-// It's cold enough to keep her from a stem, and her sitting would warm it.
+// It's below 33 °C, which keeps her from a stem, and her sitting would warm it.
 pub fn Egg.wants_warming(self, setting: Setting) -> Bool {
   :living(embryo) = self else return false
   setting.wetness == :dry and setting.is_covered() and embryo.warmth < comfortable_warmth
@@ -60,7 +63,7 @@ pub fn Egg.wants_warming(self, setting: Setting) -> Bool {
 // It's cracking, and will soon hatch if nothing changes.
 pub fn Egg.is_pipping(self, setting: Setting) -> Bool {
   :living(embryo) = self else return false
-  is_due = not embryo.is_chilled() and embryo.growth >= full_growth - pipping_steps
+  is_due = not embryo.is_too_cold_to_grow() and embryo.growth >= full_growth - pipping_steps
   is_due and setting.wetness == :dry and not setting.is_astray
 }
 

@@ -176,7 +176,7 @@ pub fn Lake.step(edit self, intent: Intent = :rest) -> ignorable Patch? {
   // has beaten her since her last patch.
   claim if old @bird.errand == :brooding and @bird.errand is :fetching(_) {
     every id: EggId {
-      (old @bird.has_beaten_her)[id] or not is_chilling_in_reach(old self, id)
+      (old @bird.has_beaten_her)[id] or not is_savable_below_30(old self, id)
     }
   }
 
@@ -190,7 +190,7 @@ pub fn Lake.step(edit self, intent: Intent = :rest) -> ignorable Patch? {
   // She doesn't get up for a stem from a living, dry, covered egg that's below 33 °C, until she has
   // sat for 20 seconds.
   claim if old @bird.is_sitting(old @hand) and @bird.errand is :fetching(_) {
-    old @bird.steps_sat >= 20 * 60 or every id: EggId { not is_cold_in_cup(old self, id) }
+    old @bird.steps_sat >= 20 * 60 or every id: EggId { not is_below_33_in_cup(old self, id) }
   }
 
   // The hand holds the stem that it's asked to, unless that's in her bill.
@@ -204,8 +204,12 @@ pub fn Lake.step(edit self, intent: Intent = :rest) -> ignorable Patch? {
   patch = @bird.advance(Outlook {
     stems: @heap.rods[..stem_count],
     eggs: @heap.rods[first_egg..],
-    has_cold_egg: @has_cold_egg(),
-    is_chilled: [@eggs[0].is_chilled(), @eggs[1].is_chilled(), @eggs[2].is_chilled()],
+    has_egg_to_warm: @has_egg_to_warm(),
+    is_too_cold_to_grow: [
+      @eggs[0].is_too_cold_to_grow(),
+      @eggs[1].is_too_cold_to_grow(),
+      @eggs[2].is_too_cold_to_grow(),
+    ],
     is_egg_hatching: egg_ids.any(id => @eggs[id].is_pipping(@setting(id)))
       or @chicks.any(one => one.doing is :hatching(_)),
     places: @census.places,
@@ -217,12 +221,12 @@ pub fn Lake.step(edit self, intent: Intent = :rest) -> ignorable Patch? {
 
   prove if old @bird.errand == :brooding and @bird.errand is :fetching(_) {
     every id: EggId {
-      (old @bird.has_beaten_her)[id] or not is_chilling_in_reach(old self, id)
+      (old @bird.has_beaten_her)[id] or not is_savable_below_30(old self, id)
     }
   }
 
   prove if old @bird.errand is not :freeing(_) and @bird.errand is :freeing(rescue) {
-    (old @eggs)[rescue.egg].is_chilled()
+    (old @eggs)[rescue.egg].is_too_cold_to_grow()
       or old @hand is not :away
       or every stem: StemId { (old @census.places)[stem] is not :adrift | :sunk }
   }
@@ -276,14 +280,14 @@ pub fn Lake.setting(self, id: EggId) -> Setting {
   setting_of(id, @heap.rods[first_egg + id], @water, @bird, @hand)
 }
 
-fn Lake.has_cold_egg(self) -> Bool {
-  claim result == (@bird.is_sitting(@hand) and any id: EggId { is_cold_in_cup(self, id) })
+fn Lake.has_egg_to_warm(self) -> Bool {
+  claim result == (@bird.is_sitting(@hand) and any id: EggId { is_below_33_in_cup(self, id) })
 
   egg_ids.any(id => @eggs[id].wants_warming(@setting(id)))
 }
 
 // It's alive, dry, below 33 °C and not astray.
-spec fn is_cold_in_cup(lake: Lake, id: EggId) -> Bool {
+spec fn is_below_33_in_cup(lake: Lake, id: EggId) -> Bool {
   rod = lake.heap.rods[first_egg + id]
   lake.eggs[id] is :living(embryo)
     and embryo.warmth < 33 * 600
@@ -292,10 +296,10 @@ spec fn is_cold_in_cup(lake: Lake, id: EggId) -> Bool {
 }
 
 // It's alive and below 30 °C, and she could bring it in.
-spec fn is_chilling_in_reach(lake: Lake, id: EggId) -> Bool {
+spec fn is_savable_below_30(lake: Lake, id: EggId) -> Bool {
   lake.eggs[id] is :living(embryo)
     and embryo.warmth < 30 * 600
-    and bird.is_in_reach(
+    and bird.can_be_brought_in(
       clutch_of(lake.heap.rods, lake.census.places, lake.water.level),
       lake.hand,
       id,
@@ -373,7 +377,7 @@ fn nudge_eggs(edit rods: [Rod], places: [Place], level: F64) {
     end = rods[first_egg + egg].middle()
     if radius_of(end) < 4.5 { continue }
     all = clutch_of(rods, places, level)
-    if not all.is_gone(egg) and all.has_floor(clutch.home_at(space.bearing_to(end))) {
+    if not all.is_gone(egg) and all.has_floor(clutch.berth_at(space.bearing_to(end))) {
       roll_inward(edit rods[first_egg + egg])
     }
   }

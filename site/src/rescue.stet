@@ -22,7 +22,7 @@ pub data Rescue {
   // How long she's been at this stage.
   steps: Size = 0,
   found_at: Point = origin,
-  // Where she's taking it, and how high she has to lift it to get it home.
+  // Where she's taking it, and how high she has to lift it to get it there.
   aim: Point = origin,
   clear_height: F64 = 0.0,
 }
@@ -84,10 +84,10 @@ pub fn Rescue.after(self, edit body: Body, clutch: Clutch, is_wanted: Bool) -> R
   match @stage {
     :stooping => {
       if is_late or not is_wanted { return none }
-      home = try clutch.home_for(@egg)
+      berth = try clutch.berth_for(@egg)
       if (body.bill - top_of(clutch.eggs[@egg])).length() < 1.0 {
-        next.clear_height = clutch.clear_height(middle, home)
-        next.begin(:lifting, home)
+        next.clear_height = clutch.clear_height(middle, berth)
+        next.begin(:lifting, berth)
       }
     }
     :lifting => if is_late or not clutch.has_floor(@aim) {

@@ -59,7 +59,7 @@ pub fn egg_row(seen: SeenEgg) -> Text {
     :living(embryo) => {
       // This rounds down, so that a chilled egg never reads 30.0.
       tenths = embryo.warmth * 10 / egg.degree
-      chill = if embryo.is_chilled() { ", chilled" } else { "" }
+      chill = if embryo.is_too_cold_to_grow() { ", chilled" } else { "" }
       "Day {embryo.day()} of {egg.day_count}, {tenths / 10}.{tenths % 10} °C{chill}"
     }
   }
