@@ -4,8 +4,9 @@ import parallel
 
 import ../site/src/chain { stem_count }
 import ../site/src/egg { Egg }
-import ../site/src/lake { Lake, first_egg }
+import ../site/src/lake { Lake }
 import ../site/src/water { Depth, usual_depth }
+import ../site/src/weave { first_egg }
 
 // A nest is left alone for this many minutes at each depth in turn.
 data Trial { seed: Int, minutes: Int, depths: List<Depth> = [usual_depth] }

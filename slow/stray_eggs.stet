@@ -5,8 +5,9 @@ import random
 
 import ../site/src/egg { Egg }
 import ../site/src/handling
-import ../site/src/lake { Lake, first_egg }
+import ../site/src/lake { Lake }
 import ../site/src/space { Point, radius_of, up }
+import ../site/src/weave { first_egg }
 
 fn roughly_handled(seed: Int) -> Lake {
   // She moves a dead egg like any other, and it can't hatch before it's counted.

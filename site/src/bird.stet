@@ -4,17 +4,17 @@
 import math { pi }
 
 import ./body { Body, neck_reach }
-import ./census { Place }
-import ./chain { StemId, stem_count }
+import ./chain { StemId }
 import ./clutch { Clutch, EggId, egg_ids, middle_of }
 import ./hand { Hand }
 import ./heap { step_seconds, steps_in_second }
+import ./outlook { Outlook, is_trailing, keeps_her_off }
 import ./rescue { Rescue }
-import ./rim { PartId, Rim, is_lowest_reachable }
+import ./rim { PartId, is_lowest_reachable }
 import ./rod { Rod }
 import ./space { Point, around, at_height, origin, radius_of, ramp, turn_between }
 import ./survey
-import ./weave { egg_count, mooring_radius }
+import ./weave { egg_count }
 
 const rest_seconds = 2.5
 const shuffle_seconds = 6.0
@@ -54,27 +54,6 @@ pub type Errand =
 pub type Care = elsewhere | kept_off | sitting | warming
 
 pub type EggFlags = [Bool; egg_count]
-
-// What she can see in one step.
-pub data Outlook {
-  stems: [Rod],
-  eggs: [Rod],
-  // She's sitting on one that's alive, dry and below 33 °C.
-  has_egg_to_warm: Bool = false,
-  // Which of them are alive and below 30 °C.
-  is_too_cold_to_grow: EggFlags = [false; egg_count],
-  // One is about to crack, or its chick is still getting out.
-  is_egg_hatching: Bool = false,
-  places: [Place],
-  rim: Rim,
-  reeds: [Point],
-  hand: Hand,
-  level: F64,
-}
-
-fn Outlook.clutch(self) -> Clutch {
-  Clutch { eggs: @eggs, stems: @stems, places: @places, level: @level }
-}
 
 pub data Patch { stem: StemId, part: PartId }
 
@@ -150,7 +129,7 @@ pub fn Bird.advance(edit self, outlook: Outlook) -> Patch? {
   claim if result is some(patch) { outlook.rim.lowest_reachable(old @part) == patch.part }
 
   // The stem's middle is then over that part: within 4 cm of a spot that's further from its edges.
-  claim if result is some(patch) { is_over(outlook.stems[patch.stem], patch.part) }
+  claim if result is some(patch) { is_over(outlook.stem(patch.stem), patch.part) }
 
   // She never drops a stem anywhere else, or swaps it for another.
   claim if old @carried_stem() is some(stem) {
@@ -161,7 +140,7 @@ pub fn Bird.advance(edit self, outlook: Outlook) -> Patch? {
   // holding.
   claim if old @carried_stem() is none and @carried_stem() is some(stem) {
     outlook.hand.held_stem() != stem
-      and (outlook.places[stem] != :nest or is_trailing(outlook.stems[stem]))
+      and (outlook.clutch.places[stem] != :nest or is_trailing(outlook.stem(stem)))
   }
 
   // She only goes to an egg that's astray, with her bill empty and a floor for it. There's nothing
@@ -169,10 +148,11 @@ pub fn Bird.advance(edit self, outlook: Outlook) -> Patch? {
   claim if old @errand is not :freeing(_) and @errand is :freeing(rescue) {
     old @errand == :brooding
       and not rescue.has_hold()
-      and outlook.clutch().needs_rescue(rescue.egg)
-      and outlook.clutch().berth_for(rescue.egg) is not none
-      and (nearest_stem_to_fetch(outlook, origin) is none
-        or (outlook.is_too_cold_to_grow[rescue.egg] and not (old @has_beaten_her)[rescue.egg]))
+      and outlook.clutch.needs_rescue(rescue.egg)
+      and outlook.clutch.berth_for(rescue.egg) is not none
+      and (outlook.nearest_stem_to_fetch(origin) is none
+        or (outlook.lives[rescue.egg].is_too_cold_to_grow()
+          and not (old @has_beaten_her)[rescue.egg]))
   }
 
   // An egg has beaten her only if a try at it ends with it still astray, and that holds until her
@@ -186,7 +166,7 @@ pub fn Bird.advance(edit self, outlook: Outlook) -> Patch? {
       old @errand is :freeing(rescue)
         and rescue.egg == egg
         and @errand == :brooding
-        and outlook.clutch().needs_rescue(egg)
+        and outlook.clutch.needs_rescue(egg)
     }
   }
 
@@ -194,7 +174,7 @@ pub fn Bird.advance(edit self, outlook: Outlook) -> Patch? {
   claim if old @errand == :brooding {
     (@errand is :fetching(_))
       == (old @seconds + step_seconds > 2.5
-        and nearest_stem_to_fetch(outlook, old @body.at) is not none
+        and outlook.nearest_stem_to_fetch(old @body.at) is not none
         and not (outlook.has_egg_to_warm and old @steps_sat < 20 * 60)
         and not has_egg_to_save(outlook, old @has_beaten_her))
   }
@@ -233,9 +213,9 @@ fn Bird.begin(edit self, errand: Errand) {
 }
 
 fn Bird.care_in(self, outlook: Outlook, is_warming: Bool) -> Care {
-  if not @is_sitting(:away) or not outlook.clutch().has_egg_in_cup() { return :elsewhere }
+  if not @is_sitting(:away) or not outlook.clutch.has_egg_in_cup() { return :elsewhere }
   if not @is_sitting(outlook.hand) { return :kept_off }
-  if is_warming and nearest_stem_to_fetch(outlook, @body.at) is not none {
+  if is_warming and outlook.nearest_stem_to_fetch(@body.at) is not none {
     :warming
   } else {
     :sitting
@@ -249,10 +229,10 @@ fn Bird.sit_or_stand(edit self, outlook: Outlook) {
   if @is_sitting(outlook.hand) { @steps_sat += 1 }
   is_due = outlook.is_egg_hatching
     or @steps_sat / steps_in_second % round_seconds >= round_seconds - turning_seconds
-  is_on_eggs = @is_sitting(outlook.hand) and outlook.clutch().has_egg_in_cup()
+  is_on_eggs = @is_sitting(outlook.hand) and outlook.clutch.has_egg_in_cup()
   (@is_turning, @body.is_lying) = (is_on_eggs and is_due, is_on_eggs and not is_due)
 
-  is_afloat = @body.at.z < outlook.level - 3.0
+  is_afloat = @body.at.z < outlook.level() - 3.0
   @body.stand(
     if @is_turning {
       5.0
@@ -268,7 +248,7 @@ fn Bird.brood(edit self, outlook: Outlook, is_warming: Bool) {
   @body.stretch(@gaze(outlook))
   is_free =
     @seconds > rest_seconds and not is_warming and not has_egg_to_save(outlook, @has_beaten_her)
-  if is_free and nearest_stem_to_fetch(outlook, @body.at) is some(stem) {
+  if is_free and outlook.nearest_stem_to_fetch(@body.at) is some(stem) {
     @begin(:fetching(stem))
   } else if @head_home(outlook, home_radius) {
     @shift_weight(outlook)
@@ -294,15 +274,12 @@ fn Bird.gaze(self, outlook: Outlook) -> Point? {
 
 // Returns true once she's on the surface and within `radius` of the middle.
 fn Bird.head_home(edit self, outlook: Outlook, radius: F64) -> Bool {
-  if not @body.change_depth(none, outlook.level, outlook.reeds) { return false }
+  if not @body.change_depth(none, outlook.level(), outlook.reeds) { return false }
   if radius_of(@body.at) < radius { return true }
   @body.travel(origin, outlook.reeds)
   @seat = space.bearing_to(@body.at)
   false
 }
-
-// The hand is inside the reeds, or less than 10 cm outside them.
-fn keeps_her_off(hand: Point) -> Bool { radius_of(hand) < mooring_radius + 10.0 }
 
 // She moves round the eggs toward the high side of the raft, which trims it. If a hand keeps
 // her off them, she goes to the far side at once.
@@ -324,45 +301,15 @@ fn Bird.shift_weight(edit self, outlook: Outlook) {
   _ = @body.face(@body.at + around(bearing + 2.0, 10.0))
 }
 
-// A stem that trails this far outside the moorings is fetched, even if it still touches the nest.
-fn is_trailing(stem: Rod) -> Bool { radius_of(stem.middle()) > mooring_radius + 8.0 }
-
-fn is_to_be_fetched(outlook: Outlook, stem: StemId) -> Bool {
-  if outlook.hand.held_stem() == stem or outlook.places[stem] == :carried { return false }
-  if outlook.places[stem] == :nest and not is_trailing(outlook.stems[stem]) { return false }
-  hand = outlook.hand.place() else return true
-  (hand - outlook.stems[stem].middle()).length() > survey.wary_distance
-}
-
-// She'd sooner swim than dive. A stem among the moorings comes last, as it may drift back by
-// itself.
-fn nearest_stem_to_fetch(outlook: Outlook, from: Point) -> StemId? {
-  claim if result is none and outlook.hand is :away {
-    every stem: StemId { outlook.places.get(stem) is not some(:adrift | :sunk) }
-  }
-
-  stems =
-    List.filled_by(stem_count, id => StemId(id)).filter(stem => is_to_be_fetched(outlook, stem))
-  stems.min_by(stem => {
-    middle = outlook.stems[stem].middle()
-    effort = match outlook.places[stem] {
-      :sunk => 200.0
-      else => if radius_of(middle) < mooring_radius { 400.0 } else { 0.0 }
-    }
-
-    radius_of(middle - from) + effort
-  })
-}
-
 fn Bird.fetch(edit self, stem: StemId, outlook: Outlook) {
-  if not is_to_be_fetched(outlook, stem) {
+  if not outlook.is_to_be_fetched(stem) {
     @errand = :brooding
     return
   }
 
-  middle = outlook.stems[stem].middle()
-  depth: F64? = if middle.z < outlook.level - 18.0 { middle.z + 2.0 } else { none }
-  is_near = @body.change_depth(depth, outlook.level, outlook.reeds) and @approach(middle, outlook)
+  middle = outlook.stem(stem).middle()
+  depth: F64? = if middle.z < outlook.level() - 18.0 { middle.z + 2.0 } else { none }
+  is_near = @body.change_depth(depth, outlook.level(), outlook.reeds) and @approach(middle, outlook)
   @body.stretch(if is_near { middle } else { none })
   if (@body.bill - middle).length() < 3.0 { @begin(:bringing(stem)) }
 }
@@ -396,7 +343,7 @@ fn Bird.patch(edit self, stem: StemId, outlook: Outlook) -> Patch? {
 
   part = try lowest
   is_in_place =
-    (@body.bill - spot).length() < 2.0 and (outlook.stems[stem].middle() - spot).length() < 4.0
+    (@body.bill - spot).length() < 2.0 and (outlook.stem(stem).middle() - spot).length() < 4.0
   if not is_in_place { return none }
   @begin(:tucking(stem))
   @has_beaten_her = [false; egg_count]
@@ -405,7 +352,7 @@ fn Bird.patch(edit self, stem: StemId, outlook: Outlook) -> Patch? {
 
 // Just above her part of the rim, or on the water if that's awash.
 fn Bird.spot(self, outlook: Outlook) -> Point {
-  height = outlook.level + max(F64(outlook.rim.parts[@part].height) / 10.0, 0.0) + 1.0
+  height = outlook.level() + max(F64(outlook.rim.parts[@part].height) / 10.0, 0.0) + 1.0
   survey.spot_of(@part, height: height.clamp(@body.at.z - 18.0, @body.at.z + 28.0))
 }
 
@@ -419,20 +366,20 @@ fn Bird.tuck(edit self, outlook: Outlook) {
 
 // A chilled egg comes before stems, but takes turns with them if it's pinned.
 fn comes_first(outlook: Outlook, has_beaten_her: EggFlags, egg: EggId) -> Bool {
-  outlook.is_too_cold_to_grow[egg] and not has_beaten_her[egg]
+  outlook.lives[egg].is_too_cold_to_grow() and not has_beaten_her[egg]
 }
 
 fn has_egg_to_save(outlook: Outlook, has_beaten_her: EggFlags) -> Bool {
   claim result == any egg: EggId {
-    outlook.is_too_cold_to_grow[egg]
+    outlook.lives[egg].is_too_cold_to_grow()
       and not has_beaten_her[egg]
-      and can_be_brought_in(outlook.clutch(), outlook.hand, egg)
+      and can_be_brought_in(outlook.clutch, outlook.hand, egg)
   }
 
   egg_ids.any(egg => {
     comes_first(outlook, has_beaten_her, egg)
       and can_free(outlook, egg)
-      and outlook.clutch().berth_for(egg) is not none
+      and outlook.clutch.berth_for(egg) is not none
   })
 }
 
@@ -451,14 +398,15 @@ pub spec fn can_be_brought_in(eggs: Clutch, hand: Hand, egg: EggId) -> Bool {
 fn Bird.should_free(self, outlook: Outlook, egg: EggId) -> Bool {
   can_free(outlook, egg)
     and (comes_first(outlook, @has_beaten_her, egg)
-      or nearest_stem_to_fetch(outlook, origin) is none)
+      or outlook.nearest_stem_to_fetch(origin) is none)
 }
 
 // She won't put her head down with a hand near.
 fn can_free(outlook: Outlook, egg: EggId) -> Bool {
-  if not outlook.clutch().needs_rescue(egg) { return false }
+  if not outlook.clutch.needs_rescue(egg) { return false }
   hand = outlook.hand.place() else return true
-  not keeps_her_off(hand) and radius_of(hand - middle_of(outlook.eggs[egg])) > survey.wary_distance
+  not keeps_her_off(hand)
+    and radius_of(hand - middle_of(outlook.clutch.eggs[egg])) > survey.wary_distance
 }
 
 // If nudging hasn't brought an egg in, she goes to it. She takes them in turn, so that one that's
@@ -468,7 +416,7 @@ fn Bird.watch_eggs(edit self, outlook: Outlook) {
   wanted = in_turn.first_where(egg => @should_free(outlook, egg))
   if wanted is not none or @seconds_nudging > 0.0 { @seconds_nudging += step_seconds }
   if wanted is some(egg) {
-    if @seconds_nudging < nudging_seconds or outlook.clutch().berth_for(egg) is none { return }
+    if @seconds_nudging < nudging_seconds or outlook.clutch.berth_for(egg) is none { return }
     (@last_egg_tried, @seconds_nudging) = (egg, 0.0)
     @begin(:freeing(Rescue { egg }))
   } else if @seconds_nudging > 2.0 * nudging_seconds {
@@ -479,13 +427,11 @@ fn Bird.watch_eggs(edit self, outlook: Outlook) {
 
 fn Bird.free(edit self, rescue: Rescue, outlook: Outlook) {
   is_wanted = @should_free(outlook, rescue.egg)
-  next = rescue.after(edit @body, outlook.clutch(), is_wanted)
+  next = rescue.after(edit @body, outlook.clutch, is_wanted)
 
   // If a hand put her off before she had hold, that wasn't a try.
   was_fair_try = next is none and (is_wanted or rescue.has_hold())
-  if was_fair_try and outlook.clutch().needs_rescue(rescue.egg) {
-    @has_beaten_her[rescue.egg] = true
-  }
+  if was_fair_try and outlook.clutch.needs_rescue(rescue.egg) { @has_beaten_her[rescue.egg] = true }
 
   @errand = if next is some(going_on) { :freeing(going_on) } else { :brooding }
   @seat = space.bearing_to(@body.at)

@@ -1,4 +1,5 @@
-import ./lake { Lake, first_egg }
+import ./lake { Lake }
+import ./weave { first_egg }
 
 test "at first x runs to the right, and both y and z run up the canvas" {
   lens = Camera {}.lens(1000.0, 800.0, 42.0)

@@ -2,11 +2,12 @@
 import math { tau }
 
 import ./census { Place }
+import ./chain { stem_count }
 import ./egg { Wetness }
 import ./rod { Rod }
 import ./space { Point, around, at_height, origin, radius_of }
 import ./water { Water }
-import ./weave { egg_count, egg_radius, mooring_radius }
+import ./weave { egg_count, egg_radius, first_egg, mooring_radius }
 
 pub type EggId = Int where 0 <= it < egg_count
 
@@ -26,6 +27,11 @@ const footprint: List<Point> = [origin] + List.filled_by(6, i => around(F64(i) *
 
 // The eggs, and what they lie on.
 pub data Clutch { eggs: [Rod], stems: [Rod], places: [Place], level: F64 }
+
+// `rods` are all of a lake's.
+pub fn Clutch.of(rods: [Rod], places: [Place], level: F64) -> Clutch {
+  Clutch { eggs: rods[first_egg..], stems: rods[..stem_count], places, level }
+}
 
 // An egg has just two nodes, so Rod.middle gives one of its ends.
 pub fn middle_of(egg: Rod) -> Point { egg.along(0, 0.5) }

@@ -2,6 +2,7 @@ import ./chain { stem_count }
 import ./egg
 import ./hand { Grip }
 import ./space { Point, around }
+import ./weave
 import ./words
 
 const left_alone = Orders {
@@ -163,7 +164,7 @@ test "an egg that's lost after the hand takes hold stops an Undo, unless it was 
   life = each(egg.on_day(8), egg.Egg.dead)
   usual = Lake(1)
   var heap = copy usual.heap
-  for edit node in heap.rods[lake.first_egg].nodes { node.at += around(0.0, 60.0, -20.0) }
+  for edit node in heap.rods[weave.first_egg].nodes { node.at += around(0.0, 60.0, -20.0) }
   var engine = Engine { lake: Lake.of(usual.water, heap, eggs: [life; 3]) }
   expect egg_rows(engine.wait(0))[0] != "Lost"
   expect egg_rows(engine.press(5))[0] == "Lost"

@@ -1,5 +1,5 @@
 // The whole scene: the water, the heap that floats in it, and the count of its stems.
-import ./bird { Bird, Outlook, Patch }
+import ./bird { Bird, Patch }
 import ./census { Census, Place }
 import ./chain { StemId, stem_count }
 import ./chick { Chick, Surroundings }
@@ -7,6 +7,7 @@ import ./clutch { Clutch, EggId, egg_ids }
 import ./egg { Egg, Setting }
 import ./hand { Hand, Intent }
 import ./heap { Heap, step_seconds }
+import ./outlook { Outlook }
 import ./rim { PartId, Rim, is_lowest_reachable }
 import ./rod { Rod, are_same_rods, gravity }
 import ./roll_call {
@@ -16,9 +17,8 @@ import ./roll_call {
 import ./space { Point, radius_of }
 import ./survey
 import ./water { Water }
-import ./weave { egg_count, mooring_radius, reed_count }
+import ./weave { egg_count, first_egg }
 
-pub const first_egg = stem_count + reed_count
 const rod_count = first_egg + egg_count
 
 const settling_steps = 50
@@ -201,23 +201,11 @@ pub fn Lake.step(edit self, intent: Intent = :rest) -> ignorable Patch? {
   }
 
   body_before = @bird.body
-  patch = @bird.advance(Outlook {
-    stems: @heap.rods[..stem_count],
-    eggs: @heap.rods[first_egg..],
-    has_egg_to_warm: @has_egg_to_warm(),
-    is_too_cold_to_grow: [
-      @eggs[0].is_too_cold_to_grow(),
-      @eggs[1].is_too_cold_to_grow(),
-      @eggs[2].is_too_cold_to_grow(),
-    ],
-    is_egg_hatching: egg_ids.any(id => @eggs[id].is_pipping(@setting(id)))
-      or @chicks.any(one => one.doing is :hatching(_)),
-    places: @census.places,
-    rim: @rim(),
-    reeds: @moorings(),
-    hand: @hand,
-    level: @water.level,
-  })
+
+  // Her outlook borrows from the lake, so she can't be changed in place while she has it.
+  var grebe = @bird
+  patch = grebe.advance(@outlook())
+  @bird = grebe
 
   prove if old @bird.errand == :brooding and @bird.errand is :fetching(_) {
     every id: EggId {
@@ -250,7 +238,7 @@ pub fn Lake.step(edit self, intent: Intent = :rest) -> ignorable Patch? {
   if not hatchlings.is_empty() { @heap.find_contacts(carried) }
   @census = take_census(@heap, @hand.held_stem(), carried)
 
-  nest = clutch_of(@heap.rods, @census.places, @water.level)
+  nest = Clutch.of(@heap.rods, @census.places, @water.level)
   seen = Surroundings {
     mother: @bird.body,
     before: body_before,
@@ -265,6 +253,19 @@ pub fn Lake.step(edit self, intent: Intent = :rest) -> ignorable Patch? {
   patch
 }
 
+fn Lake.outlook(self) -> Outlook {
+  Outlook {
+    clutch: @clutch(),
+    lives: @eggs,
+    has_egg_to_warm: @has_egg_to_warm(),
+    is_egg_hatching: egg_ids.any(id => @eggs[id].is_pipping(@setting(id)))
+      or @chicks.any(one => one.doing is :hatching(_)),
+    rim: @rim(),
+    reeds: @moorings(),
+    hand: @hand,
+  }
+}
+
 fn setting_of(id: EggId, rod: Rod, water: Water, bird: Bird, hand: Hand) -> Setting {
   Setting {
     wetness: clutch.wetness_of(rod, water),
@@ -274,7 +275,7 @@ fn setting_of(id: EggId, rod: Rod, water: Water, bird: Bird, hand: Hand) -> Sett
   }
 }
 
-pub fn Lake.clutch(self) -> Clutch { clutch_of(@heap.rods, @census.places, @water.level) }
+pub fn Lake.clutch(self) -> Clutch { Clutch.of(@heap.rods, @census.places, @water.level) }
 
 pub fn Lake.setting(self, id: EggId) -> Setting {
   setting_of(id, @heap.rods[first_egg + id], @water, @bird, @hand)
@@ -299,11 +300,7 @@ spec fn is_below_33_in_cup(lake: Lake, id: EggId) -> Bool {
 spec fn is_savable_below_30(lake: Lake, id: EggId) -> Bool {
   lake.eggs[id] is :living(embryo)
     and embryo.warmth < 30 * 600
-    and bird.can_be_brought_in(
-      clutch_of(lake.heap.rods, lake.census.places, lake.water.level),
-      lake.hand,
-      id,
-    )
+    and bird.can_be_brought_in(lake.clutch(), lake.hand, id)
 }
 
 // Moves each egg's life on by a step. Returns a chick for each that hatches.
@@ -365,10 +362,6 @@ fn feel_bird(edit rods: [Rod], edit bird: Bird, hand: Hand, water: Water) {
   }
 }
 
-fn clutch_of(rods: [Rod], places: [Place], level: F64) -> Clutch {
-  Clutch { eggs: rods[first_egg..], stems: rods[..stem_count], places, level }
-}
-
 // She leaves an egg that's past saving, and won't roll one toward a hole.
 fn nudge_eggs(edit rods: [Rod], places: [Place], level: F64) {
   claim are_same_rods(rods, old rods)
@@ -376,7 +369,7 @@ fn nudge_eggs(edit rods: [Rod], places: [Place], level: F64) {
   for egg in 0..egg_count {
     end = rods[first_egg + egg].middle()
     if radius_of(end) < 4.5 { continue }
-    all = clutch_of(rods, places, level)
+    all = Clutch.of(rods, places, level)
     if not all.is_gone(egg) and all.has_floor(clutch.berth_at(space.bearing_to(end))) {
       roll_inward(edit rods[first_egg + egg])
     }
@@ -396,7 +389,7 @@ fn roll_inward(edit egg: Rod) {
 fn tend_eggs(edit heap: Heap, places: [Place], water: Water, is_turning: Bool) {
   claim are_same_rods(heap.rods, old heap.rods)
 
-  all = clutch_of(heap.rods, places, water.level)
+  all = Clutch.of(heap.rods, places, water.level)
   for egg in egg_ids.filter(egg => all.is_in_cup(egg)) {
     id = first_egg + egg
     for edit node in heap.rods[id].nodes { node.drag = 25.0 }

@@ -7,12 +7,12 @@ import ./chick { Chick }
 import ./clutch { EggId }
 import ./egg { Egg, Wetness }
 import ./hand { Grip, Hand }
-import ./lake { Lake, first_egg }
+import ./lake { Lake }
 import ./rim { PartId, Rim, is_lowest_reachable }
 import ./rod { Rod }
 import ./space { Point }
 import ./water { Water }
-import ./weave { egg_count }
+import ./weave { egg_count, first_egg }
 
 pub data Stem { points: List<Point>, radius: F64, soak: F64, place: Place }
 

@@ -25,6 +25,9 @@ const moorings: List<(F64, F64)> = [
 pub const reed_count = 7
 pub const mooring_radius = 32.0
 
+// Where the eggs begin among a lake's rods.
+pub const first_egg = stem_count + reed_count
+
 pub const stem_nodes = 7
 const stray_count = 4
 const stems_in_layer = 11

@@ -1,5 +1,7 @@
+import ./census { Place }
 import ./hand { Grip }
 import ./rim { Part }
+import ./space { around, origin }
 
 // Every stem is in the nest's middle, apart from those that are listed with a place and a distance.
 fn choice_among(strays: [(Place, F64)], hand: Hand = :away) -> StemId? {
@@ -10,10 +12,15 @@ fn choice_among(strays: [(Place, F64)], hand: Hand = :away) -> StemId? {
   })
 
   level_rim = Rim { parts: [Part { height: 50 }; rim.part_count] }
-  nearest_stem_to_fetch(
-    Outlook { stems, eggs: [], places, rim: level_rim, reeds: [], hand, level: 42.0 },
-    origin,
-  )
+  outlook = Outlook {
+    clutch: Clutch { eggs: [], stems, places, level: 42.0 },
+    lives: [Egg.dead; 3],
+    rim: level_rim,
+    reeds: [],
+    hand,
+  }
+
+  outlook.nearest_stem_to_fetch(origin)
 }
 
 test "she fetches the nearest stray, and would sooner swim far than dive" {
