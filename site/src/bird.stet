@@ -1,11 +1,12 @@
 // What the grebe decides to do. She sits on her eggs, fetches a loose stem, lays it on the lowest
-// part of the rim that she can reach, and sits down again. She brings in a stray egg first if it's
-// chilled, and otherwise once there's nothing to fetch.
+// part of the rim that she can reach, and sits down again. egg_watch.stet says when she goes to a
+// stray egg instead.
 import math { pi }
 
-import ./body { Body, neck_reach }
+import ./body { Body, neck_reach, shuffle_seconds }
 import ./chain { StemId }
-import ./clutch { Clutch, EggId, egg_ids, middle_of }
+import ./clutch { EggId }
+import ./egg_watch { EggWatch }
 import ./hand { Hand }
 import ./heap { step_seconds, steps_in_second }
 import ./outlook { Outlook, is_trailing, keeps_her_off }
@@ -14,17 +15,12 @@ import ./rim { PartId, is_lowest_reachable }
 import ./rod { Rod }
 import ./space { Point, around, at_height, origin, radius_of, ramp, turn_between }
 import ./survey
-import ./weave { egg_count }
 
 const rest_seconds = 2.5
-const shuffle_seconds = 6.0
 const tuck_seconds = 0.9
 
 // An egg that wants warming keeps her from a stem until she has sat for this many steps.
 const longest_warming = 20 * steps_in_second
-
-// This is long enough for one whole shuffle, which may be all that a stray egg needs.
-const nudging_seconds = shuffle_seconds + 2.0
 
 // On the eggs she's this far from the middle, so that she still has a side to put her weight on.
 const sitting_radius = 2.5
@@ -53,8 +49,6 @@ pub type Errand =
 // How she stands toward the eggs in the cup. She's `warming` when she has put off a stem for them.
 pub type Care = elsewhere | kept_off | sitting | warming
 
-pub type EggFlags = [Bool; egg_count]
-
 pub data Patch { stem: StemId, part: PartId }
 
 pub type Bird {
@@ -67,11 +61,7 @@ pub type Bird {
   // How long she's been at this errand, and how long since she shifted her weight.
   seconds: F64 = 0.0,
   seconds_still: F64 = 2.0,
-  // How long she's sat since she noticed a stray egg, or 0 if she hasn't.
-  seconds_nudging: F64 = 0.0,
-  last_egg_tried: EggId = 0,
-  // The eggs that she has tried in vain since her last patch.
-  pub readonly has_beaten_her: EggFlags = [false; egg_count],
+  pub readonly watch: EggWatch = EggWatch(),
   // How many steps she has sat for since her last errand.
   pub readonly steps_sat: Size = 0,
   pub readonly care: Care = :sitting,
@@ -152,17 +142,17 @@ pub fn Bird.advance(edit self, outlook: Outlook) -> Patch? {
       and outlook.clutch.berth_for(rescue.egg) is not none
       and (outlook.nearest_stem_to_fetch(origin) is none
         or (outlook.lives[rescue.egg].is_too_cold_to_grow()
-          and not (old @has_beaten_her)[rescue.egg]))
+          and not (old @watch.has_beaten_her)[rescue.egg]))
   }
 
   // An egg has beaten her only if a try at it ends with it still astray, and that holds until her
   // next patch.
   claim every egg: EggId {
     if result is not none {
-      not @has_beaten_her[egg]
-    } else if (old @has_beaten_her)[egg] {
-      @has_beaten_her[egg]
-    } else if @has_beaten_her[egg] {
+      not @watch.has_beaten_her[egg]
+    } else if (old @watch.has_beaten_her)[egg] {
+      @watch.has_beaten_her[egg]
+    } else if @watch.has_beaten_her[egg] {
       old @errand is :freeing(rescue)
         and rescue.egg == egg
         and @errand == :brooding
@@ -176,7 +166,7 @@ pub fn Bird.advance(edit self, outlook: Outlook) -> Patch? {
       == (old @seconds + step_seconds > 2.5
         and outlook.nearest_stem_to_fetch(old @body.at) is not none
         and not (outlook.has_egg_to_warm and old @steps_sat < 20 * 60)
-        and not has_egg_to_save(outlook, old @has_beaten_her))
+        and not (old @watch).keeps_her_from_stems(outlook))
   }
 
   claim @steps_sat
@@ -246,13 +236,12 @@ fn Bird.sit_or_stand(edit self, outlook: Outlook) {
 
 fn Bird.brood(edit self, outlook: Outlook, is_warming: Bool) {
   @body.stretch(@gaze(outlook))
-  is_free =
-    @seconds > rest_seconds and not is_warming and not has_egg_to_save(outlook, @has_beaten_her)
+  is_free = @seconds > rest_seconds and not is_warming and not @watch.keeps_her_from_stems(outlook)
   if is_free and outlook.nearest_stem_to_fetch(@body.at) is some(stem) {
     @begin(:fetching(stem))
   } else if @head_home(outlook, home_radius) {
     @shift_weight(outlook)
-    @watch_eggs(outlook)
+    if @watch.advance(outlook) is some(egg) { @begin(:freeing(Rescue { egg })) }
   }
 }
 
@@ -346,7 +335,7 @@ fn Bird.patch(edit self, stem: StemId, outlook: Outlook) -> Patch? {
     (@body.bill - spot).length() < 2.0 and (outlook.stem(stem).middle() - spot).length() < 4.0
   if not is_in_place { return none }
   @begin(:tucking(stem))
-  @has_beaten_her = [false; egg_count]
+  @watch.note_patch()
   Patch { stem, part }
 }
 
@@ -364,75 +353,9 @@ fn Bird.tuck(edit self, outlook: Outlook) {
   @begin(:brooding)
 }
 
-// A chilled egg comes before stems, but takes turns with them if it's pinned.
-fn comes_first(outlook: Outlook, has_beaten_her: EggFlags, egg: EggId) -> Bool {
-  outlook.lives[egg].is_too_cold_to_grow() and not has_beaten_her[egg]
-}
-
-fn has_egg_to_save(outlook: Outlook, has_beaten_her: EggFlags) -> Bool {
-  claim result == any egg: EggId {
-    outlook.lives[egg].is_too_cold_to_grow()
-      and not has_beaten_her[egg]
-      and can_be_brought_in(outlook.clutch, outlook.hand, egg)
-  }
-
-  egg_ids.any(egg => {
-    comes_first(outlook, has_beaten_her, egg)
-      and can_free(outlook, egg)
-      and outlook.clutch.berth_for(egg) is not none
-  })
-}
-
-// It's astray and not past saving, it has a floor, and no hand is too near.
-pub spec fn can_be_brought_in(eggs: Clutch, hand: Hand, egg: EggId) -> Bool {
-  rod = eggs.eggs.get(egg) else return false
-  middle = rod.along(0, 0.5)
-  radius_of(middle) >= 8.0
-    and not (rod.kind is :hatched or radius_of(middle) > 32.0 or middle.z < eggs.level - 4.0)
-    and eggs.berth_for(egg) is not none
-    and (if hand.place() is some(place) {
-      not (radius_of(place) < 42.0) and radius_of(place - middle) > 19.0
-    })
-}
-
-fn Bird.should_free(self, outlook: Outlook, egg: EggId) -> Bool {
-  can_free(outlook, egg)
-    and (comes_first(outlook, @has_beaten_her, egg)
-      or outlook.nearest_stem_to_fetch(origin) is none)
-}
-
-// She won't put her head down with a hand near.
-fn can_free(outlook: Outlook, egg: EggId) -> Bool {
-  if not outlook.clutch.needs_rescue(egg) { return false }
-  hand = outlook.hand.place() else return true
-  not keeps_her_off(hand)
-    and radius_of(hand - middle_of(outlook.clutch.eggs[egg])) > survey.wary_distance
-}
-
-// If nudging hasn't brought an egg in, she goes to it. She takes them in turn, so that one that's
-// pinned can't keep her from the others.
-fn Bird.watch_eggs(edit self, outlook: Outlook) {
-  in_turn = List.filled_by(egg_count, i => EggId((@last_egg_tried + 1 + i) % egg_count))
-  wanted = in_turn.first_where(egg => @should_free(outlook, egg))
-  if wanted is not none or @seconds_nudging > 0.0 { @seconds_nudging += step_seconds }
-  if wanted is some(egg) {
-    if @seconds_nudging < nudging_seconds or outlook.clutch.berth_for(egg) is none { return }
-    (@last_egg_tried, @seconds_nudging) = (egg, 0.0)
-    @begin(:freeing(Rescue { egg }))
-  } else if @seconds_nudging > 2.0 * nudging_seconds {
-    // She doesn't forget an egg as soon as it's in, since it may roll out after every nudge.
-    @seconds_nudging = 0.0
-  }
-}
-
 fn Bird.free(edit self, rescue: Rescue, outlook: Outlook) {
-  is_wanted = @should_free(outlook, rescue.egg)
-  next = rescue.after(edit @body, outlook.clutch, is_wanted)
-
-  // If a hand put her off before she had hold, that wasn't a try.
-  was_fair_try = next is none and (is_wanted or rescue.has_hold())
-  if was_fair_try and outlook.clutch.needs_rescue(rescue.egg) { @has_beaten_her[rescue.egg] = true }
-
+  next = rescue.after(edit @body, outlook.clutch, @watch.wants(outlook, rescue.egg))
+  if next is none { @watch.note_end_of(rescue, outlook) }
   @errand = if next is some(going_on) { :freeing(going_on) } else { :brooding }
   @seat = space.bearing_to(@body.at)
 }

@@ -23,6 +23,9 @@ const open_water = 46.0
 // Her bill can reach this far from the middle of her body.
 pub const neck_reach = 27.0
 
+// On the nest, she shifts her weight this often.
+pub const shuffle_seconds = 6.0
+
 const lying_roundness = 20.0
 
 const swimming_speed = 38.0

@@ -5,6 +5,7 @@ import ./chain { StemId, stem_count }
 import ./chick { Chick, Surroundings }
 import ./clutch { Clutch, EggId, egg_ids }
 import ./egg { Egg, Setting }
+import ./egg_watch
 import ./hand { Hand, Intent }
 import ./heap { Heap, step_seconds }
 import ./outlook { Outlook }
@@ -176,7 +177,7 @@ pub fn Lake.step(edit self, intent: Intent = :rest) -> ignorable Patch? {
   // has beaten her since her last patch.
   claim if old @bird.errand == :brooding and @bird.errand is :fetching(_) {
     every id: EggId {
-      (old @bird.has_beaten_her)[id] or not is_savable_below_30(old self, id)
+      (old @bird.watch.has_beaten_her)[id] or not is_savable_below_30(old self, id)
     }
   }
 
@@ -209,7 +210,7 @@ pub fn Lake.step(edit self, intent: Intent = :rest) -> ignorable Patch? {
 
   prove if old @bird.errand == :brooding and @bird.errand is :fetching(_) {
     every id: EggId {
-      (old @bird.has_beaten_her)[id] or not is_savable_below_30(old self, id)
+      (old @bird.watch.has_beaten_her)[id] or not is_savable_below_30(old self, id)
     }
   }
 
@@ -300,7 +301,7 @@ spec fn is_below_33_in_cup(lake: Lake, id: EggId) -> Bool {
 spec fn is_savable_below_30(lake: Lake, id: EggId) -> Bool {
   lake.eggs[id] is :living(embryo)
     and embryo.warmth < 30 * 600
-    and bird.can_be_brought_in(lake.clutch(), lake.hand, id)
+    and egg_watch.can_be_brought_in(lake.clutch(), lake.hand, id)
 }
 
 // Moves each egg's life on by a step. Returns a chick for each that hatches.
