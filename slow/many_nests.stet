@@ -3,6 +3,7 @@
 import parallel
 
 import ../site/src/chain { stem_count }
+import ../site/src/clutch { end_of }
 import ../site/src/egg { Egg }
 import ../site/src/lake { Lake }
 import ../site/src/water { Depth, usual_depth }
@@ -28,7 +29,7 @@ fn Trial.fault(self) -> Text? {
         return "nest {@seed} has hatched an egg that was to be checked"
       }
 
-      are_dry = lake.heap.rods[first_egg..].all(egg => egg.middle().z > lake.water.level)
+      are_dry = lake.heap.rods[first_egg..].all(egg => end_of(egg).z > lake.water.level)
       if are_dry and lake.census.tally().nest >= stem_count - 10 { continue }
       what = if are_dry { "came apart" } else { "wet an egg" }
       return "nest {@seed} {what} after {lake.water.time.to_fixed(0)} s"

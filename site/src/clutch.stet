@@ -33,8 +33,12 @@ pub fn Clutch.of(rods: [Rod], places: [Place], level: F64) -> Clutch {
   Clutch { eggs: rods[first_egg..], stems: rods[..stem_count], places, level }
 }
 
-// An egg has just two nodes, so Rod.middle gives one of its ends.
+// An egg has just two nodes, one at each end. Its middle is halfway between them, and is what all
+// the rules go by.
 pub fn middle_of(egg: Rod) -> Point { egg.along(0, 0.5) }
+
+// This is always the same end. Her nudge goes by it.
+pub fn end_of(egg: Rod) -> Point { egg.nodes[1].at }
 
 pub fn top_of(egg: Rod) -> Point { middle_of(egg) + space.up(egg_radius) }
 

@@ -17,6 +17,7 @@ import ./roll_call {
 }
 import ./space { Point, radius_of }
 import ./survey
+import ./tending
 import ./water { Water }
 import ./weave { egg_count, first_egg }
 
@@ -228,11 +229,7 @@ pub fn Lake.step(edit self, intent: Intent = :rest) -> ignorable Patch? {
   allowed = if intent is :pull(grip, _) and carried == grip.stem { Intent.rest } else { intent }
   @hand = @hand.after(allowed, edit @heap.rods[..stem_count], carried, @water, step_seconds)
   feel_bird(edit @heap.rods, edit @bird, @hand, @water)
-  if @bird.is_shuffling() { nudge_eggs(edit @heap.rods, @census.places, @water.level) }
-  if @bird.is_sitting(@hand) {
-    tend_eggs(edit @heap, @census.places, @water, @bird.is_turning)
-  }
-
+  tending.tend_eggs(edit @heap, @census.places, @water, @bird, @hand)
   @heap.settle(absent: carried)
   prove are_same_rods(@heap.rods, old @heap.rods)
   hatchlings = incubate(edit @eggs, edit @heap.rods, @water, @bird, @hand)
@@ -360,57 +357,6 @@ fn feel_bird(edit rods: [Rod], edit bird: Bird, hand: Hand, water: Water) {
     }
     :freeing(rescue) if rescue.has_hold() => bird.body.draw(edit rods[first_egg + rescue.egg])
     else => {}
-  }
-}
-
-// She leaves an egg that's past saving, and won't roll one toward a hole.
-fn nudge_eggs(edit rods: [Rod], places: [Place], level: F64) {
-  claim are_same_rods(rods, old rods)
-
-  for egg in 0..egg_count {
-    end = rods[first_egg + egg].middle()
-    if radius_of(end) < 4.5 { continue }
-    all = Clutch.of(rods, places, level)
-    if not all.is_gone(egg) and all.has_floor(clutch.berth_at(space.bearing_to(end))) {
-      roll_inward(edit rods[first_egg + egg])
-    }
-  }
-}
-
-// She lifts it as she rolls it, or it would stick in a groove between two stems.
-fn roll_inward(edit egg: Rod) {
-  radius = radius_of(egg.middle())
-  for edit node in egg.nodes {
-    inward = space.at_height(node.at, 0.0) * (-14.0 / radius)
-    node.load += space.up(3.0 * gravity) + (inward - node.velocity) * 110.0
-  }
-}
-
-// She steadies the eggs in the cup, so that one that she has nudged up comes down gently.
-fn tend_eggs(edit heap: Heap, places: [Place], water: Water, is_turning: Bool) {
-  claim are_same_rods(heap.rods, old heap.rods)
-
-  all = Clutch.of(heap.rods, places, water.level)
-  for egg in egg_ids.filter(egg => all.is_in_cup(egg)) {
-    id = first_egg + egg
-    for edit node in heap.rods[id].nodes { node.drag = 25.0 }
-
-    // Turning holds an egg in place, so it's only for one that lies dry on a floor that's still.
-    if is_turning
-        and water.is_calm()
-        and clutch.wetness_of(heap.rods[id], water) == :dry
-        and heap.contacts.any(found => found.a.rod < stem_count and found.b.rod == id) {
-      twirl(edit heap.rods[id])
-    }
-  }
-}
-
-// She takes most of its weight, or friction would stop it.
-fn twirl(edit egg: Rod) {
-  middle = clutch.middle_of(egg)
-  for edit node in egg.nodes {
-    round = space.up(1.0).cross(node.at - middle).normalize_or_zero()
-    (node.load, node.drag) = ((space.up(2.1) + round * 2.5) * gravity, 800.0)
   }
 }
 

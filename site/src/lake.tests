@@ -85,9 +85,9 @@ fn Lake.egg_rods(self) -> [Rod] {
   @heap.rods[first_egg..]
 }
 
-// How far the lowest egg's middle is above the lake.
+// How far above the lake the lowest egg is, going by each one's end.
 fn Lake.freeboard(self) -> F64 {
-  (@egg_rods().map(egg => egg.middle().z).min() else panic("there are eggs")) - @water.level
+  (@egg_rods().map(egg => clutch.end_of(egg).z).min() else panic("there are eggs")) - @water.level
 }
 
 test "a new nest holds together, and keeps its eggs out of the water" {
@@ -497,12 +497,12 @@ test "as she settles after a patch, she rolls a stray egg back toward the others
   set_time_limit(120s)
   var lake = Lake(each(1, 3, 6))
   _ = lake.next_patch()
-  shift = around(space.bearing_to(lake.heap.rods[first_egg].middle()), 6.0, 2.0)
+  shift = around(space.bearing_to(clutch.end_of(lake.egg_rods()[0])), 6.0, 2.0)
   lake.put_egg(0, lake.egg_middles()[0] + shift)
   for _ in 0..40 { lake.step() }
-  strayed = radius_of(lake.heap.rods[first_egg].middle())
+  strayed = radius_of(clutch.end_of(lake.egg_rods()[0]))
   lake.wait(2)
-  expect strayed > 8.0 and radius_of(lake.heap.rods[first_egg].middle()) < strayed - 2.0
+  expect strayed > 8.0 and radius_of(clutch.end_of(lake.egg_rods()[0])) < strayed - 2.0
 }
 
 test "she stays on the nest while a stem is held high over her, and then dropped" {

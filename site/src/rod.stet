@@ -62,6 +62,7 @@ pub fn Rod.through(kind: Kind, places: [Point], radius: F64) -> Rod {
   Rod { kind, nodes: places.map(at => Node { at }), radius, span: (places[1] - places[0]).length() }
 }
 
+// A stem's middle node. An egg has none, so it has clutch.middle_of and clutch.end_of instead.
 pub fn Rod.middle(self) -> Point { @nodes[@nodes.size / 2].at }
 
 // The point that's `share` of the way from one node to the next.
