@@ -1,5 +1,6 @@
 // The whole scene: the water, the heap that floats in it, and the count of its stems.
-import ./bird { Bird, Patch }
+import ./bird { Bird, Errand, Patch }
+import ./body { Body }
 import ./census { Census, Place }
 import ./chain { StemId, stem_count }
 import ./chick { Chick, Surroundings }
@@ -174,20 +175,9 @@ pub fn Lake.step(edit self, intent: Intent = :rest) -> ignorable Patch? {
       and not (radius_of(egg) > 32.0 or egg.z < old @water.level - 4.0)
   }
 
-  // She doesn't set out for a stem while a chilled egg that she could save lies astray, unless it
-  // has beaten her since her last patch.
-  claim if old @bird.errand == :brooding and @bird.errand is :fetching(_) {
-    every id: EggId {
-      (old @bird.watch.has_beaten_her)[id] or not is_savable_below_30(old self, id)
-    }
-  }
-
-  // With no hand about, a stem that's adrift or sunk comes before any egg that's dead or warm.
-  claim if old @bird.errand is not :freeing(_) and @bird.errand is :freeing(rescue) {
-    ((old @eggs)[rescue.egg] is :living(embryo) and embryo.warmth < 30 * 600)
-      or old @hand is not :away
-      or every stem: StemId { (old @census.places)[stem] is not :adrift | :sunk }
-  }
+  // A chilled stray comes before stems, and stems come before any other stray.
+  claim puts_chilled_eggs_before_stems(old self, @bird.errand)
+  claim puts_stems_before_other_eggs(old self, @bird.errand)
 
   // She doesn't get up for a stem from a living, dry, covered egg that's below 33 °C, until she has
   // sat for 20 seconds.
@@ -202,53 +192,46 @@ pub fn Lake.step(edit self, intent: Intent = :rest) -> ignorable Patch? {
     @hand.held_stem() is none
   }
 
+  // She decides first, from the lake as it stands. Her outlook borrows from the lake, so she's
+  // changed beside it.
   body_before = @bird.body
-
-  // Her outlook borrows from the lake, so she can't be changed in place while she has it.
   var grebe = @bird
   patch = grebe.advance(@outlook())
   @bird = grebe
+  carried = @bird.carried_stem()
 
-  prove if old @bird.errand == :brooding and @bird.errand is :fetching(_) {
-    every id: EggId {
-      (old @bird.watch.has_beaten_her)[id] or not is_savable_below_30(old self, id)
-    }
-  }
+  // Nothing below changes her errand. These are proved here, where the search for a proof doesn't
+  // have all the physics to go through.
+  prove puts_chilled_eggs_before_stems(old self, @bird.errand)
+  prove puts_stems_before_other_eggs(old self, @bird.errand)
 
-  prove if old @bird.errand is not :freeing(_) and @bird.errand is :freeing(rescue) {
-    (old @eggs)[rescue.egg].is_too_cold_to_grow()
-      or old @hand is not :away
-      or every stem: StemId { (old @census.places)[stem] is not :adrift | :sunk }
-  }
-
+  // The water, the hand and the bird load the rods, which then move.
   @water.advance(step_seconds)
   @heap.feel(@water)
-
-  // What's in her bill is hers.
-  carried = @bird.carried_stem()
-  allowed = if intent is :pull(grip, _) and carried == grip.stem { Intent.rest } else { intent }
-  @hand = @hand.after(allowed, edit @heap.rods[..stem_count], carried, @water, step_seconds)
+  @hand = feel_hand(edit @heap.rods, @hand, intent, carried, @water)
   feel_bird(edit @heap.rods, edit @bird, @hand, @water)
   tending.tend_eggs(edit @heap, @census.places, @water, @bird, @hand)
   @heap.settle(absent: carried)
   prove are_same_rods(@heap.rods, old @heap.rods)
+
+  // The eggs, the census and the chicks follow from how things now lie.
   hatchlings = incubate(edit @eggs, edit @heap.rods, @water, @bird, @hand)
   if not hatchlings.is_empty() { @heap.find_contacts(carried) }
   @census = take_census(@heap, @hand.held_stem(), carried)
-
   nest = Clutch.of(@heap.rods, @census.places, @water.level)
-  seen = Surroundings {
-    mother: @bird.body,
-    before: body_before,
-    is_she_home: @bird.is_home(),
-    nest,
-    water: @water,
-  }
-
-  for number, edit one in @chicks { one.advance(number, seen) }
+  move_chicks(edit @chicks, @bird, body_before, nest, @water)
   @chicks += hatchlings
+
   if patch is not none { @patch_count += 1 }
   patch
+}
+
+// `before` is her body as it was when the step began.
+fn move_chicks(edit chicks: [Chick], mother: Bird, before: Body, nest: Clutch, water: Water) {
+  claim every one in chicks { one.is_afloat(water) }
+
+  seen = Surroundings { mother: mother.body, before, is_she_home: mother.is_home(), nest, water }
+  for number, edit one in chicks { one.advance(number, seen) }
 }
 
 fn Lake.outlook(self) -> Outlook {
@@ -292,6 +275,29 @@ spec fn is_below_33_in_cup(lake: Lake, id: EggId) -> Bool {
     and embryo.warmth < 33 * 600
     and clutch.wetness_of(rod, lake.water) == :dry
     and not (radius_of(rod.along(0, 0.5)) >= 8.0)
+}
+
+// She doesn't set out for a stem while a chilled egg that she could save lies astray, unless it has
+// beaten her since her last patch. `errand` is what she's doing a step after `before`.
+spec fn puts_chilled_eggs_before_stems(before: Lake, errand: Errand) -> Bool {
+  if before.bird.errand == :brooding and errand is :fetching(_) {
+    every id: EggId {
+      before.bird.watch.has_beaten_her[id] or not is_savable_below_30(before, id)
+    }
+  } else {
+    true
+  }
+}
+
+// With no hand about, a stem that's adrift or sunk comes before any egg that's dead or warm.
+spec fn puts_stems_before_other_eggs(before: Lake, errand: Errand) -> Bool {
+  if before.bird.errand is not :freeing(_) and errand is :freeing(rescue) {
+    (before.eggs[rescue.egg] is :living(embryo) and embryo.warmth < 30 * 600)
+      or before.hand is not :away
+      or every stem: StemId { before.census.places[stem] is not :adrift | :sunk }
+  } else {
+    true
+  }
 }
 
 // It's alive and below 30 °C, and she could bring it in.
@@ -342,6 +348,13 @@ fn incubate(
   }
 
   hatchlings
+}
+
+// Loads the stems with the hand's pull or press, and returns the hand as it then is. What's in her
+// bill is hers.
+fn feel_hand(edit rods: [Rod], hand: Hand, intent: Intent, in_bill: StemId?, water: Water) -> Hand {
+  allowed = if intent is :pull(grip, _) and in_bill == grip.stem { Intent.rest } else { intent }
+  hand.after(allowed, edit rods[..stem_count], in_bill, water, step_seconds)
 }
 
 // Loads the rods with the bird's weight, and with whatever her bill is doing.
