@@ -1,4 +1,5 @@
-// The whole scene: the water, the heap that floats in it, and the count of its stems.
+// The whole scene: the water, the heap that floats in it, and the count of its stems. This file
+// has the lake and its step, and its parts in lake/ have the details of each subject.
 import ./bird { Bird, Errand, Patch }
 import ./body { Body }
 import ./census { Census, Place }
@@ -21,6 +22,8 @@ import ./survey
 import ./tending
 import ./water { Water }
 import ./weave { egg_count, first_egg }
+
+part lake/loads, lake/places, lake/patching, lake/stray_eggs, lake/incubation, lake/chicks
 
 const rod_count = first_egg + egg_count
 
@@ -59,30 +62,6 @@ pub type Lake {
   claim every id: EggId {
     if @eggs[id] == :hatched { @heap.rods[first_egg + id].kind is :hatched }
   }
-
-// In any lake, a stem is in the nest just when a chain of contacts joins it to the heart.
-pub proof fn nest_is_joined_by_contacts(lake: Lake, stem: StemId) {
-  claim if lake.census.places[stem] == :nest and lake.census.chain_from(stem) returns chain {
-    chain.first() == stem
-      and floats_inside_reeds(lake.heap.rods[chain[chain.size - 1]])
-      and every i in 1..chain.size { are_in_contact(lake.heap, chain[i - 1], chain[i]) }
-  }
-
-  // Each touches another stem of the nest, even the heart, whose own chain has no contacts in it.
-  claim if lake.census.places[stem] == :nest {
-    any other: StemId {
-      other != stem
-        and lake.census.places[other] == :nest
-        and are_in_contact(lake.heap, stem, other)
-    }
-  }
-
-  claim every other: StemId {
-    if are_in_contact(lake.heap, stem, other) {
-      (lake.census.places[stem] == :nest) == (lake.census.places[other] == :nest)
-    }
-  }
-}
 
 // No rod has been added, dropped, cut or swapped, and only an egg that has hatched has a new kind.
 spec fn are_same_unless_hatched(now: [Rod], before: [Rod], eggs: Eggs) -> Bool {
@@ -192,8 +171,8 @@ pub fn Lake.step(edit self, intent: Intent = :rest) -> ignorable Patch? {
     @hand.held_stem() is none
   }
 
-  // She decides first, from the lake as it stands. Her outlook borrows from the lake, so she's
-  // changed beside it.
+  // She decides first, from the lake as it stands. Her outlook borrows the whole lake, so a copy of
+  // her does the deciding.
   body_before = @bird.body
   var grebe = @bird
   patch = grebe.advance(@outlook())
@@ -212,6 +191,8 @@ pub fn Lake.step(edit self, intent: Intent = :rest) -> ignorable Patch? {
   feel_bird(edit @heap.rods, edit @bird, @hand, @water)
   tending.tend_eggs(edit @heap, @census.places, @water, @bird, @hand)
   @heap.settle(absent: carried)
+
+  // So far no rod has changed its kind, which leaves only hatching to account for.
   prove are_same_rods(@heap.rods, old @heap.rods)
 
   // The eggs, the census and the chicks follow from how things now lie.
@@ -224,14 +205,6 @@ pub fn Lake.step(edit self, intent: Intent = :rest) -> ignorable Patch? {
 
   if patch is not none { @patch_count += 1 }
   patch
-}
-
-// `before` is her body as it was when the step began.
-fn move_chicks(edit chicks: [Chick], mother: Bird, before: Body, nest: Clutch, water: Water) {
-  claim every one in chicks { one.is_afloat(water) }
-
-  seen = Surroundings { mother: mother.body, before, is_she_home: mother.is_home(), nest, water }
-  for number, edit one in chicks { one.advance(number, seen) }
 }
 
 fn Lake.outlook(self) -> Outlook {
@@ -247,166 +220,8 @@ fn Lake.outlook(self) -> Outlook {
   }
 }
 
-fn setting_of(id: EggId, rod: Rod, water: Water, bird: Bird, hand: Hand) -> Setting {
-  Setting {
-    wetness: clutch.wetness_of(rod, water),
-    is_astray: clutch.is_astray(rod),
-    is_in_bill: bird.has_in_bill(id),
-    is_she_sitting: bird.is_sitting(hand),
-  }
-}
-
 pub fn Lake.clutch(self) -> Clutch { Clutch.of(@heap.rods, @census.places, @water.level) }
-
-pub fn Lake.setting(self, id: EggId) -> Setting {
-  setting_of(id, @heap.rods[first_egg + id], @water, @bird, @hand)
-}
-
-fn Lake.has_egg_to_warm(self) -> Bool {
-  claim result == (@bird.is_sitting(@hand) and any id: EggId { is_below_33_in_cup(self, id) })
-
-  egg_ids.any(id => @eggs[id].wants_warming(@setting(id)))
-}
-
-// It's alive, dry, below 33 °C and not astray.
-spec fn is_below_33_in_cup(lake: Lake, id: EggId) -> Bool {
-  rod = lake.heap.rods[first_egg + id]
-  lake.eggs[id] is :living(embryo)
-    and embryo.warmth < 33 * 600
-    and clutch.wetness_of(rod, lake.water) == :dry
-    and not (radius_of(rod.along(0, 0.5)) >= 8.0)
-}
-
-// She doesn't set out for a stem while a chilled egg that she could save lies astray, unless it has
-// beaten her since her last patch. `errand` is what she's doing a step after `before`.
-spec fn puts_chilled_eggs_before_stems(before: Lake, errand: Errand) -> Bool {
-  if before.bird.errand == :brooding and errand is :fetching(_) {
-    every id: EggId {
-      before.bird.watch.has_beaten_her[id] or not is_savable_below_30(before, id)
-    }
-  } else {
-    true
-  }
-}
-
-// With no hand about, a stem that's adrift or sunk comes before any egg that's dead or warm.
-spec fn puts_stems_before_other_eggs(before: Lake, errand: Errand) -> Bool {
-  if before.bird.errand is not :freeing(_) and errand is :freeing(rescue) {
-    (before.eggs[rescue.egg] is :living(embryo) and embryo.warmth < 30 * 600)
-      or before.hand is not :away
-      or every stem: StemId { before.census.places[stem] is not :adrift | :sunk }
-  } else {
-    true
-  }
-}
-
-// It's alive and below 30 °C, and she could bring it in.
-spec fn is_savable_below_30(lake: Lake, id: EggId) -> Bool {
-  lake.eggs[id] is :living(embryo)
-    and embryo.warmth < 30 * 600
-    and egg_watch.can_be_brought_in(lake.clutch(), lake.hand, id)
-}
-
-// Moves each egg's life on by a step. Returns a chick for each that hatches.
-fn incubate(
-  edit eggs: Eggs,
-  edit rods: [Rod],
-  water: Water,
-  bird: Bird,
-  hand: Hand,
-) -> List<Chick> {
-  require rods.size == rod_count
-
-  claim rods.size == rod_count
-  claim every id, rod in rods {
-    before = (old rods)[id]
-    if id >= first_egg
-        and eggs[id - first_egg] == :hatched
-        and (old eggs)[id - first_egg] != :hatched {
-      identical(rod, Rod { ..before, kind: :hatched })
-    } else {
-      identical(rod, before)
-    }
-  }
-
-  claim every id: EggId {
-    egg.is_next((old eggs)[id], setting_of(id, rods[first_egg + id], water, bird, hand), eggs[id])
-  }
-
-  claim if result.is_empty() { identical(rods, old rods) }
-  claim eggs.count(life => life != :hatched) + result.size
-    == (old eggs).count(life => life != :hatched)
-  claim every one in result { one.is_afloat(water) }
-
-  var hatchlings = List<Chick>()
-  for id in 0..egg_count {
-    if eggs[id] is not :living(_) { continue }
-    eggs[id] = eggs[id].after(setting_of(id, rods[first_egg + id], water, bird, hand))
-    if eggs[id] != :hatched { continue }
-    rods[first_egg + id].kind = :hatched
-    hatchlings.push(Chick.out_of(rods[first_egg + id], water))
-  }
-
-  hatchlings
-}
-
-// Loads the stems with the hand's pull or press, and returns the hand as it then is. What's in her
-// bill is hers.
-fn feel_hand(edit rods: [Rod], hand: Hand, intent: Intent, in_bill: StemId?, water: Water) -> Hand {
-  allowed = if intent is :pull(grip, _) and in_bill == grip.stem { Intent.rest } else { intent }
-  hand.after(allowed, edit rods[..stem_count], in_bill, water, step_seconds)
-}
-
-// Loads the rods with the bird's weight, and with whatever her bill is doing.
-fn feel_bird(edit rods: [Rod], edit bird: Bird, hand: Hand, water: Water) {
-  claim are_same_rods(rods, old rods) and identical(bird.errand, old bird.errand)
-
-  held = [hand.held_stem(), bird.carried_stem()]
-  bird.body.bear_down(edit rods[..stem_count], water.height_at(bird.body.at), held)
-  match bird.errand {
-    :bringing(stem) | :patching(stem) => bird.body.carry(edit rods[stem])
-    :tucking(stem) => {
-      for edit node in rods[stem].nodes { node.load.z -= 1.5 * gravity }
-    }
-    :freeing(rescue) if rescue.has_hold() => bird.body.draw(edit rods[first_egg + rescue.egg])
-    else => {}
-  }
-}
 
 pub fn Lake.set_depth(edit self, depth: water.Depth) { @water.wanted_depth = depth }
 
 pub fn Lake.send_wake(edit self) { @water.send_wake() }
-
-// Where each standing reed comes through the surface.
-pub fn Lake.moorings(self) -> List<Point> {
-  @heap.rods[stem_count..first_egg].map(reed => {
-    nodes_up = (@water.level / reed.span).clamp(0.0, F64(reed.nodes.size) - 1.001)
-    reed.along(nodes_up.floor().to_int_clamped(0, reed.nodes.size), nodes_up.floor_mod(1.0))
-  })
-}
-
-pub fn Lake.rim(self) -> Rim {
-  claim every part: PartId {
-    survey.is_nest_height(
-      result.parts[part].height,
-      part,
-      @heap.rods[..stem_count],
-      @census.places,
-      @water.level,
-    ) and survey.is_true_access(result.parts[part].access, part, @moorings(), @hand.place())
-  }
-
-  survey.measure(@heap.rods[..stem_count], @census.places, @moorings(), @hand.place(), @water.level)
-}
-
-// The part that the ring shows in red. Several are often equally low, and this says which she
-// takes.
-pub spec fn Lake.part_to_patch(self) -> PartId? { @rim().lowest_reachable(@bird.part) }
-
-pub fn Lake.touching_places(self) -> List<Point> {
-  touching = @heap.contacts.filter(found => touch_of(found) is not none)
-  touching.map(found => {
-    stem = @heap.rods[found.a.rod]
-    stem.along(found.a.segment, found.a.share) - found.normal * stem.radius
-  })
-}
