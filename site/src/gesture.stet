@@ -15,11 +15,16 @@ pub table Tool | label: Str      | hint: Str {
 pub type Gesture =
   // A stem is dragged across the picture, at the same distance from the eye as `beside`.
   | pulling(grip: Grip, beside: Point)
-  // It came to `spot` when the pointer came to `pixel`. The spot's height is above the lake.
-  | pressing_stem(spot: Point, pixel: Pixel)
-  | pressing
+  | pressing(Aim)
 
-// A press that doesn't begin on a stem of the nest is aimed at about the height of the rim.
+// How a press finds its place on the lake from the pointer's place on the picture.
+pub type Aim =
+  // It began on a stem of the nest, and came to `spot` when the pointer came to `pixel`. The spot's
+  // height is above the lake.
+  | on_stem(spot: Point, pixel: Pixel)
+  // It began anywhere else, so it goes wherever the pointer's line of sight meets `rim_height`.
+  | at_rim_height
+
 const rim_height = 7.0
 
 // A stem that's lifted this far above the lake clears the nest and the eggs.
@@ -36,11 +41,11 @@ pub fn begin(tool: Tool, scene: Scene, lens: Lens, pixel: Pixel, slack: F64) -> 
     :press => {
       pointed_at = pick(scene, lens, pixel, slack, skips_hidden: true)
       if pointed_at is some(grip) and scene.stems[grip.stem].place == :nest {
-        return :pressing_stem(scene.place_of(grip) - up(scene.water.level), pixel)
+        return :pressing(:on_stem(scene.place_of(grip) - up(scene.water.level), pixel))
       }
 
       place = try lens.at_height(pixel, scene.water.level + rim_height)
-      if radius_of(place) < mooring_radius + 12.0 { :pressing } else { none }
+      if radius_of(place) < mooring_radius + 12.0 { :pressing(:at_rim_height) } else { none }
     }
   }
 }
@@ -102,21 +107,34 @@ pub fn Gesture.intent(edit self, lens: Lens, pixel: Pixel, level: F64) -> Intent
 
       :pull(grip, toward)
     }
-    :pressing_stem(spot, last) => {
-      // It goes by how far the pointer has moved, since the lake or the view may have moved too.
-      var over = spot
-      if pixel != last {
-        seen = lens.project(spot + up(level))
-        aim = Pixel { x: seen.x + pixel.x - last.x, y: seen.y + pixel.y - last.y }
-        over = (lens.at_height(aim, level + spot.z) else return :rest) - up(level)
-        self = :pressing_stem(over, pixel)
-      }
+    :pressing(last) => {
+      var aim = last
+      over = aim.follow(lens, pixel, level) else return :rest
+      self = :pressing(aim)
+      :press(space.limited(space.at_height(over, 0.0), aim.furthest_radius()))
+    }
+  }
+}
 
-      :press(space.limited(space.at_height(over, 0.0), water.bank_radius))
-    }
-    :pressing => {
-      over = lens.at_height(pixel, level + rim_height) else return :rest
-      :press(space.limited(space.at_height(over, 0.0), water.pool_radius))
-    }
+// The place that's aimed at, now that the pointer is at `pixel`. There's none above the horizon.
+fn Aim.follow(edit self, lens: Lens, pixel: Pixel, level: F64) -> Point? {
+  :on_stem(spot, last) = self else return lens.at_height(pixel, level + rim_height)
+  if pixel == last { return spot }
+
+  // It goes by how far the pointer has moved, since the lake or the view may have moved too.
+  seen = lens.project(spot + up(level))
+  moved = Pixel { x: seen.x + pixel.x - last.x, y: seen.y + pixel.y - last.y }
+  over = (try lens.at_height(moved, level + spot.z)) - up(level)
+  self = :on_stem(over, pixel)
+  over
+}
+
+// Near the horizon a pixel is meters away, so a press stops where the current keeps whatever
+// floats. But a stem of the nest can lie further out than that, as far as the bank, and a press
+// that began on one has to come down on it.
+fn Aim.furthest_radius(self) -> F64 {
+  match self {
+    :at_rim_height => water.pool_radius
+    :on_stem(_, _) => water.bank_radius
   }
 }

@@ -133,6 +133,17 @@ test "a press on a stem that isn't in the nest is still aimed at the usual heigh
   expect lens.project(gesture.pressed(lens, pixel, 42.0) + up(49.0)).y.is_near(pixel.y, 0.01)
 }
 
+test "a press that's dragged far off stops at the pool's edge, or at the bank if it began on a stem" {
+  lens = usual_lens()
+  var scene = Scene.of(Lake(1))
+  (place, furthest) = each((Place.adrift, 76.0), (Place.nest, 120.0))
+  lay_lone_stem(edit scene, point(0.0, -20.0, 49.0), 0.0, place: place)
+  pixel = lens.project(point(0.0, -20.0, 49.0))
+  var gesture = begin(:press, scene, lens, pixel, 7.0) else panic("that's near the nest")
+  far_off = lens.project(point(0.0, 300.0, 49.0))
+  expect radius_of(gesture.pressed(lens, far_off, 42.0)).is_near(furthest, 1e-6)
+}
+
 test "a press isn't aimed at a stem that she or an egg hides, even through a gap in the near rim" {
   lens = Camera { tilt: 0.26 }.lens(944.0, 800.0, 42.0)
   var scene = Scene.of(Lake(1))
@@ -150,5 +161,5 @@ test "a press isn't aimed at a stem that she or an egg hides, even through a gap
   var gesture = begin(:press, scene, lens, pixel, 7.0) else panic("that's the nest")
   expect radius_of(gesture.pressed(lens, pixel, 42.0) - near) < 0.2
   scene.stems.truncate(1)
-  expect begin(:press, scene, lens, pixel, 7.0) == :pressing
+  expect begin(:press, scene, lens, pixel, 7.0) == :pressing(:at_rim_height)
 }
