@@ -1,5 +1,6 @@
 // The watcher's pointer and camera. A press on the nest moves the hand, and one on the water moves
-// the camera.
+// the camera. Both can go on at once, as when the keys hold a stem and two fingers zoom. So `doing`
+// says what the hand is doing, and `presses` what any other press is.
 import extra/gestures
 
 import ./camera { Camera, Lens, Pixel }
@@ -13,31 +14,37 @@ import ./state
 const mouse_slack = 7.0
 const finger_slack = 18.0
 
-// The keys move a pointer of their own, by this many pixels at a time.
-const keyboard_id = -1
+// An arrow key moves the cursor by this many pixels.
 const key_stride = 16.0
 
 // Two fingers that land within this many milliseconds of each other are a pinch.
 const pinch_time = 250.0
 
-// The gesture that's under way, and the id of the mouse or finger that's making it. `seen_from` is
-// the view in which the pointer last moved, so that turning or zooming doesn't move the hand.
-data Hold { gesture: Gesture, pointer_id: Int, seen_from: Camera }
+type Doing = away | pointing(Cursor) | holding(Cursor, Hold)
+
+// Where the watcher is pointing, and whether it was the keys that last moved it.
+data Cursor { pixel: Pixel, is_by_keys: Bool = false }
+
+// `seen_from` is the view in which the cursor last moved, so that turning or zooming doesn't move
+// the hand.
+data Hold { gesture: Gesture, holder: Holder, seen_from: Camera }
+
+// The mouse or finger that has this id, or the keys.
+type Holder = pointer(id: Int) | keys
+
+type Presses = idle | undecided(Touch) | turning(gestures.Pointers)
 
 // A finger that has landed on the nest, and may yet be half of a pinch.
 data Touch { gesture: Gesture, landed: F64, latest: PointerEvent }
 
-var hold: Hold? = none
-var waiting: Touch? = none
-var turners = gestures.Pointers()
+var doing = Doing.away
+var presses = Presses.idle
 var canvas_size = (1.0, 1.0)
 
 pub var viewpoint = Camera {}
 pub var tool = Tool.pull
-pub var position: Pixel? = none
-pub var is_keyboard = false
 
-pub live is_holding = @hold is not none
+pub live is_holding = @doing is :holding(_, _)
 
 live level = state.latest?.water.level else F64(state.depth)
 pub live lens = lens_of(@viewpoint)
@@ -51,98 +58,168 @@ pub fn choose(chosen: Tool) {
   @tool = chosen
 }
 
-fn take_hold(begun: Gesture, pointer_id: Int, pixel: Pixel) {
-  state.remember()
-  (@hold, @waiting) = (Hold { gesture: begun, pointer_id, seen_from: @viewpoint }, none)
-  (@position, @is_keyboard) = (pixel, pointer_id == keyboard_id)
-}
-
-fn let_go() { (@hold, @waiting) = (none, none) }
-
-fn move_to(pixel: Pixel, is_keyboard: Bool) {
-  if @position != pixel and edit @hold is some(held) { held.seen_from = @viewpoint }
-  (@position, @is_keyboard) = (pixel, is_keyboard)
-}
-
-fn pixel_of(event: PointerEvent) -> Pixel { Pixel { x: event.x, y: event.y } }
-
-fn stop_waiting() {
-  touch = @waiting.take() else return
-  take_hold(touch.gesture, touch.latest.id, pixel_of(touch.latest))
-}
+// What each frame asks
 
 // A finger takes hold once it's too late for a second to make a pinch of it.
 pub fn keep_time(now: F64) {
-  if @waiting is some(touch) and now - touch.landed > pinch_time { stop_waiting() }
+  if @presses is :undecided(touch) and now - touch.landed > pinch_time { take_hold_by(touch) }
 }
 
-// Forgets every press, for when their ends won't be heard of.
-pub fn reset() {
-  let_go()
-  @turners = gestures.Pointers()
+// What the hand should do in this frame.
+pub fn intent() -> Intent {
+  :holding(cursor, hold) = @doing else return :rest
+  var going_on = hold.gesture
+  wanted = going_on.intent(lens_of(hold.seen_from), cursor.pixel, @level)
+  @doing = :holding(cursor, Hold { ..hold, gesture: going_on })
+  wanted
 }
+
+// The stem that's being pulled, or that a press would pull.
+pub fn watched() -> StemId? {
+  if @doing is :holding(_, hold) and hold.gesture is :pulling(grip, _) { return grip.stem }
+  if @tool != :pull { return none }
+  gesture.pick(try state.latest, @lens, try @doing.cursor()?.pixel, mouse_slack)?.stem
+}
+
+// The keys have no arrow on the screen, so a ring is painted here for them.
+pub fn key_ring() -> Pixel? {
+  cursor = try @doing.cursor()
+  if cursor.is_by_keys { cursor.pixel } else { none }
+}
+
+// Pointing, taking hold and letting go. Apart from `intent`, only these change `doing`.
+
+fn Doing.cursor(self) -> Cursor? {
+  match self {
+    :away => none
+    :pointing(cursor) | :holding(cursor, _) => cursor
+  }
+}
+
+fn Doing.is_held_by(self, holder: Holder) -> Bool {
+  self is :holding(_, hold) and hold.holder == holder
+}
+
+fn point(cursor: Cursor) {
+  @doing = match @doing {
+    :holding(last, hold) if last.pixel == cursor.pixel => :holding(cursor, hold)
+    :holding(_, hold) => :holding(cursor, Hold { ..hold, seen_from: @viewpoint })
+    :away | :pointing(_) => :pointing(cursor)
+  }
+}
+
+// A hand that has hold keeps its cursor.
+pub fn stop_pointing() {
+  if @doing is :pointing(_) { @doing = :away }
+}
+
+fn take_hold(begun: Gesture, holder: Holder, pixel: Pixel) {
+  state.remember()
+  forget_undecided_finger()
+  @doing = :holding(
+    Cursor { pixel, is_by_keys: holder is :keys },
+    Hold { gesture: begun, holder, seen_from: @viewpoint },
+  )
+}
+
+fn let_go() {
+  forget_undecided_finger()
+  if @doing is :holding(cursor, _) { @doing = :pointing(cursor) }
+}
+
+// The mouse and fingers
 
 pub fn press(event: PointerEvent) {
   keep_time(event.time_stamp)
   if not @is_holding { put_keys_away() }
-  if event.touch and @waiting.take() is some(first) { @turners.press(first.latest) }
 
   // There's one hand, and only the keys can have it taken from them.
-  is_taken = @waiting is not none or (@hold is some(held) and held.pointer_id != keyboard_id)
+  is_taken = @is_holding and not @doing.is_held_by(:keys)
   if event.button != 0 or is_taken { return }
-  scene = state.latest else return
-  pixel = pixel_of(event)
-  slack = if event.touch { finger_slack } else { mouse_slack }
-  if @turners.count() == 0 and gesture.begin(@tool, scene, @lens, pixel, slack) is some(begun) {
-    if event.touch {
-      @waiting = Touch { gesture: begun, landed: event.time_stamp, latest: event }
-    } else {
-      take_hold(begun, event.id, pixel)
-    }
-  } else {
-    @turners.press(event)
-    if not @is_holding { @position = none }
+  match @presses {
+    :idle => press_first(event)
+    :undecided(touch) => if event.touch { begin_pinch(touch.latest, event) }
+    :turning(_) => turn_with(event)
   }
 }
 
+// On the nest, a mouse takes hold at once and a finger waits. Anywhere else, either turns the view.
+fn press_first(event: PointerEvent) {
+  scene = state.latest else return
+  slack = if event.touch { finger_slack } else { mouse_slack }
+  match gesture.begin(@tool, scene, @lens, pixel_of(event), slack) {
+    none => turn_with(event)
+    some(begun) if event.touch => {
+      @presses = :undecided(Touch { gesture: begun, landed: event.time_stamp, latest: event })
+    }
+    some(begun) => take_hold(begun, :pointer(event.id), pixel_of(event))
+  }
+}
+
+fn begin_pinch(first: PointerEvent, second: PointerEvent) {
+  turn_with(first)
+  turn_with(second)
+}
+
+fn turn_with(event: PointerEvent) {
+  if @presses is not :turning(_) { @presses = :turning(gestures.Pointers()) }
+  if edit @presses is :turning(pointers) { pointers.press(event) }
+  stop_pointing()
+}
+
 pub fn move(event: PointerEvent) {
-  if edit @waiting is some(touch) and touch.latest.id == event.id { touch.latest = event }
-  if @turners.move(event) is some(motion) {
+  if edit @presses is :undecided(touch) and touch.latest.id == event.id { touch.latest = event }
+  if edit @presses is :turning(pointers) and pointers.move(event) is some(motion) {
     @viewpoint.turn(motion.dx, motion.dy, scale: motion.scale)
   }
 
-  is_mine = if @hold is some(held) {
-    held.pointer_id == event.id
+  moves_cursor = if @is_holding {
+    @doing.is_held_by(:pointer(event.id))
   } else {
-    @turners.count() == 0 and not event.touch
+    not event.touch and @presses is not :turning(_)
   }
 
-  if is_mine { move_to(pixel_of(event), false) }
+  if moves_cursor { point(Cursor { pixel: pixel_of(event) }) }
 }
 
 // A tap counts as taking hold, just as a click does.
 pub fn lift(event: PointerEvent) {
-  if @waiting?.latest.id == event.id { stop_waiting() }
+  if @presses is :undecided(touch) and touch.latest.id == event.id { take_hold_by(touch) }
   end_press(event)
 }
 
 // This ends a press however it ends, whether it's lifted or interrupted.
 pub fn end_press(event: PointerEvent) {
-  @turners.cancel(event)
-  if @waiting?.latest.id == event.id { @waiting = none }
-  if @hold?.pointer_id != event.id { return }
+  if edit @presses is :turning(pointers) { pointers.cancel(event) }
+  was_last = match @presses {
+    :idle => false
+    :undecided(touch) => touch.latest.id == event.id
+    :turning(pointers) => pointers.count() == 0
+  }
+
+  if was_last { @presses = :idle }
+  if not @doing.is_held_by(:pointer(event.id)) { return }
   let_go()
-  if event.touch { @position = none }
+  if event.touch { stop_pointing() }
 }
 
-pub fn leave() {
-  if not @is_holding { @position = none }
+// It takes the stem that it landed on, wherever it has moved since.
+fn take_hold_by(touch: Touch) {
+  take_hold(touch.gesture, :pointer(touch.latest.id), pixel_of(touch.latest))
 }
+
+fn forget_undecided_finger() {
+  if @presses is :undecided(_) { @presses = :idle }
+}
+
+fn pixel_of(event: PointerEvent) -> Pixel { Pixel { x: event.x, y: event.y } }
 
 pub fn wheel(event: PointerEvent) {
   event.prevent_default()
   @viewpoint.turn(0.0, 0.0, scale: gestures.wheel(event, always_zooms: true).scale)
 }
+
+// The keys
 
 pub fn key(event: KeyEvent) {
   if event.ctrl or event.meta or event.alt { return }
@@ -161,9 +238,9 @@ pub fn key(event: KeyEvent) {
   event.prevent_default()
 }
 
-// The keys' pointer begins on the near side of the rim.
+// With no cursor to go on from, the keys begin on the near side of the rim.
 fn key_position() -> Pixel {
-  @position else @lens.project(@lens.near * 21.0 + space.up(@level + 6.0))
+  @doing.cursor()?.pixel else @lens.project(@lens.near * 21.0 + space.up(@level + 6.0))
 }
 
 fn nudge(across: F64, down: F64, turns_view: Bool) {
@@ -178,7 +255,7 @@ fn nudge(across: F64, down: F64, turns_view: Bool) {
     y: (from.y + down).clamp(0.0, @lens.height),
   }
 
-  move_to(to, true)
+  point(Cursor { pixel: to, is_by_keys: true })
 }
 
 fn take_or_let_go() {
@@ -189,29 +266,23 @@ fn take_or_let_go() {
 
   scene = state.latest else return
   pixel = key_position()
-  (@position, @is_keyboard) = (pixel, true)
+  point(Cursor { pixel, is_by_keys: true })
   begun = gesture.begin(@tool, scene, @lens, pixel, finger_slack) else return
-  take_hold(begun, keyboard_id, pixel)
+  take_hold(begun, :keys, pixel)
 }
 
+// Ends whatever the keys were doing. If a mouse or a finger has hold, that only loses the ring.
 pub fn put_keys_away() {
-  if @hold?.pointer_id == keyboard_id { let_go() }
-  if @is_keyboard and not @is_holding { @position = none }
-  @is_keyboard = false
+  if @doing.is_held_by(:keys) { let_go() }
+  pixel = key_ring() else return
+  if @is_holding { point(Cursor { pixel }) } else { stop_pointing() }
 }
 
-// What the hand should do in this frame.
-pub fn intent() -> Intent {
-  pixel = @position else return :rest
-  (seen_by, depth) = (lens_of(@hold?.seen_from else @viewpoint), @level)
-  if edit @hold is some(held) { held.gesture.intent(seen_by, pixel, depth) } else { :rest }
-}
+// Presses whose ends won't be heard of
 
-// The stem that's being pulled, or that a press would pull.
-pub fn watched() -> StemId? {
-  if @hold?.gesture is some(:pulling(grip, _)) { return grip.stem }
-  if @tool != :pull { return none }
-  gesture.pick(try state.latest, @lens, try @position, mouse_slack)?.stem
+pub fn reset() {
+  let_go()
+  @presses = :idle
 }
 
 // A button that's let go in another window is never reported.

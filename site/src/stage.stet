@@ -52,7 +52,7 @@ fn paint(canvas: HTMLCanvasElement, pen: CanvasRenderingContext2D) {
 
   // The red part is the notebook's, so that the nest and the ring never disagree.
   picture.paint(pen, pointer.lens, scene, state.rings, state.shows_contacts, state.noted?.lowest)
-  if pointer.is_keyboard and pointer.position is some(pixel) { overlay.paint_ring(pen, pixel) }
+  if pointer.key_ring() is some(pixel) { overlay.paint_ring(pen, pixel) }
 }
 
 pub view Stage() {
@@ -77,7 +77,7 @@ pub view Stage() {
       on.pointermove={pointer.move(event)}
       on.pointerup={pointer.lift(event)}
       on.pointercancel={pointer.end_press(event)}
-      on.pointerleave={pointer.leave()}
+      on.pointerleave={pointer.stop_pointing()}
       on.keydown={pointer.key(event)}
       on.blur={pointer.put_keys_away()}
       on.wheel={pointer.wheel(event)}

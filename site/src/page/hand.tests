@@ -2,8 +2,8 @@
 import test_tabs { BrowserTab, TestColor, becomes_true, css, wait }
 
 import ./helpers {
-  carried, egg_rows, far_off, lake, near_rim, new_rows, open_lake, open_on_phone, parts_near_hand,
-  pull_out_a_stem, pull_out_by_keys, tab_to, tally, wedge, wedge_end,
+  carried, egg_rows, far_off, grab_rim, lake, near_rim, new_rows, open_lake, open_on_phone,
+  parts_near_hand, pull_out_a_stem, pull_out_by_keys, tab_to, tally, wedge, wedge_end,
 }
 
 with test_tabs
@@ -110,6 +110,17 @@ test "a press by the keys ends on a second Space, on Escape, or on a change of t
     wait(300ms)
     expect parts_near_hand(tab) == 0
   }
+}
+
+test "a press by the mouse goes on when the focus moves on" {
+  set_time_limit(120s)
+  tab = open_lake()
+  tab.click("Press the rim")
+  grab_rim(tab)
+  expect tab.is_focused(lake)
+  tab.press("tab")
+  wait(300ms)
+  expect parts_near_hand(tab) >= 3 and tab.is_disabled("Undo")
 }
 
 test "Enter presses the near rim and lets go again, and Ctrl with Space takes hold of nothing" {
