@@ -30,12 +30,12 @@ fn Engine.pull(edit self, seconds: Int) {
     else panic("there are stems")
   toward = around(space.bearing_to(middles[stem]), 75.0, @lake.water.level + 10.0)
   intent = Intent.pull(Grip { stem, segment: 3, share: 0.0 }, toward)
-  @remember()
+  @set_bookmark()
   @wait(seconds, orders: Orders { ..left_alone, intent })
 }
 
 fn Engine.press(edit self, seconds: Int, radius: F64 = 30.0) -> ignorable Scene {
-  @remember()
+  @set_bookmark()
   @wait(seconds, orders: Orders { ..left_alone, intent: :press(around(0.0, radius)) })
 }
 
@@ -137,7 +137,7 @@ test "a pull can't be undone once an egg has hatched since, and the next one can
   var engine = start(1)
   engine.wait(290)
   engine.pull(2)
-  var at_once = Engine { lake: engine.lake, remembered: engine.remembered }
+  var at_once = Engine { lake: engine.lake, bookmark: engine.bookmark }
   expect at_once.goes_back()
   expect egg_rows(engine.wait(18))[0] == "Hatched"
   expect not engine.goes_back()
@@ -171,12 +171,12 @@ test "an egg that's lost after the hand takes hold stops an Undo, unless it was 
   expect engine.goes_back() == (life == :dead)
 }
 
-test "until Undo is used, the lake goes just as one does that's never remembered" {
+test "until Undo is used, the lake goes just as one does that's never bookmarked" {
   set_time_limit(120s)
   var engine = start(3), plain = Lake(3)
   pull = Intent.pull(Grip { stem: 160, segment: 2, share: 0.5 }, around(1.0, 70.0, 55.0))
   for intent in [pull, :rest, :press(around(2.0, 25.0)), pull, :rest] {
-    if intent is not :rest { engine.remember() }
+    if intent is not :rest { engine.set_bookmark() }
     engine.wait(2, orders: Orders { ..left_alone, intent })
     for _ in 0..2 * 60 { plain.step(intent: intent) }
     expect engine.lake == plain

@@ -114,7 +114,7 @@ pub fn stop_pointing() {
 }
 
 fn take_hold(begun: Gesture, holder: Holder, pixel: Pixel) {
-  state.remember()
+  state.set_bookmark()
   forget_undecided_finger()
   @doing = :holding(
     Cursor { pixel, is_by_keys: holder is :keys },

@@ -42,7 +42,7 @@ pub data Scene {
 
 fn points_of(rod: Rod) -> List<Point> { rod.nodes.map(node => node.at) }
 
-fn seen(lake: Lake, id: EggId) -> SeenEgg {
+pub fn SeenEgg.of(lake: Lake, id: EggId) -> SeenEgg {
   (life, setting, nodes) = (lake.eggs[id], lake.setting(id), lake.heap.rods[first_egg + id].nodes)
   SeenEgg {
     life,
@@ -93,7 +93,7 @@ pub fn Scene.of(lake: Lake, watched: StemId? = none, shows_contacts: Bool = fals
       place: lake.census.places[id],
     }),
     reeds: rods[stem_count..first_egg].map(reed => points_of(reed)),
-    eggs: List.filled_by(egg_count, id => seen(lake, id)),
+    eggs: List.filled_by(egg_count, id => SeenEgg.of(lake, id)),
     chicks: lake.chicks,
     tally: lake.census.tally(),
     hand: lake.hand,

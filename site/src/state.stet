@@ -4,7 +4,8 @@ import ./engine { Engine, Orders }
 import ./hand { Intent }
 import ./heap { step_seconds }
 import ./ripples { Ripple }
-import ./scene { Scene, SeenEgg }
+import ./scene { Scene }
+import ./undo { Bookmark, Undo }
 import ./water { Depth, usual_depth }
 
 // A hidden tab gets no frames, so a long gap counts as a short one.
@@ -12,17 +13,9 @@ const longest_frame = 0.1
 const note_seconds = 0.15
 const fast_speed = 4.0
 
-// What the page knew when the hand last took hold. The engine remembers the lake itself.
-data Bookmark { depth: Depth, wants_wake: Bool, scene: Scene?, rings: List<Ripple> }
-
-type Request = remember | undo
-
 var seconds_owed = 0.0
 var wants_wake = false
-var bookmark: Bookmark? = none
-
-// Only a frame can reach the engine, so these wait for the next one, in the order they were made.
-var requests: List<Request> = []
+var undoing = Undo()
 
 pub var seed = Random.below(1_000_000)
 pub var depth: Depth = usual_depth
@@ -35,11 +28,11 @@ pub var latest: Scene? = none
 pub var noted: Scene? = none
 pub var rings: List<Ripple> = []
 
-// The egg whose death or hatching keeps the last pull or press from being undone.
-pub var ended_egg: SeenEgg? = none
-
 pub live has_wake = @wants_wake or (@latest is some(scene) and scene.water.wake_time is not none)
-pub live has_undo = @bookmark is not none
+pub live has_undo = @undoing.is_ready()
+
+// The egg whose death or hatching keeps the last pull or press from being undone.
+pub live ended_egg = @undoing.ended_egg()
 
 pub fn set_depth(wanted: Depth) { @depth = wanted }
 
@@ -53,40 +46,26 @@ pub fn start_again() {
   @seed += 1
   @depth = usual_depth
   @wants_wake = false
-  (@bookmark, @ended_egg) = (none, none)
-  @requests.clear()
+  @undoing = Undo()
 }
 
-pub fn remember() {
+pub fn set_bookmark() {
   // By the time that this is used, the watcher won't be pointing at that stem.
   scene = @latest.map(seen => Scene { ..seen, watched: none, chain: [] })
-  @bookmark = Bookmark { depth: @depth, wants_wake: @wants_wake, scene, rings: @rings }
-  @ended_egg = none
-  @requests.push(:remember)
+  @undoing.set_bookmark(Bookmark { depth: @depth, wants_wake: @wants_wake, scene, rings: @rings })
 }
 
 pub fn undo() {
-  kept = @bookmark.take() else return
+  kept = @undoing.go_back() else return
   (@depth, @wants_wake, @rings) = (kept.depth, kept.wants_wake, kept.rings)
   (@latest, @noted) = (kept.scene, kept.scene)
-  @requests.push(:undo)
 }
 
-// The lake moves in fixed steps, whatever the screen's rate and the speed are, so it always comes
-// out the same. Returns false if none was due.
+// Does one frame's work. Returns false if no step was due.
 pub fn advance(edit running: Engine, intent: Intent, watched: StemId?, seconds: F64) -> Bool {
   speed = if @is_fast and intent is :rest { fast_speed } else { 1.0 }
-  @seconds_owed += min(seconds, longest_frame) * speed
-  steps = (@seconds_owed / step_seconds).round().to_int_clamped(0, 100)
+  steps = take_steps_due(seconds, speed)
   if steps == 0 { return false }
-  @seconds_owed -= F64(steps) * step_seconds
-
-  for request in @requests {
-    match request {
-      :remember => running.remember()
-      :undo => running.undo()
-    }
-  }
 
   orders = Orders {
     intent,
@@ -96,17 +75,27 @@ pub fn advance(edit running: Engine, intent: Intent, watched: StemId?, seconds: 
     shows_contacts: @shows_contacts,
   }
 
-  scene = running.advance(orders, steps)
+  @undoing.pass_on_requests(edit running)
+  show(running.advance(orders, steps), speed)
+  @undoing.follow(running)
+  @wants_wake = false
+  true
+}
+
+// The lake moves in fixed steps, whatever the screen's rate and the speed are, so it always comes
+// out the same.
+fn take_steps_due(seconds: F64, speed: F64) -> Int {
+  @seconds_owed += min(seconds, longest_frame) * speed
+  steps = (@seconds_owed / step_seconds).round().to_int_clamped(0, 100)
+  @seconds_owed -= F64(steps) * step_seconds
+  steps
+}
+
+fn show(take scene: Scene, speed: F64) {
   if @latest is some(before) { ripples.follow(edit @rings, before, scene) }
   if (scene.water.time - (@noted?.water.time else -1.0)).abs() > note_seconds * speed {
     @noted = scene
   }
 
-  @ended_egg = running.ended_egg().map(id => scene.eggs[id])
-  if @ended_egg is not none { @bookmark = none }
-
   @latest = scene
-  @wants_wake = false
-  @requests.clear()
-  true
 }
