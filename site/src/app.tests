@@ -2,8 +2,8 @@
 import test_tabs { BrowserTab, becomes_true, css, wait }
 
 import ./page/helpers {
-  carried, egg_rows, expect_whole_notebook, keep_her_off, lake, nest_row, new_rows, open_lake,
-  pull_out_a_stem, ring_turn, tally,
+  carried, egg_rows, expect_whole_notebook, keep_her_off, lake, near_rim, nest_row, new_rows,
+  open_lake, pull_out_a_stem, ring_turn, tally,
 }
 
 with test_tabs
@@ -17,6 +17,27 @@ fn tenths_for_a_wake(tab: BrowserTab) -> Int {
   }
 
   panic("the wake hadn't passed after 20 seconds")
+}
+
+test "the first pull in README.md goes as it says, on one nest after another" {
+  set_time_limit(240s)
+  tab = open_lake()
+  for _ in 0..3 {
+    expect egg_rows(tab) == new_rows and tally(tab)[1] == 4
+    tab.point_at(lake, near_rim.x, near_rim.y)
+    wait(300ms)
+    expect tab.has_text(css("#caption"), "heart")
+    tab.pointer_down()
+    tab.point_at(lake, 10.0, 10.0)
+    expect becomes_true(10s, () => tab.has_text(css("#caption"), "Free, and in your hand"))
+    expect carried(tab) >= 1
+    tab.pointer_up()
+    expect becomes_true(20s, () => tab.texts(css("#patches")) == ["1"])
+    tab.click("Undo")
+    expect tab.texts(css("#patches")) == ["0"] and tally(tab) == [166, 4, 0, 0]
+    tab.click("New nest")
+    wait(500ms)
+  }
 }
 
 test "the nest is painted higher once the lake has risen" {
