@@ -96,6 +96,8 @@ fn Doing.cursor(self) -> Cursor? {
   }
 }
 
+// Ask this, and don't compare an optional Holder. As JavaScript, Stet 56 finds `some(:pointer(1))`
+// equal to `some(:keys)`.
 fn Doing.is_held_by(self, holder: Holder) -> Bool {
   self is :holding(_, hold) and hold.holder == holder
 }
